@@ -1,0 +1,1 @@
+// Sets out a brick wall around its doors and windows. All lengths are whole millimeters.
