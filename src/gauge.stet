@@ -1,0 +1,39 @@
+// Chooses the heights of the rows, so that sills, heads and the top of the wall fall between two.
+
+import ./rod { Mark, Rod, Scale }
+import ./wall { Opening, Wall }
+
+// The height that one row takes up: its bed joint, and then its bricks.
+pub data Level { bottom: Int, top: Int }
+
+// Returns whether the opening reaches into this row at all.
+pub fn Level.meets(self, opening: Opening) -> Bool { opening.y < @top and @bottom < opening.head() }
+
+// Returns a rod with one step for each row. A mark weighs as much as the strip that a miss would
+// leave is long.
+pub fn gauge_rod(wall: Wall) -> Rod {
+  var marks: List<Mark> = [Mark { at: wall.height, weight: wall.length }]
+  for opening in wall.openings {
+    for at in [opening.y, opening.head()] { marks.push(Mark { at, weight: opening.width }) }
+  }
+
+  scale = Scale {
+    brick: wall.brick.height,
+    joint: wall.bed_joint,
+    steps_per_brick: 1,
+    rigid_steps: 0,
+  }
+
+  Rod.new(scale, marks, _ => true)
+}
+
+// Returns every row that fits in the wall's height, from the bottom.
+pub fn levels(wall: Wall) -> List<Level> {
+  gauge = gauge_rod(wall)
+  var found = List<Level>()
+  loop {
+    level = Level { bottom: gauge.position(found.size), top: gauge.position(found.size + 1) }
+    if level.top > wall.height { return found }
+    found.push(level)
+  }
+}
