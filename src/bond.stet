@@ -1,0 +1,59 @@
+// Spreads the pattern along the wall, so that it works out at the jambs and at the far end. Every
+// row aims for the joints that are marked here, which keeps them plumb.
+
+import ./rod { Mark, Rod, Scale }
+import ./wall { Course, Wall, twelfths_per_brick }
+
+// Where the pattern would have bricks start in one course, in order. It runs past the wall's end.
+pub type Guide = List<Int>
+
+// Returns a rod in twelfths of a brick. A mark weighs as much as its edge is tall.
+pub fn bond_rod(wall: Wall) -> Rod {
+  // The rod marks where bricks start, so one that has to end at an edge is marked a joint later.
+  joint = wall.vertical_joint
+  var marks: List<Mark> = [Mark { at: wall.length + joint.ideal, weight: wall.height }]
+  for opening in wall.openings {
+    if opening.x > 0 {
+      marks.push(Mark { at: opening.x + joint.ideal, weight: opening.height })
+    }
+
+    if opening.right() < wall.length {
+      marks.push(Mark { at: opening.right(), weight: opening.height })
+    }
+  }
+
+  // That last joint isn't really there, so it can't be adjusted.
+  scale = Scale {
+    brick: wall.brick.length,
+    joint,
+    steps_per_brick: twelfths_per_brick,
+    rigid_steps: twelfths_per_brick,
+  }
+
+  Rod.new(scale, marks, step => wall.pattern.any(course => has_joint_at(course, step)))
+}
+
+fn has_joint_at(course: Course, step: Int) -> Bool {
+  repeat = course.repeat()
+  course.joints().any(joint => (step - joint).floor_mod(repeat) == 0)
+}
+
+// Returns a guide for each course of the pattern.
+pub fn guides(wall: Wall) -> List<Guide> {
+  bond = bond_rod(wall)
+  wall.pattern.map(course => guide(course, bond, wall.length))
+}
+
+fn guide(course: Course, bond: Rod, length: Int) -> Guide {
+  joints = course.joints()
+  var starts = List<Int>(), repeats = 0
+  loop {
+    for joint in joints {
+      start = bond.position(repeats * course.repeat() + joint)
+      starts.push(start)
+      if start > length { return starts }
+    }
+
+    repeats += 1
+  }
+}
