@@ -54,6 +54,11 @@ pub fn Opening.overlaps(self, other: Opening) -> Bool {
 
 pub fn Wall.has_headers(self) -> Bool { @pattern.any(course => course.faces.has(:header)) }
 
+// Returns the lengths that can be laid without a cut.
+pub fn Wall.whole_faces(self) -> List<Int> {
+  if @has_headers() { [@brick.length, @brick.width] } else { [@brick.length] }
+}
+
 // Returns the length of a stretcher and its ideal joint.
 pub fn Wall.pitch(self) -> Int { @brick.length + @vertical_joint.ideal }
 
