@@ -1,10 +1,15 @@
 // Sets out a brick wall around its doors and windows. All lengths are whole millimeters.
 
+import ./src/plan { Plan }
 import ./src/problem { Problem }
+import ./src/setting_out
 import ./src/wall { Wall }
 
-// Fails if the wall's description makes no sense.
-export fn check_wall(wall: Wall) fails Problem { problem.check(wall) }
+// Sets out every row, with each opening just where it's drawn.
+export fn set_out(wall: Wall) -> Plan fails Problem {
+  problem.check(wall)
+  setting_out.make_plan(wall)
+}
 
 // Returns a sentence for the user, which counts openings and courses from 1.
 export fn describe(refusal: Problem) -> Text { "{refusal}" }

@@ -1,0 +1,68 @@
+import ./src/plan { Misfit, Row }
+import ./src/samples { english_bond, fixed, flemish_bond, stretcher_bond }
+
+// Shows a row's pieces by their lengths, its openings in brackets and its gaps with a question
+// mark.
+fn sketch(row: Row) -> Text {
+  words = row.parts.filter(part => part.kind is not :joint).map(part => match part.kind {
+    :opening => "[{part.length}]"
+    :gap => "{part.length}?"
+    else => "{part.length}"
+  })
+
+  words.join(" ")
+}
+
+fn sketches(wall: Wall) -> List<Text> { set_out(wall).rows.map(sketch) }
+
+test "each bond repeats up a plain wall" {
+  expect sketches(stretcher_bond(665, 225)) == ["215 215 215", "102 215 215 103", "215 215 215"]
+  expect sketches(english_bond(552, 150)) == ["102 102 102 102 102", "158 215 159"]
+  expect sketches(flemish_bond(777, 150)) == ["102 215 102 215 102", "158 102 215 102 160"]
+}
+
+test "a header breaks the bond where the pattern would end in a 47 mm sliver" {
+  expect sketches(english_bond(665, 150)) == ["102 102 102 102 102 102", "155 215 102 167"]
+}
+
+test "the bond carries on under, beside and over a window" {
+  wall = stretcher_bond(1340, 300, [fixed(440, 75, 460, 150)])
+  expect set_out(wall).misfits.is_empty()
+  expect sketches(wall) == [
+    "215 215 215 215 215 215",
+    "102 215 103 [460] 102 215 103",
+    "215 215 [460] 215 215",
+    "102 215 215 215 215 215 103",
+  ]
+}
+
+test "openings that touch each other or the wall's end leave no pier" {
+  wall = stretcher_bond(1115, 75, [fixed(0, 0, 450, 75), fixed(450, 0, 450, 75)])
+  expect sketches(wall) == ["[900] 215"]
+  expect sketches(stretcher_bond(900, 75, [fixed(0, 0, 900, 75)])) == ["[900]"]
+}
+
+test "a pier that's too narrow is left out and reported" {
+  wall = stretcher_bond(930, 75, [fixed(30, 0, 685, 75)])
+  expect sketches(wall) == ["30? [685] 215"]
+  expect set_out(wall).misfits == [Misfit { kind: :narrow_pier, x: 0, y: 0, width: 30, height: 75 }]
+}
+
+test "a row that can't be bonded is left out and reported" {
+  wall = Wall { ..stretcher_bond(440, 150), min_piece: 200 }
+  expect sketches(wall) == ["215 215", "440?"]
+  expect set_out(wall).misfits == [Misfit { kind: :no_bond, x: 0, y: 75, width: 440, height: 75 }]
+}
+
+test "a sill, a head or a top that falls inside a row is reported" {
+  expect set_out(stretcher_bond(1340, 330, [fixed(440, 100, 460, 100)])).misfits == [
+    Misfit { kind: :sill, x: 440, y: 75, width: 460, height: 25 },
+    Misfit { kind: :head, x: 440, y: 200, width: 460, height: 25 },
+    Misfit { kind: :top, x: 0, y: 300, width: 1340, height: 30 },
+  ]
+}
+
+test "a wall that makes no sense is refused, with a reason" {
+  expect set_out(stretcher_bond(900, 900, [fixed(800, 0, 200, 200)])) fails :bad_opening(0)
+  expect describe(:bad_opening(0)) == "opening 1 is empty, or isn't inside the wall"
+}

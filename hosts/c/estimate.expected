@@ -1,0 +1,1 @@
+As drawn: 32 rows, 0 misfits

@@ -1,0 +1,101 @@
+// Lays the rows from the bottom up, each one bonded to the one below.
+
+import ./bond { Guide }
+import ./gauge { Level }
+import ./plan { Part, PartKind, Row }
+import ./run { Span }
+import ./wall { Wall }
+
+// A run that has no joints list couldn't be laid, and is left as a gap.
+data Run { span: Span, joints: List<Span>? }
+
+// All that decides how a run is laid. Most rows repeat an earlier one, so the answers are kept.
+data Task { span: Span, course: Int, neighbors: List<Span> }
+
+type Layer { wall: read Wall, guides: List<Guide>, answers: Map<Task, List<Span>?> = Map() }
+
+pub fn lay_rows(wall: Wall) -> List<Row> {
+  levels = gauge.levels(wall)
+  var layer = Layer { wall, guides: bond.guides(wall) }, laid = List<List<Run>>()
+  for index, level in levels {
+    below = joints_in(laid, index - 1)
+    laid.push(run_spans(wall, level).map(span => layer.lay(span, index, below)))
+  }
+
+  List.filled_by(levels.size, index => to_row(wall, levels[index], laid[index]))
+}
+
+fn Layer.lay(edit self, span: Span, row: Int, neighbors: [Span]) -> Run {
+  reach = @wall.min_offset
+  task = Task {
+    span,
+    course: row % @guides.size,
+    neighbors: neighbors.filter(
+      joint => span.start - reach < joint.end and joint.start < span.end + reach
+    ),
+  }
+
+  if @answers.get(task) is some(joints) { return Run { span, joints } }
+  joints = run.lay(@wall, span, @guides[task.course], task.neighbors)
+  @answers[task] = joints
+  Run { span, joints }
+}
+
+// Returns a row's joints. There are none below the first row.
+fn joints_in(laid: [List<Run>], row: Int) -> List<Span> {
+  runs = laid.get(row) else return []
+  runs.flat_map(each_run => each_run.joints else [])
+}
+
+// Returns the stretches of a row that no opening reaches into, from left to right.
+fn run_spans(wall: Wall, level: Level) -> List<Span> {
+  openings = wall.openings.filter(opening => level.meets(opening))
+  var spans = List<Span>(), start = 0
+  for opening in openings.sorted_by(each_opening => each_opening.x) {
+    if start < opening.x { spans.push(Span { start, end: opening.x }) }
+    start = max(start, opening.right())
+  }
+
+  if start < wall.length { spans.push(Span { start, end: wall.length }) }
+  spans
+}
+
+fn to_row(wall: Wall, level: Level, runs: [Run]) -> Row {
+  has_headers = wall.has_headers()
+  var row = Row {
+    y: level.bottom,
+    bed_joint: level.top - level.bottom - wall.brick.height,
+    parts: [],
+  }
+
+  for each_run in runs {
+    extend(edit row, each_run.span.start, _ => :opening)
+    if each_run.joints is some(joints) {
+      for joint in joints {
+        extend(edit row, joint.start, length => piece_kind(wall, has_headers, length))
+        extend(edit row, joint.end, _ => :joint)
+      }
+
+      extend(edit row, each_run.span.end, length => piece_kind(wall, has_headers, length))
+    } else {
+      extend(edit row, each_run.span.end, _ => :gap)
+    }
+  }
+
+  extend(edit row, wall.length, _ => :opening)
+  row
+}
+
+// Adds a part that reaches `end`, unless the row already does. Its kind may depend on its length.
+fn extend(edit row: Row, end: Int, kind: fn(Int) -> PartKind) {
+  x = row.parts.last()?.end() else 0
+  if x < end {
+    row.parts.push(Part { kind: kind(end - x), x, length: end - x })
+  }
+}
+
+fn piece_kind(wall: Wall, has_headers: Bool, length: Int) -> PartKind {
+  if length == wall.brick.length { return :stretcher }
+  if not has_headers or length > wall.brick.width { return :cut_stretcher }
+  if length == wall.brick.width { :header } else { :cut_header }
+}
