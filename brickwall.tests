@@ -25,6 +25,14 @@ test "a header breaks the bond where the pattern would end in a 47 mm sliver" {
   expect sketches(english_bond(665, 150)) == ["102 102 102 102 102 102", "155 215 102 167"]
 }
 
+test "a header course stays one, over stretchers that have shifted to save a cut" {
+  openings = [fixed(500, 0, 900, 2040), fixed(1700, 900, 1200, 1140), fixed(3300, 1400, 600, 640)]
+  rows = set_out(english_bond(4200, 2400, openings)).rows
+  for index in 12..18 by 2 {
+    expect not rows[index].parts.any(part => part.kind is :stretcher and 3100 < part.x < 3900)
+  }
+}
+
 test "the bond carries on under, beside and over a window" {
   wall = stretcher_bond(1340, 300, [fixed(440, 75, 460, 150)])
   expect set_out(wall).misfits.is_empty()

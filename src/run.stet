@@ -89,12 +89,12 @@ fn blocked_millimeters(run: Span, neighbors: [Span], offset: Int) -> List<Bool> 
 data Prices { cut: Int, joint_reward: Int }
 
 fn Prices.new(wall: Wall) -> Prices {
-  Prices {
-    // It's worth moving one joint by a third of a brick to save a cut, and no further.
-    cut: (wall.pitch() / 3).pow(2) + 1,
-    // Without this, a row would pay nothing for laying a stretcher in place of two headers.
-    joint_reward: (wall.pitch() / 8).pow(2),
-  }
+  // It's worth moving one joint by a third of a brick to save a cut, and no further.
+  cut = (wall.pitch() / 3).pow(2) + 1
+
+  // Without a reward, a row would lay one stretcher in place of two headers whenever their joint
+  // had to leave the guide. It's less than a cut, so that no brick is cut just to earn it.
+  Prices { cut, joint_reward: cut / 2 }
 }
 
 fn Prices.joint(self, off_ideal: Int, off_guide: Int) -> Int {
