@@ -2,50 +2,93 @@
 
 import ./bond { Guide }
 import ./gauge { Level }
+import ./interlock
 import ./plan { Part, PartKind, Row }
 import ./run { Span }
 import ./wall { Wall }
 
-// A run that has no joints list couldn't be laid, and is left as a gap.
+// A run whose `joints` is none couldn't be laid, and is left as a gap.
 data Run { span: Span, joints: List<Span>? }
 
-// All that decides how a run is laid. Most rows repeat an earlier one, so the answers are kept.
+// All that decides how a run is laid.
 data Task { span: Span, course: Int, neighbors: List<Span> }
 
+// Most rows repeat an earlier one, so the answers are kept.
 type Layer { wall: read Wall, guides: List<Guide>, answers: Map<Task, List<Span>?> = Map() }
 
 pub fn lay_rows(wall: Wall) -> List<Row> {
   levels = gauge.levels(wall)
   var layer = Layer { wall, guides: bond.guides(wall) }, laid = List<List<Run>>()
-  for index, level in levels {
-    below = joints_in(laid, index - 1)
-    laid.push(run_spans(wall, level).map(span => layer.lay(span, index, below)))
+  for row, level in levels {
+    var runs = List<Run>(), below = joints_in(laid, row - 1)
+    for span in run_spans(wall, level) {
+      var next = layer.lay(span, row, below)
+      if next.joints is none and row > 0 and layer.make_room(span, laid, runs) is some(repair) {
+        next = repair.run
+        laid[row - 1] = repair.row_below
+        below = joints_in(laid, row - 1)
+      }
+
+      runs.push(next)
+    }
+
+    laid.push(runs)
   }
 
   List.filled_by(levels.size, index => to_row(wall, levels[index], laid[index]))
 }
 
 fn Layer.lay(edit self, span: Span, row: Int, neighbors: [Span]) -> Run {
-  reach = @wall.min_offset
-  task = Task {
-    span,
-    course: row % @guides.size,
-    neighbors: neighbors.filter(
-      joint => span.start - reach < joint.end and joint.start < span.end + reach
-    ),
-  }
-
+  nearby = neighbors.filter(joint => are_near(joint, span, @wall.min_offset))
+  task = Task { span, course: row % @guides.size, neighbors: nearby }
   if @answers.get(task) is some(joints) { return Run { span, joints } }
   joints = run.lay(@wall, span, @guides[task.course], task.neighbors)
   @answers[task] = joints
   Run { span, joints }
 }
 
+data Repair { run: Run, row_below: List<Run> }
+
+// The row below was laid with no thought for this one, and may have left it nowhere for a joint. So
+// this lays the span first, and then the row below again to suit it. `beside` is what's been laid
+// of the span's own row.
+fn Layer.make_room(edit self, span: Span, laid: [List<Run>], beside: [Run]) -> Repair? {
+  row = laid.size
+  settled = joints_in(laid, row - 2) + joints_of(beside)
+  unhindered = try @lay(span, row, []).joints
+  for joints in [unhindered] + interlock.layouts(@wall, span) {
+    if @lay_again(laid[row - 1], row - 1, span, copy settled + joints) is some(row_below) {
+      return Repair { run: Run { span, joints }, row_below }
+    }
+  }
+
+  none
+}
+
+// Lays again those of a row's runs that are near `span`. Returns none if that would make a new gap.
+fn Layer.lay_again(edit self, runs: [Run], row: Int, span: Span, neighbors: [Span]) -> List<Run>? {
+  var again = copy runs
+  for edit each_run in again {
+    if each_run.joints is not none and are_near(each_run.span, span, @wall.min_offset) {
+      each_run = @lay(each_run.span, row, neighbors)
+      if each_run.joints is none { return none }
+    }
+  }
+
+  again
+}
+
+fn are_near(a: Span, b: Span, offset: Int) -> Bool {
+  a.start < b.end + offset and b.start < a.end + offset
+}
+
 // Returns a row's joints. There are none below the first row.
 fn joints_in(laid: [List<Run>], row: Int) -> List<Span> {
   runs = laid.get(row) else return []
-  runs.flat_map(each_run => each_run.joints else [])
+  joints_of(runs)
 }
+
+fn joints_of(runs: [Run]) -> List<Span> { runs.flat_map(each_run => each_run.joints else []) }
 
 // Returns the stretches of a row that no opening reaches into, from left to right.
 fn run_spans(wall: Wall, level: Level) -> List<Span> {

@@ -1,0 +1,52 @@
+import ./samples { fixed, stretcher_bond }
+import ./wall { Brick, JointLimits }
+
+fn has_gap(wall: Wall) -> Bool {
+  lay_rows(wall).any(row => row.parts.any(part => part.kind is :gap))
+}
+
+test "the row below is laid again, to make room for a narrow pier's joint" {
+  // The pier's one joint has to be near its middle, where the pattern puts one in the row below.
+  wall = stretcher_bond(2240, 150, [fixed(0, 75, 560, 75), fixed(780, 75, 1460, 75)])
+  expect not has_gap(Wall { ..wall, min_piece: 100 })
+}
+
+// Returns every way to lay one row with 1 mm joints, as the places of those joints.
+fn every_row(wall: Wall, start: Int) -> List<List<Int>> {
+  var rows = List<List<Int>>()
+  for piece in wall.min_piece..=wall.brick.length {
+    if start + piece == wall.length { rows.push([]) }
+    if start + piece < wall.length {
+      for rest in every_row(wall, start + piece + 1) { rows.push([start + piece] + rest) }
+    }
+  }
+
+  rows
+}
+
+test "a plain pier has no gap if any two rows would bond" {
+  var missed = List<(Int, Int, Int)>()
+  for length in 1..=60 {
+    for min_piece in 6..=12 {
+      for min_offset in 1..=6 {
+        wall = Wall {
+          ..stretcher_bond(length, 300),
+          brick: Brick { length: 17, width: 8, height: 65 },
+          vertical_joint: JointLimits { min: 1, ideal: 1, max: 1 },
+          min_piece,
+          min_offset,
+        }
+
+        if not has_gap(wall) { continue }
+        rows = every_row(wall, 0)
+        can_bond = rows.any(lower => rows.any(upper => {
+          lower.all(a => upper.all(b => (a - b).abs() - 1 >= min_offset))
+        }))
+
+        if can_bond { missed.push((length, min_piece, min_offset)) }
+      }
+    }
+  }
+
+  expect missed == []
+}
