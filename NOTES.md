@@ -2,7 +2,7 @@
 
 ## Open questions about the spec
 - **What if a stretch of wall can't be built within the rules,** such as a 30 mm pier between two
-  fixed openings? No rule is bent. The stretch is left as a gap in its row, and reported as a misfit.
+  fixed openings? No rule is bent. As little as possible is left as a gap, and reported as a misfit.
   An opening that merely causes extra cuts isn't a misfit, and shows in the cutting list.
 - **How is the offset between joints measured?** Edge to edge, so it's the length by which one brick
   laps another. That's stricter than center to center by one joint. An offset of 0 means no rule.

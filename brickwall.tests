@@ -53,13 +53,22 @@ test "openings that touch each other or the wall's end leave no pier" {
 test "a pier that's too narrow is left out and reported" {
   wall = stretcher_bond(930, 75, [fixed(30, 0, 685, 75)])
   expect sketches(wall) == ["30? [685] 215"]
-  expect set_out(wall).misfits == [Misfit { kind: :narrow_pier, x: 0, y: 0, width: 30, height: 75 }]
+  expect set_out(wall).misfits == [Misfit { kind: :sliver, x: 0, y: 0, width: 30, height: 75 }]
 }
 
-test "a row that can't be bonded is left out and reported" {
-  wall = Wall { ..stretcher_bond(440, 150), min_piece: 200 }
-  expect sketches(wall) == ["215 215", "440?"]
-  expect set_out(wall).misfits == [Misfit { kind: :no_bond, x: 0, y: 75, width: 440, height: 75 }]
+test "a row that can't be bonded is laid as far as it can be, and the rest is reported" {
+  wall = Wall { ..stretcher_bond(890, 150), min_piece: 200 }
+  expect sketches(wall) == ["215 215 215 215", "102? 215 215 215 103?"]
+  expect set_out(wall).misfits == [
+    Misfit { kind: :sliver, x: 0, y: 75, width: 102, height: 75 },
+    Misfit { kind: :sliver, x: 787, y: 75, width: 103, height: 75 },
+  ]
+}
+
+test "a stretch with no place for a joint is reported" {
+  wall = Wall { ..stretcher_bond(220, 150), min_piece: 100, min_offset: 102 }
+  expect sketches(wall) == ["110 100", "220?"]
+  expect set_out(wall).misfits == [Misfit { kind: :no_bond, x: 0, y: 75, width: 220, height: 75 }]
 }
 
 test "a sill, a head or a top that falls inside a row is reported" {

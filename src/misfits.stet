@@ -32,7 +32,7 @@ pub fn find(wall: Wall, rows: [Row]) -> List<Misfit> {
 
 fn gaps(wall: Wall, row: Row, level: Level) -> List<Misfit> {
   row.parts.filter(part => part.kind is :gap).map(gap => Misfit {
-    kind: if gap.length < wall.min_piece { :narrow_pier } else { :no_bond },
+    kind: if gap.length < wall.min_piece { :sliver } else { :no_bond },
     x: gap.x,
     y: level.bottom,
     width: gap.length,

@@ -14,9 +14,9 @@ pub data Row {
 }
 
 pub type MisfitKind =
-  // One row of a pier that's narrower than the minimum piece.
-  | narrow_pier
-  // A stretch of one row for which no pieces and joints were found that keep the rules.
+  // A gap in one row that's shorter than the minimum piece, as in a very narrow pier.
+  | sliver
+  // A gap in one row that's longer than a brick, where no place was found for a joint.
   | no_bond
   // The strip between a sill and the last whole row under it.
   | sill

@@ -7,14 +7,13 @@ import ./plan { Part, PartKind, Row }
 import ./run { Span }
 import ./wall { Wall }
 
-// A run whose `joints` is none couldn't be laid, and is left as a gap.
-data Run { span: Span, joints: List<Span>? }
+data Run { span: Span, joints: List<Span> }
 
 // All that decides how a run is laid.
 data Task { span: Span, course: Int, neighbors: List<Span> }
 
 // Most rows repeat an earlier one, so the answers are kept.
-type Layer { wall: read Wall, guides: List<Guide>, answers: Map<Task, List<Span>?> = Map() }
+type Layer { wall: read Wall, guides: List<Guide>, answers: Map<Task, List<Span>> = Map() }
 
 pub fn lay_rows(wall: Wall) -> List<Row> {
   levels = gauge.levels(wall)
@@ -23,7 +22,7 @@ pub fn lay_rows(wall: Wall) -> List<Row> {
     var runs = List<Run>(), below = joints_in(laid, row - 1)
     for span in run_spans(wall, level) {
       var next = layer.lay(span, row, below)
-      if next.joints is none and row > 0 and layer.make_room(span, laid, runs) is some(repair) {
+      if next.gaps(wall) > 0 and row > 0 and layer.make_room(span, laid, runs) is some(repair) {
         next = repair.run
         laid[row - 1] = repair.row_below
         below = joints_in(laid, row - 1)
@@ -55,8 +54,9 @@ data Repair { run: Run, row_below: List<Run> }
 fn Layer.make_room(edit self, span: Span, laid: [List<Run>], beside: [Run]) -> Repair? {
   row = laid.size
   settled = joints_in(laid, row - 2) + joints_of(beside)
-  unhindered = try @lay(span, row, []).joints
-  for joints in [unhindered] + interlock.layouts(@wall, span) {
+  unhindered = @lay(span, row, [])
+  if unhindered.gaps(@wall) > 0 { return none }
+  for joints in [unhindered.joints] + interlock.layouts(@wall, span) {
     if @lay_again(laid[row - 1], row - 1, span, copy settled + joints) is some(row_below) {
       return Repair { run: Run { span, joints }, row_below }
     }
@@ -65,17 +65,27 @@ fn Layer.make_room(edit self, span: Span, laid: [List<Run>], beside: [Run]) -> R
   none
 }
 
-// Lays again those of a row's runs that are near `span`. Returns none if that would make a new gap.
+// Lays again those of a row's runs that are near `span`. Returns none if that would add a gap.
 fn Layer.lay_again(edit self, runs: [Run], row: Int, span: Span, neighbors: [Span]) -> List<Run>? {
   var again = copy runs
   for edit each_run in again {
-    if each_run.joints is not none and are_near(each_run.span, span, @wall.min_offset) {
-      each_run = @lay(each_run.span, row, neighbors)
-      if each_run.joints is none { return none }
-    }
+    if not are_near(each_run.span, span, @wall.min_offset) { continue }
+    gaps_before = each_run.gaps(@wall)
+    each_run = @lay(each_run.span, row, neighbors)
+    if each_run.gaps(@wall) > gaps_before { return none }
   }
 
   again
+}
+
+fn Run.gaps(self, wall: Wall) -> Int {
+  var gaps = 0, start = @span.start
+  for joint in @joints {
+    if run.is_gap(wall, joint.start - start) { gaps += 1 }
+    start = joint.end
+  }
+
+  gaps + if run.is_gap(wall, @span.end - start) { 1 } else { 0 }
 }
 
 fn are_near(a: Span, b: Span, offset: Int) -> Bool {
@@ -88,7 +98,7 @@ fn joints_in(laid: [List<Run>], row: Int) -> List<Span> {
   joints_of(runs)
 }
 
-fn joints_of(runs: [Run]) -> List<Span> { runs.flat_map(each_run => each_run.joints else []) }
+fn joints_of(runs: [Run]) -> List<Span> { runs.flat_map(each_run => each_run.joints) }
 
 // Returns the stretches of a row that no opening reaches into, from left to right.
 fn run_spans(wall: Wall, level: Level) -> List<Span> {
@@ -113,16 +123,12 @@ fn to_row(wall: Wall, level: Level, runs: [Run]) -> Row {
 
   for each_run in runs {
     extend(edit row, each_run.span.start, _ => :opening)
-    if each_run.joints is some(joints) {
-      for joint in joints {
-        extend(edit row, joint.start, length => piece_kind(wall, has_headers, length))
-        extend(edit row, joint.end, _ => :joint)
-      }
-
-      extend(edit row, each_run.span.end, length => piece_kind(wall, has_headers, length))
-    } else {
-      extend(edit row, each_run.span.end, _ => :gap)
+    for joint in each_run.joints {
+      extend(edit row, joint.start, length => piece_kind(wall, has_headers, length))
+      extend(edit row, joint.end, _ => :joint)
     }
+
+    extend(edit row, each_run.span.end, length => piece_kind(wall, has_headers, length))
   }
 
   extend(edit row, wall.length, _ => :opening)
@@ -138,6 +144,7 @@ fn extend(edit row: Row, end: Int, kind: fn(Int) -> PartKind) {
 }
 
 fn piece_kind(wall: Wall, has_headers: Bool, length: Int) -> PartKind {
+  if run.is_gap(wall, length) { return :gap }
   if length == wall.brick.length { return :stretcher }
   if not has_headers or length > wall.brick.width { return :cut_stretcher }
   if length == wall.brick.width { :header } else { :cut_header }

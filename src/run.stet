@@ -1,15 +1,19 @@
 // Lays a run: the part of one row between two edges, which starts and ends with a brick.
 //
-// This is a shortest path over the run's millimeters, so it finds a way whenever there is one.
+// This is a shortest path over the run's millimeters, so it leaves no gap that it could avoid.
 
 import ./wall { Wall }
 
 pub data Span { start: Int, end: Int }
 
-// Returns the run's joints in order, or none if it can't be laid within the rules. They keep the
-// offset from `neighbors`, and otherwise balance few cuts against staying near `guide`, which is
-// where the pattern would start each brick.
-pub fn lay(wall: Wall, run: Span, guide: [Int], neighbors: [Span]) -> List<Span>? {
+// Where no brick fits between two joints, because it would be a sliver or would have to be longer
+// than a brick, there's a gap.
+pub fn is_gap(wall: Wall, length: Int) -> Bool { not wall.min_piece <= length <= wall.brick.length }
+
+// Returns the run's joints in order, which keep the offset from `neighbors`. They leave as little
+// as possible in gaps, and then balance few cuts against staying near `guide`, which is where the
+// pattern would start each brick.
+pub fn lay(wall: Wall, run: Span, guide: [Int], neighbors: [Span]) -> List<Span> {
   length = run.end - run.start
   prices = Prices.new(wall)
   whole_faces = wall.whole_faces()
@@ -17,16 +21,30 @@ pub fn lay(wall: Wall, run: Span, guide: [Int], neighbors: [Span]) -> List<Span>
 
   // The best ways for a piece to start, and for one to end, at each distance into the run.
   var starts = List.filled(length + 1, no_way), ends = List.filled(length + 1, no_way)
-  starts[0] = Way { cost: 0, from: 0 }
+  starts[0] = Way { missing: 0, cost: 0, from: 0 }
 
-  // Where a piece that ends here could start, cheapest first.
-  var in_reach = Deque<Int>()
-  var clear = 0, nearest = guide.partition_point(start => start < run.start)
-  nearest = max(0, nearest - 1)
+  var cut_starts = Window { nearest: wall.min_piece, furthest: wall.brick.length }
+  var sliver_starts = Window { nearest: 1, furthest: wall.min_piece - 1 }
+  var long_gap = no_way, clear = 0
+  var nearest = max(0, guide.partition_point(start => start < run.start) - 1)
   for at in 1..=length {
-    if at >= wall.min_piece { admit(edit in_reach, starts, at - wall.min_piece) }
-    if in_reach.first() is some(from) and at - from > wall.brick.length { _ = in_reach.pop_front() }
-    if in_reach.first() is some(from) { ends[at].consider(starts[from], from, prices.cut) }
+    // A gap counts for its length. A sliver counts for a whole brick's, so that the rest of the row
+    // isn't distorted just to shrink it.
+    if at > wall.brick.length {
+      from = at - wall.brick.length - 1
+      long_gap.consider(starts[from], from, 0, missing: wall.brick.length)
+      long_gap.missing += 1
+      ends[at] = long_gap
+    }
+
+    if sliver_starts.best_for(at, starts) is some(from) {
+      ends[at].consider(starts[from], from, 0, missing: wall.brick.length)
+    }
+
+    if cut_starts.best_for(at, starts) is some(from) {
+      ends[at].consider(starts[from], from, prices.cut)
+    }
+
     for face in whole_faces {
       if at >= face { ends[at].consider(starts[at - face], at - face, 0) }
     }
@@ -40,7 +58,6 @@ pub fn lay(wall: Wall, run: Span, guide: [Int], neighbors: [Span]) -> List<Span>
     }
   }
 
-  if not ends[length].exists() { return none }
   var joints = List<Span>(), piece_start = ends[length].from
   while piece_start > 0 {
     joint_start = starts[piece_start].from
@@ -51,24 +68,41 @@ pub fn lay(wall: Wall, run: Span, guide: [Int], neighbors: [Span]) -> List<Span>
   joints.reversed()
 }
 
-// The cheapest way to reach a place, and where its last piece or joint began.
-data Way { cost: Int, from: Int }
+// The best way to reach a place, and where its last piece or joint began. `missing` grows with the
+// number and the length of its gaps, and counts before any cost.
+data Way { missing: Int, cost: Int, from: Int }
 
-const no_way = Way { cost: Int.max_value(), from: 0 }
+const no_way = Way { missing: Int.max_value(), cost: 0, from: 0 }
 
-fn Way.exists(self) -> Bool { @cost != no_way.cost }
+fn Way.exists(self) -> Bool { @missing != no_way.missing }
 
-fn Way.consider(edit self, before: Way, from: Int, price: Int) {
-  if before.exists() and before.cost + price < @cost {
-    self = Way { cost: before.cost + price, from }
-  }
+fn Way.beats(self, other: Way) -> Bool {
+  @missing < other.missing or (@missing == other.missing and @cost < other.cost)
 }
 
-// Adds a start to the queue, and drops the earlier ones that can never be cheaper than it.
-fn admit(edit queue: Deque<Int>, starts: [Way], at: Int) {
-  if not starts[at].exists() { return }
-  while queue.last() is some(last) and starts[last].cost > starts[at].cost { _ = queue.pop_back() }
-  queue.push_back(at)
+fn Way.consider(edit self, before: Way, from: Int, price: Int, missing: Int = 0) {
+  if not before.exists() { return }
+  way = Way { missing: before.missing + missing, cost: before.cost + price, from }
+  if way.beats(self) { self = way }
+}
+
+// The places within a range of distances behind a moving point. Its queue has the best one first,
+// and leaves out any that a later one beats.
+type Window { nearest: Int, furthest: Int, queue: Deque<Int> = Deque() }
+
+// Moves the point on by one, to `at`, and returns the best start in range of it.
+fn Window.best_for(edit self, at: Int, starts: [Way]) -> Int? {
+  newest = at - @nearest
+  if newest >= 0 and starts[newest].exists() {
+    while @queue.last() is some(last) and starts[newest].beats(starts[last]) {
+      _ = @queue.pop_back()
+    }
+
+    @queue.push_back(newest)
+  }
+
+  if @queue.first() is some(oldest) and at - oldest > @furthest { _ = @queue.pop_front() }
+  @queue.first()
 }
 
 // Returns whether each millimeter of the run is too near a neighboring row's joint to be mortar.

@@ -9,9 +9,9 @@ fn pieces(run: Span, joints: [Span]) -> List<Int> {
   List.filled_by(starts.size, index => ends[index] - starts[index])
 }
 
-fn lay_course(wall: Wall, course: Int, neighbors: [Span] = []) -> List<Int>? {
+fn lay_course(wall: Wall, course: Int, neighbors: [Span] = []) -> List<Int> {
   run = Span { start: 0, end: wall.length }
-  pieces(run, try lay(wall, run, bond.guides(wall)[course], neighbors))
+  pieces(run, lay(wall, run, bond.guides(wall)[course], neighbors))
 }
 
 test "a run follows the pattern where that fits" {
@@ -29,9 +29,9 @@ test "a sliver is avoided by tightening the joints, or else by a second cut" {
   expect lay_course(stretcher_bond(700, 75), 0) == [215, 215, 175, 65]
 }
 
-test "a run shorter than the minimum can't be laid" {
-  expect lay_course(stretcher_bond(64, 75), 0) is none
-  expect lay_course(stretcher_bond(65, 75), 0) == [65]
+test "a run shorter than the minimum is a gap" {
+  wall = stretcher_bond(64, 75)
+  expect lay_course(wall, 0) == [64] and is_gap(wall, 64) and not is_gap(wall, 65)
 }
 
 test "a joint moves away from one in the row below, still with just one cut" {
@@ -81,10 +81,10 @@ test "a run is laid by the rules whenever it can be" (
 
   run = Span { start, end: wall.length }
   neighbors = below.first_items(4).map(at => Span { start: at, end: at + 1 })
-  laid = lay(wall, run, bond.guides(wall)[0], neighbors)
-  expect (laid is not none) == can_lay(wall, run.start, run.end, neighbors)
-  joints = laid else return
-  expect pieces(run, joints).all(piece => wall.min_piece <= piece <= 10)
+  joints = lay(wall, run, bond.guides(wall)[0], neighbors)
+  is_complete = pieces(run, joints).all(piece => wall.min_piece <= piece <= 10)
+  expect is_complete == can_lay(wall, run.start, run.end, neighbors)
+  expect pieces(run, joints).all(piece => piece > 0)
   expect joints.all(joint => 1 <= joint.end - joint.start <= 1 + play)
   expect joints.all(joint => is_clear(joint, neighbors, min_offset))
 }

@@ -35,8 +35,8 @@ static const brickwall_Wall garage = {
 
 static void print_plan(const brickwall_Plan *plan) {
   static const char *const misfit_names[] = {
-    [brickwall_MisfitKind_narrow_pier] = "a pier is too narrow",
-    [brickwall_MisfitKind_no_bond] = "a row can't be bonded",
+    [brickwall_MisfitKind_sliver] = "only a sliver would fit",
+    [brickwall_MisfitKind_no_bond] = "there's no place for a joint",
     [brickwall_MisfitKind_sill] = "a sill is between rows",
     [brickwall_MisfitKind_head] = "a head is between rows",
     [brickwall_MisfitKind_top] = "the top is between rows",
