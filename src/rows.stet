@@ -22,9 +22,9 @@ pub fn lay_rows(wall: Wall) -> List<Row> {
     var runs = List<Run>(), below = joints_in(laid, row - 1)
     for span in run_spans(wall, level) {
       var next = layer.lay(span, row, below)
-      if next.gaps(wall) > 0 and row > 0 and layer.make_room(span, laid, runs) is some(repair) {
+      if next.missing(wall) > 0 and layer.make_room(span, laid, runs) is some(repair) {
         next = repair.run
-        laid[row - 1] = repair.row_below
+        for depth, again in repair.rows_below { laid[row - 1 - depth] = again }
         below = joints_in(laid, row - 1)
       }
 
@@ -46,46 +46,75 @@ fn Layer.lay(edit self, span: Span, row: Int, neighbors: [Span]) -> Run {
   Run { span, joints }
 }
 
-data Repair { run: Run, row_below: List<Run> }
+// A run without gaps, and the rows that were laid again to suit it, from the nearest down.
+data Repair { run: Run, rows_below: List<List<Run>> }
 
-// The row below was laid with no thought for this one, and may have left it nowhere for a joint. So
-// this lays the span first, and then the row below again to suit it. `beside` is what's been laid
-// of the span's own row.
+// The rows below were laid with no thought for this one, and may have left it nowhere for a joint.
+// So this lays the span first, and then those rows again. It prefers the repair that changes the
+// fewest. `beside` is what's been laid of the span's own row.
 fn Layer.make_room(edit self, span: Span, laid: [List<Run>], beside: [Run]) -> Repair? {
-  row = laid.size
-  settled = joints_in(laid, row - 2) + joints_of(beside)
-  unhindered = @lay(span, row, [])
-  if unhindered.gaps(@wall) > 0 { return none }
+  unhindered = @lay(span, laid.size, [])
+  if unhindered.missing(@wall) > 0 { return none }
+  var repairs = List<Repair>()
   for joints in [unhindered.joints] + interlock.layouts(@wall, span) {
-    if @lay_again(laid[row - 1], row - 1, span, copy settled + joints) is some(row_below) {
-      return Repair { run: Run { span, joints }, row_below }
-    }
+    rows_below = @lay_downward(laid, span, joints_of(beside) + joints) else continue
+    repairs.push(Repair { run: Run { span, joints }, rows_below })
+    if rows_below.size == 1 { break }
   }
 
-  none
+  repairs.min_by(repair => repair.rows_below.size)
 }
 
-// Lays again those of a row's runs that are near `span`. Returns none if that would add a gap.
+// Lays the top rows again, each to suit the one above it, until one also suits the row below it.
+// `top_joints` are those of the row over them all, which has changed within `top_span`.
+fn Layer.lay_downward(
+  edit self,
+  laid: [List<Run>],
+  top_span: Span,
+  top_joints: [Span],
+) -> List<List<Run>>? {
+  var rows = List<List<Run>>(), changed = top_span, above = copy top_joints
+  for row in reverse 0..laid.size {
+    if @lay_again(laid[row], row, changed, joints_in(laid, row - 1) + copy above) is some(runs) {
+      return rows + [runs]
+    }
+
+    runs = try @lay_again(laid[row], row, changed, above)
+    for index, each_run in runs {
+      if each_run == laid[row][index] { continue }
+      changed = Span {
+        start: min(changed.start, each_run.span.start),
+        end: max(changed.end, each_run.span.end),
+      }
+    }
+
+    above = joints_of(runs)
+    rows.push(runs)
+  }
+
+  rows
+}
+
+// Lays again those of a row's runs that are near `span`. Returns none if that would leave more in
+// gaps.
 fn Layer.lay_again(edit self, runs: [Run], row: Int, span: Span, neighbors: [Span]) -> List<Run>? {
   var again = copy runs
   for edit each_run in again {
     if not are_near(each_run.span, span, @wall.min_offset) { continue }
-    gaps_before = each_run.gaps(@wall)
+    missing_before = each_run.missing(@wall)
     each_run = @lay(each_run.span, row, neighbors)
-    if each_run.gaps(@wall) > gaps_before { return none }
+    if each_run.missing(@wall) > missing_before { return none }
   }
 
   again
 }
 
-fn Run.gaps(self, wall: Wall) -> Int {
-  var gaps = 0, start = @span.start
-  for joint in @joints {
-    if run.is_gap(wall, joint.start - start) { gaps += 1 }
-    start = joint.end
-  }
-
-  gaps + if run.is_gap(wall, @span.end - start) { 1 } else { 0 }
+// Measures the run's gaps as `run.lay` does, with a sliver counting for a whole brick.
+fn Run.missing(self, wall: Wall) -> Int {
+  starts = [@span.start] + @joints.map(joint => joint.end)
+  ends = @joints.map(joint => joint.start) + [@span.end]
+  lengths = List.filled_by(starts.size, index => ends[index] - starts[index])
+  lengths.sum(length => if run.is_gap(wall, length) { max(length, wall.brick.length) } else { 0 })
 }
 
 fn are_near(a: Span, b: Span, offset: Int) -> Bool {

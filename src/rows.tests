@@ -11,6 +11,15 @@ test "the row below is laid again, to make room for a narrow pier's joint" {
   expect not has_gap(Wall { ..wall, min_piece: 100 })
 }
 
+test "a repair reaches down through several rows if it has to" {
+  openings = [fixed(843, 0, 1293, 2100), fixed(3031, 900, 1210, 1200), fixed(4623, 675, 497, 1425)]
+  expect not has_gap(Wall {
+    ..stretcher_bond(6291, 2400, openings),
+    min_piece: 100,
+    min_offset: 56,
+  })
+}
+
 // Returns every way to lay one row with 1 mm joints, as the places of those joints.
 fn every_row(wall: Wall, start: Int) -> List<List<Int>> {
   var rows = List<List<Int>>()
