@@ -1,5 +1,5 @@
 import ./src/plan { Misfit, Row }
-import ./src/samples { english_bond, fixed, flemish_bond, stretcher_bond }
+import ./src/samples { Toy, english_bond, fixed, flemish_bond, stretcher_bond }
 
 // Shows a row's pieces by their lengths, its openings in brackets and its gaps with a question
 // mark.
@@ -82,4 +82,50 @@ test "a sill, a head or a top that falls inside a row is reported" {
 test "a wall that makes no sense is refused, with a reason" {
   expect set_out(stretcher_bond(900, 900, [fixed(800, 0, 200, 200)])) fails :bad_opening(0)
   expect describe(:bad_opening(0)) == "opening 1 is empty, or isn't inside the wall"
+}
+
+fn paint(edit coats: List<List<Int>>, x: Int, y: Int, width: Int, height: Int) {
+  for up in y..y + height {
+    for across in x..x + width { coats[up][across] += 1 }
+  }
+}
+
+test "every square millimeter is built once, or else is an opening or a misfit" (toy: Toy) {
+  wall = toy.wall()
+  made = set_out(wall)
+  var built = List.filled(wall.height, List.filled(wall.length, 0)), unbuilt = copy built
+  for row in made.rows {
+    for part in row.parts {
+      if part.kind is :opening | :gap { continue }
+      paint(edit built, part.x, row.y, part.length, row.bed_joint + wall.brick.height)
+    }
+  }
+
+  for hole in wall.openings { paint(edit unbuilt, hole.x, hole.y, hole.width, hole.height) }
+  for misfit in made.misfits {
+    paint(edit unbuilt, misfit.x, misfit.y, misfit.width, misfit.height)
+  }
+
+  for y in 0..wall.height {
+    for x in 0..wall.length {
+      expect built[y][x] == if unbuilt[y][x] == 0 { 1 } else { 0 }
+    }
+  }
+}
+
+type Pier = Int where 65 <= it <= 1200
+type Width = Int where 400 <= it <= 1500
+
+test "with ordinary rules, a door and a window fit wherever they stand" (
+  left: Pier,
+  door: Width,
+  middle: Pier,
+  window: Width,
+  right: Pier,
+) {
+  openings = [fixed(left, 0, door, 450), fixed(left + door + middle, 225, window, 225)]
+  length = left + door + middle + window + right
+  for wall in [stretcher_bond(length, 600, openings), flemish_bond(length, 600, openings)] {
+    expect set_out(wall).misfits == []
+  }
 }

@@ -37,3 +37,54 @@ pub fn flemish_bond(length: Int, height: Int, openings: [Opening] = []) -> Wall 
 pub fn fixed(x: Int, y: Int, width: Int, height: Int) -> Opening {
   Opening { x, y, width, height, is_fixed: true }
 }
+
+pub type Digit = Int where 0 <= it <= 9
+pub type Place = Int where 0 <= it <= 59
+
+pub data Hole { x: Place, y: Digit, width: Place, height: Digit, is_fixed: Bool }
+
+// What a test generates to get a toy wall, which is small enough to check by the square millimeter.
+pub data Toy {
+  length: Place,
+  height: Place,
+  holes: List<Hole>,
+  bond: Digit,
+  play: Digit,
+  min_piece: Digit,
+  min_offset: Digit,
+  saw_kerf: Digit,
+}
+
+// Returns a wall that makes sense, whatever was generated. Its bricks are 22 by 10 by 3.
+pub fn Toy.wall(self) -> Wall {
+  (length, height) = (1 + 3 * @length + @play, 1 + @height / 2)
+  var openings = List<Opening>()
+  for hole in @holes {
+    (x, y) = (3 * hole.x % length, hole.y * 2 % height)
+    opening = Opening {
+      x,
+      y,
+      width: min(1 + hole.width, length - x),
+      height: min(1 + 2 * hole.height, height - y),
+      is_fixed: hole.is_fixed,
+    }
+
+    if not openings.any(other => other.overlaps(opening)) { openings.push(opening) }
+  }
+
+  (sample, lap, shortest_face) = match @bond % 3 {
+    0 => (stretcher_bond(length, height, openings), 10, 22)
+    1 => (english_bond(length, height, openings), 4, 10)
+    else => (flemish_bond(length, height, openings), 4, 10)
+  }
+
+  Wall {
+    ..sample,
+    brick: Brick { length: 22, width: 10, height: 3 },
+    vertical_joint: JointLimits { min: 2 - @play % 2, ideal: 2, max: 2 + @play % 3 },
+    bed_joint: JointLimits { min: 1, ideal: 1 + @play / 7, max: 1 + @play / 4 },
+    min_piece: min(1 + 2 * @min_piece, shortest_face),
+    min_offset: min(@min_offset, lap),
+    saw_kerf: @saw_kerf,
+  }
+}

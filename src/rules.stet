@@ -1,0 +1,171 @@
+// The rules that every plan keeps, and a check that's proved to pass exactly the rows that keep
+// them. It shares no code with the search that lays the rows.
+
+import ./plan { Part, Row }
+import ./wall { Opening, Wall }
+
+pub spec fn keeps_rules(wall: Wall, rows: [Row]) -> Bool {
+  (every row in rows { row_keeps_rules(wall, row) })
+    and (every i in 0..rows.size {
+      rows[i].y == if i == 0 { 0 } else { top_of(wall, rows[i - 1]) }
+    })
+    and (every i in 1..rows.size { keeps_offset(wall, rows[i - 1].parts, rows[i].parts) })
+}
+
+spec fn row_keeps_rules(wall: Wall, row: Row) -> Bool {
+  adds_up(row.parts, wall.length)
+    and wall.bed_joint.min <= row.bed_joint <= wall.bed_joint.max
+    and top_of(wall, row) <= wall.height
+    and (every part in row.parts { has_right_size(wall, part) })
+    and (every i in 1..row.parts.size {
+      not (is_brick(row.parts[i - 1]) and is_brick(row.parts[i]))
+    })
+    and every opening in wall.openings { leaves_clear(wall, row, opening) }
+}
+
+spec fn top_of(wall: Wall, row: Row) -> Int { row.y + row.bed_joint + wall.brick.height }
+
+spec fn is_brick(part: Part) -> Bool { part.kind is not :joint | :opening | :gap }
+
+// Each part starts where those before it add up to, and together they make the length.
+spec fn adds_up(parts: [Part], length: Int) -> Bool {
+  parts.sum(part => part.length) == length and every i in 0..parts.size {
+    parts[i].length > 0 and parts[i].x == parts[..i].sum(part => part.length)
+  }
+}
+
+spec fn has_right_size(wall: Wall, part: Part) -> Bool {
+  (not is_brick(part) or part.length >= wall.min_piece) and match part.kind {
+    :stretcher => part.length == wall.brick.length
+    :header => part.length == wall.brick.width
+    :cut_stretcher => part.length < wall.brick.length
+    :cut_header => part.length < wall.brick.width
+    :joint => wall.vertical_joint.min <= part.length <= wall.vertical_joint.max
+    :opening | :gap => true
+  }
+}
+
+spec fn leaves_clear(wall: Wall, row: Row, opening: Opening) -> Bool {
+  top_of(wall, row) <= opening.y or opening.y + opening.height <= row.y or every part in row.parts {
+    part.kind is :opening
+      or part.x + part.length <= opening.x
+      or opening.x + opening.width <= part.x
+  }
+}
+
+spec fn keeps_offset(wall: Wall, lower: [Part], upper: [Part]) -> Bool {
+  wall.min_offset == 0 or every above in upper { is_offset(above, lower, wall.min_offset) }
+}
+
+spec fn is_offset(above: Part, lower: [Part], offset: Int) -> Bool {
+  above.kind is not :joint or every below in lower {
+    below.kind is not :joint
+      or above.x - (below.x + below.length) >= offset
+      or below.x - (above.x + above.length) >= offset
+  }
+}
+
+spec fn is_in_order(parts: [Part]) -> Bool {
+  (every part in parts { part.length > 0 }) and every j in 0..parts.size {
+    every i in 0..j { parts[i].x + parts[i].length <= parts[j].x }
+  }
+}
+
+pub fn check(wall: Wall, rows: [Row]) -> Bool {
+  claim result == keeps_rules(wall, rows)
+
+  var y = 0
+  for i, row in rows {
+    invariant keeps_rules(wall, rows[..i])
+    invariant y == if i == 0 { 0 } else { top_of(wall, rows[i - 1]) }
+    invariant i == 0 or is_in_order(rows[i - 1].parts)
+
+    if row.y != y or not check_sum(row.parts, wall.length) or not check_row(wall, row) {
+      return false
+    }
+
+    if i > 0 and not check_offset(wall, rows[i - 1].parts, row.parts) { return false }
+    y += row.bed_joint + wall.brick.height
+  }
+
+  true
+}
+
+fn check_sum(parts: [Part], length: Int) -> Bool {
+  claim result == adds_up(parts, length)
+  claim if result { is_in_order(parts) }
+
+  var x = 0
+  for i, part in parts {
+    invariant adds_up(parts[..i], x) and is_in_order(parts[..i])
+    invariant every done in parts[..i] { done.x + done.length <= x }
+
+    if part.x != x or part.length <= 0 { return false }
+    x += part.length
+  }
+
+  x == length
+}
+
+fn check_row(wall: Wall, row: Row) -> Bool {
+  claim if adds_up(row.parts, wall.length) { result == row_keeps_rules(wall, row) }
+
+  top = row.y + row.bed_joint + wall.brick.height
+  wall.bed_joint.min <= row.bed_joint <= wall.bed_joint.max
+    and top <= wall.height
+    and row.parts.all(part => check_size(wall, part))
+    and (every i in 1..row.parts.size {
+      not (row.parts[i - 1].is_piece() and row.parts[i].is_piece())
+    })
+    and wall.openings.all(opening => {
+      top <= opening.y or opening.head() <= row.y or check_clear(row.parts, opening)
+    })
+}
+
+fn check_size(wall: Wall, part: Part) -> Bool {
+  claim result == has_right_size(wall, part)
+
+  match part.kind {
+    :stretcher => wall.min_piece <= part.length and part.length == wall.brick.length
+    :header => wall.min_piece <= part.length and part.length == wall.brick.width
+    :cut_stretcher => wall.min_piece <= part.length < wall.brick.length
+    :cut_header => wall.min_piece <= part.length < wall.brick.width
+    :joint => wall.vertical_joint.min <= part.length <= wall.vertical_joint.max
+    :opening | :gap => true
+  }
+}
+
+fn check_clear(parts: [Part], opening: Opening) -> Bool {
+  parts.all(part => part.kind is :opening or part.end() <= opening.x or opening.right() <= part.x)
+}
+
+// Walks along both rows together, so that a long wall takes no more than a pass over each.
+fn check_offset(wall: Wall, lower: [Part], upper: [Part]) -> Bool {
+  proved require is_in_order(lower) and is_in_order(upper)
+  claim result == keeps_offset(wall, lower, upper)
+
+  offset = wall.min_offset
+  if offset == 0 { return true }
+  var next = 0
+  for i, above in upper {
+    invariant 0 <= next <= lower.size
+    invariant every done in upper[..i] { is_offset(done, lower, offset) }
+    invariant i == upper.size or is_behind(lower[..next], upper[i].x - offset)
+
+    if above.kind is not :joint { continue }
+    while next < lower.size
+        and (lower[next].kind is not :joint or lower[next].end() <= above.x - offset) {
+      invariant 0 <= next <= lower.size and is_behind(lower[..next], above.x - offset)
+
+      next += 1
+    }
+
+    if next < lower.size and lower[next].x < above.end() + offset { return false }
+  }
+
+  true
+}
+
+spec fn is_behind(parts: [Part], x: Int) -> Bool {
+  every part in parts { part.kind is not :joint or part.x + part.length <= x }
+}
