@@ -1,5 +1,7 @@
 // What the caller gets back.
 
+import ./wall { Face }
+
 // A cut header is narrowed along its length, like a queen closer. A gap is a misfit.
 pub type PartKind = stretcher | header | cut_stretcher | cut_header | joint | opening | gap
 
@@ -28,10 +30,30 @@ pub type MisfitKind =
 // A rectangle of wall that's left unbuilt, and isn't in the quantities.
 pub data Misfit { kind: MisfitKind, x: Int, y: Int, width: Int, height: Int }
 
+// One line of the cutting list: `count` pieces that each show `length` of a face.
+pub data Cut { face: Face, length: Int, count: Int }
+
+// These allow nothing for breakage or spilled mortar.
+pub data Quantities {
+  // The sum of the next two.
+  bricks: Int,
+  whole_bricks: Int,
+  // One brick gives two of the cut pieces where they fit.
+  bricks_to_cut: Int,
+  cut_pieces: Int,
+  mortar_cubic_mm: Int,
+  // The same, rounded up.
+  mortar_liters: Int,
+  // A brick's length if the pattern has headers, and otherwise its width.
+  wall_thickness: Int,
+}
+
 pub data Plan {
   // From the bottom up.
   rows: List<Row>,
   misfits: List<Misfit>,
+  cuts: List<Cut>,
+  quantities: Quantities,
 }
 
 pub fn Part.end(self) -> Int { @x + @length }

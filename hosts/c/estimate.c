@@ -48,6 +48,16 @@ static void print_plan(const brickwall_Plan *plan) {
     printf("  %s: %" PRId64 " x %" PRId64 " mm at (%" PRId64 ", %" PRId64 ")\n",
            misfit_names[misfit->kind], misfit->width, misfit->height, misfit->x, misfit->y);
   }
+
+  for (size_t i = 0; i < plan->cuts.size; i++) {
+    const brickwall_Cut *cut = &plan->cuts.data[i];
+    printf("  cut %3" PRId64 " %s to %" PRId64 " mm\n", cut->count,
+           cut->face == brickwall_Face_header ? "headers" : "stretchers", cut->length);
+  }
+
+  const brickwall_Quantities *total = &plan->quantities;
+  printf("  %" PRId64 " bricks, of which %" PRId64 " are cut into %" PRId64 " pieces, and %" PRId64 " liters of mortar\n",
+         total->bricks, total->bricks_to_cut, total->cut_pieces, total->mortar_liters);
 }
 
 static void draw_box(FILE *svg, const char *color, int64_t x, int64_t y, int64_t width, int64_t height) {
