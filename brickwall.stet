@@ -1,9 +1,10 @@
 // Sets out a brick wall around its doors and windows. All lengths are whole millimeters.
 
-import ./src/plan { Plan }
+import ./src/plan { Plan, Suggestion }
 import ./src/problem { Problem }
 import ./src/rules
 import ./src/setting_out
+import ./src/shifts
 import ./src/wall { Wall }
 
 // Sets out every row, with each opening just where it's drawn.
@@ -12,8 +13,34 @@ export fn set_out(wall: Wall) -> Plan fails Problem {
 
   problem.check(wall)
   made = setting_out.make_plan(wall)
-  if not rules.check(wall, made.rows) { panic("the rows that were laid break a rule") }
+  insist_on_rules(wall, made)
   made
+}
+
+// Looks for moves of the openings that aren't fixed, by up to `max_shift` along and up or down,
+// that remove misfits or save cuts. If it finds none, it returns the wall as drawn.
+export fn suggest_shifts(wall: Wall, max_shift: Int) -> Suggestion fails Problem {
+  claim if succeeds { shifts.moves_are_allowed(wall.openings, result, max_shift) }
+  claim if set_out(wall) returns as_drawn {
+    if succeeds { shifts.is_worthwhile(result, as_drawn) }
+  }
+
+  claim if succeeds {
+    rules.keeps_rules(Wall { ..wall, openings: result.openings }, result.plan.rows)
+  }
+
+  problem.check(wall)
+  if max_shift < 0 { fail :bad_max_shift }
+  suggestion = shifts.suggest(wall, max_shift)
+  insist_on_rules(Wall { ..wall, openings: suggestion.openings }, suggestion.plan)
+  suggestion
+}
+
+// Only a bug in the search can fail this, and a wrong plan mustn't reach a quote.
+fn insist_on_rules(wall: Wall, made: Plan) {
+  claim rules.keeps_rules(wall, made.rows)
+
+  if not rules.check(wall, made.rows) { panic("the rows that were laid break a rule") }
 }
 
 // Returns a sentence for the user, which counts openings and courses from 1.

@@ -81,6 +81,8 @@ test "a sill, a head or a top that falls inside a row is reported" {
 
 test "a wall that makes no sense is refused, with a reason" {
   expect set_out(stretcher_bond(900, 900, [fixed(800, 0, 200, 200)])) fails :bad_opening(0)
+  expect suggest_shifts(stretcher_bond(0, 900), 10) fails :bad_wall_size
+  expect suggest_shifts(stretcher_bond(900, 900), -1) fails :bad_max_shift
   expect describe(:bad_opening(0)) == "opening 1 is empty, or isn't inside the wall"
 }
 

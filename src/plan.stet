@@ -1,6 +1,6 @@
 // What the caller gets back.
 
-import ./wall { Face }
+import ./wall { Face, Opening }
 
 // A cut header is narrowed along its length, like a queen closer. A gap is a misfit.
 pub type PartKind = stretcher | header | cut_stretcher | cut_header | joint | opening | gap
@@ -54,6 +54,19 @@ pub data Plan {
   misfits: List<Misfit>,
   cuts: List<Cut>,
   quantities: Quantities,
+}
+
+// A move to the right and upward. Either may be negative.
+pub data Shift { dx: Int, dy: Int }
+
+// The shifts are meant to be made together.
+pub data Suggestion {
+  // One for each opening, in the same order. It's all zero for one that stays.
+  shifts: List<Shift>,
+  // The openings after their shifts.
+  openings: List<Opening>,
+  // The wall with those openings.
+  plan: Plan,
 }
 
 pub fn Part.end(self) -> Int { @x + @length }

@@ -11,6 +11,7 @@ pub type Problem =
   | bad_min_piece
   | bad_min_offset
   | bad_saw_kerf
+  | bad_max_shift
   | empty_pattern
   | bad_course(Size)
   | headers_dont_fit
@@ -29,6 +30,7 @@ Problem is Shown {
       :bad_min_piece => "the minimum piece must be from 1 mm to the pattern's shortest whole face"
       :bad_min_offset => "the offset must be from 0 to {max_length} mm"
       :bad_saw_kerf => "the saw's kerf must be from 0 to {max_length} mm"
+      :bad_max_shift => "the largest shift can't be negative"
       :empty_pattern => "the pattern has no courses"
       :bad_course(index) => "course {index + 1} needs a face, and an indent from 0 to 11"
       :headers_dont_fit => "two headers and an acceptable joint must make one stretcher"

@@ -7,6 +7,8 @@
 
 #define COUNT(array) (sizeof(array) / sizeof(array)[0])
 
+enum { MAX_SHIFT = 50 };
+
 static brickwall_Face stretchers[] = {brickwall_Face_stretcher};
 
 // Stretcher bond: every other row starts with half a brick, which is 6 twelfths.
@@ -17,7 +19,7 @@ static brickwall_Course pattern[] = {
 
 static brickwall_Opening openings[] = {
   {.x = 665, .y = 0, .width = 910, .height = 2100, .is_fixed = true},
-  {.x = 2290, .y = 1050, .width = 1135, .height = 1050, .is_fixed = false},
+  {.x = 2270, .y = 1050, .width = 1135, .height = 1050, .is_fixed = false},
 };
 
 static const brickwall_Wall garage = {
@@ -58,6 +60,23 @@ static void print_plan(const brickwall_Plan *plan) {
   const brickwall_Quantities *total = &plan->quantities;
   printf("  %" PRId64 " bricks, of which %" PRId64 " are cut into %" PRId64 " pieces, and %" PRId64 " liters of mortar\n",
          total->bricks, total->bricks_to_cut, total->cut_pieces, total->mortar_liters);
+}
+
+static void print_suggestion(const brickwall_Suggestion *suggestion) {
+  bool has_moved = false;
+  for (size_t i = 0; i < suggestion->shifts.size; i++) {
+    brickwall_Shift shift = suggestion->shifts.data[i];
+    if (shift.dx == 0 && shift.dy == 0) continue;
+    printf("Move opening %zu by %+" PRId64 " mm along and %+" PRId64 " mm up\n", i + 1, shift.dx, shift.dy);
+    has_moved = true;
+  }
+  if (!has_moved) {
+    puts("No shift was found that helps");
+    return;
+  }
+
+  printf("Then: ");
+  print_plan(&suggestion->plan);
 }
 
 static void draw_box(FILE *svg, const char *color, int64_t x, int64_t y, int64_t width, int64_t height) {
@@ -123,5 +142,9 @@ int main(int argc, char **argv) {
     return 1;
   }
 
+  brickwall_SuggestionOrProblem shifted = brickwall_suggest_shifts(&garage, MAX_SHIFT);
+  if (shifted.kind == brickwall_SuggestionOrProblem_failed) return refuse(&shifted.failed);
+  print_suggestion(&shifted.ok);
+  brickwall_drop_Suggestion(&shifted.ok);
   return 0;
 }

@@ -1,0 +1,161 @@
+// Looks for small moves of the openings that remove misfits or save cuts.
+//
+// It moves one opening at a time, along or up, sets the whole wall out again, and keeps the move if
+// that's better. It stops when no move that it tries helps.
+
+import ./bond
+import ./gauge
+import ./plan { Plan, Shift, Suggestion }
+import ./problem
+import ./setting_out { make_plan }
+import ./wall { Opening, Wall }
+
+// Each opening is where it was drawn plus its shift, which is within the limit, and is nothing if
+// it's fixed.
+pub spec fn moves_are_allowed(drawn: [Opening], suggestion: Suggestion, max_shift: Int) -> Bool {
+  suggestion.shifts.size == drawn.size
+    and suggestion.openings.size == drawn.size
+    and every i in 0..drawn.size {
+      is_allowed_move(drawn[i], suggestion.shifts[i], suggestion.openings[i], max_shift)
+    }
+}
+
+spec fn is_allowed_move(drawn: Opening, shift: Shift, moved: Opening, max_shift: Int) -> Bool {
+  moved.x == drawn.x + shift.dx
+    and moved.y == drawn.y + shift.dy
+    and moved.width == drawn.width
+    and moved.height == drawn.height
+    and moved.is_fixed == drawn.is_fixed
+    and -max_shift <= shift.dx <= max_shift
+    and -max_shift <= shift.dy <= max_shift
+    and (not drawn.is_fixed or (shift.dx == 0 and shift.dy == 0))
+}
+
+pub spec fn is_better(plan: Plan, other: Plan) -> Bool {
+  plan.misfits.size < other.misfits.size
+    or (plan.misfits.size == other.misfits.size
+      and plan.quantities.cut_pieces < other.quantities.cut_pieces)
+}
+
+// It's either better than the plan as drawn, or is that plan with nothing moved.
+pub spec fn is_worthwhile(suggestion: Suggestion, as_drawn: Plan) -> Bool {
+  is_better(suggestion.plan, as_drawn)
+    or (identical(suggestion.plan, as_drawn)
+      and every shift in suggestion.shifts { shift.dx == 0 and shift.dy == 0 })
+}
+
+type Axis = along | up
+
+pub fn suggest(wall: Wall, max_shift: Int) -> Suggestion {
+  require max_shift >= 0
+  claim moves_are_allowed(wall.openings, result, max_shift)
+  claim is_worthwhile(result, make_plan(wall))
+
+  unmoved = List.filled(wall.openings.size, Shift { dx: 0, dy: 0 })
+  as_drawn = Suggestion { shifts: unmoved, openings: wall.openings, plan: make_plan(wall) }
+  var best = copy as_drawn
+  loop {
+    invariant moves_are_allowed(wall.openings, best, max_shift)
+
+    before = rank(best)
+    for index in 0..wall.openings.size {
+      invariant moves_are_allowed(wall.openings, best, max_shift)
+
+      improve(edit best, wall, index, :up, max_shift)
+      improve(edit best, wall, index, :along, max_shift)
+    }
+
+    if rank(best) == before { break }
+  }
+
+  if trouble(best.plan) < trouble(as_drawn.plan) { best } else { as_drawn }
+}
+
+fn trouble(plan: Plan) -> (Int, Int) { (plan.misfits.size, plan.quantities.cut_pieces) }
+
+// Of two that are as good, the one that moves less wins.
+fn rank(suggestion: Suggestion) -> ((Int, Int), Int) {
+  (trouble(suggestion.plan), suggestion.shifts.sum(shift => shift.dx.abs() + shift.dy.abs()))
+}
+
+// Tries other places for one opening on one axis, and keeps the best.
+fn improve(edit best: Suggestion, wall: Wall, index: Size, axis: Axis, max_shift: Int) {
+  proved require index < wall.openings.size and moves_are_allowed(wall.openings, best, max_shift)
+  claim moves_are_allowed(wall.openings, best, max_shift)
+
+  drawn = wall.openings[index]
+  if drawn.is_fixed { return }
+  for distance in worth_trying(wall, best, index, axis, max_shift) {
+    invariant moves_are_allowed(wall.openings, best, max_shift)
+
+    shift = with_distance(best.shifts[index], axis, distance)
+    if shift == best.shifts[index] { continue }
+    var shifts = copy best.shifts, openings = copy best.openings
+    shifts[index] = shift
+    openings[index] = moved(drawn, shift)
+    trial = Suggestion { shifts, openings, plan: make_plan(Wall { ..copy wall, openings }) }
+    if rank(trial) < rank(best) { best = trial }
+  }
+}
+
+// Besides the shifts that change how the bond falls, the search tries each multiple of this, which
+// can turn a sliver into a piece that may be laid.
+const plain_step = 10
+
+// Returns the distances from its drawn place at which to try an opening. Setting out a wall is too
+// slow to try every millimeter. But a rod is quick to make, and shows the smallest shift at which a
+// jamb works out with the bond, or a sill or a head with the rows.
+fn worth_trying(wall: Wall, now: Suggestion, index: Size, axis: Axis, max_shift: Int) -> List<Int> {
+  claim every distance in result { -max_shift <= distance <= max_shift }
+
+  var trial = Wall { ..wall, openings: now.openings }
+  var distances = List<Int>(), seen = Set<List<Int>>()
+  for size in 0..=min(max_shift, if axis is :along { wall.length } else { wall.height }) {
+    for distance in [-size, size] {
+      opening = moved(wall.openings[index], with_distance(now.shifts[index], axis, distance))
+      if distances.last() == distance or not can_move(wall, now.openings, index, opening) {
+        continue
+      }
+
+      trial.openings[index] = opening
+      rod = if axis is :along { bond.bond_rod(trial) } else { gauge.gauge_rod(trial) }
+      landings = rod.landings()
+      is_plain_step = axis is :along and (size % plain_step == 0 or size == max_shift)
+      if is_plain_step or not seen.has(landings) { distances.push(distance) }
+      seen.add(landings)
+    }
+  }
+
+  distances
+}
+
+fn with_distance(shift: Shift, axis: Axis, distance: Int) -> Shift {
+  match axis {
+    :along => Shift { ..shift, dx: distance }
+    :up => Shift { ..shift, dy: distance }
+  }
+}
+
+fn moved(opening: Opening, shift: Shift) -> Opening {
+  Opening { ..opening, x: opening.x + shift.dx, y: opening.y + shift.dy }
+}
+
+// A move mustn't change the design. So a door stays on the ground, and no pier appears or vanishes.
+fn can_move(wall: Wall, openings: [Opening], index: Size, to: Opening) -> Bool {
+  from = openings[index]
+  problem.is_inside(to, wall)
+    and edges_touched(wall, to) == edges_touched(wall, from)
+    and every other in 0..openings.size {
+      other == index
+        or (not to.overlaps(openings[other])
+          and touch(to, openings[other]) == touch(from, openings[other]))
+    }
+}
+
+fn edges_touched(wall: Wall, opening: Opening) -> [Bool; 4] {
+  [opening.x == 0, opening.y == 0, opening.right() == wall.length, opening.head() == wall.height]
+}
+
+fn touch(a: Opening, b: Opening) -> Bool {
+  a.x <= b.right() and b.x <= a.right() and a.y <= b.head() and b.y <= a.head()
+}

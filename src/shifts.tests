@@ -1,0 +1,57 @@
+import ./samples { Digit, Toy, fixed, stretcher_bond }
+
+fn movable(x: Int, y: Int, width: Int, height: Int) -> Opening {
+  Opening { x, y, width, height, is_fixed: false }
+}
+
+fn moves(wall: Wall, max_shift: Int) -> List<(Int, Int)> {
+  suggest(wall, max_shift).shifts.map(shift => (shift.dx, shift.dy))
+}
+
+test "an opening that already suits the bricks stays where it is" {
+  expect moves(stretcher_bond(2690, 900, [movable(890, 225, 910, 450)]), 100) == [(0, 0)]
+}
+
+test "a window moves just far enough for the joints to take up the rest" {
+  wall = stretcher_bond(2690, 900, [movable(920, 225, 910, 450)])
+  expect moves(wall, 50) == [(-24, 0)]
+  expect suggest(wall, 50).plan.quantities.cut_pieces < make_plan(wall).quantities.cut_pieces
+  expect moves(wall, 0) == [(0, 0)]
+}
+
+test "a window moves down onto a row" {
+  wall = stretcher_bond(2690, 900, [movable(890, 250, 910, 450)])
+  expect make_plan(wall).misfits.size == 2
+  expect moves(wall, 30) == [(0, -19)]
+  expect suggest(wall, 30).plan.misfits.is_empty()
+}
+
+test "a narrow pier is widened if its opening can move, and reported if it's fixed" {
+  expect suggest(stretcher_bond(2000, 300, [movable(40, 0, 900, 300)]), 25).plan.misfits.is_empty()
+  stuck = suggest(stretcher_bond(2000, 300, [fixed(40, 0, 900, 300)]), 25)
+  expect stuck.openings == [fixed(40, 0, 900, 300)]
+  expect stuck.plan.misfits.map(misfit => (misfit.kind, misfit.width))
+    == List.filled(4, (:sliver, 40))
+}
+
+test "a narrow pier isn't got rid of by closing it" {
+  expect suggest(stretcher_bond(2000, 300, [movable(5, 0, 900, 300)]), 10).plan.misfits.size == 4
+  wall = stretcher_bond(2700, 300, [fixed(440, 0, 900, 300), movable(1345, 0, 900, 300)])
+  expect suggest(wall, 10).plan.misfits.size == 4
+}
+
+test "a door stays on the ground, even if its head is between rows" {
+  expect moves(stretcher_bond(2690, 900, [movable(890, 0, 910, 430)]), 30) == [(0, 0)]
+}
+
+test "a suggestion is a wall that makes sense, with that wall's plan" (toy: Toy, max_shift: Digit) {
+  wall = toy.wall()
+  suggestion = suggest(wall, max_shift)
+  shifted = Wall { ..wall, openings: suggestion.openings }
+  problem.check(shifted)
+  expect suggestion.plan == make_plan(shifted)
+  for index, opening in wall.openings {
+    if opening.is_fixed { expect suggestion.openings[index] == opening }
+    if opening.y == 0 { expect suggestion.openings[index].y == 0 }
+  }
+}
