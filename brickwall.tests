@@ -16,9 +16,9 @@ fn sketch(row: Row) -> Text {
 fn sketches(wall: Wall) -> List<Text> { set_out(wall).rows.map(sketch) }
 
 test "each bond repeats up a plain wall" {
-  expect sketches(stretcher_bond(665, 225)) == ["215 215 215", "102 215 215 103", "215 215 215"]
-  expect sketches(english_bond(552, 150)) == ["102 102 102 102 102", "158 215 159"]
-  expect sketches(flemish_bond(777, 150)) == ["102 215 102 215 102", "158 102 215 102 160"]
+  expect sketches(stretcher_bond(665, 225)) == ["215 215 215", "102 215 215 102", "215 215 215"]
+  expect sketches(english_bond(552, 150)) == ["102 102 102 102 102", "158 215 158"]
+  expect sketches(flemish_bond(777, 150)) == ["102 215 102 215 102", "158 102 215 102 158"]
 }
 
 test "a header breaks the bond where the pattern would end in a 47 mm sliver" {
@@ -38,9 +38,9 @@ test "the bond carries on under, beside and over a window" {
   expect set_out(wall).misfits.is_empty()
   expect sketches(wall) == [
     "215 215 215 215 215 215",
-    "102 215 103 [460] 102 215 103",
+    "102 215 102 [460] 102 215 102",
     "215 215 [460] 215 215",
-    "102 215 215 215 215 215 103",
+    "102 215 215 215 215 215 102",
   ]
 }
 

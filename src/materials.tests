@@ -4,23 +4,19 @@ import ./samples { Toy, english_bond, stretcher_bond }
 test "a half-brick wall, worked by hand" {
   wall = stretcher_bond(665, 150)
   laid = lay_rows(wall)
-  expect cutting_list(wall, laid) == [
-    Cut { face: :stretcher, length: 103, count: 1 },
-    Cut { face: :stretcher, length: 102, count: 1 },
-  ]
-
+  expect cutting_list(wall, laid) == [Cut { face: :stretcher, length: 102, count: 2 }]
   expect quantities(wall, laid) == Quantities {
     bricks: 6,
     whole_bricks: 5,
     bricks_to_cut: 1,
     cut_pieces: 2,
-    mortar_cubic_mm: (2 * 665 * 10 + 5 * 65 * 10) * 102,
+    mortar_cubic_mm: (2 * 665 * 10 + 51 * 65) * 102,
     mortar_liters: 2,
     wall_thickness: 102,
   }
 
-  expect quantities(Wall { ..wall, saw_kerf: 10 }, laid).bricks == 6
-  expect quantities(Wall { ..wall, saw_kerf: 11 }, laid).bricks == 7
+  expect quantities(Wall { ..wall, saw_kerf: 11 }, laid).bricks == 6
+  expect quantities(Wall { ..wall, saw_kerf: 12 }, laid).bricks == 7
 }
 
 test "the trade's rule of thumb holds: 60 bricks a square meter, or 120 in a one-brick wall" {

@@ -2,7 +2,7 @@
 //
 // This is a shortest path over the run's millimeters, so it leaves no gap that it could avoid.
 
-import ./wall { Wall }
+import ./wall { Wall, twelfths_per_brick }
 
 pub data Span { start: Int, end: Int }
 
@@ -16,7 +16,7 @@ pub fn is_gap(wall: Wall, length: Int) -> Bool { not wall.min_piece <= length <=
 pub fn lay(wall: Wall, run: Span, guide: [Int], neighbors: [Span]) -> List<Span> {
   length = run.end - run.start
   prices = Prices.new(wall)
-  whole_faces = wall.whole_faces()
+  preferred = preferred_pieces(wall, prices)
   is_blocked = blocked_millimeters(run, neighbors, wall.min_offset)
 
   // The best ways for a piece to start, and for one to end, at each distance into the run.
@@ -45,8 +45,8 @@ pub fn lay(wall: Wall, run: Span, guide: [Int], neighbors: [Span]) -> List<Span>
       ends[at].consider(starts[from], from, prices.cut)
     }
 
-    for face in whole_faces {
-      if at >= face { ends[at].consider(starts[at - face], at - face, 0) }
+    for (piece, price) in preferred {
+      if at >= piece { ends[at].consider(starts[at - piece], at - piece, price) }
     }
 
     x = run.start + at
@@ -129,6 +129,19 @@ fn Prices.new(wall: Wall) -> Prices {
   // Without a reward, a row would lay one stretcher in place of two headers whenever their joint
   // had to leave the guide. It's less than a cut, so that no brick is cut just to earn it.
   Prices { cut, joint_reward: cut / 2 }
+}
+
+// Returns the lengths that cost less than an ordinary cut, with their prices. Whole faces are free.
+// The pattern's own cuts, such as a half, are a little cheaper than others, so that the joints take
+// up a millimeter or two and the cutting list has fewer sizes.
+fn preferred_pieces(wall: Wall, prices: Prices) -> List<(Int, Int)> {
+  var pieces = wall.whole_faces().map(length => (length, 0))
+  for course in wall.pattern {
+    length = course.indent * wall.pitch() / twelfths_per_brick - wall.vertical_joint.ideal
+    if not is_gap(wall, length) { pieces.push_unique((length, prices.cut - prices.cut / 50)) }
+  }
+
+  pieces
 }
 
 fn Prices.joint(self, off_ideal: Int, off_guide: Int) -> Int {

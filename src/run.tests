@@ -16,7 +16,7 @@ fn lay_course(wall: Wall, course: Int, neighbors: [Span] = []) -> List<Int> {
 
 test "a run follows the pattern where that fits" {
   expect lay_course(stretcher_bond(665, 75), 0) == [215, 215, 215]
-  expect lay_course(stretcher_bond(665, 75), 1) == [102, 215, 215, 103]
+  expect lay_course(stretcher_bond(665, 75), 1) == [102, 215, 215, 102]
   expect lay_course(english_bond(440, 75), 0) == [102, 102, 102, 102]
 }
 

@@ -11,3 +11,6 @@ compile estimate
 dist/estimate dist/garage.svg > dist/estimate.txt
 diff hosts/c/estimate.expected dist/estimate.txt
 grep -q '</svg>' dist/garage.svg
+
+compile tests
+dist/tests

@@ -1,0 +1,185 @@
+// Tests the library as a C program sees it, with its own check of the rules.
+#include <stdio.h>
+#include <stdlib.h>
+#include <string.h>
+#include "brickwall.h"
+
+#define EXPECT(condition) \
+  do { \
+    if (!(condition)) { \
+      printf("FAILED at line %d: %s\n", __LINE__, #condition); \
+      exit(1); \
+    } \
+  } while (0)
+
+static brickwall_Face stretchers[] = {brickwall_Face_stretcher};
+static brickwall_Face headers[] = {brickwall_Face_header};
+static brickwall_Face both[] = {brickwall_Face_header, brickwall_Face_stretcher};
+
+enum { STRETCHER_BOND, ENGLISH_BOND, FLEMISH_BOND, BOND_COUNT };
+
+static brickwall_Course bonds[BOND_COUNT][2] = {
+  [STRETCHER_BOND] = {{{stretchers, 1, 0}, 0}, {{stretchers, 1, 0}, 6}},
+  [ENGLISH_BOND] = {{{headers, 1, 0}, 0}, {{stretchers, 1, 0}, 9}},
+  [FLEMISH_BOND] = {{{both, 2, 0}, 0}, {{both, 2, 0}, 9}},
+};
+
+static brickwall_Wall make_wall(int bond, int64_t length, int64_t height, brickwall_Opening *openings, size_t count) {
+  return (brickwall_Wall){
+    .length = length,
+    .height = height,
+    .openings = {openings, count, 0},
+    .brick = {.length = 215, .width = 102, .height = 65},
+    .pattern = {bonds[bond], 2, 0},
+    .vertical_joint = {.min = 8, .ideal = 10, .max = 12},
+    .bed_joint = {.min = 8, .ideal = 10, .max = 12},
+    .min_piece = 65,
+    .min_offset = 40,
+    .saw_kerf = 3,
+  };
+}
+
+// The same numbers on every machine, unlike rand().
+static int64_t between(int64_t low, int64_t high) {
+  static uint64_t state = 1;
+  state = state * 6364136223846793005u + 1442695040888963407u;
+  return low + (int64_t)(state >> 33) % (high - low + 1);
+}
+
+static void expect_rules(const brickwall_Wall *wall, const brickwall_Plan *plan) {
+  // For each millimeter, one more than the last row that had a joint there.
+  size_t *joint_rows = calloc((size_t)wall->length, sizeof *joint_rows);
+  EXPECT(joint_rows);
+  size_t gaps = 0;
+  for (size_t r = 0; r < plan->rows.size; r++) {
+    const brickwall_Part *first = plan->rows.data[r].parts.data, *end = first + plan->rows.data[r].parts.size;
+    int64_t x = 0;
+    for (const brickwall_Part *part = first; part < end; x += part++->length) {
+      EXPECT(part->x == x);
+      if (part->kind == brickwall_PartKind_gap) {
+        gaps++;
+      } else if (part->kind == brickwall_PartKind_joint) {
+        EXPECT(part->length >= wall->vertical_joint.min && part->length <= wall->vertical_joint.max);
+        for (int64_t near = x - wall->min_offset; near < x + part->length + wall->min_offset; near++) {
+          EXPECT(r == 0 || near < 0 || near >= wall->length || joint_rows[near] != r);
+        }
+      } else if (part->kind != brickwall_PartKind_opening) {
+        EXPECT(part->length >= wall->min_piece && part->length <= wall->brick.length);
+      }
+    }
+    EXPECT(x == wall->length);
+
+    for (const brickwall_Part *part = first; part < end; part++) {
+      if (part->kind != brickwall_PartKind_joint) continue;
+      for (int64_t i = 0; i < part->length; i++) joint_rows[part->x + i] = r + 1;
+    }
+  }
+
+  for (size_t i = 0; i < plan->misfits.size; i++) {
+    brickwall_MisfitKind kind = plan->misfits.data[i].kind;
+    if (kind == brickwall_MisfitKind_sliver || kind == brickwall_MisfitKind_no_bond) gaps--;
+  }
+  EXPECT(gaps == 0);
+  free(joint_rows);
+}
+
+// Returns how many misfits the wall has.
+static size_t set_out_and_check(const brickwall_Wall *wall) {
+  brickwall_PlanOrProblem made = brickwall_set_out(wall);
+  EXPECT(made.kind == brickwall_PlanOrProblem_ok);
+  expect_rules(wall, &made.ok);
+  size_t misfits = made.ok.misfits.size;
+  brickwall_drop_Plan(&made.ok);
+  return misfits;
+}
+
+static void test_random_walls_keep_the_rules(void) {
+  for (int i = 0; i < 150; i++) {
+    brickwall_Opening openings[3];
+    int64_t x = 0;
+    for (int k = 0; k < 3; k++) {
+      openings[k] = (brickwall_Opening){.is_fixed = true};
+      openings[k].x = x + between(0, 1200);
+      openings[k].y = between(0, 1100);
+      openings[k].width = between(300, 1500);
+      openings[k].height = between(300, 1200);
+      x = openings[k].x + openings[k].width;
+    }
+
+    brickwall_Wall wall = make_wall(i % BOND_COUNT, x + between(0, 1200), 2400, openings, 3);
+    wall.min_piece = between(30, 102);
+    wall.min_offset = between(1, i % BOND_COUNT == STRETCHER_BOND ? 102 : 46);
+    set_out_and_check(&wall);
+  }
+}
+
+static void test_a_fixed_opening_stays_and_its_misfit_is_reported(void) {
+  brickwall_Opening doors[] = {
+    {.x = 40, .y = 0, .width = 910, .height = 2100, .is_fixed = true},
+    {.x = 2000, .y = 0, .width = 910, .height = 2100, .is_fixed = false},
+  };
+  brickwall_Wall wall = make_wall(STRETCHER_BOND, 2950, 2400, doors, 2);
+  EXPECT(set_out_and_check(&wall) == 2 * 28);
+
+  brickwall_SuggestionOrProblem found = brickwall_suggest_shifts(&wall, 30);
+  EXPECT(found.kind == brickwall_SuggestionOrProblem_ok);
+  EXPECT(found.ok.shifts.data[0].dx == 0 && found.ok.openings.data[0].x == 40);
+  EXPECT(found.ok.shifts.data[1].dx >= -30 && found.ok.shifts.data[1].dx <= -25);
+  EXPECT(doors[1].x == 2000);
+  EXPECT(found.ok.plan.misfits.size == 28);
+  for (size_t i = 0; i < 28; i++) {
+    brickwall_Misfit misfit = found.ok.plan.misfits.data[i];
+    EXPECT(misfit.kind == brickwall_MisfitKind_sliver && misfit.x == 0 && misfit.width == 40);
+  }
+
+  expect_rules(&wall, &found.ok.plan);
+  brickwall_drop_Suggestion(&found.ok);
+}
+
+static void test_a_bad_wall_is_refused_with_a_reason(void) {
+  brickwall_Opening outside = {.x = INT64_MAX, .y = 0, .width = 910, .height = 2100, .is_fixed = false};
+  brickwall_Wall wall = make_wall(STRETCHER_BOND, 3000, 2400, &outside, 1);
+  brickwall_PlanOrProblem made = brickwall_set_out(&wall);
+  EXPECT(made.kind == brickwall_PlanOrProblem_failed);
+  EXPECT(made.failed.kind == brickwall_Problem_bad_opening && made.failed.bad_opening == 0);
+
+  const char *expected = "opening 1 is empty, or isn't inside the wall";
+  brickwall_Text reason = brickwall_describe(&made.failed);
+  EXPECT(reason.size == strlen(expected) && memcmp(reason.data, expected, reason.size) == 0);
+  brickwall_drop_Text(&reason);
+
+  made = brickwall_set_out(&(brickwall_Wall){0});
+  EXPECT(made.kind == brickwall_PlanOrProblem_failed && made.failed.kind == brickwall_Problem_bad_wall_size);
+}
+
+static void test_extreme_sizes(void) {
+  const int64_t most = brickwall_max_length;
+  static brickwall_Opening windows[400];
+  for (int i = 0; i < 400; i++) {
+    windows[i] = (brickwall_Opening){.x = 700 + 2497 * i, .y = 900, .width = 1200, .height = 1200, .is_fixed = true};
+  }
+
+  brickwall_Wall longest = make_wall(FLEMISH_BOND, most, 3000, windows, 400);
+  EXPECT(set_out_and_check(&longest) == 0);
+  brickwall_Wall tallest = make_wall(ENGLISH_BOND, 3000, most, NULL, 0);
+  EXPECT(set_out_and_check(&tallest) == 0);
+  brickwall_Wall smallest = make_wall(STRETCHER_BOND, 1, 1, NULL, 0);
+  EXPECT(set_out_and_check(&smallest) == 1);
+
+  // A mortar joint that's nearly as large as the limits allow still has a volume.
+  brickwall_Wall giant = make_wall(STRETCHER_BOND, most, most, NULL, 0);
+  giant.brick = (brickwall_Brick){.length = most, .width = most, .height = 1};
+  giant.bed_joint = (brickwall_JointLimits){.min = 1, .ideal = most - 1, .max = most};
+  brickwall_PlanOrProblem made = brickwall_set_out(&giant);
+  EXPECT(made.kind == brickwall_PlanOrProblem_ok);
+  EXPECT(made.ok.quantities.bricks == 1 && made.ok.quantities.mortar_cubic_mm == most * most * (most - 1));
+  brickwall_drop_Plan(&made.ok);
+}
+
+int main(void) {
+  test_random_walls_keep_the_rules();
+  test_a_fixed_opening_stays_and_its_misfit_is_reported();
+  test_a_bad_wall_is_refused_with_a_reason();
+  test_extreme_sizes();
+  puts("The C tests passed.");
+}
