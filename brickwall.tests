@@ -79,6 +79,11 @@ test "a sill, a head or a top that falls inside a row is reported" {
   ]
 }
 
+test "a door with a fanlight on top of it has no misfit where they meet" {
+  wall = stretcher_bond(1340, 450, [fixed(440, 0, 460, 260), fixed(440, 260, 460, 115)])
+  expect set_out(wall).misfits == []
+}
+
 test "a wall that makes no sense is refused, with a reason" {
   expect set_out(stretcher_bond(900, 900, [fixed(800, 0, 200, 200)])) fails :bad_opening(0)
   expect suggest_shifts(stretcher_bond(0, 900), 10) fails :bad_wall_size
@@ -92,27 +97,23 @@ fn paint(edit coats: List<List<Int>>, x: Int, y: Int, width: Int, height: Int) {
   }
 }
 
-test "every square millimeter is built once, or else is an opening or a misfit" (toy: Toy) {
+test "every square millimeter is just one of: built, an opening or a misfit" (toy: Toy) {
   wall = toy.wall()
   made = set_out(wall)
-  var built = List.filled(wall.height, List.filled(wall.length, 0)), unbuilt = copy built
+  var coats = List.filled(wall.height, List.filled(wall.length, 0))
   for row in made.rows {
     for part in row.parts {
       if part.kind is :opening | :gap { continue }
-      paint(edit built, part.x, row.y, part.length, row.bed_joint + wall.brick.height)
+      paint(edit coats, part.x, row.y, part.length, row.bed_joint + wall.brick.height)
     }
   }
 
-  for hole in wall.openings { paint(edit unbuilt, hole.x, hole.y, hole.width, hole.height) }
+  for hole in wall.openings { paint(edit coats, hole.x, hole.y, hole.width, hole.height) }
   for misfit in made.misfits {
-    paint(edit unbuilt, misfit.x, misfit.y, misfit.width, misfit.height)
+    paint(edit coats, misfit.x, misfit.y, misfit.width, misfit.height)
   }
 
-  for y in 0..wall.height {
-    for x in 0..wall.length {
-      expect built[y][x] == if unbuilt[y][x] == 0 { 1 } else { 0 }
-    }
-  }
+  expect coats.all(line => line.all(count => count == 1))
 }
 
 type Pier = Int where 65 <= it <= 1200
