@@ -20,3 +20,21 @@
 5. A fixed opening never moves, and no other moves further than I allow.
 6. A suggested shift leaves me better off: fewer misfits, or as many and fewer cuts.
 7. The cutting list and the quantities are those of the rows, so I don't run short.
+
+## Other rules that a user would notice
+- A row is a bed joint with its bricks on top, so the wall's height includes the joint under the
+  first row. There's no joint at a jamb or at the wall's ends, and lintels aren't modeled.
+- A jamb doesn't count as a vertical joint for the offset.
+- If the bed joints can't meet every sill, head and top, they meet the greatest length of them.
+- An opening that reaches partway into a row takes out that row's bricks across its width.
+- The pattern gives way to the rules: a joint may leave its place, or a header stand in for part of
+  a stretcher. To save one cut, a joint moves by no more than about a third of a brick.
+- A wall is refused if its pattern laps by less than the offset at the ideal joint, or if it has
+  headers and two of them with an acceptable joint don't make a stretcher.
+- A whole header counts as a piece, so the minimum can't be above its width. Joints are at least 1 mm.
+- A half brick counts as a cut. One brick gives at most two pieces, of the same face, if both fit
+  with the saw's kerf.
+- Mortar fills every joint to the wall's full thickness. Nothing is allowed for frogs, breakage or
+  waste.
+- Shifts go along, up or down, and are meant to be made together. Of two that are as good, the
+  smaller wins. None makes a pier appear or vanish.
