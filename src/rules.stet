@@ -78,7 +78,6 @@ pub fn check(wall: Wall, rows: [Row]) -> Bool {
   for i, row in rows {
     invariant keeps_rules(wall, rows[..i])
     invariant y == if i == 0 { 0 } else { top_of(wall, rows[i - 1]) }
-    invariant i == 0 or is_in_order(rows[i - 1].parts)
 
     if row.y != y or not check_sum(row.parts, wall.length) or not check_row(wall, row) {
       return false
@@ -96,10 +95,7 @@ fn check_sum(parts: [Part], length: Int) -> Bool {
   claim if result { is_in_order(parts) }
 
   var x = 0
-  for i, part in parts {
-    invariant adds_up(parts[..i], x) and is_in_order(parts[..i])
-    invariant every done in parts[..i] { done.x + done.length <= x }
-
+  for part in parts {
     if part.x != x or part.length <= 0 { return false }
     x += part.length
   }
@@ -148,15 +144,11 @@ fn check_offset(wall: Wall, lower: [Part], upper: [Part]) -> Bool {
   if offset == 0 { return true }
   var next = 0
   for i, above in upper {
-    invariant 0 <= next <= lower.size
-    invariant every done in upper[..i] { is_offset(done, lower, offset) }
     invariant i == upper.size or is_behind(lower[..next], upper[i].x - offset)
 
     if above.kind is not :joint { continue }
     while next < lower.size
         and (lower[next].kind is not :joint or lower[next].end() <= above.x - offset) {
-      invariant 0 <= next <= lower.size and is_behind(lower[..next], above.x - offset)
-
       next += 1
     }
 

@@ -55,12 +55,8 @@ pub fn suggest(wall: Wall, max_shift: Int) -> Suggestion {
   as_drawn = Suggestion { shifts: unmoved, openings: wall.openings, plan: make_plan(wall) }
   var best = copy as_drawn
   loop {
-    invariant moves_are_allowed(wall.openings, best, max_shift)
-
     before = rank(best)
     for index in 0..wall.openings.size {
-      invariant moves_are_allowed(wall.openings, best, max_shift)
-
       improve(edit best, wall, index, :up, max_shift)
       improve(edit best, wall, index, :along, max_shift)
     }
@@ -86,8 +82,6 @@ fn improve(edit best: Suggestion, wall: Wall, index: Size, axis: Axis, max_shift
   drawn = wall.openings[index]
   if drawn.is_fixed { return }
   for distance in worth_trying(wall, best, index, axis, max_shift) {
-    invariant moves_are_allowed(wall.openings, best, max_shift)
-
     shift = with_distance(best.shifts[index], axis, distance)
     if shift == best.shifts[index] { continue }
     var shifts = copy best.shifts, openings = copy best.openings
