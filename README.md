@@ -87,8 +87,8 @@ and a wall that's a kilometer each way takes 11 seconds and 4 GB.
 **Proved,** for every call that returns a suggestion:
 - A fixed opening never moves. No other moves further than `max_shift` on either axis, or changes
   size.
-- If anything moves, the plan has fewer misfits than the wall as drawn, or as many and fewer cut
-  pieces. Otherwise it's the plan as drawn.
+- Either the plan is better than the wall as drawn, with fewer misfits, or as many and fewer cut
+  pieces, or else nothing moves and it's the plan as drawn.
 
 **Checked on every call,** by a check that's proved to pass only rows that keep these rules. If a bug
 in the search broke one, the call would abort the process rather than return the plan.
