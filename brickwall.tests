@@ -1,5 +1,6 @@
 import ./src/plan { Misfit, Row }
 import ./src/samples { Toy, english_bond, fixed, flemish_bond, stretcher_bond }
+import ./src/wall { Opening }
 
 // Shows a row's pieces by their lengths, its openings in brackets and its gaps with a question
 // mark.
@@ -131,4 +132,48 @@ test "with ordinary rules, a door and a window fit wherever they stand" (
   for wall in [stretcher_bond(length, 600, openings), flemish_bond(length, 600, openings)] {
     expect set_out(wall).misfits == []
   }
+}
+
+fn with_rules(wall: Wall, min_piece: Int, min_offset: Int) -> Wall {
+  Wall { ..wall, min_piece, min_offset }
+}
+
+fn expect_32_whole_rows(wall: Wall) {
+  made = set_out(wall)
+  expect made.misfits == []
+  expect made.rows.size == 32
+}
+
+test "there's no hole in the brickwork over a window" {
+  wall = stretcher_bond(1800, 2400, [fixed(500, 1050, 630, 1050)])
+  expect_32_whole_rows(with_rules(wall, 100, 56))
+}
+
+test "there's no sliver at the wall's end, where the first pier starts" {
+  windows = [
+    fixed(673, 1200, 915, 900),
+    fixed(2311, 1050, 1200, 1050),
+    fixed(4307, 900, 1770, 1200),
+  ]
+
+  expect_32_whole_rows(with_rules(stretcher_bond(7209, 2400, windows), 100, 56))
+}
+
+test "there's no hole over a door, with a third of a brick's lap" {
+  expect_32_whole_rows(with_rules(stretcher_bond(2710, 2400, [fixed(1040, 0, 910, 2100)]), 65, 75))
+}
+
+test "a wall that can't be bonded still has its misfits" {
+  made = set_out(with_rules(stretcher_bond(250, 300), 100, 56))
+  expect made.rows.size == 4 and made.misfits.size == 2
+}
+
+test "a window that may not move gets the plan as drawn, with no hole" {
+  window = Opening { x: 500, y: 1050, width: 630, height: 1050, is_fixed: false }
+  wall = with_rules(stretcher_bond(1800, 2400, [window]), 100, 56)
+  suggestion = suggest_shifts(wall, 0)
+  expect suggestion.plan.misfits == []
+  expect suggestion.openings == [window]
+  expect suggestion.plan
+    == set_out(with_rules(stretcher_bond(1800, 2400, [fixed(500, 1050, 630, 1050)]), 100, 56))
 }
