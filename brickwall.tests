@@ -1,5 +1,5 @@
 import ./src/plan { Misfit, Row }
-import ./src/samples { Toy, english_bond, fixed, flemish_bond, stretcher_bond }
+import ./src/samples { House, Toy, english_bond, fixed, flemish_bond, stretcher_bond }
 import ./src/wall { Opening }
 
 // Shows a row's pieces by their lengths, its openings in brackets and its gaps with a question
@@ -176,4 +176,23 @@ test "a window that may not move gets the plan as drawn, with no hole" {
   expect suggestion.openings == [window]
   expect suggestion.plan
     == set_out(with_rules(stretcher_bond(1800, 2400, [fixed(500, 1050, 630, 1050)]), 100, 56))
+}
+
+fn gaps(wall: Wall) -> List<Misfit> {
+  set_out(wall).misfits.filter(misfit => misfit.kind is :sliver | :no_bond)
+}
+
+type Easing = Int where 0 <= it <= 56
+
+test "stretcher bond has no gap if its piers and openings are 450 mm or more" (
+  house: House,
+  piece_easing: Easing,
+  offset_easing: Easing,
+) {
+  set_time_limit(120s)
+  wall = house.wall(stretcher_bond)
+  for (min_piece, min_offset) in [(102, 56), (65, 75)] {
+    expect gaps(with_rules(wall, min_piece, min_offset)) == []
+    expect gaps(with_rules(wall, min_piece - piece_easing, min_offset - offset_easing)) == []
+  }
 }

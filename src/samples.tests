@@ -88,3 +88,25 @@ pub fn Toy.wall(self) -> Wall {
     saw_kerf: @saw_kerf,
   }
 }
+
+pub type Stretch = Int where 450 <= it <= 1500
+pub type Rise = Int where 0 <= it <= 899
+
+// A pier and the opening after it.
+pub data Bay { pier: Stretch, width: Stretch, sill: Rise, height: Rise }
+
+// What a test generates to get a low house wall, with up to four openings side by side. They and
+// the piers are at least 450 mm wide.
+pub data House { bays: List<Bay>, last_pier: Stretch }
+
+pub fn House.wall(self, bond: fn(Int, Int, [Opening]) -> Wall) -> Wall {
+  wall_height = 900
+  var openings = List<Opening>(), x = 0
+  for bay in @bays.first_items(4) {
+    height = 1 + bay.height % (wall_height - bay.sill)
+    openings.push(fixed(x + bay.pier, bay.sill, bay.width, height))
+    x += bay.pier + bay.width
+  }
+
+  bond(x + @last_pier, wall_height, openings)
+}

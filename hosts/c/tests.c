@@ -113,6 +113,31 @@ static void test_random_walls_keep_the_rules(void) {
   }
 }
 
+// Returns a house wall with one to four doors and windows, whose sills and heads suit the rows. They
+// and the piers are at least 450 mm wide.
+static brickwall_Wall random_house(int bond, brickwall_Opening openings[4]) {
+  size_t count = (size_t)between(1, 4);
+  int64_t x = between(450, 1500);
+  for (size_t k = 0; k < count; k++) {
+    openings[k] = (brickwall_Opening){.x = x, .is_fixed = true};
+    openings[k].y = 150 * between(0, 9);
+    openings[k].width = between(450, 1800);
+    openings[k].height = 75 * between(26, 28) - openings[k].y;
+    x += openings[k].width + between(450, 1500);
+  }
+  return make_wall(bond, x, 2400, openings, count);
+}
+
+static void test_house_walls_in_stretcher_bond_have_no_misfits(void) {
+  for (int i = 0; i < 1000; i++) {
+    brickwall_Opening openings[4];
+    brickwall_Wall wall = random_house(STRETCHER_BOND, openings);
+    wall.min_piece = i % 2 ? 102 : 65;
+    wall.min_offset = i % 2 ? 56 : 75;
+    EXPECT(set_out_and_check(&wall) == 0);
+  }
+}
+
 static void test_a_fixed_opening_stays_and_its_misfit_is_reported(void) {
   brickwall_Opening doors[] = {
     {.x = 40, .y = 0, .width = 910, .height = 2100, .is_fixed = true},
@@ -178,6 +203,7 @@ static void test_extreme_sizes(void) {
 
 int main(void) {
   test_random_walls_keep_the_rules();
+  test_house_walls_in_stretcher_bond_have_no_misfits();
   test_a_fixed_opening_stays_and_its_misfit_is_reported();
   test_a_bad_wall_is_refused_with_a_reason();
   test_extreme_sizes();
