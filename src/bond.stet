@@ -22,15 +22,20 @@ pub fn bond_rod(wall: Wall) -> Rod {
     }
   }
 
-  // That last joint isn't really there, so it can't be adjusted.
-  scale = Scale {
+  Rod.new(scale(wall), marks, step => wall.pattern.any(course => has_joint_at(course, step)))
+}
+
+// Returns a rod that keeps the ideal joint all along, wherever the jambs are.
+pub fn ideal_rod(wall: Wall) -> Rod { Rod.new(scale(wall), [], _ => true) }
+
+fn scale(wall: Wall) -> Scale {
+  // The joint at a mark isn't really there, so it can't be adjusted.
+  Scale {
     brick: wall.brick.length,
-    joint,
+    joint: wall.vertical_joint,
     steps_per_brick: twelfths_per_brick,
     rigid_steps: twelfths_per_brick,
   }
-
-  Rod.new(scale, marks, step => wall.pattern.any(course => has_joint_at(course, step)))
 }
 
 fn has_joint_at(course: Course, step: Int) -> Bool {
@@ -39,8 +44,9 @@ fn has_joint_at(course: Course, step: Int) -> Bool {
 }
 
 // Returns a guide for each course of the pattern.
-pub fn guides(wall: Wall) -> List<Guide> {
-  bond = bond_rod(wall)
+pub fn guides(wall: Wall) -> List<Guide> { guides_on(wall, bond_rod(wall)) }
+
+pub fn guides_on(wall: Wall, bond: Rod) -> List<Guide> {
   wall.pattern.map(course => guide(course, bond, wall.length))
 }
 

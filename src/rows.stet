@@ -1,9 +1,15 @@
 // Lays the rows from the bottom up, each one bonded to the one below.
+//
+// That gives few cuts, but a row can leave the next with no good way to be laid. So a wall that
+// comes out with a flaw is laid again with more foresight, and the better of the two is kept.
 
 import ./bond { Guide }
+import ./dry_bond
+import ./flaws
 import ./gauge { Level }
 import ./interlock
 import ./plan { Part, PartKind, Row }
+import ./rod { Rod }
 import ./run { Span }
 import ./wall { Wall }
 
@@ -12,12 +18,50 @@ data Run { span: Span, joints: List<Span> }
 // All that decides how a run is laid.
 data Task { span: Span, course: Int, neighbors: List<Span> }
 
-// Most rows repeat an earlier one, so the answers are kept.
-type Layer { wall: read Wall, guides: List<Guide>, answers: Map<Task, List<Span>> = Map() }
+type Layer {
+  wall: read Wall,
+  guides: List<Guide>,
+  // The joints that each course can count on, if the wall was set out dry.
+  dry_courses: List<List<Span>>? = none,
+  // The longest run that rows below are laid again for, which is slow.
+  longest_repair: Int,
+  // Most rows repeat an earlier one, so the answers are kept.
+  answers: Map<Task, List<Span>> = Map(),
+}
 
 pub fn lay_rows(wall: Wall) -> List<Row> {
-  levels = gauge.levels(wall)
-  var layer = Layer { wall, guides: bond.guides(wall) }, laid = List<List<Run>>()
+  first = lay_from_base(wall)
+  if flaws.count(wall, first).gaps == 0 { return first }
+  second = lay_over_dry_bond(wall, bond.ideal_rod(wall)) else return first
+  if flaws.rank(wall, second) < flaws.rank(wall, first) { second } else { first }
+}
+
+fn lay_from_base(wall: Wall) -> List<Row> {
+  lay_levels(
+    Layer { wall, guides: bond.guides(wall), longest_repair: wall.length },
+    gauge.levels(wall),
+  )
+}
+
+// Each row leaves room for the next one's dry course, so that row can always do as well as that
+// course. If no jamb cuts a sliver from the dry courses, no row has a gap.
+fn lay_over_dry_bond(wall: Wall, rod: Rod) -> List<Row>? {
+  layer = Layer {
+    wall,
+    guides: bond.guides_on(wall, rod),
+    dry_courses: try dry_bond.lay(wall, rod),
+    longest_repair: tight_pier(wall),
+  }
+
+  lay_levels(layer, gauge.levels(wall))
+}
+
+// A pier up to this wide may only bond to the millimeter, which is finer than a dry bond goes.
+fn tight_pier(wall: Wall) -> Int { 3 * wall.pitch() }
+
+fn lay_levels(take layer: Layer, levels: [Level]) -> List<Row> {
+  wall = layer.wall
+  var laid = List<List<Run>>()
   for row, level in levels {
     var runs = List<Run>(), below = joints_in(laid, row - 1)
     for span in run_spans(wall, level) {
@@ -41,7 +85,8 @@ fn Layer.lay(edit self, span: Span, row: Int, neighbors: [Span]) -> Run {
   nearby = neighbors.filter(joint => are_near(joint, span, @wall.min_offset))
   task = Task { span, course: row % @guides.size, neighbors: nearby }
   if @answers.get(task) is some(joints) { return Run { span, joints } }
-  joints = run.lay(@wall, span, @guides[task.course], task.neighbors)
+  reserved: [Span] = if @dry_courses is some(dry) { dry[(row + 1) % dry.size] } else { [] }
+  joints = run.lay(@wall, span, @guides[task.course], task.neighbors, reserved)
   @answers[task] = joints
   Run { span, joints }
 }
@@ -53,6 +98,7 @@ data Repair { run: Run, rows_below: List<List<Run>> }
 // So this lays the span first, and then those rows again. It prefers the repair that changes the
 // fewest. `beside` is what's been laid of the span's own row.
 fn Layer.make_room(edit self, span: Span, laid: [List<Run>], beside: [Run]) -> Repair? {
+  if span.end - span.start > @longest_repair { return none }
   unhindered = @lay(span, laid.size, [])
   if unhindered.missing(@wall) > 0 { return none }
   var repairs = List<Repair>()

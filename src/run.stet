@@ -11,13 +11,20 @@ pub data Span { start: Int, end: Int }
 pub fn is_gap(wall: Wall, length: Int) -> Bool { not wall.min_piece <= length <= wall.brick.length }
 
 // Returns the run's joints in order, which keep the offset from `neighbors`. They leave as little
-// as possible in gaps, and then balance few cuts against staying near `guide`, which is where the
-// pattern would start each brick.
-pub fn lay(wall: Wall, run: Span, guide: [Int], neighbors: [Span]) -> List<Span> {
+// as possible in gaps, keep the offset from `reserved` too wherever they can, and then balance few
+// cuts against staying near `guide`, which is where the pattern would start each brick.
+pub fn lay(
+  wall: Wall,
+  run: Span,
+  guide: [Int],
+  neighbors: [Span],
+  reserved: [Span] = [],
+) -> List<Span> {
   length = run.end - run.start
   prices = Prices.new(wall)
   preferred = preferred_pieces(wall, prices)
   is_blocked = blocked_millimeters(run, neighbors, wall.min_offset)
+  is_reserved = blocked_millimeters(run, reserved, wall.min_offset)
 
   // The best ways for a piece to start, and for one to end, at each distance into the run.
   var starts = List.filled(length + 1, no_way), ends = List.filled(length + 1, no_way)
@@ -25,7 +32,7 @@ pub fn lay(wall: Wall, run: Span, guide: [Int], neighbors: [Span]) -> List<Span>
 
   var cut_starts = Window { nearest: wall.min_piece, furthest: wall.brick.length }
   var sliver_starts = Window { nearest: 1, furthest: wall.min_piece - 1 }
-  var long_gap = no_way, clear = 0
+  var long_gap = no_way, clear = 0, unreserved = 0
   var nearest = max(0, guide.partition_point(start => start < run.start) - 1)
   for at in 1..=length {
     // A gap counts for its length. A sliver counts for a whole brick's, so that the rest of the row
@@ -52,9 +59,11 @@ pub fn lay(wall: Wall, run: Span, guide: [Int], neighbors: [Span]) -> List<Span>
     x = run.start + at
     while nearest + 1 < guide.size and guide[nearest + 1] - x <= x - guide[nearest] { nearest += 1 }
     clear = if is_blocked[at - 1] { 0 } else { clear + 1 }
+    unreserved = if is_reserved[at - 1] { 0 } else { unreserved + 1 }
     for width in wall.vertical_joint.min..=min(wall.vertical_joint.max, clear) {
       price = prices.joint(width - wall.vertical_joint.ideal, x - guide[nearest])
-      starts[at].consider(ends[at - width], at - width, price)
+      missing = if width > unreserved { 1 } else { 0 }
+      starts[at].consider(ends[at - width], at - width, price, missing)
     }
   }
 
@@ -69,18 +78,19 @@ pub fn lay(wall: Wall, run: Span, guide: [Int], neighbors: [Span]) -> List<Span>
 }
 
 // The best way to reach a place, and where its last piece or joint began. `missing` grows with the
-// number and the length of its gaps, and counts before any cost.
-data Way { missing: Int, cost: Int, from: Int }
+// number and the length of its gaps, and by 1 for a joint that may cause one in another row. It
+// counts before any cost.
+pub data Way { missing: Int, cost: Int, from: Int }
 
-const no_way = Way { missing: Int.max_value(), cost: 0, from: 0 }
+pub const no_way = Way { missing: Int.max_value(), cost: 0, from: 0 }
 
-fn Way.exists(self) -> Bool { @missing != no_way.missing }
+pub fn Way.exists(self) -> Bool { @missing != no_way.missing }
 
 fn Way.beats(self, other: Way) -> Bool {
   @missing < other.missing or (@missing == other.missing and @cost < other.cost)
 }
 
-fn Way.consider(edit self, before: Way, from: Int, price: Int, missing: Int = 0) {
+pub fn Way.consider(edit self, before: Way, from: Int, price: Int, missing: Int = 0) {
   if not before.exists() { return }
   way = Way { missing: before.missing + missing, cost: before.cost + price, from }
   if way.beats(self) { self = way }
@@ -120,9 +130,9 @@ fn blocked_millimeters(run: Span, neighbors: [Span], offset: Int) -> List<Bool> 
 
 // What makes one layout better than another. Prices are in square millimeters, so that they scale
 // with the brick, and so that many small adjustments are cheaper than one large one.
-data Prices { cut: Int, joint_reward: Int }
+pub data Prices { cut: Int, joint_reward: Int }
 
-fn Prices.new(wall: Wall) -> Prices {
+pub fn Prices.new(wall: Wall) -> Prices {
   // It's worth moving one joint by a third of a brick to save a cut, and no further.
   cut = (wall.pitch() / 3).pow(2) + 1
 
@@ -144,6 +154,6 @@ fn preferred_pieces(wall: Wall, prices: Prices) -> List<(Int, Int)> {
   pieces
 }
 
-fn Prices.joint(self, off_ideal: Int, off_guide: Int) -> Int {
+pub fn Prices.joint(self, off_ideal: Int, off_guide: Int) -> Int {
   2 * off_ideal * off_ideal + off_guide * off_guide - @joint_reward
 }

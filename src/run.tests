@@ -38,6 +38,13 @@ test "a joint moves away from one in the row below, still with just one cut" {
   expect lay_course(stretcher_bond(300, 75), 0, [Span { start: 215, end: 225 }]) == [75, 215]
 }
 
+test "a joint leaves room for one that's reserved, but not at the price of a gap" {
+  (wall, run) = (stretcher_bond(300, 75), Span { start: 0, end: 300 })
+  guide = bond.guides(wall)[0]
+  expect pieces(run, lay(wall, run, guide, [], [Span { start: 215, end: 225 }])) == [75, 215]
+  expect pieces(run, lay(wall, run, guide, [], [run])) == [215, 75]
+}
+
 type Length = Int where 1 <= it <= 40
 type Small = Int where 0 <= it <= 4
 
