@@ -11,7 +11,21 @@ pub data Flaws {
   missing: Int = 0,
 }
 
-pub fn count(wall: Wall, rows: [Row]) -> Flaws {
+pub data Layout { rows: List<Row>, flaws: Flaws }
+
+pub fn Layout.new(wall: Wall, take rows: List<Row>) -> Layout {
+  Layout { flaws: count(wall, rows), rows }
+}
+
+pub fn Layout.keep_better(edit self, wall: Wall, take other: Layout) {
+  if other.rank(wall) < @rank(wall) { self = other }
+}
+
+fn Layout.rank(self, wall: Wall) -> List<Int> {
+  [@flaws.gaps, @flaws.missing, materials.quantities(wall, @rows).cut_pieces]
+}
+
+fn count(wall: Wall, rows: [Row]) -> Flaws {
   var flaws = Flaws {}
   for row in rows {
     for run in row.parts.split_where(part => part.kind is :opening) {
@@ -26,10 +40,4 @@ pub fn count(wall: Wall, rows: [Row]) -> Flaws {
   }
 
   flaws
-}
-
-// The lower is the better.
-pub fn rank(wall: Wall, rows: [Row]) -> List<Int> {
-  flaws = count(wall, rows)
-  [flaws.gaps, flaws.missing, materials.quantities(wall, rows).cut_pieces]
 }

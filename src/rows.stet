@@ -1,11 +1,11 @@
 // Lays the rows from the bottom up, each one bonded to the one below.
 //
 // That gives few cuts, but a row can leave the next with no good way to be laid. So a wall that
-// comes out with a flaw is laid again with more foresight, and the better of the two is kept.
+// comes out with a flaw is laid again in other ways, and the best is kept.
 
 import ./bond { Guide }
 import ./dry_bond
-import ./flaws
+import ./flaws { Layout }
 import ./gauge { Level }
 import ./interlock
 import ./plan { Part, PartKind, Row }
@@ -30,10 +30,16 @@ type Layer {
 }
 
 pub fn lay_rows(wall: Wall) -> List<Row> {
-  first = lay_from_base(wall)
-  if flaws.count(wall, first).gaps == 0 { return first }
-  second = lay_over_dry_bond(wall, bond.ideal_rod(wall)) else return first
-  if flaws.rank(wall, second) < flaws.rank(wall, first) { second } else { first }
+  var best = Layout.new(wall, lay_from_base(wall))
+  first_gaps = best.flaws.gaps
+  if first_gaps > 0 and lay_over_dry_bond(wall, bond.ideal_rod(wall)) is some(rows) {
+    best.keep_better(wall, Layout.new(wall, rows))
+  }
+
+  // A dry bond carries each jamb's cuts through every row. Now that it has shown that gaps can be
+  // closed, it's worth trying a slower way that often closes them with fewer cuts.
+  if best.flaws.gaps < first_gaps { best.keep_better(wall, Layout.new(wall, lay_from_top(wall))) }
+  take best.rows
 }
 
 fn lay_from_base(wall: Wall) -> List<Row> {
@@ -41,6 +47,16 @@ fn lay_from_base(wall: Wall) -> List<Row> {
     Layer { wall, guides: bond.guides(wall), longest_repair: wall.length },
     gauge.levels(wall),
   )
+}
+
+// Most gaps are over an opening, where the piers on its two sides have got out of step. Working
+// down lays the rows over it first.
+fn lay_from_top(wall: Wall) -> List<Row> {
+  (levels, guides) = (gauge.levels(wall), bond.guides(wall))
+  top_row = levels.size - 1
+  downward = List.filled_by(guides.size, depth => guides[(top_row - depth).floor_mod(guides.size)])
+  layer = Layer { wall, guides: downward, longest_repair: wall.length }
+  lay_levels(layer, levels.reversed()).reversed()
 }
 
 // Each row leaves room for the next one's dry course, so that row can always do as well as that
@@ -59,6 +75,7 @@ fn lay_over_dry_bond(wall: Wall, rod: Rod) -> List<Row>? {
 // A pier up to this wide may only bond to the millimeter, which is finer than a dry bond goes.
 fn tight_pier(wall: Wall) -> Int { 3 * wall.pitch() }
 
+// Lays the levels in the order given. Those that are already laid count as the rows below.
 fn lay_levels(take layer: Layer, levels: [Level]) -> List<Row> {
   wall = layer.wall
   var laid = List<List<Run>>()

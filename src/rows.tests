@@ -1,3 +1,4 @@
+import ./materials
 import ./samples { fixed, stretcher_bond }
 import ./wall { Brick, JointLimits }
 
@@ -18,6 +19,18 @@ test "a repair reaches down through several rows if it has to" {
     min_piece: 100,
     min_offset: 56,
   })
+}
+
+test "a hole is closed from the top down, where that takes fewer cuts than a dry bond" {
+  window = fixed(500, 1050, 630, 1050)
+  wall = Wall { ..stretcher_bond(1800, each(2325, 2400), [window]), min_piece: 100, min_offset: 56 }
+  expect Layout.new(wall, lay_from_base(wall)).flaws.gaps > 0 and not has_gap(wall)
+  rows = lay_rows(wall)
+  dry = lay_over_dry_bond(wall, bond.ideal_rod(wall)) else panic("no bond")
+  expect materials.quantities(wall, rows).cut_pieces < materials.quantities(wall, dry).cut_pieces
+
+  // The pattern still starts from the bottom row.
+  expect [rows[0].parts[0].length, rows[1].parts[0].length] == [215, 102]
 }
 
 // Returns every way to lay one row with 1 mm joints, as the places of those joints.
