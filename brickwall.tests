@@ -1,4 +1,4 @@
-import ./src/plan { Misfit, Row }
+import ./src/plan { Misfit, Part, Row }
 import ./src/samples { House, Toy, english_bond, fixed, flemish_bond, stretcher_bond }
 import ./src/wall { Opening }
 
@@ -195,4 +195,20 @@ test "stretcher bond has no gap if its piers and openings are 450 mm or more" (
     expect gaps(with_rules(wall, min_piece, min_offset)) == []
     expect gaps(with_rules(wall, min_piece - piece_easing, min_offset - offset_easing)) == []
   }
+}
+
+fn is_cut(part: Part) -> Bool { part.kind is :cut_stretcher | :cut_header }
+
+fn expect_few_cuts(wall: Wall) {
+  made = set_out(wall)
+  expect made.misfits == []
+  for row in made.rows { expect row.parts.count(is_cut) <= 4 }
+}
+
+test "English bond isn't chopped up at its own lap" {
+  expect_few_cuts(with_rules(english_bond(3100, 2400), 65, 46))
+}
+
+test "Flemish bond isn't chopped up at its own lap" {
+  expect_few_cuts(with_rules(flemish_bond(5600, 2400), 65, 46))
 }
