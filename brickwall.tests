@@ -212,3 +212,36 @@ test "English bond isn't chopped up at its own lap" {
 test "Flemish bond isn't chopped up at its own lap" {
   expect_few_cuts(with_rules(flemish_bond(5600, 2400), 65, 46))
 }
+
+type PlainLength = Int where 1000 <= it <= 6000
+type Piece = Int where 1 <= it <= 65
+type Lap = Int where 0 <= it <= 46
+
+test "a plain wall in English or Flemish bond has no gap, and at most four cuts in a row" (
+  length: PlainLength,
+  min_piece: Piece,
+  min_offset: Lap,
+) {
+  set_time_limit(120s)
+  for wall in [english_bond(length, 450), flemish_bond(length, 450)] {
+    expect_few_cuts(with_rules(wall, min_piece, min_offset))
+    expect_few_cuts(with_rules(wall, min_piece, 46))
+  }
+}
+
+test "no pier, and no stretch under or over an opening, has more than four cuts in a row" (
+  house: House,
+) {
+  set_time_limit(120s)
+  for wall in [house.wall(english_bond), house.wall(flemish_bond)] {
+    edges = [0] + wall.openings.flat_map(opening => [opening.x, opening.right()]) + [wall.length]
+    for row in set_out(with_rules(wall, 65, 46)).rows {
+      for i in 1..edges.size {
+        cuts = row.parts.count(
+          part => is_cut(part) and edges[i - 1] <= part.x and part.end() <= edges[i]
+        )
+        expect cuts <= 4
+      }
+    }
+  }
+}

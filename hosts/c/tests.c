@@ -138,6 +138,33 @@ static void test_house_walls_in_stretcher_bond_have_no_misfits(void) {
   }
 }
 
+static void expect_few_cuts(const brickwall_Wall *wall) {
+  brickwall_PlanOrProblem made = brickwall_set_out(wall);
+  EXPECT(made.kind == brickwall_PlanOrProblem_ok && made.ok.misfits.size == 0);
+  expect_rules(wall, &made.ok);
+  for (size_t r = 0; r < made.ok.rows.size; r++) {
+    int cuts = 0;
+    for (size_t i = 0; i < made.ok.rows.data[r].parts.size; i++) {
+      brickwall_PartKind kind = made.ok.rows.data[r].parts.data[i].kind;
+      cuts += kind == brickwall_PartKind_cut_stretcher || kind == brickwall_PartKind_cut_header;
+    }
+    EXPECT(cuts <= 4);
+  }
+  brickwall_drop_Plan(&made.ok);
+}
+
+static void test_plain_walls_have_few_cuts_at_the_bonds_own_lap(void) {
+  for (int bond = ENGLISH_BOND; bond <= FLEMISH_BOND; bond++) {
+    brickwall_Wall wall = make_wall(bond, 0, 2400, NULL, 0);
+    wall.min_offset = 46;
+
+    // Both patterns repeat to the millimeter every 675 mm, so this ends them in every way, twice.
+    for (wall.length = 1000; wall.length < 1000 + 2 * 675; wall.length++) expect_few_cuts(&wall);
+    wall.length = brickwall_max_length;
+    expect_few_cuts(&wall);
+  }
+}
+
 static void test_a_fixed_opening_stays_and_its_misfit_is_reported(void) {
   brickwall_Opening doors[] = {
     {.x = 40, .y = 0, .width = 910, .height = 2100, .is_fixed = true},
@@ -204,6 +231,7 @@ static void test_extreme_sizes(void) {
 int main(void) {
   test_random_walls_keep_the_rules();
   test_house_walls_in_stretcher_bond_have_no_misfits();
+  test_plain_walls_have_few_cuts_at_the_bonds_own_lap();
   test_a_fixed_opening_stays_and_its_misfit_is_reported();
   test_a_bad_wall_is_refused_with_a_reason();
   test_extreme_sizes();
