@@ -213,6 +213,15 @@ test "Flemish bond isn't chopped up at its own lap" {
   expect_few_cuts(with_rules(flemish_bond(5600, 2400), 65, 46))
 }
 
+test "a tight pier and one that's too narrow don't leave the rest of the wall chopped up" {
+  doors = [fixed(3100, 0, 900, 2400), fixed(4262, 0, 900, 2400)]
+  made = set_out(with_rules(english_bond(5192, 2400, doors), 100, 46))
+  expect made.misfits.size == 32 and made.misfits.all(misfit => misfit.width == 30)
+  for row in made.rows {
+    expect row.parts.count(part => is_cut(part) and part.x < 3100) <= 4
+  }
+}
+
 type PlainLength = Int where 1000 <= it <= 6000
 type Piece = Int where 1 <= it <= 65
 type Lap = Int where 0 <= it <= 46

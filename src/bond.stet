@@ -2,7 +2,7 @@
 // row aims for the joints that are marked here, which keeps them plumb.
 
 import ./rod { Mark, Rod, Scale }
-import ./wall { Course, Wall, twelfths_per_brick }
+import ./wall { Course, JointLimits, Wall, twelfths_per_brick }
 
 // Where the pattern would have bricks start in one course, in order. It runs past the wall's end.
 pub type Guide = List<Int>
@@ -23,6 +23,13 @@ pub fn bond_rod(wall: Wall) -> Rod {
   }
 
   Rod.new(scale(wall), marks, step => wall.pattern.any(course => has_joint_at(course, step)))
+}
+
+// Returns a rod that never opens the joints. Open joints shorten the lap of a header, so at an
+// offset near the pattern's own, whole bricks can't follow `bond_rod`.
+pub fn tight_rod(wall: Wall) -> Rod {
+  joint = wall.vertical_joint
+  bond_rod(Wall { ..wall, vertical_joint: JointLimits { ..joint, max: joint.ideal } })
 }
 
 // Returns a rod that keeps the ideal joint all along, wherever the jambs are.

@@ -5,7 +5,7 @@
 
 import ./bond { Guide }
 import ./dry_bond
-import ./flaws { Layout }
+import ./flaws { Flaws, Layout }
 import ./gauge { Level }
 import ./interlock
 import ./plan { Part, PartKind, Row }
@@ -32,14 +32,20 @@ type Layer {
 pub fn lay_rows(wall: Wall) -> List<Row> {
   var best = Layout.new(wall, lay_from_base(wall))
   first_gaps = best.flaws.gaps
-  if first_gaps > 0 and lay_over_dry_bond(wall, bond.ideal_rod(wall)) is some(rows) {
-    best.keep_better(wall, Layout.new(wall, rows))
-  }
+
+  // The tight rod meets more jambs, and so takes fewer cuts. But only the ideal one is sure to keep
+  // the lap that the wall was accepted for.
+  if best.flaws.out_of_bond > 0 { try_dry_bond(edit best, wall, bond.tight_rod(wall)) }
+  if best.flaws != Flaws {} { try_dry_bond(edit best, wall, bond.ideal_rod(wall)) }
 
   // A dry bond carries each jamb's cuts through every row. Now that it has shown that gaps can be
   // closed, it's worth trying a slower way that often closes them with fewer cuts.
   if best.flaws.gaps < first_gaps { best.keep_better(wall, Layout.new(wall, lay_from_top(wall))) }
   take best.rows
+}
+
+fn try_dry_bond(edit best: Layout, wall: Wall, rod: Rod) {
+  if lay_over_dry_bond(wall, rod) is some(rows) { best.keep_better(wall, Layout.new(wall, rows)) }
 }
 
 fn lay_from_base(wall: Wall) -> List<Row> {

@@ -1,5 +1,5 @@
 import ./materials
-import ./samples { fixed, stretcher_bond }
+import ./samples { House, Toy, english_bond, fixed, flemish_bond, stretcher_bond }
 import ./wall { Brick, JointLimits }
 
 fn has_gap(wall: Wall) -> Bool {
@@ -31,6 +31,29 @@ test "a hole is closed from the top down, where that takes fewer cuts than a dry
 
   // The pattern still starts from the bottom row.
   expect [rows[0].parts[0].length, rows[1].parts[0].length] == [215, 102]
+}
+
+fn count_gaps(rows: [Row]) -> Int { rows.sum(row => row.parts.count(part => part.kind is :gap)) }
+
+test "laying a wall again never adds a gap" (toy: Toy) {
+  wall = toy.wall()
+  expect count_gaps(lay_rows(wall)) <= count_gaps(lay_from_base(wall))
+}
+
+test "laying a sound wall again never adds a cut" (house: House) {
+  set_time_limit(120s)
+  walls = [
+    Wall { ..house.wall(stretcher_bond), min_offset: 75 },
+    Wall { ..house.wall(english_bond), min_offset: 45 },
+    Wall { ..house.wall(flemish_bond), min_offset: 46 },
+  ]
+
+  for wall in walls {
+    first = Layout.new(wall, lay_from_base(wall))
+    if first.flaws.gaps > 0 or first.flaws.chopped > 0 { continue }
+    expect materials.quantities(wall, lay_rows(wall)).cut_pieces
+      <= materials.quantities(wall, first.rows).cut_pieces
+  }
 }
 
 // Returns every way to lay one row with 1 mm joints, as the places of those joints.
