@@ -222,6 +222,18 @@ test "a tight pier and one that's too narrow don't leave the rest of the wall ch
   }
 }
 
+test "a row isn't chopped up under openings whose jambs are close together" {
+  openings = [
+    fixed(807, 825, 338, 975),
+    fixed(178, 3300, 1110, 675),
+    fixed(995, 2400, 917, 450),
+    fixed(472, 2925, 1576, 375),
+    fixed(1802, 300, 815, 1125),
+  ]
+  second_row = set_out(with_rules(english_bond(2722, 4800, openings), 65, 46)).rows[1]
+  expect second_row.parts.count(part => part.kind is :stretcher) > second_row.parts.count(is_cut)
+}
+
 type PlainLength = Int where 1000 <= it <= 6000
 type Piece = Int where 1 <= it <= 65
 type Lap = Int where 0 <= it <= 46

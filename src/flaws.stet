@@ -13,10 +13,12 @@ pub data Flaws {
   // The gaps that some other layout might close, and their length. A sliver counts for a brick's.
   gaps: Int = 0,
   missing: Int = 0,
-  // The cut pieces beyond a few to each stretch of a row, in a pattern with headers.
+  // In a pattern with headers, the cut pieces beyond a few that are side by side, or between one
+  // jamb and the next. Jambs above and below count too, since their cuts are carried through other
+  // rows.
   chopped: Int = 0,
-  // The same in any pattern, and also counting whole bricks that are out of the pattern's order.
-  out_of_bond: Int = 0,
+  // The cut pieces and stray bricks beyond a few to each run. There may be a good reason for these.
+  irregular: Int = 0,
 }
 
 pub data Layout { rows: List<Row>, flaws: Flaws }
@@ -25,10 +27,9 @@ pub fn Layout.new(wall: Wall, take rows: List<Row>) -> Layout {
   jambs = wall.openings.flat_map(opening => [opening.x, opening.right()]).sorted()
   var flaws = Flaws {}
   for index, row in rows {
-    flaws.add_gaps(wall, row)
-    pieces = row.parts.filter(part => part.is_piece())
-    for stretch in pieces.chunks_by(piece => jambs.partition_point(x => x <= middle(piece))) {
-      flaws.add_stretch(wall, wall.pattern[index % wall.pattern.size], stretch)
+    for run in row.parts.split_where(part => part.kind is :opening) {
+      pieces = run.filter(part => part.kind is not :joint)
+      flaws.add_run(wall, wall.pattern[index % wall.pattern.size], pieces, jambs)
     }
   }
 
@@ -42,33 +43,40 @@ pub fn Layout.keep_better(edit self, wall: Wall, take other: Layout) {
 // Only a gap or chopping is worth more cuts to be rid of.
 fn Layout.rank(self, wall: Wall) -> List<Int> {
   cut_pieces = materials.quantities(wall, @rows).cut_pieces
-  [@flaws.gaps, @flaws.missing, @flaws.chopped, cut_pieces, @flaws.out_of_bond]
+  [@flaws.gaps, @flaws.missing, @flaws.chopped, cut_pieces, @flaws.irregular]
 }
 
-fn Flaws.add_gaps(edit self, wall: Wall, row: Row) {
-  for run in row.parts.split_where(part => part.kind is :opening) {
-    // Nothing can be laid in a pier that's narrower than the minimum piece.
-    if run is [only] and only.length < wall.min_piece { continue }
-    for part in run {
-      if part.kind is not :gap { continue }
-      @gaps += 1
-      @missing += max(part.length, wall.brick.length)
-    }
+// Adds the flaws of one run, given as its pieces and gaps.
+fn Flaws.add_run(edit self, wall: Wall, course: Course, run: [Part], jambs: [Int]) {
+  // Nothing can be laid in a pier that's narrower than the minimum piece.
+  if run is [only] and only.length < wall.min_piece { return }
+  for gap in run.filter(part => part.kind is :gap) {
+    @gaps += 1
+    @missing += max(gap.length, wall.brick.length)
   }
+
+  @irregular += excess(run.count(is_cut) + count_strays(course, run))
+  if not wall.has_headers() { return }
+  between_jambs = run.chunks_by(part => jambs.partition_point(x => x <= middle(part)))
+  @chopped += between_jambs.sum(stretch => excess(stretch.count(is_cut)))
+  @chopped += run.split_where(part => not is_cut(part)).sum(cuts => excess(cuts.size))
 }
 
-fn Flaws.add_stretch(edit self, wall: Wall, course: Course, pieces: [Part]) {
-  cuts = pieces.count(piece => whole_face(piece) is none)
+// Counts the whole bricks that follow one which they never do in the pattern.
+fn count_strays(course: Course, run: [Part]) -> Int {
   var strays = 0
-  for i in 1..pieces.size {
-    left = whole_face(pieces[i - 1]) else continue
-    right = whole_face(pieces[i]) else continue
+  for i in 1..run.size {
+    left = whole_face(run[i - 1]) else continue
+    right = whole_face(run[i]) else continue
     if not are_in_order(course, left, right) { strays += 1 }
   }
 
-  if wall.has_headers() { @chopped += max(0, cuts - few_pieces) }
-  @out_of_bond += max(0, cuts + strays - few_pieces)
+  strays
 }
+
+fn excess(pieces: Int) -> Int { max(0, pieces - few_pieces) }
+
+fn is_cut(part: Part) -> Bool { part.kind is :cut_stretcher | :cut_header }
 
 fn middle(part: Part) -> Int { part.x + part.length / 2 }
 

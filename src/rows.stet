@@ -5,7 +5,7 @@
 
 import ./bond { Guide }
 import ./dry_bond
-import ./flaws { Flaws, Layout }
+import ./flaws { Layout }
 import ./gauge { Level }
 import ./interlock
 import ./plan { Part, PartKind, Row }
@@ -35,8 +35,10 @@ pub fn lay_rows(wall: Wall) -> List<Row> {
 
   // The tight rod meets more jambs, and so takes fewer cuts. But only the ideal one is sure to keep
   // the lap that the wall was accepted for.
-  if best.flaws.out_of_bond > 0 { try_dry_bond(edit best, wall, bond.tight_rod(wall)) }
-  if best.flaws != Flaws {} { try_dry_bond(edit best, wall, bond.ideal_rod(wall)) }
+  if best.flaws.irregular > 0 { try_dry_bond(edit best, wall, bond.tight_rod(wall)) }
+  if best.flaws.gaps > 0 or best.flaws.chopped > 0 {
+    try_dry_bond(edit best, wall, bond.ideal_rod(wall))
+  }
 
   // A dry bond carries each jamb's cuts through every row. Now that it has shown that gaps can be
   // closed, it's worth trying a slower way that often closes them with fewer cuts.
