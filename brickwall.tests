@@ -234,6 +234,29 @@ test "a row isn't chopped up under openings whose jambs are close together" {
   expect second_row.parts.count(part => part.kind is :stretcher) > second_row.parts.count(is_cut)
 }
 
+// Counts the places where two whole bricks meet as they never do in that row of English bond, or in
+// any row of Flemish.
+fn out_of_order(wall: Wall, index: Int, row: Row) -> Int {
+  kinds = row.parts.filter(part => part.is_piece()).map(part => part.kind)
+  pairs = List.filled_by(kinds.size - 1, i => (kinds[i], kinds[i + 1]))
+  whole = pairs.filter(pair => pair is (:header | :stretcher, :header | :stretcher))
+  match wall.pattern[index % 2].faces {
+    [:header] => whole.count(pair => pair != (:header, :header))
+    [:stretcher] => whole.count(pair => pair != (:stretcher, :stretcher))
+    else => whole.count(((left, right)) => left == right)
+  }
+}
+
+fn expect_bond_kept(wall: Wall) {
+  for index, row in set_out(wall).rows { expect out_of_order(wall, index, row) <= 4 }
+}
+
+test "a plain wall doesn't give up its bond to save a cut" {
+  expect_bond_kept(with_rules(flemish_bond(8617, 2400), 65, 46))
+  expect_bond_kept(with_rules(flemish_bond(5096, 2400), 65, 45))
+  expect_bond_kept(with_rules(english_bond(1695, 2400), 65, 45))
+}
+
 type PlainLength = Int where 1000 <= it <= 6000
 type Piece = Int where 1 <= it <= 65
 type Lap = Int where 0 <= it <= 46
@@ -247,6 +270,17 @@ test "a plain wall in English or Flemish bond has no gap, and at most four cuts 
   for wall in [english_bond(length, 450), flemish_bond(length, 450)] {
     expect_few_cuts(with_rules(wall, min_piece, min_offset))
     expect_few_cuts(with_rules(wall, min_piece, 46))
+  }
+}
+
+test "a plain wall in English or Flemish bond has at most four bricks out of order in a row" (
+  length: PlainLength,
+  min_piece: Piece,
+  min_offset: Lap,
+) {
+  set_time_limit(120s)
+  for wall in [english_bond(length, 450), flemish_bond(length, 450)] {
+    for offset in [min_offset, 45, 46] { expect_bond_kept(with_rules(wall, min_piece, offset)) }
   }
 }
 
