@@ -16,6 +16,7 @@ pub data Flaws {
   // In a pattern with headers, the cut pieces beyond a few that are side by side, or between one
   // jamb and the next. Jambs above and below count too, since their cuts are carried through other
   // rows.
+  // In a wall with no openings, so do the stray bricks beyond a few.
   chopped: Int = 0,
   // The cut pieces and stray bricks beyond a few to each run. There may be a good reason for these.
   irregular: Int = 0,
@@ -55,8 +56,10 @@ fn Flaws.add_run(edit self, wall: Wall, course: Course, run: [Part], jambs: [Int
     @missing += max(gap.length, wall.brick.length)
   }
 
-  @irregular += excess(run.count(is_cut) + count_strays(course, run))
+  strays = count_strays(course, run)
+  @irregular += excess(run.count(is_cut) + strays)
   if not wall.has_headers() { return }
+  if wall.openings.is_empty() { @chopped += excess(strays) }
   between_jambs = run.chunks_by(part => jambs.partition_point(x => x <= middle(part)))
   @chopped += between_jambs.sum(stretch => excess(stretch.count(is_cut)))
   @chopped += run.split_where(part => not is_cut(part)).sum(cuts => excess(cuts.size))
