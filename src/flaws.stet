@@ -5,8 +5,7 @@ import ./materials
 import ./plan { Part, Row }
 import ./wall { Course, Face, Wall }
 
-// How many pieces a row may need to get from one jamb or end of the wall to the next, besides the
-// pattern's whole bricks.
+// How many cut pieces, or whole ones out of the pattern's order, are too few to be a flaw.
 const few_pieces = 4
 
 pub data Flaws {
@@ -14,9 +13,8 @@ pub data Flaws {
   gaps: Int = 0,
   missing: Int = 0,
   // In a pattern with headers, the cut pieces beyond a few that are side by side, or between one
-  // jamb and the next. Jambs above and below count too, since their cuts are carried through other
-  // rows.
-  // In a wall with no openings, so do the stray bricks beyond a few.
+  // jamb and the next. Any opening's jambs will do, since their cuts are carried through other
+  // rows. In a wall with no openings, the stray bricks beyond a few count too.
   chopped: Int = 0,
   // The cut pieces and stray bricks beyond a few to each run. There may be a good reason for these.
   irregular: Int = 0,

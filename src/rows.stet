@@ -50,7 +50,7 @@ fn try_dry_bond(edit best: Layout, wall: Wall, rod: Rod) {
   if lay_over_dry_bond(wall, rod) is some(rows) { best.keep_better(wall, Layout.new(wall, rows)) }
 }
 
-fn lay_from_base(wall: Wall) -> List<Row> {
+pub fn lay_from_base(wall: Wall) -> List<Row> {
   lay_levels(
     Layer { wall, guides: bond.guides(wall), longest_repair: wall.length },
     gauge.levels(wall),

@@ -7,7 +7,7 @@ import ./bond
 import ./gauge
 import ./plan { Plan, Shift, Suggestion }
 import ./problem
-import ./setting_out { make_plan }
+import ./setting_out { make_draft, make_plan }
 import ./wall { Opening, Wall }
 
 // Each opening is where it was drawn plus its shift, which is within the limit, and is nothing if
@@ -53,18 +53,35 @@ pub fn suggest(wall: Wall, max_shift: Int) -> Suggestion {
 
   unmoved = List.filled(wall.openings.size, Shift { dx: 0, dy: 0 })
   as_drawn = Suggestion { shifts: unmoved, openings: wall.openings, plan: make_plan(wall) }
-  var best = copy as_drawn
-  loop {
-    before = rank(best)
-    for index in 0..wall.openings.size {
-      improve(edit best, wall, index, :up, max_shift)
-      improve(edit best, wall, index, :along, max_shift)
-    }
 
-    if rank(best) == before { break }
+  // Drafts are quick, and for most walls they're the same as the plans.
+  var best = Suggestion { ..copy as_drawn, plan: make_draft(wall) }
+  is_sound = best.plan == as_drawn.plan
+  search(edit best, wall, max_shift, make_draft)
+
+  // Otherwise a flaw may have misled the search, so it carries on with the plans themselves.
+  draft = replace(edit best.plan, make_plan(Wall { ..copy wall, openings: best.openings }))
+  if not is_sound or best.plan != draft {
+    if rank(as_drawn) < rank(best) { best = as_drawn }
+    search(edit best, wall, max_shift, make_plan)
   }
 
   if trouble(best.plan) < trouble(as_drawn.plan) { best } else { as_drawn }
+}
+
+fn search(edit best: Suggestion, wall: Wall, max_shift: Int, plan_of: fn(Wall) -> Plan) {
+  proved require moves_are_allowed(wall.openings, best, max_shift)
+  claim moves_are_allowed(wall.openings, best, max_shift)
+
+  loop {
+    before = rank(best)
+    for index in 0..wall.openings.size {
+      improve(edit best, wall, index, :up, max_shift, plan_of)
+      improve(edit best, wall, index, :along, max_shift, plan_of)
+    }
+
+    if rank(best) == before { return }
+  }
 }
 
 fn trouble(plan: Plan) -> (Int, Int) { (plan.misfits.size, plan.quantities.cut_pieces) }
@@ -75,7 +92,14 @@ fn rank(suggestion: Suggestion) -> ((Int, Int), Int) {
 }
 
 // Tries other places for one opening on one axis, and keeps the best.
-fn improve(edit best: Suggestion, wall: Wall, index: Size, axis: Axis, max_shift: Int) {
+fn improve(
+  edit best: Suggestion,
+  wall: Wall,
+  index: Size,
+  axis: Axis,
+  max_shift: Int,
+  plan_of: fn(Wall) -> Plan,
+) {
   proved require index < wall.openings.size and moves_are_allowed(wall.openings, best, max_shift)
   claim moves_are_allowed(wall.openings, best, max_shift)
 
@@ -87,7 +111,7 @@ fn improve(edit best: Suggestion, wall: Wall, index: Size, axis: Axis, max_shift
     var shifts = copy best.shifts, openings = copy best.openings
     shifts[index] = shift
     openings[index] = moved(drawn, shift)
-    trial = Suggestion { shifts, openings, plan: make_plan(Wall { ..copy wall, openings }) }
+    trial = Suggestion { shifts, openings, plan: plan_of(Wall { ..copy wall, openings }) }
     if rank(trial) < rank(best) { best = trial }
   }
 }

@@ -1,4 +1,4 @@
-import ./samples { Digit, Toy, fixed, stretcher_bond }
+import ./samples { Digit, Toy, english_bond, fixed, stretcher_bond }
 
 fn movable(x: Int, y: Int, width: Int, height: Int) -> Opening {
   Opening { x, y, width, height, is_fixed: false }
@@ -42,6 +42,27 @@ test "a narrow pier isn't got rid of by closing it" {
 
 test "a door stays on the ground, even if its head is between rows" {
   expect moves(stretcher_bond(2690, 900, [movable(890, 0, 910, 430)]), 30) == [(0, 0)]
+}
+
+test "a sound wall's suggestion isn't led astray by the plans of other places" {
+  wall = english_bond(3302, 2400, [movable(482, 1050, 955, 1050), movable(1927, 0, 647, 2025)])
+  expect suggest(wall, 30).plan.quantities.cut_pieces <= 153
+}
+
+test "a wall whose draft is flawed gets a suggestion with its real plan" {
+  wall = each(
+    Wall {
+      ..stretcher_bond(1800, 2400, [movable(500, 1050, 630, 1050)]),
+      min_piece: 100,
+      min_offset: 56,
+    },
+    Wall { ..english_bond(4400, 2400, [movable(3100, 0, 900, 2100)]), min_offset: 46 },
+  )
+
+  expect make_draft(wall) != make_plan(wall)
+  suggestion = suggest(wall, 10)
+  expect suggestion.plan == make_plan(Wall { ..wall, openings: suggestion.openings })
+  expect suggestion.plan.misfits == []
 }
 
 test "a suggestion is a wall that makes sense, with that wall's plan" (toy: Toy, max_shift: Digit) {
