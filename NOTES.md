@@ -1,15 +1,10 @@
 # Notes
 
 ## Open questions about the spec
-- **What if a stretch of wall can't be built within the rules,** such as a 30 mm pier between two
-  fixed openings? No rule is bent. As little as possible is left as a gap, and reported as a misfit.
-  An opening that merely causes extra cuts isn't a misfit, and shows in the cutting list.
-- **How is the offset between joints measured?** Edge to edge, so it's the length by which one brick
-  laps another. That's stricter than center to center by one joint. An offset of 0 means no rule.
-- **Are suggested shifts applied?** Not to the wall as drawn. They come from a second call, with the
-  plan that they'd give, so that a quote never rests on a move that the client hasn't agreed to.
-- **What if a sill, a head or the top of the wall falls partway up a row?** Bricks are never cut in
-  height. The strip that's left over is reported as a misfit, and isn't in the quantities.
+- **Is a plain wall's bond worth more cuts?** At or near the bond's own lap, some walls can save a
+  cut or two in a row by using whole bricks of the wrong face, such as a string of headers in Flemish
+  bond. In a wall with no openings, more than four of those in a row count as chopping it up, and
+  the cuts are made instead. In a wall with openings, they're only put right if that adds no cuts.
 
 ## Rules that must always hold
 1. Every row adds up: its bricks, joints, openings and any reported gaps make exactly the wall's
@@ -20,8 +15,22 @@
 5. A fixed opening never moves, and no other moves further than I allow.
 6. A suggested shift leaves me better off: fewer misfits, or as many and fewer cuts.
 7. The cutting list and the quantities are those of the rows, so I don't run short.
+8. No rule about pieces, joints or the offset is bent to close a gap or save a cut.
+9. Within the limits that README.md gives for gaps, I'm never told that a wall can't be built.
+10. A plain wall keeps its bond, with only a few cuts in each row.
 
 ## Other rules that a user would notice
+- What no layout was found for is left as a gap, and reported as a misfit. Outside the limits in
+  README.md, a gap may be avoidable. An opening that merely causes extra cuts isn't a misfit.
+- The offset is measured edge to edge, so it's the length by which one brick laps another. An offset
+  of 0 means no rule.
+- Bricks are never cut in height. The strip that's left where a sill, a head or the top of the wall
+  falls partway up a row is a misfit, and isn't in the quantities.
+- Shifts are never applied to the wall as drawn. They come from a second call, with their own plan.
+- Fewer gaps come first, then no chopping, and then fewer cuts. So closing a gap can add cuts, even in
+  rows far from it.
+- A row in a pattern with headers is chopped if it has more than four cut pieces side by side, or
+  between one jamb or end of the wall and the next.
 - A row is a bed joint with its bricks on top, so the wall's height includes the joint under the
   first row. There's no joint at a jamb or at the wall's ends, and lintels aren't modeled.
 - A jamb doesn't count as a vertical joint for the offset.

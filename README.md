@@ -78,9 +78,29 @@ an indent, which is the cut piece that it starts with, in twelfths of a brick.
 A pattern with headers makes a wall one brick thick, and the quantities include the stretchers behind
 the face. Any other is half a brick thick. NOTES.md has the smaller rules.
 
-Setting out a house wall takes a few milliseconds. Suggesting shifts of up to 50 mm takes about half
-a second for 3 openings, 2 seconds for 10 and 15 seconds for 30. No length may be over a kilometer,
-and a wall that's a kilometer each way takes 11 seconds and 4 GB.
+Setting out a house wall takes a few milliseconds, or up to a tenth of a second if it has to be laid
+again to close a gap. Suggesting shifts of up to 50 mm takes about half a second for 3 openings, and
+5 seconds for 10 in a wall of 20 m. At the bond's own lap, English and Flemish take up to five times
+as long. No length may be over a kilometer, and a wall that's a kilometer each way takes from 10
+seconds and 4 GB to 35 seconds and 10 GB.
+
+## What's promised about gaps and cuts
+
+These are for bricks of 215 by 102 by 65 mm, with joints of 8 to 12 mm that are ideally 10.
+
+**In stretcher bond, no row has a gap** when all of these hold:
+- No opening is over another, and each is at least 450 mm wide.
+- Every pier is at least 450 mm wide, including the two at the wall's ends.
+- The minimum piece is up to 102 mm with an offset up to 56 mm, or up to 65 mm with an offset up to
+  75 mm.
+
+**In English or Flemish bond, no row has a gap or shows more than four cut pieces** when the wall has
+no openings and is at least 1,000 mm long, and the minimum piece is up to 65 mm. That holds for any
+offset that's accepted.
+
+Other walls and bricks get the same search, but it doesn't try every layout. So **outside these
+limits, a reported gap may be avoidable.** In any wall, a sill, a head or a top that falls between
+rows is still a misfit.
 
 ## How far you can trust it
 
@@ -106,9 +126,9 @@ tested.
 - Whatever isn't built is an opening or a reported misfit.
 - The count of whole bricks, the volume of mortar, and that offcuts are paired as well as they can be.
 - Sensible walls are accepted, and others are refused with a reason.
-- The rows follow the pattern, and cuts and misfits are few. The search doesn't always find the
-  fewest. With strict rules, such as no piece under half a brick, it can report a gap that setting
-  the wall out some other way would avoid.
+- The two promises about gaps and cuts.
+- The rows follow the pattern, and the plain stretches between openings aren't chopped up. The search
+  doesn't always find the fewest cuts.
 - A shift keeps its opening inside the wall, clear of the others, and on the ground if it was.
 
 The tests in C are in hosts/c/tests.c, and test/hosts.sh builds and runs them.
