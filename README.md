@@ -79,10 +79,10 @@ A pattern with headers makes a wall one brick thick, and the quantities include 
 the face. Any other is half a brick thick. NOTES.md has the smaller rules.
 
 Setting out a house wall takes a few milliseconds, or up to a tenth of a second if it has to be laid
-again to close a gap. Suggesting shifts of up to 50 mm takes about half a second for 3 openings, and
-5 seconds for 10 in a wall of 20 m. At the bond's own lap, English and Flemish take up to five times
-as long. No length may be over a kilometer, and a wall that's a kilometer each way takes from 10
-seconds and 4 GB to 35 seconds and 10 GB.
+again to close a gap. Suggesting shifts of up to 50 mm takes about half a second for 3 openings, 5
+seconds for 10 along a 23 m wall, and over a minute for 30 at that spacing. At the bond's own lap,
+English and Flemish take up to five times as long. No length may be over a kilometer, and a wall
+that's a kilometer each way takes from 10 seconds and 4 GB to 35 seconds and 10 GB.
 
 ## What's promised about gaps and cuts
 
