@@ -234,10 +234,10 @@ test "a row isn't chopped up under openings whose jambs are close together" {
   expect second_row.parts.count(part => part.kind is :stretcher) > second_row.parts.count(is_cut)
 }
 
-// Counts the places where two whole bricks meet as they never do in that row of English bond, or in
-// any row of Flemish.
-fn out_of_order(wall: Wall, index: Int, row: Row) -> Int {
-  kinds = row.parts.filter(part => part.is_piece()).map(part => part.kind)
+// Counts the places in a run where two whole bricks meet as they never do in that row of English
+// bond, or in any row of Flemish.
+fn out_of_order(wall: Wall, index: Int, run: [Part]) -> Int {
+  kinds = run.filter(part => part.is_piece()).map(part => part.kind)
   pairs = List.filled_by(kinds.size - 1, i => (kinds[i], kinds[i + 1]))
   whole = pairs.filter(pair => pair is (:header | :stretcher, :header | :stretcher))
   match wall.pattern[index % 2].faces {
@@ -248,7 +248,7 @@ fn out_of_order(wall: Wall, index: Int, row: Row) -> Int {
 }
 
 fn expect_bond_kept(wall: Wall) {
-  for index, row in set_out(wall).rows { expect out_of_order(wall, index, row) <= 4 }
+  for index, row in set_out(wall).rows { expect out_of_order(wall, index, row.parts) <= 4 }
 }
 
 test "a plain wall doesn't give up its bond to save a cut" {
@@ -299,4 +299,61 @@ test "no pier, and no stretch under or over an opening, has more than four cuts 
       }
     }
   }
+}
+
+// The three things that README.md promises of English and Flemish bond, for a wall whose openings
+// are in order from the left.
+fn expect_in_bond(wall: Wall, rows: [Row]) {
+  edges = [0] + wall.openings.flat_map(opening => [opening.x, opening.right()]) + [wall.length]
+  for index, row in rows {
+    expect not row.parts.any(part => part.kind is :gap)
+    for run in row.parts.split_where(part => part.kind is :opening) {
+      expect out_of_order(wall, index, run) <= 4
+    }
+
+    middles = row.parts.filter(is_cut).map(part => part.x + part.length / 2)
+    for i in 1..edges.size { expect middles.count(x => edges[i - 1] <= x < edges[i]) <= 4 }
+  }
+}
+
+fn expect_32_rows_in_bond(wall: Wall) {
+  expect_32_whole_rows(wall)
+  expect_in_bond(wall, set_out(wall).rows)
+}
+
+test "a Flemish house front has no row of headers" {
+  openings = [fixed(872, 0, 910, 2100), fixed(2531, 1050, 1200, 1050), fixed(4623, 900, 1770, 1200)]
+  expect_32_rows_in_bond(with_rules(flemish_bond(6714, 2400, openings), 65, 45))
+}
+
+test "Flemish bond has no string of stretchers over a window" {
+  wall = flemish_bond(4500, 2400, [fixed(2500, 1050, 1200, 1050)])
+  expect_32_rows_in_bond(with_rules(wall, 65, 46))
+}
+
+test "a stretcher course doesn't turn to headers under a window" {
+  wall = english_bond(3400, 2400, [fixed(1400, 1050, 1200, 1050)])
+  expect_32_rows_in_bond(with_rules(wall, 65, 45))
+}
+
+test "a header course doesn't turn to stretchers over a door and a window" {
+  wall = english_bond(5160, 2400, [fixed(1250, 0, 910, 2100), fixed(3350, 1050, 1200, 1050)])
+  expect_32_rows_in_bond(with_rules(wall, 65, 46))
+}
+
+fn sound_flemish_wall() -> Wall {
+  window = Opening { x: 1000, y: 1050, width: 1200, height: 1050, is_fixed: false }
+  with_rules(flemish_bond(4500, 2400, [window]), 65, 46)
+}
+
+test "a shift doesn't lead a sound wall out of its bond" {
+  wall = sound_flemish_wall()
+  suggestion = suggest_shifts(wall, 50)
+  expect suggestion.plan.misfits == [] and suggestion.plan.rows.size == 32
+  expect_in_bond(Wall { ..wall, openings: suggestion.openings }, suggestion.plan.rows)
+}
+
+test "a wall that's in its bond takes no more cuts to stay there" {
+  expect_32_rows_in_bond(sound_flemish_wall())
+  expect set_out(sound_flemish_wall()).quantities.cut_pieces <= 131
 }
