@@ -357,3 +357,16 @@ test "a wall that's in its bond takes no more cuts to stay there" {
   expect_32_rows_in_bond(sound_flemish_wall())
   expect set_out(sound_flemish_wall()).quantities.cut_pieces <= 131
 }
+
+test "English and Flemish bond are kept if the piers and openings are 450 mm or more" (
+  house: House,
+  min_piece: Piece,
+  min_offset: Lap,
+) {
+  set_time_limit(120s)
+  for wall in [house.wall(english_bond), house.wall(flemish_bond)] {
+    for (piece, offset) in [(min_piece, min_offset), (min_piece, 45), (65, 46)] {
+      expect_in_bond(wall, set_out(with_rules(wall, piece, offset)).rows)
+    }
+  }
+}

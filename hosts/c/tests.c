@@ -228,6 +228,76 @@ static void test_extreme_sizes(void) {
   brickwall_drop_Plan(&made.ok);
 }
 
+// Whether `right` ever follows `left` in this row of English or Flemish bond. Both are whole bricks.
+static bool is_in_order(int bond, size_t row, brickwall_PartKind left, brickwall_PartKind right) {
+  if (bond == FLEMISH_BOND) return left != right;
+  return left == right && left == (row % 2 ? brickwall_PartKind_stretcher : brickwall_PartKind_header);
+}
+
+// Counts the jambs up to x, which numbers the piers and the openings from the left.
+static size_t jambs_up_to(const brickwall_Wall *wall, int64_t x) {
+  size_t jambs = 0;
+  for (size_t k = 0; k < wall->openings.size; k++) {
+    const brickwall_Opening *opening = &wall->openings.data[k];
+    jambs += (size_t)(opening->x <= x) + (size_t)(opening->x + opening->width <= x);
+  }
+  return jambs;
+}
+
+// The three things that README.md promises of English and Flemish bond, for up to four openings.
+static void expect_in_bond(int bond, const brickwall_Wall *wall, const brickwall_Plan *plan) {
+  expect_rules(wall, plan);
+  for (size_t r = 0; r < plan->rows.size; r++) {
+    int out_of_order = 0, cuts[9] = {0};
+    const brickwall_Part *last_whole = NULL;
+    for (size_t i = 0; i < plan->rows.data[r].parts.size; i++) {
+      const brickwall_Part *part = &plan->rows.data[r].parts.data[i];
+      EXPECT(part->kind != brickwall_PartKind_gap);
+      if (part->kind == brickwall_PartKind_stretcher || part->kind == brickwall_PartKind_header) {
+        out_of_order += last_whole && !is_in_order(bond, r, last_whole->kind, part->kind);
+        EXPECT(out_of_order <= 4);
+        last_whole = part;
+      } else if (part->kind == brickwall_PartKind_opening) {
+        out_of_order = 0;
+        last_whole = NULL;
+      } else if (part->kind != brickwall_PartKind_joint) {
+        EXPECT(++cuts[jambs_up_to(wall, part->x + part->length / 2)] <= 4);
+        last_whole = NULL;
+      }
+    }
+  }
+}
+
+static void test_house_walls_keep_english_and_flemish_bond(void) {
+  for (int i = 0; i < 600; i++) {
+    int bond = i % 2 ? ENGLISH_BOND : FLEMISH_BOND;
+    brickwall_Opening openings[4];
+    brickwall_Wall wall = random_house(bond, openings);
+    wall.min_piece = i % 3 ? 65 : between(1, 65);
+    wall.min_offset = i % 5 ? between(45, 46) : between(0, 44);
+    brickwall_PlanOrProblem made = brickwall_set_out(&wall);
+    EXPECT(made.kind == brickwall_PlanOrProblem_ok);
+    expect_in_bond(bond, &wall, &made.ok);
+    brickwall_drop_Plan(&made.ok);
+  }
+}
+
+static void test_suggestions_keep_english_and_flemish_bond(void) {
+  for (int i = 0; i < 20; i++) {
+    int bond = i % 2 ? ENGLISH_BOND : FLEMISH_BOND;
+
+    // No shift takes a pier under 450 mm.
+    brickwall_Opening window = {.x = between(500, 1500), .y = 1050, .width = between(450, 1800), .height = 1050};
+    brickwall_Wall wall = make_wall(bond, window.x + window.width + between(500, 2500), 2400, &window, 1);
+    wall.min_offset = between(45, 46);
+    brickwall_SuggestionOrProblem found = brickwall_suggest_shifts(&wall, 50);
+    EXPECT(found.kind == brickwall_SuggestionOrProblem_ok);
+    wall.openings = found.ok.openings;
+    expect_in_bond(bond, &wall, &found.ok.plan);
+    brickwall_drop_Suggestion(&found.ok);
+  }
+}
+
 int main(void) {
   test_random_walls_keep_the_rules();
   test_house_walls_in_stretcher_bond_have_no_misfits();
@@ -235,5 +305,7 @@ int main(void) {
   test_a_fixed_opening_stays_and_its_misfit_is_reported();
   test_a_bad_wall_is_refused_with_a_reason();
   test_extreme_sizes();
+  test_house_walls_keep_english_and_flemish_bond();
+  test_suggestions_keep_english_and_flemish_bond();
   puts("The C tests passed.");
 }
