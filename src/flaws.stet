@@ -12,13 +12,18 @@ pub data Flaws {
   // The gaps that some other layout might close, and their length. A sliver counts for a brick's.
   gaps: Int = 0,
   missing: Int = 0,
-  // In a pattern with headers, the cut pieces beyond a few that are side by side, or between one
-  // jamb and the next. Any opening's jambs will do, since their cuts are carried through other
-  // rows. In a wall with no openings, the stray bricks beyond a few count too.
+  // In a pattern with headers, the stray bricks beyond a few to each run, and the cut pieces beyond
+  // a few between one jamb and the next. Any opening's jambs will do, since their cuts are carried
+  // through other rows.
+  off_bond: Int = 0,
+  // In such a pattern, the cut pieces beyond a few that are side by side, even across a jamb.
   chopped: Int = 0,
   // The cut pieces and stray bricks beyond a few to each run. There may be a good reason for these.
   irregular: Int = 0,
 }
+
+// Returns whether there's a flaw that's worth more cuts to be rid of.
+pub fn Flaws.are_serious(self) -> Bool { @gaps > 0 or @off_bond > 0 or @chopped > 0 }
 
 pub data Layout { rows: List<Row>, flaws: Flaws }
 
@@ -39,10 +44,9 @@ pub fn Layout.keep_better(edit self, wall: Wall, take other: Layout) {
   if other.rank(wall) < @rank(wall) { self = other }
 }
 
-// Only a gap or chopping is worth more cuts to be rid of.
 fn Layout.rank(self, wall: Wall) -> List<Int> {
   cut_pieces = materials.quantities(wall, @rows).cut_pieces
-  [@flaws.gaps, @flaws.missing, @flaws.chopped, cut_pieces, @flaws.irregular]
+  [@flaws.gaps, @flaws.missing, @flaws.off_bond + @flaws.chopped, cut_pieces, @flaws.irregular]
 }
 
 // Adds the flaws of one run, given as its pieces and gaps.
@@ -57,9 +61,8 @@ fn Flaws.add_run(edit self, wall: Wall, course: Course, run: [Part], jambs: [Int
   strays = count_strays(course, run)
   @irregular += excess(run.count(is_cut) + strays)
   if not wall.has_headers() { return }
-  if wall.openings.is_empty() { @chopped += excess(strays) }
   between_jambs = run.chunks_by(part => jambs.partition_point(x => x <= middle(part)))
-  @chopped += between_jambs.sum(stretch => excess(stretch.count(is_cut)))
+  @off_bond += excess(strays) + between_jambs.sum(stretch => excess(stretch.count(is_cut)))
   @chopped += run.split_where(part => not is_cut(part)).sum(cuts => excess(cuts.size))
 }
 

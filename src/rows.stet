@@ -8,8 +8,10 @@ import ./dry_bond
 import ./flaws { Layout }
 import ./gauge { Level }
 import ./interlock
+import ./plain_bond
 import ./plan { Part, PartKind, Row }
 import ./rod { Rod }
+import ./rules
 import ./run { Span }
 import ./wall { Wall }
 
@@ -36,13 +38,17 @@ pub fn lay_rows(wall: Wall) -> List<Row> {
   // The tight rod meets more jambs, and so takes fewer cuts. But only the ideal one is sure to keep
   // the lap that the wall was accepted for.
   if best.flaws.irregular > 0 { try_dry_bond(edit best, wall, bond.tight_rod(wall)) }
-  if best.flaws.gaps > 0 or best.flaws.chopped > 0 {
-    try_dry_bond(edit best, wall, bond.ideal_rod(wall))
-  }
+  if best.flaws.are_serious() { try_dry_bond(edit best, wall, bond.ideal_rod(wall)) }
 
   // A dry bond carries each jamb's cuts through every row. Now that it has shown that gaps can be
   // closed, it's worth trying a slower way that often closes them with fewer cuts.
   if best.flaws.gaps < first_gaps { best.keep_better(wall, Layout.new(wall, lay_from_top(wall))) }
+
+  // Every search is free to leave the pattern, so only this is sure to keep the bond.
+  if wall.has_headers() and (best.flaws.gaps > 0 or best.flaws.off_bond > 0) {
+    if cut_from_pattern(wall) is some(rows) { best.keep_better(wall, Layout.new(wall, rows)) }
+  }
+
   take best.rows
 }
 
@@ -78,6 +84,20 @@ fn lay_over_dry_bond(wall: Wall, rod: Rod) -> List<Row>? {
   }
 
   lay_levels(layer, gauge.levels(wall))
+}
+
+// Returns none if that would break a rule, as it can with other bricks or patterns than the usual.
+fn cut_from_pattern(wall: Wall) -> List<Row>? {
+  (levels, guides) = (gauge.levels(wall), bond.guides_on(wall, bond.ideal_rod(wall)))
+  var rows = List<Row>()
+  for row, level in levels {
+    guide = guides[row % guides.size]
+    runs =
+      run_spans(wall, level).map(span => Run { span, joints: plain_bond.lay(wall, span, guide) })
+    rows.push(to_row(wall, level, runs))
+  }
+
+  if rules.check(wall, rows) { rows } else { none }
 }
 
 // A pier up to this wide may only bond to the millimeter, which is finer than a dry bond goes.

@@ -1,6 +1,7 @@
+import ./flaws { Flaws }
 import ./materials
 import ./samples { House, Toy, english_bond, fixed, flemish_bond, stretcher_bond }
-import ./wall { Brick, JointLimits }
+import ./wall { Brick, Course, JointLimits }
 
 fn has_gap(wall: Wall) -> Bool {
   lay_rows(wall).any(row => row.parts.any(part => part.kind is :gap))
@@ -50,10 +51,56 @@ test "laying a sound wall again never adds a cut" (house: House) {
 
   for wall in walls {
     first = Layout.new(wall, lay_from_base(wall))
-    if first.flaws.gaps > 0 or first.flaws.chopped > 0 { continue }
+    if first.flaws.are_serious() { continue }
     expect materials.quantities(wall, lay_rows(wall)).cut_pieces
       <= materials.quantities(wall, first.rows).cut_pieces
   }
+}
+
+type Piece = Int where 1 <= it <= 65
+type Width = Int where 450 <= it <= 1500
+
+// Wider runs only have more of the pattern between their ends.
+fn expect_cut_in_bond(x: Int, width: Int, last_pier: Int, min_piece: Int) {
+  // Each course is laid beside the window, and through the wall next to a row that isn't.
+  (length, window) = (x + width + last_pier, fixed(x, 75, width, 150))
+  for bonded in [english_bond(length, 300, [window]), flemish_bond(length, 300, [window])] {
+    wall = Wall { ..bonded, min_piece, min_offset: 46 }
+    rows = cut_from_pattern(wall) else panic("a rule was broken")
+
+    // No run has more than four pieces that are cut or out of order.
+    expect Layout.new(wall, rows).flaws == Flaws {}
+  }
+}
+
+test "rows that are cut from the pattern have no flaw, wherever a jamb or the wall's end falls" {
+  set_time_limit(120s)
+
+  // Both patterns repeat to the millimeter every 675 mm.
+  for x in 450..450 + 675 {
+    for min_piece in [1, 30, 65] { expect_cut_in_bond(x, 450, 450, min_piece) }
+  }
+}
+
+test "rows that are cut from the pattern have no flaw, with any widths and minimum piece" (
+  x: Width,
+  width: Width,
+  last_pier: Width,
+  min_piece: Piece,
+) {
+  expect_cut_in_bond(x, width, last_pier, min_piece)
+}
+
+test "rows aren't cut from a pattern if that would break the offset" {
+  // The middle of a stretcher is where the next course of stretchers has a joint.
+  pattern = [
+    Course { faces: [:header], indent: 0 },
+    Course { faces: [:stretcher], indent: 9 },
+    Course { faces: [:stretcher], indent: 3 },
+    Course { faces: [:stretcher], indent: 9 },
+  ]
+
+  expect cut_from_pattern(Wall { ..english_bond(1100, 300), pattern }) is none
 }
 
 // Returns every way to lay one row with 1 mm joints, as the places of those joints.

@@ -60,6 +60,7 @@ static void expect_rules(const brickwall_Wall *wall, const brickwall_Plan *plan)
         gaps++;
       } else if (part->kind == brickwall_PartKind_joint) {
         EXPECT(part->length >= wall->vertical_joint.min && part->length <= wall->vertical_joint.max);
+        if (wall->min_offset == 0) continue;  // That means no rule.
         for (int64_t near = x - wall->min_offset; near < x + part->length + wall->min_offset; near++) {
           EXPECT(r == 0 || near < 0 || near >= wall->length || joint_rows[near] != r);
         }
