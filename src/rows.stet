@@ -44,6 +44,13 @@ pub fn lay_rows(wall: Wall) -> List<Row> {
   // closed, it's worth trying a slower way that often closes them with fewer cuts.
   if best.flaws.gaps < first_gaps { best.keep_better(wall, Layout.new(wall, lay_from_top(wall))) }
 
+  // A dry bond may also step out of order at each jamb, and a long run has all of those.
+  if best.flaws.off_bond > 0 {
+    for rod in [bond.tight_rod(wall), bond.ideal_rod(wall)] {
+      best.keep_better(wall, Layout.new(wall, lay_over_plain_bond(wall, rod)))
+    }
+  }
+
   // Every search is free to leave the pattern, so only this is sure to keep the bond.
   if wall.has_headers() and (best.flaws.gaps > 0 or best.flaws.off_bond > 0) {
     if cut_from_pattern(wall) is some(rows) { best.keep_better(wall, Layout.new(wall, rows)) }
@@ -76,10 +83,20 @@ fn lay_from_top(wall: Wall) -> List<Row> {
 // Each row leaves room for the next one's dry course, so that row can always do as well as that
 // course. If no jamb cuts a sliver from the dry courses, no row has a gap.
 fn lay_over_dry_bond(wall: Wall, rod: Rod) -> List<Row>? {
+  lay_over(wall, rod, try dry_bond.lay(wall, rod))
+}
+
+// Each row leaves room for the pattern itself, so a jamb only disturbs the rows that stop at it.
+fn lay_over_plain_bond(wall: Wall, rod: Rod) -> List<Row> {
+  whole = Span { start: 0, end: wall.length }
+  lay_over(wall, rod, bond.guides_on(wall, rod).map(guide => plain_bond.lay(wall, whole, guide)))
+}
+
+fn lay_over(wall: Wall, rod: Rod, take dry_courses: List<List<Span>>) -> List<Row> {
   layer = Layer {
     wall,
     guides: bond.guides_on(wall, rod),
-    dry_courses: try dry_bond.lay(wall, rod),
+    dry_courses,
     longest_repair: tight_pier(wall),
   }
 

@@ -57,6 +57,21 @@ test "laying a sound wall again never adds a cut" (house: House) {
   }
 }
 
+test "a bond that's lost is kept with fewer cuts than cutting it from the pattern takes" {
+  wall = Wall {
+    ..english_bond(2726, 2400, [fixed(635, 450, 598, 1650)]),
+    min_piece: 56,
+    min_offset: 46,
+  }
+
+  expect Layout.new(wall, lay_from_base(wall)).flaws.off_bond > 0
+  laid = Layout.new(wall, lay_rows(wall))
+  cut = cut_from_pattern(wall) else panic("a rule was broken")
+  expect not laid.flaws.are_serious()
+  expect materials.quantities(wall, laid.rows).cut_pieces
+    < materials.quantities(wall, cut).cut_pieces
+}
+
 type Piece = Int where 1 <= it <= 65
 type Width = Int where 450 <= it <= 1500
 
@@ -91,16 +106,23 @@ test "rows that are cut from the pattern have no flaw, with any widths and minim
   expect_cut_in_bond(x, width, last_pier, min_piece)
 }
 
+const garden_wall_bond: List<Course> = [
+  Course { faces: [:header], indent: 0 },
+  Course { faces: [:stretcher], indent: 9 },
+  Course { faces: [:stretcher], indent: 3 },
+  Course { faces: [:stretcher], indent: 9 },
+]
+
 test "rows aren't cut from a pattern if that would break the offset" {
   // The middle of a stretcher is where the next course of stretchers has a joint.
-  pattern = [
-    Course { faces: [:header], indent: 0 },
-    Course { faces: [:stretcher], indent: 9 },
-    Course { faces: [:stretcher], indent: 3 },
-    Course { faces: [:stretcher], indent: 9 },
-  ]
+  expect cut_from_pattern(Wall { ..english_bond(1100, 300), pattern: garden_wall_bond }) is none
+}
 
-  expect cut_from_pattern(Wall { ..english_bond(1100, 300), pattern }) is none
+test "a pattern that rows can't be cut from is still kept around a window" {
+  english = english_bond(3198, 2400, [fixed(1289, 1350, 697, 675)])
+  wall = Wall { ..english, pattern: garden_wall_bond, min_piece: 56, min_offset: 46 }
+  expect Layout.new(wall, lay_from_base(wall)).flaws.off_bond > 0
+  expect not Layout.new(wall, lay_rows(wall)).flaws.are_serious()
 }
 
 // Returns every way to lay one row with 1 mm joints, as the places of those joints.
