@@ -1,10 +1,9 @@
 # Notes
 
 ## Open questions about the spec
-- **Is a plain wall's bond worth more cuts?** At or near the bond's own lap, some walls can save a
-  cut or two in a row by using whole bricks of the wrong face, such as a string of headers in Flemish
-  bond. In a wall with no openings, more than four of those in a row count as chopping it up, and
-  the cuts are made instead. In a wall with openings, they're only put right if that adds no cuts.
+- **Where does a cut piece count, if it crosses the line of a jamb under or over an opening?** For the
+  limit of four in one pier's or opening's width, it counts once, on the side where its middle is. If
+  it counted on both sides, about one wall in 5,000 would show more than four.
 
 ## Rules that must always hold
 1. Every row adds up: its bricks, joints, openings and any reported gaps make exactly the wall's
@@ -15,9 +14,10 @@
 5. A fixed opening never moves, and no other moves further than I allow.
 6. A suggested shift leaves me better off: fewer misfits, or as many and fewer cuts.
 7. The cutting list and the quantities are those of the rows, so I don't run short.
-8. No rule about pieces, joints or the offset is bent to close a gap or save a cut.
+8. No rule about pieces, joints or the offset is bent to close a gap, keep the bond or save a cut.
 9. Within the limits that README.md gives for gaps, I'm never told that a wall can't be built.
-10. A plain wall keeps its bond, with only a few cuts in each row.
+10. Within the limits that README.md gives for the bond, I get the bond that I asked for, with or
+    without openings, and with only a few cuts in each pier's or opening's width.
 
 ## Other rules that a user would notice
 - What no layout was found for is left as a gap, and reported as a misfit. Outside the limits in
@@ -27,8 +27,10 @@
 - Bricks are never cut in height. The strip that's left where a sill, a head or the top of the wall
   falls partway up a row is a misfit, and isn't in the quantities.
 - Shifts are never applied to the wall as drawn. They come from a second call, with their own plan.
-- Fewer gaps come first, then no chopping, and then fewer cuts. So closing a gap can add cuts, even in
-  rows far from it.
+- Fewer gaps come first, then keeping the bond with no chopping, and then fewer cuts. So closing a gap
+  or keeping the bond can add cuts, even in rows far from the trouble.
+- Up to four bricks out of order in a run don't count as losing the bond, and may be laid to save a
+  cut.
 - A row in a pattern with headers is chopped if it has more than four cut pieces side by side, or
   between one jamb or end of the wall and the next.
 - A row is a bed joint with its bricks on top, so the wall's height includes the joint under the

@@ -79,12 +79,13 @@ A pattern with headers makes a wall one brick thick, and the quantities include 
 the face. Any other is half a brick thick. NOTES.md has the smaller rules.
 
 Setting out a house wall takes a few milliseconds, or up to a tenth of a second if it has to be laid
-again to close a gap. Suggesting shifts of up to 50 mm takes about half a second for 3 openings, 5
-seconds for 10 along a 23 m wall, and over a minute for 30 at that spacing. At the bond's own lap,
-English and Flemish take up to five times as long. No length may be over a kilometer, and a wall
-that's a kilometer each way takes from 10 seconds and 4 GB to 35 seconds and 10 GB.
+again to close a gap or keep its bond. Suggesting shifts of up to 50 mm takes about half a second for
+3 openings, 5 seconds for 10 along a 23 m wall, and over a minute for 30 at that spacing. At offsets
+of 45 and 46, English and Flemish usually take two or three times as long, and at worst ten. No
+length may be over a kilometer, and a wall that's a kilometer each way takes from 10 seconds and 4 GB
+to 100 seconds and 12 GB.
 
-## What's promised about gaps and cuts
+## What's promised about gaps, cuts and the bond
 
 These are for bricks of 215 by 102 by 65 mm, with joints of 8 to 12 mm that are ideally 10.
 
@@ -94,13 +95,26 @@ These are for bricks of 215 by 102 by 65 mm, with joints of 8 to 12 mm that are 
 - The minimum piece is up to 102 mm with an offset up to 56 mm, or up to 65 mm with an offset up to
   75 mm.
 
-**In English or Flemish bond, no row has a gap or shows more than four cut pieces** when the wall has
-no openings and is at least 1,000 mm long, and the minimum piece is up to 65 mm. That holds for any
-offset that's accepted.
+**In English or Flemish bond, you get the bond that you asked for** when all of these hold:
+- No opening is over another, and each is at least 450 mm wide.
+- Every pier is at least 450 mm wide, including the two at the wall's ends. A wall with no openings
+  is one pier.
+- The minimum piece is up to 65 mm, with any offset that's accepted.
+
+That means three things:
+- No run has more than four bricks out of order. A **run** is a row's brickwork from a jamb or an end
+  of the wall to the next in that row. A whole brick is **out of order** if it directly follows a
+  whole brick that it never follows in its course of the pattern.
+- No row has a gap.
+- No row shows more than four cut pieces in one pier's width, or in one opening's width under or over
+  it. A piece that crosses the line of a jamb counts on the side where its middle is.
+
+Both promises go for a suggestion's plan too, if its openings are within the limits after their
+shifts.
 
 Other walls and bricks get the same search, but it doesn't try every layout. So **outside these
-limits, a reported gap may be avoidable.** In any wall, a sill, a head or a top that falls between
-rows is still a misfit.
+limits, a reported gap may be avoidable, and a row may leave its bond.** In any wall, a sill, a head
+or a top that falls between rows is still a misfit.
 
 ## How far you can trust it
 
@@ -126,7 +140,7 @@ tested.
 - Whatever isn't built is an opening or a reported misfit.
 - The count of whole bricks, the volume of mortar, and that offcuts are paired as well as they can be.
 - Sensible walls are accepted, and others are refused with a reason.
-- The two promises about gaps and cuts.
+- The two promises about gaps, cuts and the bond.
 - The rows follow the pattern, and the plain stretches between openings aren't chopped up. The search
   doesn't always find the fewest cuts.
 - A shift keeps its opening inside the wall, clear of the others, and on the ground if it was.
