@@ -20,12 +20,25 @@ spec fn row_keeps_rules(wall: Wall, row: Row) -> Bool {
     and (every i in 1..row.parts.size {
       not (is_brick(row.parts[i - 1]) and is_brick(row.parts[i]))
     })
+    and joints_are_between_pieces(row.parts)
     and every opening in wall.openings { leaves_clear(wall, row, opening) }
 }
 
 spec fn top_of(wall: Wall, row: Row) -> Int { row.y + row.bed_joint + wall.brick.height }
 
 spec fn is_brick(part: Part) -> Bool { part.kind is not :joint | :opening | :gap }
+
+// So there's none at a jamb or the wall's end, and no two make one that's too thick. A gap stands
+// for the piece that's missing there.
+spec fn joints_are_between_pieces(parts: [Part]) -> Bool {
+  every i in 0..parts.size {
+    if parts[i].kind is :joint {
+      0 < i < parts.size - 1
+        and parts[i - 1].kind is not :joint | :opening
+        and parts[i + 1].kind is not :joint | :opening
+    }
+  }
+}
 
 // Each part starts where those before it add up to, and together they make the length.
 spec fn adds_up(parts: [Part], length: Int) -> Bool {
@@ -113,6 +126,7 @@ fn check_row(wall: Wall, row: Row) -> Bool {
     and (every i in 1..row.parts.size {
       not (row.parts[i - 1].is_piece() and row.parts[i].is_piece())
     })
+    and check_joints(row.parts)
     and wall.openings.all(opening => {
       top <= opening.y or opening.head() <= row.y or check_clear(row.parts, opening)
     })
@@ -129,6 +143,20 @@ fn check_size(wall: Wall, part: Part) -> Bool {
     :joint => wall.vertical_joint.min <= part.length <= wall.vertical_joint.max
     :opening | :gap => true
   }
+}
+
+fn check_joints(parts: [Part]) -> Bool {
+  claim result == joints_are_between_pieces(parts)
+
+  for i, part in parts {
+    if part.kind is not :joint { continue }
+    if i == 0 or i == parts.size - 1 { return false }
+    if parts[i - 1].kind is :joint | :opening or parts[i + 1].kind is :joint | :opening {
+      return false
+    }
+  }
+
+  true
 }
 
 fn check_clear(parts: [Part], opening: Opening) -> Bool {

@@ -48,3 +48,24 @@ test "a brick in an opening or above the wall doesn't" {
   expect not check(stretcher_bond(260, 150, [fixed(259, 74, 1, 1)]), [pair(0, 65, 8, 187)])
   expect not check(stretcher_bond(260, 74), [pair(0, 65, 8, 187)])
 }
+
+test "nor do two joints side by side, or one at the wall's end" {
+  expect not check(stretcher_bond(260, 75), [
+    each(
+      row(0, [(:cut_stretcher, 120), (:joint, 10), (:joint, 10), (:cut_stretcher, 120)]),
+      row(0, [(:joint, 10), (:cut_stretcher, 120), (:joint, 10), (:cut_stretcher, 120)]),
+      row(0, [(:cut_stretcher, 120), (:joint, 10), (:cut_stretcher, 120), (:joint, 10)]),
+    ),
+  ])
+}
+
+test "a run meets its jamb with a brick, and not with a joint" {
+  wall = stretcher_bond(500, 75, [fixed(200, 0, 100, 75)])
+  expect check(wall, [row(0, [(:cut_stretcher, 200), (:opening, 100), (:cut_stretcher, 200)])])
+  expect not check(wall, [
+    each(
+      row(0, [(:cut_stretcher, 190), (:joint, 10), (:opening, 100), (:cut_stretcher, 200)]),
+      row(0, [(:cut_stretcher, 200), (:opening, 100), (:joint, 10), (:cut_stretcher, 190)]),
+    ),
+  ])
+}
