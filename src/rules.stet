@@ -5,6 +5,18 @@ import ./plan { Part, Row }
 import ./wall { Opening, Wall }
 
 pub spec fn keeps_rules(wall: Wall, rows: [Row]) -> Bool {
+  are_well_laid(wall, rows) and has_no_room_for_a_row(wall, rows)
+}
+
+spec fn has_no_room_for_a_row(wall: Wall, rows: [Row]) -> Bool {
+  built_height(wall, rows) + wall.bed_joint.ideal + wall.brick.height > wall.height
+}
+
+spec fn built_height(wall: Wall, rows: [Row]) -> Int {
+  if rows.size == 0 { 0 } else { top_of(wall, rows[rows.size - 1]) }
+}
+
+spec fn are_well_laid(wall: Wall, rows: [Row]) -> Bool {
   (every row in rows { row_keeps_rules(wall, row) })
     and (every i in 0..rows.size {
       rows[i].y == if i == 0 { 0 } else { top_of(wall, rows[i - 1]) }
@@ -21,7 +33,8 @@ spec fn row_keeps_rules(wall: Wall, row: Row) -> Bool {
       not (is_brick(row.parts[i - 1]) and is_brick(row.parts[i]))
     })
     and joints_are_between_pieces(row.parts)
-    and every opening in wall.openings { leaves_clear(wall, row, opening) }
+    and (every opening in wall.openings { leaves_clear(wall, row, opening) })
+    and every part in row.parts { part.kind is not :opening or is_really_open(wall, row, part) }
 }
 
 spec fn top_of(wall: Wall, row: Row) -> Int { row.y + row.bed_joint + wall.brick.height }
@@ -50,16 +63,36 @@ spec fn adds_up(parts: [Part], length: Int) -> Bool {
 spec fn has_right_size(wall: Wall, part: Part) -> Bool {
   (not is_brick(part) or part.length >= wall.min_piece) and match part.kind {
     :stretcher => part.length == wall.brick.length
-    :header => part.length == wall.brick.width
+    :header => is_one_brick_thick(wall) and part.length == wall.brick.width
     :cut_stretcher => part.length < wall.brick.length
-    :cut_header => part.length < wall.brick.width
+    :cut_header => is_one_brick_thick(wall) and part.length < wall.brick.width
     :joint => wall.vertical_joint.min <= part.length <= wall.vertical_joint.max
-    :opening | :gap => true
+    :gap => part.length < wall.min_piece or part.length > wall.brick.length
+    :opening => true
   }
 }
 
+// Any other wall is half a brick thick, and a header would stick out of it.
+spec fn is_one_brick_thick(wall: Wall) -> Bool {
+  any course in wall.pattern { course.faces.has(:header) }
+}
+
+spec fn reaches_into(wall: Wall, row: Row, opening: Opening) -> Bool {
+  opening.y < top_of(wall, row) and row.y < opening.y + opening.height
+}
+
+spec fn is_open_at(wall: Wall, row: Row, x: Int) -> Bool {
+  any opening in wall.openings {
+    reaches_into(wall, row, opening) and opening.x <= x < opening.x + opening.width
+  }
+}
+
+spec fn is_really_open(wall: Wall, row: Row, part: Part) -> Bool {
+  every x in part.x..part.x + part.length { is_open_at(wall, row, x) }
+}
+
 spec fn leaves_clear(wall: Wall, row: Row, opening: Opening) -> Bool {
-  top_of(wall, row) <= opening.y or opening.y + opening.height <= row.y or every part in row.parts {
+  not reaches_into(wall, row, opening) or every part in row.parts {
     part.kind is :opening
       or part.x + part.length <= opening.x
       or opening.x + opening.width <= part.x
@@ -89,7 +122,7 @@ pub fn check(wall: Wall, rows: [Row]) -> Bool {
 
   var y = 0
   for i, row in rows {
-    invariant keeps_rules(wall, rows[..i])
+    invariant are_well_laid(wall, rows[..i])
     invariant y == if i == 0 { 0 } else { top_of(wall, rows[i - 1]) }
 
     if row.y != y or not check_sum(row.parts, wall.length) or not check_row(wall, row) {
@@ -100,7 +133,7 @@ pub fn check(wall: Wall, rows: [Row]) -> Bool {
     y += row.bed_joint + wall.brick.height
   }
 
-  true
+  y + wall.bed_joint.ideal + wall.brick.height > wall.height
 }
 
 fn check_sum(parts: [Part], length: Int) -> Bool {
@@ -119,10 +152,10 @@ fn check_sum(parts: [Part], length: Int) -> Bool {
 fn check_row(wall: Wall, row: Row) -> Bool {
   claim if adds_up(row.parts, wall.length) { result == row_keeps_rules(wall, row) }
 
-  top = row.y + row.bed_joint + wall.brick.height
+  (top, has_headers) = (row.y + row.bed_joint + wall.brick.height, wall.has_headers())
   wall.bed_joint.min <= row.bed_joint <= wall.bed_joint.max
     and top <= wall.height
-    and row.parts.all(part => check_size(wall, part))
+    and row.parts.all(part => check_size(wall, has_headers, part))
     and (every i in 1..row.parts.size {
       not (row.parts[i - 1].is_piece() and row.parts[i].is_piece())
     })
@@ -130,18 +163,21 @@ fn check_row(wall: Wall, row: Row) -> Bool {
     and wall.openings.all(opening => {
       top <= opening.y or opening.head() <= row.y or check_clear(row.parts, opening)
     })
+    and row.parts.all(part => part.kind is not :opening or check_open(wall, row, part))
 }
 
-fn check_size(wall: Wall, part: Part) -> Bool {
+fn check_size(wall: Wall, has_headers: Bool, part: Part) -> Bool {
+  proved require has_headers == is_one_brick_thick(wall)
   claim result == has_right_size(wall, part)
 
   match part.kind {
     :stretcher => wall.min_piece <= part.length and part.length == wall.brick.length
-    :header => wall.min_piece <= part.length and part.length == wall.brick.width
+    :header => has_headers and wall.min_piece <= part.length and part.length == wall.brick.width
     :cut_stretcher => wall.min_piece <= part.length < wall.brick.length
-    :cut_header => wall.min_piece <= part.length < wall.brick.width
+    :cut_header => has_headers and wall.min_piece <= part.length < wall.brick.width
     :joint => wall.vertical_joint.min <= part.length <= wall.vertical_joint.max
-    :opening | :gap => true
+    :gap => not wall.min_piece <= part.length <= wall.brick.length
+    :opening => true
   }
 }
 
@@ -161,6 +197,26 @@ fn check_joints(parts: [Part]) -> Bool {
 
 fn check_clear(parts: [Part], opening: Opening) -> Bool {
   parts.all(part => part.kind is :opening or part.end() <= opening.x or opening.right() <= part.x)
+}
+
+// Openings that touch make one part, so this steps from each to the next.
+fn check_open(wall: Wall, row: Row, part: Part) -> Bool {
+  claim result == is_really_open(wall, row, part)
+
+  top = row.y + row.bed_joint + wall.brick.height
+  var x = part.x
+  while x < part.end() {
+    invariant x >= part.x and every passed in part.x..x { is_open_at(wall, row, passed) }
+
+    here = wall.openings.first_where(opening => {
+      opening.x <= x < opening.right() and opening.y < top and row.y < opening.head()
+    })
+
+    prove (here is not none) == is_open_at(wall, row, x)
+    x = here?.right() else return false
+  }
+
+  true
 }
 
 // Walks along both rows together, so that a long wall takes no more than a pass over each.

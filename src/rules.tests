@@ -1,5 +1,5 @@
 import ./plan { PartKind }
-import ./samples { fixed, stretcher_bond }
+import ./samples { english_bond, fixed, stretcher_bond }
 
 fn row(y: Int, kinds_and_lengths: [(PartKind, Int)]) -> Row {
   var parts = List<Part>(), x = 0
@@ -18,13 +18,17 @@ fn pair(y: Int, left: Int, joint: Int, right: Int) -> Row {
 
 fn pier() -> Wall { stretcher_bond(260, 150) }
 
+// This has room for a thick bed joint, but not for a second row.
+fn one_row() -> Wall { stretcher_bond(260, 100) }
+
 test "rows that are just within every rule pass" {
   expect check(pier(), [pair(0, 65, 8, 187), pair(75, 113, 12, 135)])
   expect check(pier(), [pair(0, 113, 12, 135), pair(75, 65, 8, 187)])
 }
 
 test "a row that's a millimeter outside one rule doesn't" {
-  expect not check(pier(), [
+  expect check(one_row(), [pair(0, 65, 8, 187)])
+  expect not check(one_row(), [
     each(
       pair(0, 65, 8, 186),
       pair(0, 65, 8, 188),
@@ -35,6 +39,7 @@ test "a row that's a millimeter outside one rule doesn't" {
       Row { ..pair(0, 65, 8, 187), bed_joint: 13 },
       row(0, [(:cut_stretcher, 130), (:cut_stretcher, 130)]),
       row(0, [(:stretcher, 260)]),
+      Row { ..pair(0, 65, 8, 187), parts: pair(0, 65, 8, 187).parts.reversed() },
     ),
   ])
 }
@@ -45,7 +50,7 @@ test "joints that are too close don't, on either side" {
 }
 
 test "a brick in an opening or above the wall doesn't" {
-  expect not check(stretcher_bond(260, 150, [fixed(259, 74, 1, 1)]), [pair(0, 65, 8, 187)])
+  expect not check(stretcher_bond(260, 75, [fixed(259, 74, 1, 1)]), [pair(0, 65, 8, 187)])
   expect not check(stretcher_bond(260, 74), [pair(0, 65, 8, 187)])
 }
 
@@ -68,4 +73,35 @@ test "a run meets its jamb with a brick, and not with a joint" {
       row(0, [(:cut_stretcher, 200), (:opening, 100), (:joint, 10), (:cut_stretcher, 190)]),
     ),
   ])
+}
+
+test "the rows don't stop while there's room for another" {
+  expect check(stretcher_bond(260, 74), []) and not check(stretcher_bond(260, 75), [])
+  expect check(stretcher_bond(260, 149), [pair(0, 65, 8, 187)])
+  expect not check(stretcher_bond(260, 150), [pair(0, 65, 8, 187)])
+}
+
+test "a row is only open where the wall has an opening" {
+  open = [row(0, [(:opening, 260)])]
+  expect check(stretcher_bond(260, 100, [fixed(100, 74, 160, 1), fixed(0, 0, 100, 1)]), open)
+  openings: List<Opening> = each(
+    [],
+    [fixed(1, 0, 259, 75)],
+    [fixed(0, 0, 259, 75)],
+    [fixed(0, 0, 100, 75), fixed(101, 0, 159, 75)],
+    [fixed(0, 75, 260, 25)],
+  )
+
+  expect not check(stretcher_bond(260, 100, openings), open)
+}
+
+test "there's no gap that one piece would fill" {
+  (length, passes) = each((64, true), (65, false), (215, false), (216, true))
+  expect check(stretcher_bond(length, 75), [row(0, [(:gap, length)])]) == passes
+}
+
+test "a header is only laid in a wall that's thick enough for it" {
+  (kind, length) = each((PartKind.header, 102), (PartKind.cut_header, 80))
+  expect check(english_bond(length, 75), [row(0, [(kind, length)])])
+  expect not check(stretcher_bond(length, 75), [row(0, [(kind, length)])])
 }
