@@ -9,6 +9,7 @@ import ./src/wall { Wall }
 
 // Sets out every row, with each opening just where it's drawn.
 export fn set_out(wall: Wall) -> Plan fails Problem {
+  claim succeeds == problem.makes_sense(wall)
   claim if succeeds { rules.keeps_rules(wall, result.rows) }
 
   problem.check(wall)
@@ -20,6 +21,7 @@ export fn set_out(wall: Wall) -> Plan fails Problem {
 // Looks for moves of the openings that aren't fixed, by up to `max_shift` along and up or down,
 // that remove misfits or save cuts. If it finds none, it returns the wall as drawn.
 export fn suggest_shifts(wall: Wall, max_shift: Int) -> Suggestion fails Problem {
+  claim succeeds == (problem.makes_sense(wall) and max_shift >= 0)
   claim if succeeds { shifts.moves_are_allowed(wall.openings, result, max_shift) }
   claim if set_out(wall) returns as_drawn {
     if succeeds { shifts.is_worthwhile(result, as_drawn) }

@@ -1,5 +1,5 @@
 import ./samples { english_bond, fixed, flemish_bond, stretcher_bond }
-import ./wall { Brick }
+import ./wall { Face }
 
 fn plain() -> Wall { stretcher_bond(3000, 2400) }
 
@@ -75,4 +75,35 @@ test "openings may touch the edges and each other, but not cross them" {
 
 test "any description is accepted or refused without a panic" (wall: Wall) {
   check(wall) catch problem { expect not "{problem}".is_empty() }
+}
+
+type Twelfths = Int where 0 <= it <= 11
+
+// Returns where a course's joints fall in a long wall, by walking along it.
+fn joints_along(course: Course) -> List<Int> {
+  var joints: List<Int> = [course.indent]
+  for i in 0..60 {
+    joints.push(joints[i] + if course.faces[i % course.faces.size] is :header { 6 } else { 12 })
+  }
+
+  joints
+}
+
+test "two courses' joints come as close as a walk along the wall finds" (
+  first: Face,
+  lower_faces: List<Face>,
+  upper_faces: List<Face>,
+  lower_indent: Twelfths,
+  upper_indent: Twelfths,
+) {
+  lower = Course { faces: [first] + lower_faces.first_items(3), indent: lower_indent }
+  upper = Course { faces: upper_faces.first_items(3) + [first], indent: upper_indent }
+  above = joints_along(upper)
+  distances = joints_along(lower).flat_map(below => above.map(joint => (joint - below).abs()))
+  expect distances.min() == closest_joints(lower, upper)
+}
+
+test "the last course has to lap the first too" {
+  pattern = plain().pattern + [Course { faces: [:stretcher], indent: 1 }]
+  expect check(Wall { ..plain(), pattern }) fails :pattern_breaks_offset(2)
 }

@@ -73,7 +73,7 @@ spec fn has_right_size(wall: Wall, part: Part) -> Bool {
 }
 
 // Any other wall is half a brick thick, and a header would stick out of it.
-spec fn is_one_brick_thick(wall: Wall) -> Bool {
+pub spec fn is_one_brick_thick(wall: Wall) -> Bool {
   any course in wall.pattern { course.faces.has(:header) }
 }
 
