@@ -1,5 +1,6 @@
 // Sets out a brick wall around its doors and windows. All lengths are whole millimeters.
 
+import ./src/misfits
 import ./src/plan { Plan, Suggestion }
 import ./src/problem { Problem }
 import ./src/rules
@@ -11,6 +12,7 @@ import ./src/wall { Wall }
 export fn set_out(wall: Wall) -> Plan fails Problem {
   claim succeeds == problem.makes_sense(wall)
   claim if succeeds { rules.keeps_rules(wall, result.rows) }
+  claim if succeeds { misfits.cover_the_unbuilt(wall, result.rows, result.misfits) }
 
   problem.check(wall)
   made = setting_out.make_plan(wall)

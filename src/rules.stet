@@ -12,7 +12,7 @@ spec fn has_no_room_for_a_row(wall: Wall, rows: [Row]) -> Bool {
   built_height(wall, rows) + wall.bed_joint.ideal + wall.brick.height > wall.height
 }
 
-spec fn built_height(wall: Wall, rows: [Row]) -> Int {
+pub spec fn built_height(wall: Wall, rows: [Row]) -> Int {
   if rows.size == 0 { 0 } else { top_of(wall, rows[rows.size - 1]) }
 }
 
@@ -24,7 +24,7 @@ spec fn are_well_laid(wall: Wall, rows: [Row]) -> Bool {
     and (every i in 1..rows.size { keeps_offset(wall, rows[i - 1].parts, rows[i].parts) })
 }
 
-spec fn row_keeps_rules(wall: Wall, row: Row) -> Bool {
+pub spec fn row_keeps_rules(wall: Wall, row: Row) -> Bool {
   adds_up(row.parts, wall.length)
     and wall.bed_joint.min <= row.bed_joint <= wall.bed_joint.max
     and top_of(wall, row) <= wall.height
@@ -37,7 +37,7 @@ spec fn row_keeps_rules(wall: Wall, row: Row) -> Bool {
     and every part in row.parts { part.kind is not :opening or is_really_open(wall, row, part) }
 }
 
-spec fn top_of(wall: Wall, row: Row) -> Int { row.y + row.bed_joint + wall.brick.height }
+pub spec fn top_of(wall: Wall, row: Row) -> Int { row.y + row.bed_joint + wall.brick.height }
 
 spec fn is_brick(part: Part) -> Bool { part.kind is not :joint | :opening | :gap }
 
@@ -54,7 +54,7 @@ spec fn joints_are_between_pieces(parts: [Part]) -> Bool {
 }
 
 // Each part starts where those before it add up to, and together they make the length.
-spec fn adds_up(parts: [Part], length: Int) -> Bool {
+pub spec fn adds_up(parts: [Part], length: Int) -> Bool {
   parts.sum(part => part.length) == length and every i in 0..parts.size {
     parts[i].length > 0 and parts[i].x == parts[..i].sum(part => part.length)
   }
@@ -81,7 +81,7 @@ spec fn reaches_into(wall: Wall, row: Row, opening: Opening) -> Bool {
   opening.y < top_of(wall, row) and row.y < opening.y + opening.height
 }
 
-spec fn is_open_at(wall: Wall, row: Row, x: Int) -> Bool {
+pub spec fn is_open_at(wall: Wall, row: Row, x: Int) -> Bool {
   any opening in wall.openings {
     reaches_into(wall, row, opening) and opening.x <= x < opening.x + opening.width
   }
