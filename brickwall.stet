@@ -1,5 +1,6 @@
 // Sets out a brick wall around its doors and windows. All lengths are whole millimeters.
 
+import ./src/materials
 import ./src/misfits
 import ./src/plan { Plan, Suggestion }
 import ./src/problem { Problem }
@@ -13,6 +14,7 @@ export fn set_out(wall: Wall) -> Plan fails Problem {
   claim succeeds == problem.makes_sense(wall)
   claim if succeeds { rules.keeps_rules(wall, result.rows) }
   claim if succeeds { misfits.cover_the_unbuilt(wall, result.rows, result.misfits) }
+  claim if succeeds { materials.lists_the_cuts(wall, result.rows, result.cuts) }
 
   problem.check(wall)
   made = setting_out.make_plan(wall)

@@ -4,10 +4,49 @@
 // stretcher has a twin behind it. Any other wall is half a brick thick.
 
 import ./plan { Cut, PartKind, Quantities, Row }
+import ./rules
 import ./wall { Face, Wall }
+
+// Each size of cut piece in the rows has just one line, with its count, and there's no other line.
+pub spec fn lists_the_cuts(wall: Wall, rows: [Row], cuts: [Cut]) -> Bool {
+  lists_face(wall, rows, cuts, :stretcher, :cut_stretcher)
+    and lists_face(wall, rows, cuts, :header, :cut_header)
+}
+
+spec fn lists_face(wall: Wall, rows: [Row], cuts: [Cut], face: Face, kind: PartKind) -> Bool {
+  (every cut in cuts {
+    cut.face != face or cut.count == count_size(wall, rows, kind, cut.length)
+  })
+    and every length: Int {
+      lines_for(cuts, face, length) == min(1, count_size(wall, rows, kind, length))
+    }
+}
+
+spec fn lines_for(cuts: [Cut], face: Face, length: Int) -> Int {
+  cuts.count(cut => cut.face == face and cut.length == length)
+}
+
+spec fn count_size(wall: Wall, rows: [Row], kind: PartKind, length: Int) -> Int {
+  layers(wall, kind)
+    * rows.sum(row => row.parts.count(part => part.kind == kind and part.length == length))
+}
+
+spec fn lengths_of(wall: Wall, rows: [Row], kind: PartKind) -> [Int] {
+  if layers(wall, kind) == 2 { shown(rows, kind) + shown(rows, kind) } else { shown(rows, kind) }
+}
+
+spec fn shown(rows: [Row], kind: PartKind) -> [Int] {
+  rows.flat_map(row => row.parts.filter(part => part.kind == kind).map(part => part.length))
+}
+
+spec fn layers(wall: Wall, kind: PartKind) -> Int {
+  if rules.is_one_brick_thick(wall) and kind is :stretcher | :cut_stretcher { 2 } else { 1 }
+}
 
 // Returns the cut stretchers and then the cut headers, each from the longest down.
 pub fn cutting_list(wall: Wall, rows: [Row]) -> List<Cut> {
+  claim lists_the_cuts(wall, rows, result)
+
   tally(:stretcher, pieces(wall, rows, :cut_stretcher))
     + tally(:header, pieces(wall, rows, :cut_header))
 }
@@ -37,6 +76,13 @@ fn thickness(wall: Wall) -> Int {
 
 // Returns the length of every piece of one kind, including those behind the face.
 fn pieces(wall: Wall, rows: [Row], kind: PartKind) -> List<Int> {
+  claim result == lengths_of(wall, rows, kind)
+  claim every length: Int {
+    result.count(other => other == length) == count_size(wall, rows, kind, length)
+  } by {
+    counted_by_row(rows, kind, length)
+  }
+
   face = rows.flat_map(row => row.parts.filter(part => part.kind == kind).map(part => part.length))
   if wall.has_headers() and kind is :stretcher | :cut_stretcher { face + face } else { face }
 }
@@ -51,11 +97,17 @@ fn tally(face: Face, lengths: [Int]) -> List<Cut> {
     cut.face == face and cut.count == lengths.count(length => length == cut.length)
   }
 
+  claim every length: Int {
+    lines_for(result, face, length) == min(1, lengths.count(other => other == length))
+  }
+
   var counts = Map<Int, Int>()
   for done, length in lengths {
     invariant every size: Int {
       (counts.get(size) else 0) == lengths[..done].count(other => other == size)
     }
+
+    invariant every size: Int { counts.has(size) == lengths[..done].has(size) }
 
     counts.increment(length)
   }
@@ -109,4 +161,18 @@ fn mortar_volume(wall: Wall, rows: [Row]) -> Int {
   }
 
   volume
+}
+
+proof fn counted_by_row(rows: [Row], kind: PartKind, length: Int) {
+  claim shown(rows, kind).count(other => other == length)
+    == rows.sum(row => row.parts.count(part => part.kind == kind and part.length == length))
+
+  if rows.last() is some(last) {
+    counted_by_row(rows[..rows.size - 1], kind, length)
+    prove last.parts
+        .filter(part => part.kind == kind)
+        .map(part => part.length)
+        .count(other => other == length)
+      == last.parts.count(part => part.kind == kind and part.length == length)
+  }
 }
