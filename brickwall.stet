@@ -15,6 +15,9 @@ export fn set_out(wall: Wall) -> Plan fails Problem {
   claim if succeeds { rules.keeps_rules(wall, result.rows) }
   claim if succeeds { misfits.cover_the_unbuilt(wall, result.rows, result.misfits) }
   claim if succeeds { materials.lists_the_cuts(wall, result.rows, result.cuts) }
+  claim if succeeds {
+    materials.are_the_quantities(wall, result.rows, result.quantities)
+  }
 
   problem.check(wall)
   made = setting_out.make_plan(wall)
