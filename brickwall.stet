@@ -30,6 +30,7 @@ export fn set_out(wall: Wall) -> Plan fails Problem {
 export fn suggest_shifts(wall: Wall, max_shift: Int) -> Suggestion fails Problem {
   claim succeeds == (problem.makes_sense(wall) and max_shift >= 0)
   claim if succeeds { shifts.moves_are_allowed(wall.openings, result, max_shift) }
+  claim if succeeds { shifts.keeps_the_design(wall, result.openings) }
   claim if set_out(wall) returns as_drawn {
     if succeeds { shifts.is_worthwhile(result, as_drawn) }
   }

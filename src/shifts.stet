@@ -31,6 +31,31 @@ spec fn is_allowed_move(drawn: Opening, shift: Shift, moved: Opening, max_shift:
     and (not drawn.is_fixed or (shift.dx == 0 and shift.dy == 0))
 }
 
+// The moved openings are inside the wall and clear of each other. Each touches just the edges of
+// the wall, and the other openings, that it was drawn touching.
+pub spec fn keeps_the_design(wall: Wall, moved: [Opening]) -> Bool {
+  drawn = wall.openings
+  moved.size == drawn.size
+    and problem.openings_fit(wall, moved)
+    and (every i in 0..drawn.size { are_on_same_edges(wall, drawn[i], moved[i]) })
+    and every j in 0..drawn.size {
+      every i in 0..j {
+        have_space(moved[i], moved[j]) == have_space(drawn[i], drawn[j])
+      }
+    }
+}
+
+spec fn are_on_same_edges(wall: Wall, a: Opening, b: Opening) -> Bool {
+  (a.x == 0) == (b.x == 0)
+    and (a.y == 0) == (b.y == 0)
+    and (a.x + a.width == wall.length) == (b.x + b.width == wall.length)
+    and (a.y + a.height == wall.height) == (b.y + b.height == wall.height)
+}
+
+spec fn have_space(a: Opening, b: Opening) -> Bool {
+  a.x + a.width < b.x or b.x + b.width < a.x or a.y + a.height < b.y or b.y + b.height < a.y
+}
+
 pub spec fn is_better(plan: Plan, other: Plan) -> Bool {
   plan.misfits.size < other.misfits.size
     or (plan.misfits.size == other.misfits.size
@@ -48,7 +73,9 @@ type Axis = along | up
 
 pub fn suggest(wall: Wall, max_shift: Int) -> Suggestion {
   require max_shift >= 0
+  proved require problem.makes_sense(wall)
   claim moves_are_allowed(wall.openings, result, max_shift)
+  claim keeps_the_design(wall, result.openings)
   claim is_worthwhile(result, make_plan(wall))
 
   unmoved = List.filled(wall.openings.size, Shift { dx: 0, dy: 0 })
@@ -71,7 +98,9 @@ pub fn suggest(wall: Wall, max_shift: Int) -> Suggestion {
 
 fn search(edit best: Suggestion, wall: Wall, max_shift: Int, plan_of: fn(Wall) -> Plan) {
   proved require moves_are_allowed(wall.openings, best, max_shift)
+  proved require keeps_the_design(wall, best.openings)
   claim moves_are_allowed(wall.openings, best, max_shift)
+  claim keeps_the_design(wall, best.openings)
 
   loop {
     before = rank(best)
@@ -101,11 +130,22 @@ fn improve(
   plan_of: fn(Wall) -> Plan,
 ) {
   proved require index < wall.openings.size and moves_are_allowed(wall.openings, best, max_shift)
+  proved require keeps_the_design(wall, best.openings)
   claim moves_are_allowed(wall.openings, best, max_shift)
+  claim keeps_the_design(wall, best.openings)
 
   drawn = wall.openings[index]
   if drawn.is_fixed { return }
   for distance in worth_trying(wall, best, index, axis, max_shift) {
+    invariant moves_are_allowed(wall.openings, best, max_shift)
+    invariant keeps_the_design(wall, best.openings)
+    invariant every i in 0..wall.openings.size {
+      i == index or best.openings[i] == (old best).openings[i]
+    }
+
+    invariant with_distance(best.shifts[index], axis, 0)
+      == with_distance((old best).shifts[index], axis, 0)
+
     shift = with_distance(best.shifts[index], axis, distance)
     if shift == best.shifts[index] { continue }
     var shifts = copy best.shifts, openings = copy best.openings
@@ -124,7 +164,18 @@ const plain_step = 10
 // slow to try every millimeter. But a rod is quick to make, and shows the smallest shift at which a
 // jamb works out with the bond, or a sill or a head with the rows.
 fn worth_trying(wall: Wall, now: Suggestion, index: Size, axis: Axis, max_shift: Int) -> List<Int> {
+  proved require index < wall.openings.size and moves_are_allowed(wall.openings, now, max_shift)
+  proved require keeps_the_design(wall, now.openings)
   claim every distance in result { -max_shift <= distance <= max_shift }
+  claim every distance in result {
+    keeps_the_design(
+      wall,
+      now.openings.with_item_at(
+        index,
+        moved(wall.openings[index], with_distance(now.shifts[index], axis, distance)),
+      ),
+    )
+  }
 
   var trial = Wall { ..wall, openings: now.openings }
   var distances = List<Int>(), seen = Set<List<Int>>()
@@ -160,6 +211,9 @@ fn moved(opening: Opening, shift: Shift) -> Opening {
 
 // A move mustn't change the design. So a door stays on the ground, and no pier appears or vanishes.
 fn can_move(wall: Wall, openings: [Opening], index: Size, to: Opening) -> Bool {
+  proved require index < openings.size and keeps_the_design(wall, openings)
+  claim if result { keeps_the_design(wall, openings.with_item_at(index, to)) }
+
   from = openings[index]
   problem.is_inside(to, wall)
     and edges_touched(wall, to) == edges_touched(wall, from)

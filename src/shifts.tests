@@ -76,3 +76,9 @@ test "a suggestion is a wall that makes sense, with that wall's plan" (toy: Toy,
     if opening.y == 0 { expect suggestion.openings[index].y == 0 }
   }
 }
+
+test "openings that share a jamb don't part, and one at the wall's end stays there" {
+  wall = stretcher_bond(2690, 900, [fixed(440, 0, 480, 675), movable(920, 225, 910, 450)])
+  expect moves(wall, 50) == [(0, 0), (0, 0)]
+  expect moves(stretcher_bond(2690, 900, [movable(1750, 225, 940, 450)]), 80) == [(0, 0)]
+}
