@@ -1,23 +1,17 @@
 // Sets out a brick wall around its doors and windows. All lengths are whole millimeters.
 
-import ./src/materials
-import ./src/misfits
 import ./src/plan { Plan, Suggestion }
 import ./src/problem { Problem }
 import ./src/rules
 import ./src/setting_out
-import ./src/shifts
+import ./src/shifts { with_moves }
 import ./src/wall { Wall }
 
 // Sets out every row, with each opening just where it's drawn.
 export fn set_out(wall: Wall) -> Plan fails Problem {
   claim succeeds == problem.makes_sense(wall)
   claim if succeeds { rules.keeps_rules(wall, result.rows) }
-  claim if succeeds { misfits.cover_the_unbuilt(wall, result.rows, result.misfits) }
-  claim if succeeds { materials.lists_the_cuts(wall, result.rows, result.cuts) }
-  claim if succeeds {
-    materials.are_the_quantities(wall, result.rows, result.quantities)
-  }
+  claim if succeeds { setting_out.is_true_of_its_rows(wall, result) }
 
   problem.check(wall)
   made = setting_out.make_plan(wall)
@@ -31,12 +25,21 @@ export fn suggest_shifts(wall: Wall, max_shift: Int) -> Suggestion fails Problem
   claim succeeds == (problem.makes_sense(wall) and max_shift >= 0)
   claim if succeeds { shifts.moves_are_allowed(wall.openings, result, max_shift) }
   claim if succeeds { shifts.keeps_the_design(wall, result.openings) }
-  claim if set_out(wall) returns as_drawn {
-    if succeeds { shifts.is_worthwhile(result, as_drawn) }
+  claim if succeeds { problem.makes_sense(with_moves(wall, result)) }
+  claim if succeeds {
+    rules.keeps_rules(with_moves(wall, result), result.plan.rows)
   }
 
   claim if succeeds {
-    rules.keeps_rules(Wall { ..wall, openings: result.openings }, result.plan.rows)
+    setting_out.is_true_of_its_rows(with_moves(wall, result), result.plan)
+  }
+
+  claim if succeeds {
+    if set_out(with_moves(wall, result)) returns redrawn { result.plan == redrawn }
+  }
+
+  claim if set_out(wall) returns as_drawn {
+    if succeeds { shifts.is_worthwhile(result, as_drawn) }
   }
 
   problem.check(wall)

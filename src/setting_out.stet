@@ -3,8 +3,24 @@
 import ./materials
 import ./misfits
 import ./plan { Plan, Row }
+import ./problem
 import ./rows
+import ./rules
 import ./wall { Wall }
+
+pub spec fn is_true_of_its_rows(wall: Wall, plan: Plan) -> Bool {
+  misfits.cover_the_unbuilt(wall, plan.rows, plan.misfits)
+    and materials.lists_the_cuts(wall, plan.rows, plan.cuts)
+    and materials.are_the_quantities(wall, plan.rows, plan.quantities)
+}
+
+// A search makes many plans, and only the one that's returned has its rows checked.
+pub spec fn is_true_once_checked(wall: Wall, plan: Plan) -> Bool {
+  opaque
+
+  not (problem.makes_sense(wall) and rules.keeps_rules(wall, plan.rows))
+    or is_true_of_its_rows(wall, plan)
+}
 
 pub fn make_plan(wall: Wall) -> Plan { plan_for(wall, rows.lay_rows(wall)) }
 
@@ -12,6 +28,8 @@ pub fn make_plan(wall: Wall) -> Plan { plan_for(wall, rows.lay_rows(wall)) }
 pub fn make_draft(wall: Wall) -> Plan { plan_for(wall, rows.lay_from_base(wall)) }
 
 fn plan_for(wall: Wall, take laid: List<Row>) -> Plan {
+  claim is_true_once_checked(wall, result)
+
   Plan {
     misfits: misfits.find(wall, laid),
     cuts: materials.cutting_list(wall, laid),

@@ -7,7 +7,7 @@ import ./bond
 import ./gauge
 import ./plan { Plan, Shift, Suggestion }
 import ./problem
-import ./setting_out { make_draft, make_plan }
+import ./setting_out { is_true_once_checked, make_draft, make_plan }
 import ./wall { Opening, Wall }
 
 // Each opening is where it was drawn plus its shift, which is within the limit, and is nothing if
@@ -69,14 +69,26 @@ pub spec fn is_worthwhile(suggestion: Suggestion, as_drawn: Plan) -> Bool {
       and every shift in suggestion.shifts { shift.dx == 0 and shift.dy == 0 })
 }
 
+pub spec fn with_moves(wall: Wall, suggestion: Suggestion) -> Wall {
+  Wall { ..wall, openings: suggestion.openings }
+}
+
+// What holds at every stage of the search.
+spec fn may_suggest(wall: Wall, suggestion: Suggestion, max_shift: Int) -> Bool {
+  problem.makes_sense(wall)
+    and moves_are_allowed(wall.openings, suggestion, max_shift)
+    and keeps_the_design(wall, suggestion.openings)
+    and is_true_once_checked(with_moves(wall, suggestion), suggestion.plan)
+}
+
 type Axis = along | up
 
 pub fn suggest(wall: Wall, max_shift: Int) -> Suggestion {
   require max_shift >= 0
   proved require problem.makes_sense(wall)
-  claim moves_are_allowed(wall.openings, result, max_shift)
-  claim keeps_the_design(wall, result.openings)
+  claim may_suggest(wall, result, max_shift)
   claim is_worthwhile(result, make_plan(wall))
+  claim result.plan == make_plan(with_moves(wall, result))
 
   unmoved = List.filled(wall.openings.size, Shift { dx: 0, dy: 0 })
   as_drawn = Suggestion { shifts: unmoved, openings: wall.openings, plan: make_plan(wall) }
@@ -97,10 +109,11 @@ pub fn suggest(wall: Wall, max_shift: Int) -> Suggestion {
 }
 
 fn search(edit best: Suggestion, wall: Wall, max_shift: Int, plan_of: fn(Wall) -> Plan) {
-  proved require moves_are_allowed(wall.openings, best, max_shift)
-  proved require keeps_the_design(wall, best.openings)
-  claim moves_are_allowed(wall.openings, best, max_shift)
-  claim keeps_the_design(wall, best.openings)
+  proved require may_suggest(wall, best, max_shift)
+  claim may_suggest(wall, best, max_shift)
+  claim if (old best).plan == plan_of(with_moves(wall, old best)) {
+    best.plan == plan_of(with_moves(wall, best))
+  }
 
   loop {
     before = rank(best)
@@ -129,16 +142,16 @@ fn improve(
   max_shift: Int,
   plan_of: fn(Wall) -> Plan,
 ) {
-  proved require index < wall.openings.size and moves_are_allowed(wall.openings, best, max_shift)
-  proved require keeps_the_design(wall, best.openings)
-  claim moves_are_allowed(wall.openings, best, max_shift)
-  claim keeps_the_design(wall, best.openings)
+  proved require index < wall.openings.size and may_suggest(wall, best, max_shift)
+  claim may_suggest(wall, best, max_shift)
+  claim if (old best).plan == plan_of(with_moves(wall, old best)) {
+    best.plan == plan_of(with_moves(wall, best))
+  }
 
   drawn = wall.openings[index]
   if drawn.is_fixed { return }
   for distance in worth_trying(wall, best, index, axis, max_shift) {
-    invariant moves_are_allowed(wall.openings, best, max_shift)
-    invariant keeps_the_design(wall, best.openings)
+    invariant may_suggest(wall, best, max_shift)
     invariant every i in 0..wall.openings.size {
       i == index or best.openings[i] == (old best).openings[i]
     }
@@ -164,8 +177,7 @@ const plain_step = 10
 // slow to try every millimeter. But a rod is quick to make, and shows the smallest shift at which a
 // jamb works out with the bond, or a sill or a head with the rows.
 fn worth_trying(wall: Wall, now: Suggestion, index: Size, axis: Axis, max_shift: Int) -> List<Int> {
-  proved require index < wall.openings.size and moves_are_allowed(wall.openings, now, max_shift)
-  proved require keeps_the_design(wall, now.openings)
+  proved require index < wall.openings.size and may_suggest(wall, now, max_shift)
   claim every distance in result { -max_shift <= distance <= max_shift }
   claim every distance in result {
     keeps_the_design(
