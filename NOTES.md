@@ -4,6 +4,9 @@
 - **Where does a cut piece count, if it crosses the line of a jamb under or over an opening?** For the
   limit of four in one pier's or opening's width, it counts once, on the side where its middle is. If
   it counted on both sides, about one wall in 5,000 would show more than four.
+- **Is the wall between two staggered openings a pier, which a shift has to keep?** If one's sill is
+  just under the other's head, a shift up onto a row can leave them with no height in common. That's
+  allowed, since it removes misfits, and the wall between them is still there.
 
 ## Rules that must always hold
 1. Every row adds up: its bricks, joints, openings and any reported gaps make exactly the wall's
@@ -48,4 +51,5 @@
 - Mortar fills every joint to the wall's full thickness. Nothing is allowed for frogs, breakage or
   waste.
 - Shifts go along, up or down, and are meant to be made together. Of two that are as good, the
-  smaller wins. None makes a pier appear or vanish.
+  smaller wins. None makes a pier appear or vanish by parting an opening from another or from the
+  wall's edge, or by closing up to one. None takes an opening to the other side of another.

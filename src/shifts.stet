@@ -32,7 +32,7 @@ spec fn is_allowed_move(drawn: Opening, shift: Shift, moved: Opening, max_shift:
 }
 
 // The moved openings are inside the wall and clear of each other. Each touches just the edges of
-// the wall, and the other openings, that it was drawn touching.
+// the wall, and the other openings, that it was drawn touching, and passes none of them.
 pub spec fn keeps_the_design(wall: Wall, moved: [Opening]) -> Bool {
   drawn = wall.openings
   moved.size == drawn.size
@@ -41,6 +41,8 @@ pub spec fn keeps_the_design(wall: Wall, moved: [Opening]) -> Bool {
     and every j in 0..drawn.size {
       every i in 0..j {
         have_space(moved[i], moved[j]) == have_space(drawn[i], drawn[j])
+          and keep_their_order(drawn[i], drawn[j], moved[i], moved[j])
+          and keep_their_order(drawn[j], drawn[i], moved[j], moved[i])
       }
     }
 }
@@ -54,6 +56,12 @@ spec fn are_on_same_edges(wall: Wall, a: Opening, b: Opening) -> Bool {
 
 spec fn have_space(a: Opening, b: Opening) -> Bool {
   a.x + a.width < b.x or b.x + b.width < a.x or a.y + a.height < b.y or b.y + b.height < a.y
+}
+
+// If a was drawn wholly to the left of b, or under it, it doesn't end up on the other side.
+spec fn keep_their_order(a: Opening, b: Opening, moved_a: Opening, moved_b: Opening) -> Bool {
+  (a.x + a.width > b.x or moved_a.x < moved_b.x + moved_b.width)
+    and (a.y + a.height > b.y or moved_a.y < moved_b.y + moved_b.height)
 }
 
 pub spec fn is_better(plan: Plan, other: Plan) -> Bool {
@@ -221,7 +229,8 @@ fn moved(opening: Opening, shift: Shift) -> Opening {
   Opening { ..opening, x: opening.x + shift.dx, y: opening.y + shift.dy }
 }
 
-// A move mustn't change the design. So a door stays on the ground, and no pier appears or vanishes.
+// A move mustn't change the design. So a door stays on the ground, no pier opens up or closes, and
+// no opening jumps over another.
 fn can_move(wall: Wall, openings: [Opening], index: Size, to: Opening) -> Bool {
   proved require index < openings.size and keeps_the_design(wall, openings)
   claim if result { keeps_the_design(wall, openings.with_item_at(index, to)) }
@@ -232,7 +241,8 @@ fn can_move(wall: Wall, openings: [Opening], index: Size, to: Opening) -> Bool {
     and every other in 0..openings.size {
       other == index
         or (not to.overlaps(openings[other])
-          and touch(to, openings[other]) == touch(from, openings[other]))
+          and touch(to, openings[other]) == touch(from, openings[other])
+          and not have_passed(wall.openings[index], wall.openings[other], to, openings[other]))
     }
 }
 
@@ -242,4 +252,12 @@ fn edges_touched(wall: Wall, opening: Opening) -> [Bool; 4] {
 
 fn touch(a: Opening, b: Opening) -> Bool {
   a.x <= b.right() and b.x <= a.right() and a.y <= b.head() and b.y <= a.head()
+}
+
+// Returns whether two openings have changed sides since they were drawn, along the wall or up it.
+fn have_passed(a: Opening, b: Opening, moved_a: Opening, moved_b: Opening) -> Bool {
+  (a.right() <= b.x and moved_b.right() <= moved_a.x)
+    or (b.right() <= a.x and moved_a.right() <= moved_b.x)
+    or (a.head() <= b.y and moved_b.head() <= moved_a.y)
+    or (b.head() <= a.y and moved_a.head() <= moved_b.y)
 }

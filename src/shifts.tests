@@ -82,3 +82,13 @@ test "openings that share a jamb don't part, and one at the wall's end stays the
   expect moves(wall, 50) == [(0, 0), (0, 0)]
   expect moves(stretcher_bond(2690, 900, [movable(1750, 225, 940, 450)]), 80) == [(0, 0)]
 }
+
+test "a window doesn't change places with a door, however far it may move" {
+  wall = stretcher_bond(2690, 900, [fixed(665, 0, 910, 675), movable(105, 225, 460, 450)])
+  expect suggest(wall, 3000).openings[1].right() < 665
+}
+
+test "nor with an opening that's over it" {
+  wall = stretcher_bond(1340, 900, [fixed(440, 225, 460, 150), movable(440, 20, 460, 150)])
+  expect suggest(wall, 900).openings[1].head() < 225
+}
