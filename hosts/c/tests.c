@@ -299,6 +299,123 @@ static void test_suggestions_keep_english_and_flemish_bond(void) {
   }
 }
 
+static brickwall_JointLimits odd_joint(void) {
+  brickwall_JointLimits joint = {.min = between(1, 3)};
+  joint.ideal = joint.min + (between(0, 1) ? 0 : between(1, 4));
+  joint.max = joint.ideal + (between(0, 1) ? 0 : between(1, between(0, 5) ? 3 : 30));
+  return joint;
+}
+
+// Adds an opening, often close beside the last one or over it, unless there's no room there.
+static void add_odd_opening(brickwall_Wall *wall) {
+  brickwall_Opening *openings = wall->openings.data, next = {.is_fixed = between(0, 2) == 0};
+  size_t count = wall->openings.size;
+  next.x = between(0, wall->length - 1);
+  next.y = between(0, 2) ? between(0, wall->height - 1) : 0;
+  if (count > 0 && between(0, 3) == 0) {
+    next.x = openings[count - 1].x + openings[count - 1].width + (between(0, 1) ? 0 : between(1, wall->brick.length));
+  } else if (count > 0 && between(0, 5) == 0) {
+    next.x = openings[count - 1].x;
+    next.y = openings[count - 1].y + openings[count - 1].height + between(0, 2);
+  }
+
+  if (next.x >= wall->length || next.y >= wall->height) return;
+  next.width = between(1, between(1, wall->length - next.x));
+  next.height = between(1, wall->height - next.y);
+  for (size_t k = 0; k < count; k++) {
+    brickwall_Opening other = openings[k];
+    bool shares_width = next.x < other.x + other.width && other.x < next.x + next.width;
+    if (shares_width && next.y < other.y + other.height && other.y < next.y + next.height) return;
+  }
+  openings[wall->openings.size++] = next;
+}
+
+// Returns a small wall with any bricks, joints and pattern, whose openings may touch or be stacked.
+// It makes sense, except that its offset may be more than its pattern laps.
+static brickwall_Wall odd_wall(brickwall_Face faces[5][4], brickwall_Course courses[5], brickwall_Opening openings[8]) {
+  brickwall_Wall wall = {.openings = {openings, 0, 0}, .pattern = {courses, (size_t)between(1, 5), 0}};
+  wall.vertical_joint = odd_joint();
+  wall.bed_joint = odd_joint();
+  bool has_headers = between(0, 1);
+  wall.brick.width = between(1, 16);
+  wall.brick.height = between(1, 6);
+  wall.brick.length = has_headers ? 2 * wall.brick.width + between(wall.vertical_joint.min, wall.vertical_joint.max) : between(1, 32);
+  wall.min_piece = between(1, has_headers ? wall.brick.width : wall.brick.length);
+  wall.min_offset = between(0, wall.brick.length / 2);
+  wall.length = between(1, (wall.brick.length + wall.vertical_joint.ideal) * between(1, 14));
+  wall.height = between(1, 70);
+
+  for (size_t i = 0; i < wall.pattern.size; i++) {
+    size_t count = between(0, 1) ? 1 : (size_t)between(1, 4);
+    for (size_t k = 0; k < count; k++) faces[i][k] = has_headers && between(0, 1) ? brickwall_Face_header : brickwall_Face_stretcher;
+    int64_t usual_indent = i % 2 == 0 ? 0 : has_headers ? 9 : 6;
+    courses[i] = (brickwall_Course){{faces[i], count, 0}, between(0, 1) ? usual_indent : between(0, 11)};
+  }
+
+  for (int64_t tries = between(0, 8); tries > 0; tries--) add_odd_opening(&wall);
+  return wall;
+}
+
+// Returns whether a joint could start at x, for all that this row's joints say.
+static bool suits_row(const brickwall_Wall *wall, const brickwall_Row *row, int64_t x, int64_t width) {
+  for (size_t i = 0; i < row->parts.size && wall->min_offset > 0; i++) {
+    brickwall_Part part = row->parts.data[i];
+    bool is_near = x < part.x + part.length + wall->min_offset && part.x < x + width + wall->min_offset;
+    if (part.kind == brickwall_PartKind_joint && is_near) return false;
+  }
+  return true;
+}
+
+// Tries every piece and joint, to say whether a gap could be bricked up with nothing else changed.
+static bool can_close(const brickwall_Wall *wall, const brickwall_Plan *plan, size_t r, brickwall_Part gap) {
+  bool *can_start = calloc((size_t)gap.length, sizeof *can_start), can_end = false;
+  EXPECT(can_start);
+  can_start[0] = true;
+  for (int64_t at = 0; at < gap.length; at++) {
+    if (!can_start[at]) continue;
+    for (int64_t end = at + wall->min_piece; end <= at + wall->brick.length; end++) {
+      can_end |= end == gap.length;
+      for (int64_t width = wall->vertical_joint.min; width <= wall->vertical_joint.max && end + width < gap.length; width++) {
+        can_start[end + width] |= (r == 0 || suits_row(wall, &plan->rows.data[r - 1], gap.x + end, width))
+          && (r + 1 == plan->rows.size || suits_row(wall, &plan->rows.data[r + 1], gap.x + end, width));
+      }
+    }
+  }
+  free(can_start);
+  return can_end;
+}
+
+// The library aborts rather than break a rule, so it matters that each of these calls returns.
+static void test_odd_walls_get_a_plan_with_no_needless_gap(void) {
+  for (int i = 0; i < 20000; i++) {
+    brickwall_Face faces[5][4];
+    brickwall_Course courses[5];
+    brickwall_Opening openings[8];
+    brickwall_Wall wall = odd_wall(faces, courses, openings);
+    brickwall_PlanOrProblem made = brickwall_set_out(&wall);
+    while (made.kind == brickwall_PlanOrProblem_failed) {
+      EXPECT(made.failed.kind == brickwall_Problem_pattern_breaks_offset && wall.min_offset > 0);
+      wall.min_offset--;
+      made = brickwall_set_out(&wall);
+    }
+
+    expect_rules(&wall, &made.ok);
+    for (size_t r = 0; r < made.ok.rows.size; r++) {
+      for (size_t k = 0; k < made.ok.rows.data[r].parts.size; k++) {
+        brickwall_Part part = made.ok.rows.data[r].parts.data[k];
+        EXPECT(part.kind != brickwall_PartKind_gap || !can_close(&wall, &made.ok, r, part));
+      }
+    }
+    brickwall_drop_Plan(&made.ok);
+
+    if (i % 50 != 0) continue;
+    brickwall_SuggestionOrProblem found = brickwall_suggest_shifts(&wall, between(0, 12));
+    EXPECT(found.kind == brickwall_SuggestionOrProblem_ok);
+    expect_rules(&wall, &found.ok.plan);
+    brickwall_drop_Suggestion(&found.ok);
+  }
+}
+
 int main(void) {
   test_random_walls_keep_the_rules();
   test_house_walls_in_stretcher_bond_have_no_misfits();
@@ -308,5 +425,6 @@ int main(void) {
   test_extreme_sizes();
   test_house_walls_keep_english_and_flemish_bond();
   test_suggestions_keep_english_and_flemish_bond();
+  test_odd_walls_get_a_plan_with_no_needless_gap();
   puts("The C tests passed.");
 }
