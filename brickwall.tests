@@ -57,6 +57,11 @@ test "a pier that's too narrow is left out and reported" {
   expect set_out(wall).misfits == [Misfit { kind: :sliver, x: 0, y: 0, width: 30, height: 75 }]
 }
 
+test "a gap that's a millimeter short of the minimum piece is a sliver" {
+  expect set_out(stretcher_bond(64, 75)).misfits.map(misfit => misfit.kind) == [:sliver]
+  expect set_out(stretcher_bond(65, 75)).misfits == []
+}
+
 test "a row that can't be bonded is laid as far as it can be, and the rest is reported" {
   wall = Wall { ..stretcher_bond(890, 150), min_piece: 200 }
   expect sketches(wall) == ["215 215 215 215", "102? 215 215 215 103?"]

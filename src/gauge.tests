@@ -26,6 +26,11 @@ test "of two sills that can't both be met, the longer one is" {
   expect tops(stretcher_bond(2000, 450, openings))[1] == sill
 }
 
+test "the top is met, unless a greater length of sills and heads can be" {
+  (width, last_top) = each((900, 306), (1100, 294))
+  expect tops(stretcher_bond(2000, 306, [fixed(300, 146, width, 73)])).last() == last_top
+}
+
 type Height = Int where 1 <= it <= 3000
 
 test "the top is met whenever some rows add up to it" (height: Height) {

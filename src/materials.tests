@@ -47,6 +47,7 @@ test "the cuts, the bricks and the mortar are those of the rows" (toy: Toy) {
 
   list = cutting_list(wall, laid)
   expect list.size == cut.size
+  expect list.map(line => (Int(line.face), -line.length)).is_sorted()
   expect Map.of(list, line => ((line.face, line.length), line.count)) == cut
   totals = quantities(wall, laid)
   expect totals.whole_bricks == whole and totals.cut_pieces == cut.values().sum()

@@ -39,6 +39,18 @@ test "a pattern needs courses, each with faces and an indent under one brick" {
   course = each(Course { faces: [], indent: 0 }, Course { faces: [:stretcher], indent: 12 })
   expect check(Wall { ..plain(), pattern: [] }) fails :empty_pattern
   expect check(Wall { ..plain(), pattern: [course] }) fails :bad_course(0)
+  expect check(Wall { ..plain(), pattern: plain().pattern + [course] }) fails :bad_course(2)
+}
+
+test "a reason counts openings and courses from 1" {
+  (problem, start) = each(
+    (Problem.bad_course(1), "course 2 needs"),
+    (Problem.pattern_breaks_offset(1), "course 2 laps"),
+    (Problem.bad_opening(1), "opening 2 is empty"),
+    (Problem.overlapping_opening(1), "opening 2 overlaps"),
+  )
+
+  expect "{problem}".starts_with(start)
 }
 
 test "headers have to pair up with a stretcher, and be no smaller than the minimum" {

@@ -26,6 +26,12 @@ test "a window moves down onto a row" {
   expect suggest(wall, 30).plan.misfits.is_empty()
 }
 
+test "of two suggestions that are as good, the one that moves less on either axis wins" {
+  still = suggest(stretcher_bond(2690, 900, [movable(890, 225, 910, 450)]), 0)
+  (dx, dy) = each((1, 0), (-1, 0), (0, 1), (0, -1))
+  expect rank(still) < rank(Suggestion { ..still, shifts: [Shift { dx, dy }] })
+}
+
 test "a narrow pier is widened if its opening can move, and reported if it's fixed" {
   expect suggest(stretcher_bond(2000, 300, [movable(40, 0, 900, 300)]), 25).plan.misfits.is_empty()
   stuck = suggest(stretcher_bond(2000, 300, [fixed(40, 0, 900, 300)]), 25)
