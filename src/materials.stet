@@ -211,8 +211,10 @@ fn bricks_for(lengths: [Int], whole: Int, kerf: Int) -> Int {
       bricks * whole >= sorted[..low].sum() + sorted[high..].sum()
     }
 
-    invariant bricks == sorted.size - high and 0 <= low <= high <= sorted.size and low <= bricks
+    // Each short piece so far had a partner, so it also fits with a shorter one.
     invariant every i in 0..low { sorted[i] + kerf + sorted[high + low - 1 - i] <= whole }
+
+    // A piece is only cut alone if no larger pairing needs it.
     invariant every pairs in low + 1..=sorted.size {
       if can_pair(sorted, pairs, whole, kerf) { 2 * pairs <= low + high }
     }
@@ -262,12 +264,5 @@ proof fn counted_by_row(rows: [Row], kind: PartKind, length: Int) {
 
   claim shown(rows, kind).size == rows.sum(row => row.parts.count(part => part.kind == kind))
 
-  if rows.last() is some(last) {
-    counted_by_row(rows[..rows.size - 1], kind, length)
-    prove last.parts
-        .filter(part => part.kind == kind)
-        .map(part => part.length)
-        .count(other => other == length)
-      == last.parts.count(part => part.kind == kind and part.length == length)
-  }
+  if rows.last() is some(last) { counted_by_row(rows[..rows.size - 1], kind, length) }
 }

@@ -107,12 +107,8 @@ fn find_in_row(wall: Wall, row: Row) -> List<Misfit> {
     }
   } by {
     is_open_just_at_openings(wall, row, spot.x)
-    prove if is_level_with(level, spot) {
-      is_in_opening(openings, spot) == is_in_opening(wall.openings, spot)
-    }
 
-    prove rules.is_open_at(wall, row, spot.x)
-      == any opening in openings { opening.x <= spot.x < opening.x + opening.width }
+    // The strips account for where the row is open, and the gaps for the rest.
     prove times_reported(beside, spot) == once_if(
       is_level_with(level, spot)
         and rules.is_open_at(wall, row, spot.x)

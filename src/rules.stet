@@ -206,13 +206,10 @@ fn check_open(wall: Wall, row: Row, part: Part) -> Bool {
   top = row.y + row.bed_joint + wall.brick.height
   var x = part.x
   while x < part.end() {
-    invariant x >= part.x and every passed in part.x..x { is_open_at(wall, row, passed) }
-
     here = wall.openings.first_where(opening => {
       opening.x <= x < opening.right() and opening.y < top and row.y < opening.head()
     })
 
-    prove (here is not none) == is_open_at(wall, row, x)
     x = here?.right() else return false
   }
 

@@ -160,6 +160,8 @@ fn improve(
   if drawn.is_fixed { return }
   for distance in worth_trying(wall, best, index, axis, max_shift) {
     invariant may_suggest(wall, best, max_shift)
+
+    // The distances stay valid, since only this opening moves, and only on this axis.
     invariant every i in 0..wall.openings.size {
       i == index or best.openings[i] == (old best).openings[i]
     }
