@@ -5,17 +5,19 @@
   limit of four in one pier's or opening's width, it counts once, on the side where its middle is. If
   it counted on both sides, about one wall in 5,000 would show more than four.
 - **Is the wall between two staggered openings a pier, which a shift has to keep?** If one's sill is
-  just under the other's head, a shift up onto a row can leave them with no height in common. That's
-  allowed, since it removes misfits, and the wall between them is still there.
+  just under the other's head, a shift up or down can leave them with no height in common. That's
+  allowed, since the wall between them is still there.
 
 ## Rules that must always hold
 1. Every row adds up: its bricks, joints, openings and any reported gaps make exactly the wall's
    length, in whole millimeters.
 2. I'm never asked to lay a piece smaller than my minimum, or a joint outside my limits.
 3. Vertical joints in neighboring rows are at least my offset apart.
-4. No brick stands in an opening, and whatever is left unbuilt is reported as a misfit.
-5. A fixed opening never moves, and no other moves further than I allow.
-6. A suggested shift leaves me better off: fewer misfits, or as many and fewer cuts.
+4. No brick stands in an opening, and whatever else is left unbuilt is reported as a misfit, once.
+5. A fixed opening never moves, and no other moves further than I allow, out of the wall, into
+   another opening or off the ground.
+6. A suggested shift leaves me better off: fewer misfits, or as many and fewer cuts. If I draw the
+   openings there, I get the plan that was suggested.
 7. The cutting list and the quantities are those of the rows, so I don't run short.
 8. No rule about pieces, joints or the offset is bent to close a gap, keep the bond or save a cut.
 9. Within the limits that README.md gives for gaps, I'm never told that a wall can't be built.

@@ -118,31 +118,61 @@ or a top that falls between rows is still a misfit.
 
 ## How far you can trust it
 
-**Proved,** for every call that returns a suggestion:
+Every proof is about the calls that return. That a call does return, without aborting the process, is
+only tested.
+
+**Checked on every call,** by a check that's proved to pass only rows that keep these rules. The
+search that lays the rows isn't proved. If a bug in it broke a rule, the call would abort the process
+rather than return the plan.
+- Each row's bricks, joints, openings and gaps add up to the wall's length.
+- No piece is under the minimum, and no header is laid in a half-brick wall.
+- Every vertical joint and bed joint is within its limits, and no two bricks in a row touch.
+- A vertical joint has a piece or a gap on each side, so it's never beside another, at a jamb or at
+  the wall's end.
+- Vertical joints in neighboring rows keep the offset.
+- The rows stack from the base without passing the top, until there's no room for another on an ideal
+  joint.
+- Nothing is laid in an opening, and a row is only open where an opening reaches into it.
+- No gap has a length that one piece would fill. A longer one passes, even if it's the whole row, and
+  is then a misfit.
+
+**Proved of every plan,** from either call, once its rows have passed that check:
+- Each square millimeter of the wall that's neither built nor an opening is in exactly one misfit. No
+  misfit is empty, or covers anything else.
+- The cutting list has one line for each size of cut piece in the rows, with its true count, and no
+  other line.
+- The counts of whole bricks and cut pieces are those of the rows, with the stretchers behind the
+  face, and the total is the whole bricks plus the bricks to cut.
+- The bricks to cut give all the cut pieces, at most two from each, with room for the saw's kerf.
+  They're as few as pairing the shortest pieces from the outside in allows.
+- The mortar is the volume that's built, less its bricks, and is rounded up to liters.
+
+**Proved of every suggestion:**
 - A fixed opening never moves. No other moves further than `max_shift` on either axis, or changes
   size.
+- The openings stay inside the wall and clear of each other. Each touches just the edges of the wall
+  and the other openings that it was drawn touching, so a door stays on the ground. None goes from
+  wholly on one side of another to wholly on its opposite side.
+- `set_out` doesn't refuse the wall with those openings, and the plan is the one that it gives.
 - Either the plan is better than the wall as drawn, with fewer misfits, or as many and fewer cut
   pieces, or else nothing moves and it's the plan as drawn.
 
-**Checked on every call,** by a check that's proved to pass only rows that keep these rules. If a bug
-in the search broke one, the call would abort the process rather than return the plan.
-- Each row's bricks, joints, openings and gaps add up to the wall's length.
-- No piece is under the minimum. Every vertical joint and bed joint is within its limits, and no two
-  bricks in a row touch.
-- Vertical joints in neighboring rows keep the offset.
-- The rows stack from the base without passing the top, and nothing is laid in an opening.
-
-**Proved of the counting:** given the cut pieces, the cutting list has each size with its true count,
-and the bricks set aside for them hold enough length. Collecting those pieces from the rows is only
-tested.
+**Proved of refusals:** a call is refused if, and only if, a length or a joint is out of range, the
+pattern is malformed or laps by less than the offset, its headers don't suit the brick or the minimum
+piece, an opening is outside the wall or overlaps another, or `max_shift` is negative. Working out how
+far a pattern laps is only tested.
 
 **Only tested:**
-- Whatever isn't built is an opening or a reported misfit.
-- The count of whole bricks, the volume of mortar, and that offcuts are paired as well as they can be.
-- Sensible walls are accepted, and others are refused with a reason.
 - The two promises about gaps, cuts and the bond.
+- No gap could be bricked up with the rest of the wall left as it is.
 - The rows follow the pattern, and the plain stretches between openings aren't chopped up. The search
   doesn't always find the fewest cuts.
-- A shift keeps its opening inside the wall, clear of the others, and on the ground if it was.
+- The bed joints meet the sills, the heads and the top where they can.
+- Each misfit's kind, and how what's unbuilt is divided into misfits. That decides their number, which
+  a suggestion is judged by.
+- The order of the cutting list, and that no other way of pairing the pieces takes fewer bricks.
+- The search for shifts finds useful ones, and prefers the smaller. It doesn't try them all.
+- Which reason a refusal gives.
 
-The tests in C are in hosts/c/tests.c, and test/hosts.sh builds and runs them.
+The tests in C are in hosts/c/tests.c, and test/hosts.sh builds and runs them. They include 20,000
+small walls with odd bricks, joints and patterns.
