@@ -90,6 +90,16 @@ test "a door with a fanlight on top of it has no misfit where they meet" {
   expect set_out(wall).misfits == []
 }
 
+test "the rows meet a fanlight's head, and not the line where it stands on its door" {
+  wall = stretcher_bond(2690, 2700, [fixed(890, 0, 910, 2040), fixed(890, 2040, 910, 360)])
+  expect set_out(wall).misfits == []
+}
+
+test "the line between two windows that touch costs no cuts" {
+  pair = stretcher_bond(4198, 2700, [fixed(890, 900, 1677, 1200), fixed(2567, 900, 603, 1200)])
+  expect set_out(with_rules(pair, 100, 56)).quantities.cut_pieces <= 52
+}
+
 test "a wall that makes no sense is refused, with a reason" {
   expect set_out(stretcher_bond(900, 900, [fixed(800, 0, 200, 200)])) fails :bad_opening(0)
   expect suggest_shifts(stretcher_bond(0, 900), 10) fails :bad_wall_size
