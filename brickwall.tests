@@ -1,5 +1,7 @@
 import ./src/plan { Misfit, Part, Row }
-import ./src/samples { House, Toy, english_bond, fixed, flemish_bond, stretcher_bond }
+import ./src/samples {
+  House, Rise, Stretch, Toy, english_bond, fixed, flemish_bond, stretcher_bond,
+}
 import ./src/wall { Opening }
 
 // Shows a row's pieces by their lengths, its openings in brackets and its gaps with a question
@@ -98,6 +100,40 @@ test "the rows meet a fanlight's head, and not the line where it stands on its d
 test "the line between two windows that touch costs no cuts" {
   pair = stretcher_bond(4198, 2700, [fixed(890, 900, 1677, 1200), fixed(2567, 900, 603, 1200)])
   expect set_out(with_rules(pair, 100, 56)).quantities.cut_pieces <= 52
+}
+
+// Divides each opening into as many as four that touch.
+fn in_panes(wall: Wall, across: Int, up: Int) -> Wall {
+  panes = wall.openings.flat_map(hole => {
+    (left, lower) = (across % hole.width, up % hole.height)
+    (right, upper) = (hole.width - left, hole.height - lower)
+    [
+      fixed(hole.x, hole.y, left, lower),
+      fixed(hole.x + left, hole.y, right, lower),
+      fixed(hole.x, hole.y + lower, left, upper),
+      fixed(hole.x + left, hole.y + lower, right, upper),
+    ].filter(pane => pane.width > 0 and pane.height > 0)
+  })
+
+  Wall { ..wall, openings: panes }
+}
+
+test "a hole gets the same rows, whether it's drawn as one opening or as several" (
+  toy: Toy,
+  house: House,
+  across: Stretch,
+  up: Rise,
+) {
+  set_time_limit(120s)
+  walls = [
+    toy.wall(),
+    with_rules(house.wall(stretcher_bond), 100, 56),
+    with_rules(house.wall(flemish_bond), 65, 46),
+  ]
+
+  for wall in walls {
+    expect set_out(in_panes(wall, across, up)).rows == set_out(wall).rows
+  }
 }
 
 test "a wall that makes no sense is refused, with a reason" {

@@ -1,4 +1,4 @@
-import ./samples { fixed, stretcher_bond }
+import ./samples { Toy, fixed, stretcher_bond }
 
 fn tops(wall: Wall) -> List<Int> { levels(wall).map(level => level.top) }
 
@@ -41,4 +41,35 @@ test "the top is met whenever some rows add up to it" (height: Height) {
 test "bed joints keep to their limits" (sill: Height, window: Height, above: Height) {
   wall = stretcher_bond(900, sill + window + above, [fixed(300, sill, 300, window)])
   expect levels(wall).all(level => 73 <= level.top - level.bottom <= 77)
+}
+
+fn is_brickwork(wall: Wall, x: Int, y: Int) -> Bool {
+  y < wall.height
+    and not wall.openings.any(hole => hole.x <= x < hole.right() and hole.y <= y < hole.head())
+}
+
+// Counts the millimeters along the wall where its brickwork starts or stops at this height.
+fn edge_length(wall: Wall, y: Int) -> Int {
+  List
+    .filled_by(wall.length, x => is_brickwork(wall, x, y - 1) != is_brickwork(wall, x, y))
+    .count(is_edge => is_edge)
+}
+
+// Tries every bed joint in every row, to find the greatest length of edges that rows can meet.
+fn most_that_can_be_met(wall: Wall) -> Int {
+  var met_up_to = Map.of_pairs([(0, 0)])
+  for top in 1..=wall.height {
+    for joint in wall.bed_joint.min..=wall.bed_joint.max {
+      below = met_up_to.get(top - wall.brick.height - joint) else continue
+      met = max(below + edge_length(wall, top), met_up_to.get(top) else 0)
+      met_up_to[top] = met
+    }
+  }
+
+  met_up_to.values().max() else panic("the base is always there")
+}
+
+test "no other bed joints meet a greater length of the brickwork's edges" (toy: Toy) {
+  wall = toy.wall()
+  expect tops(wall).sum(top => edge_length(wall, top)) == most_that_can_be_met(wall)
 }
