@@ -42,6 +42,8 @@
   first row. There's no joint at a jamb or at the wall's ends, and lintels aren't modeled.
 - A jamb doesn't count as a vertical joint for the offset.
 - If the bed joints can't meet every sill, head and top, they meet the greatest length of them.
+- Where an opening touches another or the wall's edge, there's no sill, head or jamb to suit. So a hole
+  gets the same rows whether it's drawn as one opening or as several.
 - An opening that reaches partway into a row takes out that row's bricks across its width.
 - The pattern gives way to the rules: a joint may leave its place, or a header stand in for part of
   a stretcher. To save one cut, a joint moves by no more than about a third of a brick.

@@ -1,6 +1,7 @@
 // Spreads the pattern along the wall, so that it works out at the jambs and at the far end. Every
 // row aims for the joints that are marked here, which keeps them plumb.
 
+import ./edges
 import ./rod { Mark, Rod, Scale }
 import ./wall { Course, JointLimits, Wall, twelfths_per_brick }
 
@@ -10,17 +11,9 @@ pub type Guide = List<Int>
 // Returns a rod in twelfths of a brick. A mark weighs as much as its edge is tall.
 pub fn bond_rod(wall: Wall) -> Rod {
   // The rod marks where bricks start, so one that has to end at an edge is marked a joint later.
-  joint = wall.vertical_joint
-  var marks: List<Mark> = [Mark { at: wall.length + joint.ideal, weight: wall.height }]
-  for opening in wall.openings {
-    if opening.x > 0 {
-      marks.push(Mark { at: opening.x + joint.ideal, weight: opening.height })
-    }
-
-    if opening.right() < wall.length {
-      marks.push(Mark { at: opening.right(), weight: opening.height })
-    }
-  }
+  joint = wall.vertical_joint.ideal
+  marks = edges.run_starts(wall).map(edge => Mark { at: edge.at, weight: edge.length })
+    + edges.run_ends(wall).map(edge => Mark { at: edge.at + joint, weight: edge.length })
 
   Rod.new(scale(wall), marks, step => wall.pattern.any(course => has_joint_at(course, step)))
 }

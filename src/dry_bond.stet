@@ -8,6 +8,7 @@
 // millimeter, so here a brick can only start on a rod's step, or halfway between two.
 
 import ./bond { Guide }
+import ./edges
 import ./rod { Rod }
 import ./run { Prices, Span, Way, no_way }
 import ./wall { Wall, twelfths_per_brick }
@@ -48,17 +49,18 @@ fn Search.new(wall: Wall, rod: Rod) -> Search {
 
   places.dedup()
   places.retain(place => place < wall.length)
-  clearances = places.map(place => clearance(wall, place))
+  pieces = edges.run_starts(wall).map(edge => edge.at)
+    + edges.run_ends(wall).map(edge => edge.at - wall.min_piece)
+
+  clearances = places.map(place => clearance(wall, pieces, place))
   Search { wall, faces: wall.whole_faces(), prices: Prices.new(wall), places, clearances }
 }
 
-fn clearance(wall: Wall, place: Int) -> Int {
+// `pieces` has where the shortest piece would start, against each edge.
+fn clearance(wall: Wall, pieces: [Int], place: Int) -> Int {
   var clear = place
-  for opening in wall.openings {
-    // The shortest pieces that could stand at its two jambs.
-    for start in [opening.x - wall.min_piece, opening.right()] {
-      if start < place { clear = min(clear, place - (start + wall.min_piece)) }
-    }
+  for start in pieces {
+    if start < place { clear = min(clear, place - (start + wall.min_piece)) }
   }
 
   clear

@@ -1,6 +1,7 @@
 // Judges rows that keep the rules, to say whether another way of laying them is worth a try, and
 // which of two is better.
 
+import ./edges
 import ./materials
 import ./plan { Part, Row }
 import ./wall { Course, Face, Wall }
@@ -28,7 +29,7 @@ pub fn Flaws.are_serious(self) -> Bool { @gaps > 0 or @off_bond > 0 or @chopped 
 pub data Layout { rows: List<Row>, flaws: Flaws }
 
 pub fn Layout.new(wall: Wall, take rows: List<Row>) -> Layout {
-  jambs = wall.openings.flat_map(opening => [opening.x, opening.right()]).sorted()
+  jambs = (edges.run_starts(wall) + edges.run_ends(wall)).map(edge => edge.at).sorted()
   var flaws = Flaws {}
   for index, row in rows {
     for run in row.parts.split_where(part => part.kind is :opening) {

@@ -1,5 +1,6 @@
 // Chooses the heights of the rows, so that sills, heads and the top of the wall fall between two.
 
+import ./edges
 import ./rod { Mark, Rod, Scale }
 import ./wall { Opening, Wall }
 
@@ -12,11 +13,7 @@ pub fn Level.meets(self, opening: Opening) -> Bool { opening.y < @top and @botto
 // Returns a rod with one step for each row. A mark weighs as much as the strip that a miss would
 // leave is long.
 pub fn gauge_rod(wall: Wall) -> Rod {
-  var marks: List<Mark> = [Mark { at: wall.height, weight: wall.length }]
-  for opening in wall.openings {
-    for at in [opening.y, opening.head()] { marks.push(Mark { at, weight: opening.width }) }
-  }
-
+  marks = edges.level(wall).map(edge => Mark { at: edge.at, weight: edge.length })
   scale = Scale {
     brick: wall.brick.height,
     joint: wall.bed_joint,
