@@ -1,4 +1,4 @@
-import ./samples { Digit, Toy, english_bond, fixed, stretcher_bond }
+import ./samples { Digit, Toy, english_bond, fixed, flemish_bond, stretcher_bond }
 
 fn movable(x: Int, y: Int, width: Int, height: Int) -> Opening {
   Opening { x, y, width, height, is_fixed: false }
@@ -24,6 +24,23 @@ test "a window moves down onto a row" {
   expect make_plan(wall).misfits.size == 2
   expect moves(wall, 30) == [(0, -19)]
   expect suggest(wall, 30).plan.misfits.is_empty()
+}
+
+test "a window moves down into line with a door's head" {
+  wall = stretcher_bond(4040, 2400, [fixed(665, 0, 910, 2100), movable(2240, 1060, 1135, 1050)])
+  expect moves(wall, 50) == [(0, 0), (0, -10)]
+  expect suggest(wall, 50).plan.misfits == []
+}
+
+test "a window moves along into line with the one under it" {
+  wall = english_bond(2297, 1500, [fixed(701, 225, 1041, 450), movable(719, 900, 1041, 450)])
+  expect suggest(wall, 50).plan.quantities.cut_pieces <= 50
+}
+
+test "a window moves to the one place where both its piers can be built" {
+  wall = flemish_bond(634, 2400, [movable(90, 1350, 504, 750)])
+  expect moves(wall, 50) == [(-25, 0)]
+  expect suggest(wall, 50).plan.misfits == []
 }
 
 test "of two suggestions that are as good, the one that moves less on either axis wins" {
