@@ -115,3 +115,34 @@ test "nor with an opening that's over it" {
   wall = stretcher_bond(1340, 900, [fixed(440, 225, 460, 150), movable(440, 20, 460, 150)])
   expect suggest(wall, 900).openings[1].head() < 225
 }
+
+type Narrow = Int where 1 <= it <= 130
+type Drift = Int where -30 <= it <= 30
+
+// Returns the plan with the second opening at each place within 30 mm, on one axis.
+fn plans_nearby(wall: Wall, shift: Shift, axis: Axis) -> List<Plan> {
+  places = List.filled_by(61, i => moved(wall.openings[1], with_distance(shift, axis, i - 30)))
+  places
+    .filter(place => can_move(wall, wall.openings, 1, place))
+    .map(place => make_plan(Wall { ..wall, openings: [wall.openings[0], place] }))
+}
+
+test "no further move of a window, by any millimeter along or up, would leave fewer misfits" (
+  left_pier: Narrow,
+  right_pier: Narrow,
+  door_head: Drift,
+  sill: Drift,
+  head: Drift,
+  top: Drift,
+) {
+  set_time_limit(120s)
+  door = fixed(0, 0, 460, 450 + door_head)
+  window = movable(460 + left_pier, 225 + sill, 685, 225 + head - sill)
+  wall = stretcher_bond(window.right() + right_pier, 675 + top, [door, window])
+  suggestion = suggest(wall, 30)
+  for axis in Axis.all {
+    for other in plans_nearby(wall, suggestion.shifts[1], axis) {
+      expect suggestion.plan.misfits.size <= other.misfits.size
+    }
+  }
+}
