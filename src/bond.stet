@@ -8,14 +8,23 @@ import ./wall { Course, JointLimits, Wall, twelfths_per_brick }
 // Where the pattern would have bricks start in one course, in order. It runs past the wall's end.
 pub type Guide = List<Int>
 
-// Returns a rod in twelfths of a brick. A mark weighs as much as its edge is tall.
+// Returns a rod in twelfths of a brick.
 pub fn bond_rod(wall: Wall) -> Rod {
-  // The rod marks where bricks start, so one that has to end at an edge is marked a joint later.
-  joint = wall.vertical_joint.ideal
-  marks = edges.run_starts(wall).map(edge => Mark { at: edge.at, weight: edge.length })
-    + edges.run_ends(wall).map(edge => Mark { at: edge.at + joint, weight: edge.length })
+  Rod.new(scale(wall), marks(wall), step => wall.pattern.any(course => has_joint_at(course, step)))
+}
 
-  Rod.new(scale(wall), marks, step => wall.pattern.any(course => has_joint_at(course, step)))
+// The rod marks where bricks start, so one that has to end at an edge is marked a joint later. A
+// mark weighs as much as its edge is tall.
+fn marks(wall: Wall) -> List<Mark> {
+  joint = wall.vertical_joint.ideal
+  edges.run_starts(wall).map(edge => Mark { at: edge.at, weight: edge.length })
+    + edges.run_ends(wall).map(edge => Mark { at: edge.at + joint, weight: edge.length })
+}
+
+// Returns the step at which the bond works out for each upright edge, or 0 where it doesn't.
+pub fn fit(wall: Wall) -> List<Int> {
+  rod = bond_rod(wall)
+  marks(wall).map(mark => rod.landing(mark) else 0)
 }
 
 // Returns a rod that never opens the joints. Open joints shorten the lap of a header, so at an

@@ -12,7 +12,7 @@ pub fn Level.meets(self, opening: Opening) -> Bool { opening.y < @top and @botto
 
 // Returns a rod with one step for each row. A mark weighs as much as the strip that a miss would
 // leave is long.
-pub fn gauge_rod(wall: Wall) -> Rod {
+fn gauge_rod(wall: Wall) -> Rod {
   marks = edges.level(wall).map(edge => Mark { at: edge.at, weight: edge.length })
   scale = Scale {
     brick: wall.brick.height,
@@ -22,6 +22,16 @@ pub fn gauge_rod(wall: Wall) -> Rod {
   }
 
   Rod.new(scale, marks, _ => true)
+}
+
+// Returns where each level edge falls, as twice the number of rows under it, and one more if it's
+// partway up the next.
+pub fn fit(wall: Wall) -> List<Int> {
+  gauge = gauge_rod(wall)
+  edges.level(wall).map(edge => {
+    rows = gauge.last_step_by(edge.at)
+    2 * rows + if gauge.position(rows) < edge.at { 1 } else { 0 }
+  })
 }
 
 // Returns every row that fits in the wall's height, from the bottom.

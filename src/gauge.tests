@@ -73,3 +73,12 @@ test "no other bed joints meet a greater length of the brickwork's edges" (toy: 
   wall = toy.wall()
   expect tops(wall).sum(top => edge_length(wall, top)) == most_that_can_be_met(wall)
 }
+
+test "each edge's fit says which row it's in, and whether it's at the bottom of it" (toy: Toy) {
+  wall = toy.wall()
+  row_tops = tops(wall)
+  expect fit(wall) == edges.level(wall).map(edge => {
+    is_met = edge.at == 0 or row_tops.has(edge.at)
+    2 * row_tops.count(top => top <= edge.at) + if is_met { 0 } else { 1 }
+  })
+}

@@ -72,16 +72,31 @@ fn merged(marks: [Mark]) -> List<Mark> {
 pub fn Rod.position(self, step: Int) -> Int {
   require step >= 0
 
-  following = @anchors.partition_point(anchor => anchor.step <= step)
+  (from, to) = @stretch_before(@anchors.partition_point(anchor => anchor.step <= step))
+  from.at + (step - from.step) * (to.at - from.at) / (to.step - from.step)
+}
+
+// Returns the last step that falls at this place or before it.
+pub fn Rod.last_step_by(self, at: Int) -> Int {
+  require at >= 0
+
+  (from, to) = @stretch_before(@anchors.partition_point(anchor => anchor.at <= at))
+  from.step + ((at + 1 - from.at) * (to.step - from.step) - 1) / (to.at - from.at)
+}
+
+// Returns the two ends of the stretch before an anchor. After the last, that's one ideal brick.
+fn Rod.stretch_before(self, following: Int) -> (Anchor, Anchor) {
   from = @anchors[following - 1]
   to = @anchors.get(following)
     else Anchor { step: from.step + @scale.steps_per_brick, at: from.at + @scale.pitch() }
 
-  from.at + (step - from.step) * (to.at - from.at) / (to.step - from.step)
+  (from, to)
 }
 
-// Returns the steps that landed on a mark.
-pub fn Rod.landings(self) -> List<Int> { @anchors[1..].map(anchor => anchor.step) }
+// Returns the step that landed on a mark, or none if it was missed.
+pub fn Rod.landing(self, mark: Mark) -> Int? {
+  @anchors.first_where(anchor => anchor.at == mark.at)?.step
+}
 
 fn Scale.pitch(self) -> Int { @brick + @joint.ideal }
 

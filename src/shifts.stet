@@ -4,6 +4,7 @@
 // that's better. It stops when no move that it tries helps.
 
 import ./bond
+import ./edges
 import ./gauge
 import ./plan { Plan, Shift, Suggestion }
 import ./problem
@@ -179,13 +180,12 @@ fn improve(
   }
 }
 
-// Besides the shifts that change how the bond falls, the search tries each multiple of this, which
-// can turn a sliver into a piece that may be laid.
+// Besides the shifts that change how the wall fits its bricks, the search tries each multiple of
+// this, which can turn a sliver into a piece that may be laid.
 const plain_step = 10
 
 // Returns the distances from its drawn place at which to try an opening. Setting out a wall is too
-// slow to try every millimeter. But a rod is quick to make, and shows the smallest shift at which a
-// jamb works out with the bond, or a sill or a head with the rows.
+// slow to try every millimeter, so this gives the smallest shift for each way that it can fit.
 fn worth_trying(wall: Wall, now: Suggestion, index: Size, axis: Axis, max_shift: Int) -> List<Int> {
   proved require index < wall.openings.size and may_suggest(wall, now, max_shift)
   claim every distance in result { -max_shift <= distance <= max_shift }
@@ -209,15 +209,24 @@ fn worth_trying(wall: Wall, now: Suggestion, index: Size, axis: Axis, max_shift:
       }
 
       trial.openings[index] = opening
-      rod = if axis is :along { bond.bond_rod(trial) } else { gauge.gauge_rod(trial) }
-      landings = rod.landings()
+      fit = fit_of(trial, opening, axis)
       is_plain_step = axis is :along and (size % plain_step == 0 or size == max_shift)
-      if is_plain_step or not seen.has(landings) { distances.push(distance) }
-      seen.add(landings)
+      if is_plain_step or not seen.has(fit) { distances.push(distance) }
+      seen.add(fit)
     }
   }
 
   distances
+}
+
+// Sums up how the wall suits its bricks on one axis, which is quick to find. Along the wall, that
+// includes which edges are too near the opening for a piece to stand between them.
+fn fit_of(wall: Wall, opening: Opening, axis: Axis) -> List<Int> {
+  if axis is :up { return gauge.fit(wall) }
+  piers = edges.run_starts(wall).map(edge => opening.x - edge.at)
+    + edges.run_ends(wall).map(edge => edge.at - opening.right())
+
+  bond.fit(wall) + piers.map(width => if 0 < width < wall.min_piece { 1 } else { 0 })
 }
 
 fn with_distance(shift: Shift, axis: Axis, distance: Int) -> Shift {
