@@ -43,6 +43,13 @@ test "a window moves to the one place where both its piers can be built" {
   expect suggest(wall, 50).plan.misfits == []
 }
 
+test "windows that are level move down together" {
+  windows = [movable(2240, 1060, 1810, 1050), movable(4715, 1060, 1810, 1050)]
+  wall = stretcher_bond(7190, 2400, [fixed(665, 0, 910, 2100)] + copy windows)
+  expect moves(wall, 50) == [(0, 0), (0, -10), (0, -10)]
+  expect suggest(wall, 50).plan.misfits == []
+}
+
 test "of two suggestions that are as good, the one that moves less on either axis wins" {
   still = suggest(stretcher_bond(2690, 900, [movable(890, 225, 910, 450)]), 0)
   (dx, dy) = each((1, 0), (-1, 0), (0, 1), (0, -1))
