@@ -153,3 +153,21 @@ test "no further move of a window, by any millimeter along or up, would leave fe
     }
   }
 }
+
+type Count = Int where 2 <= it <= 3
+
+test "no other height for a line of level windows would leave fewer misfits" (
+  count: Count,
+  sill: Drift,
+  head: Drift,
+  top: Drift,
+) {
+  set_time_limit(120s)
+  at_height = List.filled_by(61, i => {
+    windows = List.filled_by(count, k => movable(675 + 675 * k, 195 + sill + i, 460, 225 + head))
+    stretcher_bond(675 * count + 675, 675 + top, [fixed(0, 0, 460, 450)] + windows)
+  })
+
+  misfits = suggest(at_height[30], 30).plan.misfits.size
+  for other in at_height { expect misfits <= make_plan(other).misfits.size }
+}
