@@ -1,7 +1,7 @@
 // Looks for small moves of the openings that remove misfits or save cuts.
 //
-// It moves one opening at a time, along or up, sets the whole wall out again, and keeps the move if
-// that's better. It stops when no move that it tries helps.
+// It moves one opening or one group at a time, along or up, sets the whole wall out again, and
+// keeps the move if that's better. It stops when no move that it tries helps.
 
 import ./bond
 import ./edges
@@ -92,6 +92,9 @@ spec fn may_suggest(wall: Wall, suggestion: Suggestion, max_shift: Int) -> Bool 
 
 type Axis = along | up
 
+// Openings that all go the same distance from where they were drawn, on one axis.
+data Move { indexes: List<Size>, axis: Axis }
+
 pub fn suggest(wall: Wall, max_shift: Int) -> Suggestion {
   require max_shift >= 0
   proved require problem.makes_sense(wall)
@@ -124,14 +127,60 @@ fn search(edit best: Suggestion, wall: Wall, max_shift: Int, plan_of: fn(Wall) -
     best.plan == plan_of(with_moves(wall, best))
   }
 
+  moves = possible_moves(wall)
   loop {
     before = rank(best)
-    for index in 0..wall.openings.size {
-      improve(edit best, wall, index, :up, max_shift, plan_of)
-      improve(edit best, wall, index, :along, max_shift, plan_of)
+    for move in moves { improve(edit best, wall, move, max_shift, plan_of) }
+    if rank(best) == before { return }
+  }
+}
+
+// Returns a move for each opening by itself, and then one for each group.
+fn possible_moves(wall: Wall) -> List<Move> {
+  var alone = List<Move>(), together = List<Move>()
+  for index, opening in wall.openings {
+    for axis in [Axis.up, Axis.along] {
+      if not is_free(wall, opening, axis) { continue }
+      alone.push(Move { indexes: [index], axis })
+      if together.any(move => move.axis == axis and move.indexes.has(index)) { continue }
+      indexes = group_of(wall, index, axis)
+      if indexes.size > 1 { together.push(Move { indexes, axis }) }
+    }
+  }
+
+  alone + together
+}
+
+fn is_free(wall: Wall, opening: Opening, axis: Axis) -> Bool {
+  not opening.is_fixed and match axis {
+    :along => 0 < opening.x and opening.right() < wall.length
+    :up => 0 < opening.y and opening.head() < wall.height
+  }
+}
+
+// Returns the opening, and every free one that it goes with, directly or through others.
+fn group_of(wall: Wall, first: Size, axis: Axis) -> List<Size> {
+  var group: List<Size> = [first], done = 0
+  while done < group.size {
+    member = wall.openings[group[done]]
+    for index, other in wall.openings {
+      if is_free(wall, other, axis) and go_together(member, other, axis) {
+        group.push_unique(index)
+      }
     }
 
-    if rank(best) == before { return }
+    done += 1
+  }
+
+  group
+}
+
+// Openings that touch can't part. Nor does it often help to move one of two that are in line, since
+// the joints can then suit only one of them.
+fn go_together(a: Opening, b: Opening, axis: Axis) -> Bool {
+  touch(a, b) or match axis {
+    :along => a.x == b.x or a.right() == b.right()
+    :up => a.y == b.y or a.head() == b.head()
   }
 }
 
@@ -142,39 +191,26 @@ fn rank(suggestion: Suggestion) -> ((Int, Int), Int) {
   (trouble(suggestion.plan), suggestion.shifts.sum(shift => shift.dx.abs() + shift.dy.abs()))
 }
 
-// Tries other places for one opening on one axis, and keeps the best.
+// Tries other distances for one move, and keeps the best.
 fn improve(
   edit best: Suggestion,
   wall: Wall,
-  index: Size,
-  axis: Axis,
+  move: Move,
   max_shift: Int,
   plan_of: fn(Wall) -> Plan,
 ) {
-  proved require index < wall.openings.size and may_suggest(wall, best, max_shift)
+  proved require may_suggest(wall, best, max_shift)
   claim may_suggest(wall, best, max_shift)
   claim if (old best).plan == plan_of(with_moves(wall, old best)) {
     best.plan == plan_of(with_moves(wall, best))
   }
 
-  drawn = wall.openings[index]
-  if drawn.is_fixed { return }
-  for distance in worth_trying(wall, best, index, axis, max_shift) {
+  for distance in worth_trying(wall, best.shifts, move, max_shift) {
     invariant may_suggest(wall, best, max_shift)
 
-    // The distances stay valid, since only this opening moves, and only on this axis.
-    invariant every i in 0..wall.openings.size {
-      i == index or best.openings[i] == (old best).openings[i]
-    }
-
-    invariant with_distance(best.shifts[index], axis, 0)
-      == with_distance((old best).shifts[index], axis, 0)
-
-    shift = with_distance(best.shifts[index], axis, distance)
-    if shift == best.shifts[index] { continue }
-    var shifts = copy best.shifts, openings = copy best.openings
-    shifts[index] = shift
-    openings[index] = moved(drawn, shift)
+    shifts = after_move(wall, best.shifts, move, distance)
+    openings = shifted(wall, shifts)
+    if shifts == best.shifts or not can_stand(wall, openings) { continue }
     trial = Suggestion { shifts, openings, plan: plan_of(Wall { ..copy wall, openings }) }
     if rank(trial) < rank(best) { best = trial }
   }
@@ -184,33 +220,20 @@ fn improve(
 // this, which can turn a sliver into a piece that may be laid.
 const plain_step = 10
 
-// Returns the distances from its drawn place at which to try an opening. Setting out a wall is too
-// slow to try every millimeter, so this gives the smallest shift for each way that it can fit.
-fn worth_trying(wall: Wall, now: Suggestion, index: Size, axis: Axis, max_shift: Int) -> List<Int> {
-  proved require index < wall.openings.size and may_suggest(wall, now, max_shift)
+// Returns the distances at which to try a move. Setting out a wall is too slow to try every
+// millimeter, so this gives the smallest shift for each way that it can fit.
+fn worth_trying(wall: Wall, now: [Shift], move: Move, max_shift: Int) -> List<Int> {
+  proved require now.size == wall.openings.size
   claim every distance in result { -max_shift <= distance <= max_shift }
-  claim every distance in result {
-    keeps_the_design(
-      wall,
-      now.openings.with_item_at(
-        index,
-        moved(wall.openings[index], with_distance(now.shifts[index], axis, distance)),
-      ),
-    )
-  }
 
-  var trial = Wall { ..wall, openings: now.openings }
+  var trial = copy wall
   var distances = List<Int>(), seen = Set<List<Int>>()
-  for size in 0..=min(max_shift, if axis is :along { wall.length } else { wall.height }) {
+  for size in 0..=min(max_shift, if move.axis is :along { wall.length } else { wall.height }) {
     for distance in [-size, size] {
-      opening = moved(wall.openings[index], with_distance(now.shifts[index], axis, distance))
-      if distances.last() == distance or not can_move(wall, now.openings, index, opening) {
-        continue
-      }
-
-      trial.openings[index] = opening
-      fit = fit_of(trial, opening, axis)
-      is_plain_step = axis is :along and (size % plain_step == 0 or size == max_shift)
+      trial.openings = shifted(wall, after_move(wall, now, move, distance))
+      if distances.last() == distance or not can_stand(wall, trial.openings) { continue }
+      fit = fit_of(trial, move)
+      is_plain_step = move.axis is :along and (size % plain_step == 0 or size == max_shift)
       if is_plain_step or not seen.has(fit) { distances.push(distance) }
       seen.add(fit)
     }
@@ -219,14 +242,29 @@ fn worth_trying(wall: Wall, now: Suggestion, index: Size, axis: Axis, max_shift:
   distances
 }
 
-// Sums up how the wall suits its bricks on one axis, which is quick to find. Along the wall, that
-// includes which edges are too near the opening for a piece to stand between them.
-fn fit_of(wall: Wall, opening: Opening, axis: Axis) -> List<Int> {
-  if axis is :up { return gauge.fit(wall) }
-  piers = edges.run_starts(wall).map(edge => opening.x - edge.at)
-    + edges.run_ends(wall).map(edge => edge.at - opening.right())
+// Sums up how the wall suits its bricks on the move's axis, which is quick to find. Along the wall,
+// that includes which edges are too near a moved opening for a piece to stand between them.
+fn fit_of(wall: Wall, move: Move) -> List<Int> {
+  if move.axis is :up { return gauge.fit(wall) }
+  (starts, ends) = (edges.run_starts(wall), edges.run_ends(wall))
+  piers = move.indexes.flat_map(index => {
+    opening = wall.openings[index]
+    starts.map(edge => opening.x - edge.at) + ends.map(edge => edge.at - opening.right())
+  })
 
   bond.fit(wall) + piers.map(width => if 0 < width < wall.min_piece { 1 } else { 0 })
+}
+
+// Returns the shifts once the move is made. No move can take a fixed opening with it.
+fn after_move(wall: Wall, shifts: [Shift], move: Move, distance: Int) -> List<Shift> {
+  List.filled_by(shifts.size, index => {
+    takes_part = move.indexes.has(index) and not wall.openings[index].is_fixed
+    if takes_part { with_distance(shifts[index], move.axis, distance) } else { shifts[index] }
+  })
+}
+
+fn shifted(wall: Wall, shifts: [Shift]) -> List<Opening> {
+  List.filled_by(shifts.size, index => moved(wall.openings[index], shifts[index]))
 }
 
 fn with_distance(shift: Shift, axis: Axis, distance: Int) -> Shift {
@@ -242,19 +280,20 @@ fn moved(opening: Opening, shift: Shift) -> Opening {
 
 // A move mustn't change the design. So a door stays on the ground, no pier opens up or closes, and
 // no opening jumps over another.
-fn can_move(wall: Wall, openings: [Opening], index: Size, to: Opening) -> Bool {
-  proved require index < openings.size and keeps_the_design(wall, openings)
-  claim if result { keeps_the_design(wall, openings.with_item_at(index, to)) }
+fn can_stand(wall: Wall, openings: [Opening]) -> Bool {
+  proved require openings.size == wall.openings.size
+  claim if result { keeps_the_design(wall, openings) }
 
-  from = openings[index]
-  problem.is_inside(to, wall)
-    and edges_touched(wall, to) == edges_touched(wall, from)
-    and every other in 0..openings.size {
-      other == index
-        or (not to.overlaps(openings[other])
-          and touch(to, openings[other]) == touch(from, openings[other])
-          and not have_passed(wall.openings[index], wall.openings[other], to, openings[other]))
-    }
+  drawn = wall.openings
+  every j in 0..drawn.size {
+    problem.is_inside(openings[j], wall)
+      and edges_touched(wall, openings[j]) == edges_touched(wall, drawn[j])
+      and every i in 0..j {
+        not openings[i].overlaps(openings[j])
+          and touch(openings[i], openings[j]) == touch(drawn[i], drawn[j])
+          and not have_passed(drawn[i], drawn[j], openings[i], openings[j])
+      }
+  }
 }
 
 fn edges_touched(wall: Wall, opening: Opening) -> [Bool; 4] {

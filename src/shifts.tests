@@ -50,6 +50,17 @@ test "windows that are level move down together" {
   expect suggest(wall, 50).plan.misfits == []
 }
 
+test "windows that touch move along together" {
+  panes = [movable(920, 225, 300, 450), movable(1220, 225, 310, 450), movable(1530, 225, 300, 450)]
+  expect moves(stretcher_bond(2690, 900, panes), 50) == List.filled(3, (-24, 0))
+}
+
+test "a group leaves out an opening that's fixed, or that would have to leave the ground" {
+  (door, window) = (movable(440, 0, 910, 685), fixed(1790, 235, 460, 450))
+  openings = [door, window, movable(2690, 235, 460, 450), movable(3590, 310, 460, 375)]
+  expect group_of(stretcher_bond(4490, 900, openings), 2, :up) == [2, 3]
+}
+
 test "of two suggestions that are as good, the one that moves less on either axis wins" {
   still = suggest(stretcher_bond(2690, 900, [movable(890, 225, 910, 450)]), 0)
   (dx, dy) = each((1, 0), (-1, 0), (0, 1), (0, -1))
@@ -130,7 +141,7 @@ type Drift = Int where -30 <= it <= 30
 fn plans_nearby(wall: Wall, shift: Shift, axis: Axis) -> List<Plan> {
   places = List.filled_by(61, i => moved(wall.openings[1], with_distance(shift, axis, i - 30)))
   places
-    .filter(place => can_move(wall, wall.openings, 1, place))
+    .filter(place => can_stand(wall, [wall.openings[0], place]))
     .map(place => make_plan(Wall { ..wall, openings: [wall.openings[0], place] }))
 }
 
@@ -154,10 +165,10 @@ test "no further move of a window, by any millimeter along or up, would leave fe
   }
 }
 
-type Count = Int where 2 <= it <= 3
+type Windows = Int where 2 <= it <= 3
 
 test "no other height for a line of level windows would leave fewer misfits" (
-  count: Count,
+  count: Windows,
   sill: Drift,
   head: Drift,
   top: Drift,
