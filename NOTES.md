@@ -1,6 +1,19 @@
 # Notes
 
 ## Open questions about the spec
+- **Should a shift be judged by the number of misfits, or by their size?** It's by their number, and
+  then by the cuts. So about one suggestion in 20 leaves more wall unbuilt than the drawing did, such
+  as a 37 mm strip over a window in place of a 19 mm one under it. Where two openings reach into one
+  row, it can even add cuts too, just to make two strips out of three. By size, one large strip would
+  lose to several small ones.
+- **May a shift take an opening out of line with another?** It may, unless it's fixed. Level windows
+  can end up at different heights, and a fanlight can slide along its fixed door. Keeping them in
+  line would save fewer cuts.
+- **Should the promise of no gaps cover a wall of two storeys?** It doesn't, since one opening is over
+  another. With the storeys' windows out of line, about one such wall in ten has a gap in stretcher
+  bond at a minimum piece of 100 mm and an offset of 56. None of 1,000 did at 65 and 50.
+- **Is there a least amount that can be cut off a brick?** There's none, so a cutting list now and
+  then has a piece that's only 1 to 3 mm short of a whole one. Ruling those out could leave gaps.
 - **Where does a cut piece count, if it crosses the line of a jamb under or over an opening?** For the
   limit of four in one pier's or opening's width, it counts once, on the side where its middle is. If
   it counted on both sides, about one wall in 5,000 would show more than four.
@@ -57,3 +70,5 @@
 - Shifts go along, up or down, and are meant to be made together. Of two that are as good, the
   smaller wins. None makes a pier appear or vanish by parting an opening from another or from the
   wall's edge, or by closing up to one. None takes an opening to the other side of another.
+- Openings that touch, or whose sills, heads or jambs are in line, are tried together as well as one
+  at a time.

@@ -83,7 +83,9 @@ again to close a gap or keep its bond. Suggesting shifts of up to 50 mm takes ab
 3 openings, 5 seconds for 10 along a 23 m wall, and over a minute for 30 at that spacing. At offsets
 of 45 and 46, English and Flemish usually take two or three times as long, and at worst ten. No
 length may be over a kilometer, and a wall that's a kilometer each way takes from 10 seconds and 4 GB
-to 100 seconds and 12 GB.
+to 100 seconds and 12 GB. Those figures are for ordinary bricks and joints. The memory grows with the
+number of bricks, and the time with the vertical joint's range too, so don't give a huge maximum to
+mean that there's none. A call that runs out of memory aborts the process.
 
 ## What's promised about gaps, cuts and the bond
 
@@ -167,11 +169,13 @@ far a pattern laps is only tested.
 - No gap could be bricked up with the rest of the wall left as it is.
 - The rows follow the pattern, and the plain stretches between openings aren't chopped up. The search
   doesn't always find the fewest cuts.
-- The bed joints meet the sills, the heads and the top where they can.
+- The bed joints meet as great a length of the sills, the heads and the top as any could.
+- A hole gets the same rows whether it's drawn as one opening or as several.
 - Each misfit's kind, and how what's unbuilt is divided into misfits. That decides their number, which
-  a suggestion is judged by.
+  a suggestion is judged by. So a plan that's "better" may leave a larger area unbuilt.
 - The order of the cutting list, and that no other way of pairing the pieces takes fewer bricks.
-- The search for shifts finds useful ones, and prefers the smaller. It doesn't try them all.
+- The search for shifts finds useful ones, and prefers the smaller. It doesn't try them all. Along
+  the wall it skips most millimeters, and for about one wall in five, another would save more cuts.
 - Which reason a refusal gives.
 
 The tests in C are in hosts/c/tests.c, and test/hosts.sh builds and runs them. They include 20,000
