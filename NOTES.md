@@ -12,14 +12,6 @@
 - **Should the promise of no gaps cover a wall of two storeys?** It doesn't, since one opening is over
   another. With the storeys' windows out of line, about one such wall in ten has a gap in stretcher
   bond at a minimum piece of 100 mm and an offset of 56. None of 1,000 did at 65 and 50.
-- **Is there a least amount that can be cut off a brick?** There's none, so a cutting list now and
-  then has a piece that's only 1 to 3 mm short of a whole one. Ruling those out could leave gaps.
-- **Where does a cut piece count, if it crosses the line of a jamb under or over an opening?** For the
-  limit of four in one pier's or opening's width, it counts once, on the side where its middle is. If
-  it counted on both sides, about one wall in 5,000 would show more than four.
-- **Is the wall between two staggered openings a pier, which a shift has to keep?** If one's sill is
-  just under the other's head, a shift up or down can leave them with no height in common. That's
-  allowed, since the wall between them is still there.
 
 ## Rules that must always hold
 1. Every row adds up: its bricks, joints, openings and any reported gaps make exactly the wall's
@@ -63,6 +55,9 @@
 - A wall is refused if its pattern laps by less than the offset at the ideal joint, or if it has
   headers and two of them with an acceptable joint don't make a stretcher.
 - A whole header counts as a piece, so the minimum can't be above its width. Joints are at least 1 mm.
+- There's no least amount that can be cut off a brick, so a piece may be just 1 mm short of whole.
+- For the limit of four cuts in one pier's or opening's width, a cut piece that crosses a jamb's line
+  counts once, on the side where its middle is.
 - A half brick counts as a cut. One brick gives at most two pieces, of the same face, if both fit
   with the saw's kerf.
 - Mortar fills every joint to the wall's full thickness. Nothing is allowed for frogs, breakage or
@@ -70,5 +65,6 @@
 - Shifts go along, up or down, and are meant to be made together. Of two that are as good, the
   smaller wins. None makes a pier appear or vanish by parting an opening from another or from the
   wall's edge, or by closing up to one. None takes an opening to the other side of another.
+- A shift may leave two staggered openings with no height in common.
 - Openings that touch, or whose sills, heads or jambs are in line, are tried together as well as one
   at a time.
