@@ -1,6 +1,6 @@
-import ./src/plan { Misfit, Part, Row }
+import ./src/plan { Misfit, Part, Row, Shift }
 import ./src/samples {
-  House, Rise, Stretch, Toy, english_bond, fixed, flemish_bond, stretcher_bond,
+  House, Rise, Stretch, Toy, english_bond, fixed, flemish_bond, movable, stretcher_bond,
 }
 import ./src/wall { Opening }
 
@@ -420,4 +420,52 @@ test "English and Flemish bond are kept if the piers and openings are 450 mm or 
       expect_in_bond(wall, set_out(with_rules(wall, piece, offset)).rows)
     }
   }
+}
+
+fn house_front(length: Int, height: Int, openings: [Opening]) -> Wall {
+  with_rules(stretcher_bond(length, height, openings), 65, 56)
+}
+
+fn unbuilt(made: Plan) -> Int { made.misfits.sum(misfit => misfit.width * misfit.height) }
+
+test "a fanlight doesn't slide along its fixed door" {
+  wall = house_front(2564, 2700, [fixed(937, 0, 910, 2100), movable(937, 2100, 910, 300)])
+  expect suggest_shifts(wall, 50).shifts == List.filled(2, Shift { dx: 0, dy: 0 })
+}
+
+test "a door and its fanlight move as one" {
+  wall = house_front(3090, 2700, [movable(950, 0, 910, 2100), movable(950, 2100, 910, 300)])
+  expect set_out(wall).quantities.cut_pieces == 150
+  found = suggest_shifts(wall, 50)
+  expect found.shifts[0] == found.shifts[1]
+  expect found.plan.misfits == [] and found.plan.quantities.cut_pieces <= 70
+}
+
+test "a window's head stays level with a fixed door's, even though that leaves a misfit" {
+  wall = house_front(4660, 2400, [fixed(1080, 0, 910, 2100), movable(2730, 1090, 1200, 1010)])
+  as_drawn = set_out(wall)
+  expect unbuilt(as_drawn) == 48_000 and as_drawn.quantities.cut_pieces == 118
+  found = suggest_shifts(wall, 50)
+  expect found.shifts[1].dy == 0
+  expect unbuilt(found.plan) == 48_000 and found.plan.quantities.cut_pieces < 118
+}
+
+test "each window upstairs stays plumb with the opening under it" {
+  openings = [
+    movable(587, 0, 910, 2100),
+    movable(587, 3600, 910, 1050),
+    movable(2454, 1050, 1200, 1050),
+    movable(2454, 3600, 1200, 1050),
+  ]
+
+  wall = house_front(4587, 4950, openings)
+  expect set_out(wall).quantities.cut_pieces == 185
+  found = suggest_shifts(wall, 50)
+  expect found.shifts[0].dx == found.shifts[1].dx and found.shifts[2].dx == found.shifts[3].dx
+  expect found.plan.misfits == [] and found.plan.quantities.cut_pieces < 185
+}
+
+test "a window stays centered over a fixed door" {
+  wall = house_front(3450, 4950, [fixed(1100, 0, 910, 2100), movable(955, 3600, 1200, 1050)])
+  expect suggest_shifts(wall, 50).shifts[1].dx == 0
 }

@@ -38,6 +38,10 @@ pub fn fixed(x: Int, y: Int, width: Int, height: Int) -> Opening {
   Opening { x, y, width, height, is_fixed: true }
 }
 
+pub fn movable(x: Int, y: Int, width: Int, height: Int) -> Opening {
+  Opening { x, y, width, height, is_fixed: false }
+}
+
 pub type Digit = Int where 0 <= it <= 9
 pub type Place = Int where 0 <= it <= 59
 

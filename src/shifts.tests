@@ -1,8 +1,4 @@
-import ./samples { Digit, Toy, english_bond, fixed, flemish_bond, stretcher_bond }
-
-fn movable(x: Int, y: Int, width: Int, height: Int) -> Opening {
-  Opening { x, y, width, height, is_fixed: false }
-}
+import ./samples { Digit, Toy, english_bond, fixed, flemish_bond, movable, stretcher_bond }
 
 fn moves(wall: Wall, max_shift: Int) -> List<(Int, Int)> {
   suggest(wall, max_shift).shifts.map(shift => (shift.dx, shift.dy))
