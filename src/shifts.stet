@@ -65,6 +65,21 @@ spec fn keep_their_order(a: Opening, b: Opening, moved_a: Opening, moved_b: Open
     and (a.y + a.height > b.y or moved_a.y < moved_b.y + moved_b.height)
 }
 
+// Sills, heads, jambs and center lines that were drawn in line still are, and openings that were
+// drawn touching have moved as one. This is true of every pair, and so of any chain of them.
+pub spec fn stay_in_line(drawn: [Opening], moved: [Opening]) -> Bool {
+  moved.size == drawn.size and every j in 0..drawn.size {
+    every i in 0..j { pair_stays_in_line(drawn[i], drawn[j], moved[i], moved[j]) }
+  }
+}
+
+spec fn pair_stays_in_line(a: Opening, b: Opening, moved_a: Opening, moved_b: Opening) -> Bool {
+  is_level = a.y == b.y or a.y + a.height == b.y + b.height
+  is_plumb = a.x == b.x or a.x + a.width == b.x + b.width or 2 * a.x + a.width == 2 * b.x + b.width
+  (if is_level or not have_space(a, b) { moved_a.y - a.y == moved_b.y - b.y })
+    and (if is_plumb or not have_space(a, b) { moved_a.x - a.x == moved_b.x - b.x })
+}
+
 pub spec fn is_better(plan: Plan, other: Plan) -> Bool {
   plan.misfits.size < other.misfits.size
     or (plan.misfits.size == other.misfits.size
