@@ -6,9 +6,6 @@
   as a 37 mm strip over a window in place of a 19 mm one under it. Where two openings reach into one
   row, it can even add cuts too, just to make two strips out of three. By size, one large strip would
   lose to several small ones.
-- **May a shift take an opening out of line with another?** It may, unless it's fixed. Level windows
-  can end up at different heights, and a fanlight can slide along its fixed door. Keeping them in
-  line would save fewer cuts.
 - **Should the promise of no gaps cover a wall of two storeys?** It doesn't, since one opening is over
   another. With the storeys' windows out of line, about one such wall in ten has a gap in stretcher
   bond at a minimum piece of 100 mm and an offset of 56. None of 1,000 did at 65 and 50.
@@ -28,6 +25,7 @@
 9. Within the limits that README.md gives for gaps, I'm never told that a wall can't be built.
 10. Within the limits that README.md gives for the bond, I get the bond that I asked for, with or
     without openings, and with only a few cuts in each pier's or opening's width.
+11. Openings that I drew in line, or touching, stay that way after any suggested shift.
 
 ## Other rules that a user would notice
 - What no layout was found for is left as a gap, and reported as a misfit. Outside the limits in
@@ -66,5 +64,6 @@
   smaller wins. None makes a pier appear or vanish by parting an opening from another or from the
   wall's edge, or by closing up to one. None takes an opening to the other side of another.
 - A shift may leave two staggered openings with no height in common.
-- Openings that touch, or whose sills, heads or jambs are in line, are tried together as well as one
-  at a time.
+- Openings that have to move together are tried together. If one of them is fixed, or is on the wall's
+  edge and would have to leave it, none moves that way, even where that leaves a misfit or more cuts.
+- A shift may bring openings into line that weren't drawn so.

@@ -155,6 +155,10 @@ rather than return the plan.
 - The openings stay inside the wall and clear of each other. Each touches just the edges of the wall
   and the other openings that it was drawn touching, so a door stays on the ground. None goes from
   wholly on one side of another to wholly on its opposite side.
+- Two openings move the same distance up or down if their sills or their heads were drawn exactly
+  level. They move the same distance along if their left jambs, their right jambs or their center
+  lines were drawn exactly plumb. If they touch, even at a corner, they get the same shift both ways.
+  That holds however far apart they are, and through any chain of openings.
 - `set_out` doesn't refuse the wall with those openings, and the plan is the one that it gives.
 - Either the plan is better than the wall as drawn, with fewer misfits, or as many and fewer cut
   pieces, or else nothing moves and it's the plan as drawn.

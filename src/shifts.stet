@@ -1,7 +1,8 @@
 // Looks for small moves of the openings that remove misfits or save cuts.
 //
-// It moves one opening or one group at a time, along or up, sets the whole wall out again, and
-// keeps the move if that's better. It stops when no move that it tries helps.
+// It moves one opening at a time, along or up, with all those that have to go with it. Then it sets
+// the whole wall out again, and keeps the move if that's better. It stops when no move that it
+// tries helps.
 
 import ./bond
 import ./edges
@@ -102,6 +103,7 @@ spec fn may_suggest(wall: Wall, suggestion: Suggestion, max_shift: Int) -> Bool 
   problem.makes_sense(wall)
     and moves_are_allowed(wall.openings, suggestion, max_shift)
     and keeps_the_design(wall, suggestion.openings)
+    and stay_in_line(wall.openings, suggestion.openings)
     and is_true_once_checked(with_moves(wall, suggestion), suggestion.plan)
 }
 
@@ -150,20 +152,17 @@ fn search(edit best: Suggestion, wall: Wall, max_shift: Int, plan_of: fn(Wall) -
   }
 }
 
-// Returns a move for each opening by itself, and then one for each group.
+// Returns a move for each group of openings on each axis, unless one of them can't go that way.
 fn possible_moves(wall: Wall) -> List<Move> {
-  var alone = List<Move>(), together = List<Move>()
-  for index, opening in wall.openings {
+  var moves = List<Move>()
+  for index in 0..wall.openings.size {
     for axis in [Axis.up, Axis.along] {
-      if not is_free(wall, opening, axis) { continue }
-      alone.push(Move { indexes: [index], axis })
-      if together.any(move => move.axis == axis and move.indexes.has(index)) { continue }
-      indexes = group_of(wall, index, axis)
-      if indexes.size > 1 { together.push(Move { indexes, axis }) }
+      if moves.any(move => move.axis == axis and move.indexes.has(index)) { continue }
+      moves.push(Move { indexes: group_of(wall, index, axis), axis })
     }
   }
 
-  alone + together
+  moves.filter(move => move.indexes.all(index => is_free(wall, wall.openings[index], move.axis)))
 }
 
 fn is_free(wall: Wall, opening: Opening, axis: Axis) -> Bool {
@@ -173,15 +172,13 @@ fn is_free(wall: Wall, opening: Opening, axis: Axis) -> Bool {
   }
 }
 
-// Returns the opening, and every free one that it goes with, directly or through others.
+// Returns the opening, and every one that it goes with, directly or through others.
 fn group_of(wall: Wall, first: Size, axis: Axis) -> List<Size> {
   var group: List<Size> = [first], done = 0
   while done < group.size {
     member = wall.openings[group[done]]
     for index, other in wall.openings {
-      if is_free(wall, other, axis) and go_together(member, other, axis) {
-        group.push_unique(index)
-      }
+      if go_together(member, other, axis) { group.push_unique(index) }
     }
 
     done += 1
@@ -190,11 +187,10 @@ fn group_of(wall: Wall, first: Size, axis: Axis) -> List<Size> {
   group
 }
 
-// Openings that touch can't part. Nor does it often help to move one of two that are in line, since
-// the joints can then suit only one of them.
+// Returns whether two openings, as they're drawn, have to move the same distance on this axis.
 fn go_together(a: Opening, b: Opening, axis: Axis) -> Bool {
   touch(a, b) or match axis {
-    :along => a.x == b.x or a.right() == b.right()
+    :along => a.x == b.x or a.right() == b.right() or a.x + a.right() == b.x + b.right()
     :up => a.y == b.y or a.head() == b.head()
   }
 }
@@ -294,10 +290,12 @@ fn moved(opening: Opening, shift: Shift) -> Opening {
 }
 
 // A move mustn't change the design. So a door stays on the ground, no pier opens up or closes, and
-// no opening jumps over another.
+// no opening jumps over another or leaves its line.
 fn can_stand(wall: Wall, openings: [Opening]) -> Bool {
   proved require openings.size == wall.openings.size
-  claim if result { keeps_the_design(wall, openings) }
+  claim if result {
+    keeps_the_design(wall, openings) and stay_in_line(wall.openings, openings)
+  }
 
   drawn = wall.openings
   every j in 0..drawn.size {
@@ -307,6 +305,7 @@ fn can_stand(wall: Wall, openings: [Opening]) -> Bool {
         not openings[i].overlaps(openings[j])
           and touch(openings[i], openings[j]) == touch(drawn[i], drawn[j])
           and not have_passed(drawn[i], drawn[j], openings[i], openings[j])
+          and not have_parted(drawn[i], drawn[j], openings[i], openings[j])
       }
   }
 }
@@ -325,4 +324,10 @@ fn have_passed(a: Opening, b: Opening, moved_a: Opening, moved_b: Opening) -> Bo
     or (b.right() <= a.x and moved_a.right() <= moved_b.x)
     or (a.head() <= b.y and moved_b.head() <= moved_a.y)
     or (b.head() <= a.y and moved_a.head() <= moved_b.y)
+}
+
+// Returns whether two openings that go together have moved by different distances.
+fn have_parted(a: Opening, b: Opening, moved_a: Opening, moved_b: Opening) -> Bool {
+  (moved_a.x - a.x != moved_b.x - b.x and go_together(a, b, :along))
+    or (moved_a.y - a.y != moved_b.y - b.y and go_together(a, b, :up))
 }

@@ -51,10 +51,27 @@ test "windows that touch move along together" {
   expect moves(stretcher_bond(2690, 900, panes), 50) == List.filled(3, (-24, 0))
 }
 
-test "a group leaves out an opening that's fixed, or that would have to leave the ground" {
-  (door, window) = (movable(440, 0, 910, 685), fixed(1790, 235, 460, 450))
-  openings = [door, window, movable(2690, 235, 460, 450), movable(3590, 310, 460, 375)]
-  expect group_of(stretcher_bond(4490, 900, openings), 2, :up) == [2, 3]
+test "a whole chain of openings is held by one that's fixed, or that would leave the ground" {
+  // The first window's head is level with the door's, and its sill with the second window's.
+  windows = [movable(1790, 235, 460, 450), movable(2690, 235, 460, 375)]
+  expect moves(stretcher_bond(3590, 900, windows), 50).all(((_, dy)) => dy != 0)
+  holder = each(movable(440, 0, 910, 685), fixed(440, 225, 910, 460))
+  expect moves(stretcher_bond(3590, 900, windows + [holder]), 50).all(((_, dy)) => dy == 0)
+}
+
+test "openings that meet at a corner get the same shift" {
+  wall = stretcher_bond(2690, 900, [movable(920, 250, 450, 225), movable(1370, 475, 460, 225)])
+  [first, second] = moves(wall, 50) else panic("a shift is missing")
+  expect first == second and first.0 != 0 and first.1 != 0
+}
+
+test "windows with one center line move along together, and half a millimeter off isn't plumb" {
+  lower = movable(920, 150, 910, 225)
+  centered = stretcher_bond(2690, 900, [lower, movable(1145, 525, 460, 225)])
+  [first, second] = moves(centered, 50) else panic("a shift is missing")
+  expect first == second and first.0 != 0
+  expect group_of(stretcher_bond(2690, 900, [lower, movable(1145, 525, 461, 225)]), 0, :along)
+    == [0]
 }
 
 test "of two suggestions that are as good, the one that moves less on either axis wins" {
@@ -175,6 +192,8 @@ test "no other height for a line of level windows would leave fewer misfits" (
     stretcher_bond(675 * count + 675, 675 + top, [fixed(0, 0, 460, 450)] + windows)
   })
 
+  // The door holds them where they are, if their heads are drawn level with its own.
+  allowed = if sill + head == 0 { at_height[30..31] } else { at_height[..] }
   misfits = suggest(at_height[30], 30).plan.misfits.size
-  for other in at_height { expect misfits <= make_plan(other).misfits.size }
+  for other in allowed { expect misfits <= make_plan(other).misfits.size }
 }
