@@ -469,3 +469,9 @@ test "a window stays centered over a fixed door" {
   wall = house_front(3450, 4950, [fixed(1100, 0, 910, 2100), movable(955, 3600, 1200, 1050)])
   expect suggest_shifts(wall, 50).shifts[1].dx == 0
 }
+
+test "a strip under a window isn't traded for a larger one over it" {
+  wall = house_front(3080, 2400, [movable(670, 1015, 1200, 1090)])
+  expect unbuilt(set_out(wall)) == 45_600
+  expect unbuilt(suggest_shifts(wall, 50).plan) <= 16_800
+}
