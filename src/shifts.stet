@@ -81,9 +81,11 @@ spec fn pair_stays_in_line(a: Opening, b: Opening, moved_a: Opening, moved_b: Op
     and (if is_plumb or not have_space(a, b) { moved_a.x - a.x == moved_b.x - b.x })
 }
 
+pub spec fn unbuilt(plan: Plan) -> Int { plan.misfits.sum(misfit => misfit.width * misfit.height) }
+
 pub spec fn is_better(plan: Plan, other: Plan) -> Bool {
-  plan.misfits.size < other.misfits.size
-    or (plan.misfits.size == other.misfits.size
+  unbuilt(plan) < unbuilt(other)
+    or (unbuilt(plan) == unbuilt(other)
       and plan.quantities.cut_pieces < other.quantities.cut_pieces)
 }
 

@@ -150,6 +150,8 @@ test "nor with an opening that's over it" {
 type Narrow = Int where 1 <= it <= 130
 type Drift = Int where -30 <= it <= 30
 
+fn area_left(plan: Plan) -> Int { plan.misfits.sum(misfit => misfit.width * misfit.height) }
+
 // Returns the plan with the second opening at each place within 30 mm, on one axis.
 fn plans_nearby(wall: Wall, shift: Shift, axis: Axis) -> List<Plan> {
   places = List.filled_by(61, i => moved(wall.openings[1], with_distance(shift, axis, i - 30)))
@@ -158,7 +160,7 @@ fn plans_nearby(wall: Wall, shift: Shift, axis: Axis) -> List<Plan> {
     .map(place => make_plan(Wall { ..wall, openings: [wall.openings[0], place] }))
 }
 
-test "no further move of a window, by any millimeter along or up, would leave fewer misfits" (
+test "no further move of a window, by any millimeter along or up, would leave less unbuilt" (
   left_pier: Narrow,
   right_pier: Narrow,
   door_head: Drift,
@@ -173,14 +175,14 @@ test "no further move of a window, by any millimeter along or up, would leave fe
   suggestion = suggest(wall, 30)
   for axis in Axis.all {
     for other in plans_nearby(wall, suggestion.shifts[1], axis) {
-      expect suggestion.plan.misfits.size <= other.misfits.size
+      expect area_left(suggestion.plan) <= area_left(other)
     }
   }
 }
 
 type Windows = Int where 2 <= it <= 3
 
-test "no other height for a line of level windows would leave fewer misfits" (
+test "no other height for a line of level windows would leave less unbuilt" (
   count: Windows,
   sill: Drift,
   head: Drift,
@@ -194,6 +196,6 @@ test "no other height for a line of level windows would leave fewer misfits" (
 
   // The door holds them where they are, if their heads are drawn level with its own.
   allowed = if sill + head == 0 { at_height[30..31] } else { at_height[..] }
-  misfits = suggest(at_height[30], 30).plan.misfits.size
-  for other in allowed { expect misfits <= make_plan(other).misfits.size }
+  least = area_left(suggest(at_height[30], 30).plan)
+  for other in allowed { expect least <= area_left(make_plan(other)) }
 }
