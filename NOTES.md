@@ -1,11 +1,8 @@
 # Notes
 
 ## Open questions about the spec
-- **Should a shift be judged by the number of misfits, or by their size?** It's by their number, and
-  then by the cuts. So about one suggestion in 20 leaves more wall unbuilt than the drawing did, such
-  as a 37 mm strip over a window in place of a 19 mm one under it. Where two openings reach into one
-  row, it can even add cuts too, just to make two strips out of three. By size, one large strip would
-  lose to several small ones.
+- **Should a shift narrow a pier that's too narrow to build?** It does if it can't widen it enough,
+  since that leaves less area unbuilt. So a 40 mm pier may be cut down to 1 mm, but is never closed.
 - **Should the promise of no gaps cover a wall of two storeys?** It doesn't, since one opening is over
   another. With the storeys' windows out of line, about one such wall in ten has a gap in stretcher
   bond at a minimum piece of 100 mm and an offset of 56. None of 1,000 did at 65 and 50.
@@ -18,8 +15,8 @@
 4. No brick stands in an opening, and whatever else is left unbuilt is reported as a misfit, once.
 5. A fixed opening never moves, and no other moves further than I allow, out of the wall, into
    another opening or off the ground.
-6. A suggested shift leaves me better off: fewer misfits, or as many and fewer cuts. If I draw the
-   openings there, I get the plan that was suggested.
+6. A suggested shift leaves me better off: less area unbuilt, or just as much and fewer cut pieces.
+   If I draw the openings there, I get the plan that was suggested.
 7. The cutting list and the quantities are those of the rows, so I don't run short.
 8. No rule about pieces, joints or the offset is bent to close a gap, keep the bond or save a cut.
 9. Within the limits that README.md gives for gaps, I'm never told that a wall can't be built.
@@ -60,6 +57,7 @@
   with the saw's kerf.
 - Mortar fills every joint to the wall's full thickness. Nothing is allowed for frogs, breakage or
   waste.
+- Any saving in unbuilt area, however small, is worth any number of cuts or of separate misfits.
 - Shifts go along, up or down, and are meant to be made together. Of two that are as good, the
   smaller wins. None makes a pier appear or vanish by parting an opening from another or from the
   wall's edge, or by closing up to one. None takes an opening to the other side of another.

@@ -160,8 +160,8 @@ rather than return the plan.
   lines were drawn exactly plumb. If they touch, even at a corner, they get the same shift both ways.
   That holds however far apart they are, and through any chain of openings.
 - `set_out` doesn't refuse the wall with those openings, and the plan is the one that it gives.
-- Either the plan is better than the wall as drawn, with fewer misfits, or as many and fewer cut
-  pieces, or else nothing moves and it's the plan as drawn.
+- Either the plan is better than the wall as drawn, with a smaller total area of misfits, or the same
+  area and fewer cut pieces, or else nothing moves and it's the plan as drawn.
 
 **Proved of refusals:** a call is refused if, and only if, a length or a joint is out of range, the
 pattern is malformed or laps by less than the offset, its headers don't suit the brick or the minimum
@@ -175,8 +175,7 @@ far a pattern laps is only tested.
   doesn't always find the fewest cuts.
 - The bed joints meet as great a length of the sills, the heads and the top as any could.
 - A hole gets the same rows whether it's drawn as one opening or as several.
-- Each misfit's kind, and how what's unbuilt is divided into misfits. That decides their number, which
-  a suggestion is judged by. So a plan that's "better" may leave a larger area unbuilt.
+- Each misfit's kind, and how what's unbuilt is divided into misfits.
 - The order of the cutting list, and that no other way of pairing the pieces takes fewer bricks.
 - The search for shifts finds useful ones, and prefers the smaller. It doesn't try them all. Along
   the wall it skips most millimeters, and for about one wall in five, another would save more cuts.

@@ -20,7 +20,8 @@ export fn set_out(wall: Wall) -> Plan fails Problem {
 }
 
 // Looks for moves of the openings that aren't fixed, by up to `max_shift` along and up or down,
-// that remove misfits or save cuts. If it finds none, it returns the wall as drawn.
+// that leave less area unbuilt, or as much with fewer cuts. Openings that are drawn in line, or
+// touching, move together. If it finds no such moves, it returns the wall as drawn.
 export fn suggest_shifts(wall: Wall, max_shift: Int) -> Suggestion fails Problem {
   claim succeeds == (problem.makes_sense(wall) and max_shift >= 0)
   claim if succeeds { shifts.moves_are_allowed(wall.openings, result, max_shift) }

@@ -72,3 +72,5 @@ pub data Suggestion {
 pub fn Part.end(self) -> Int { @x + @length }
 
 pub fn Part.is_piece(self) -> Bool { @kind is :stretcher | :header | :cut_stretcher | :cut_header }
+
+pub fn area_of(misfits: [Misfit]) -> Int { misfits.sum(misfit => misfit.width * misfit.height) }

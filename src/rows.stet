@@ -117,6 +117,13 @@ fn cut_from_pattern(wall: Wall) -> List<Row>? {
   if rules.check(wall, rows) { rows } else { none }
 }
 
+// Returns the rows with no vertical joints, so that each run is a single piece or a gap.
+pub fn outline(wall: Wall) -> List<Row> {
+  gauge.levels(wall).map(level => {
+    to_row(wall, level, run_spans(wall, level).map(span => Run { span, joints: [] }))
+  })
+}
+
 // A pier up to this wide may only bond to the millimeter, which is finer than a dry bond goes.
 fn tight_pier(wall: Wall) -> Int { 3 * wall.pitch() }
 

@@ -2,7 +2,7 @@
 
 import ./materials
 import ./misfits
-import ./plan { Plan, Row }
+import ./plan { Plan, Row, area_of }
 import ./problem
 import ./rows
 import ./rules
@@ -26,6 +26,12 @@ pub fn make_plan(wall: Wall) -> Plan { plan_for(wall, rows.lay_rows(wall)) }
 
 // Returns the plan of a first try, which is quicker, but may have a flaw that `make_plan` avoids.
 pub fn make_draft(wall: Wall) -> Plan { plan_for(wall, rows.lay_from_base(wall)) }
+
+// Returns the area of the strips, and of the piers that are too narrow, which no layout can build.
+// It's far quicker than a draft.
+pub fn least_unbuilt(wall: Wall) -> Int {
+  area_of(misfits.find(wall, rows.outline(wall)).filter(misfit => misfit.kind is not :no_bond))
+}
 
 fn plan_for(wall: Wall, take laid: List<Row>) -> Plan {
   claim is_true_once_checked(wall, result)

@@ -1,4 +1,4 @@
-// Looks for small moves of the openings that remove misfits or save cuts.
+// Looks for small moves of the openings that leave less unbuilt or save cuts.
 //
 // It moves one opening at a time, along or up, with all those that have to go with it. Then it sets
 // the whole wall out again, and keeps the move if that's better. It stops when no move that it
@@ -7,9 +7,9 @@
 import ./bond
 import ./edges
 import ./gauge
-import ./plan { Plan, Shift, Suggestion }
+import ./plan { Plan, Shift, Suggestion, area_of }
 import ./problem
-import ./setting_out { is_true_once_checked, make_draft, make_plan }
+import ./setting_out { is_true_once_checked, least_unbuilt, make_draft, make_plan }
 import ./wall { Opening, Wall }
 
 // Each opening is where it was drawn plus its shift, which is within the limit, and is nothing if
@@ -197,7 +197,7 @@ fn go_together(a: Opening, b: Opening, axis: Axis) -> Bool {
   }
 }
 
-fn trouble(plan: Plan) -> (Int, Int) { (plan.misfits.size, plan.quantities.cut_pieces) }
+fn trouble(plan: Plan) -> (Int, Int) { (area_of(plan.misfits), plan.quantities.cut_pieces) }
 
 // Of two that are as good, the one that moves less wins.
 fn rank(suggestion: Suggestion) -> ((Int, Int), Int) {
@@ -233,25 +233,32 @@ fn improve(
 // this, which can turn a sliver into a piece that may be laid.
 const plain_step = 10
 
+// A distance that a move could go, and the least that it would leave unbuilt.
+data Place { distance: Int, unbuilt: Int }
+
 // Returns the distances at which to try a move. Setting out a wall is too slow to try every
-// millimeter, so this gives the smallest shift for each way that it can fit.
+// millimeter. So for each way that it can fit, this gives the smallest shift, and the one whose
+// strips and slivers are the smallest.
 fn worth_trying(wall: Wall, now: [Shift], move: Move, max_shift: Int) -> List<Int> {
   proved require now.size == wall.openings.size
   claim every distance in result { -max_shift <= distance <= max_shift }
 
   var trial = copy wall
-  var distances = List<Int>(), seen = Set<List<Int>>()
+  var distances = List<Int>(), best_by_fit = Map<List<Int>, Place>()
   for size in 0..=min(max_shift, if move.axis is :along { wall.length } else { wall.height }) {
     for distance in [-size, size] {
       trial.openings = shifted(wall, after_move(wall, now, move, distance))
       if distances.last() == distance or not can_stand(wall, trial.openings) { continue }
       fit = fit_of(trial, move)
       is_plain_step = move.axis is :along and (size % plain_step == 0 or size == max_shift)
-      if is_plain_step or not seen.has(fit) { distances.push(distance) }
-      seen.add(fit)
+      if is_plain_step or not best_by_fit.has(fit) { distances.push(distance) }
+      place = Place { distance, unbuilt: least_unbuilt(trial) }
+      edit best = best_by_fit.get_or_insert(fit, place)
+      if place.unbuilt < best.unbuilt { best = place }
     }
   }
 
+  for _, best in best_by_fit { distances.push_unique(best.distance) }
   distances
 }
 

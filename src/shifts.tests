@@ -94,6 +94,10 @@ test "a narrow pier isn't got rid of by closing it" {
   expect suggest(wall, 10).plan.misfits.size == 4
 }
 
+test "a pier that can't be widened enough is narrowed, since that leaves less unbuilt" {
+  expect moves(stretcher_bond(2000, 300, [movable(40, 0, 900, 300)]), 13) == [(-13, 0)]
+}
+
 test "a door stays on the ground, even if its head is between rows" {
   expect moves(stretcher_bond(2690, 900, [movable(890, 0, 910, 430)]), 30) == [(0, 0)]
 }
