@@ -28,7 +28,16 @@ spec fn is_allowed_move(drawn: Opening, shift: Shift, moved: Opening, max_shift:
     and moved.width == drawn.width
     and moved.height == drawn.height
     and moved.is_fixed == drawn.is_fixed
-    and -max_shift <= shift.dx <= max_shift
+    and is_allowed_shift(drawn, shift, max_shift)
+}
+
+spec fn are_allowed(drawn: [Opening], shifts: [Shift], max_shift: Int) -> Bool {
+  shifts.size == drawn.size
+    and every i in 0..drawn.size { is_allowed_shift(drawn[i], shifts[i], max_shift) }
+}
+
+spec fn is_allowed_shift(drawn: Opening, shift: Shift, max_shift: Int) -> Bool {
+  -max_shift <= shift.dx <= max_shift
     and -max_shift <= shift.dy <= max_shift
     and (not drawn.is_fixed or (shift.dx == 0 and shift.dy == 0))
 }
@@ -147,9 +156,14 @@ fn search(edit best: Suggestion, wall: Wall, max_shift: Int, plan_of: fn(Wall) -
   }
 
   moves = possible_moves(wall)
+  lifts = moves.filter(move => move.axis is :up)
   loop {
     before = rank(best)
     for move in moves { improve(edit best, wall, move, max_shift, plan_of) }
+    if rank(best) == before and lifts.size > 1 and not best.plan.misfits.is_empty() {
+      improve_in_pairs(edit best, wall, lifts, max_shift, plan_of)
+    }
+
     if rank(best) == before { return }
   }
 }
@@ -221,12 +235,71 @@ fn improve(
   for distance in worth_trying(wall, best.shifts, move, max_shift) {
     invariant may_suggest(wall, best, max_shift)
 
-    shifts = after_move(wall, best.shifts, move, distance)
-    openings = shifted(wall, shifts)
-    if shifts == best.shifts or not can_stand(wall, openings) { continue }
-    trial = Suggestion { shifts, openings, plan: plan_of(Wall { ..copy wall, openings }) }
-    if rank(trial) < rank(best) { best = trial }
+    consider(edit best, wall, after_move(wall, best.shifts, move, distance), max_shift, plan_of)
   }
+}
+
+// Shrinking one opening's strips can take the rows that another needs, and then neither gains by
+// moving alone. So this tries each move up or down together with the next.
+fn improve_in_pairs(
+  edit best: Suggestion,
+  wall: Wall,
+  lifts: [Move],
+  max_shift: Int,
+  plan_of: fn(Wall) -> Plan,
+) {
+  proved require may_suggest(wall, best, max_shift)
+  claim may_suggest(wall, best, max_shift)
+  claim if (old best).plan == plan_of(with_moves(wall, old best)) {
+    best.plan == plan_of(with_moves(wall, best))
+  }
+
+  // Beyond a row's height, the strips are much the same again.
+  reach = min(max_shift, wall.brick.height + wall.bed_joint.max)
+  for index, lift in lifts {
+    invariant may_suggest(wall, best, max_shift)
+
+    next = lifts[(index + 1) % lifts.size]
+    for distance in worth_trying(wall, best.shifts, lift, reach) {
+      invariant may_suggest(wall, best, max_shift)
+
+      halfway = after_move(wall, best.shifts, lift, distance)
+      for next_distance in worth_trying(wall, halfway, next, reach) {
+        invariant may_suggest(wall, best, max_shift)
+
+        consider(
+          edit best,
+          wall,
+          after_move(wall, halfway, next, next_distance),
+          max_shift,
+          plan_of,
+        )
+      }
+    }
+  }
+}
+
+// Keeps these shifts if they keep the design, and are better.
+fn consider(
+  edit best: Suggestion,
+  wall: Wall,
+  take shifts: List<Shift>,
+  max_shift: Int,
+  plan_of: fn(Wall) -> Plan,
+) {
+  proved require may_suggest(wall, best, max_shift)
+  proved require are_allowed(wall.openings, shifts, max_shift)
+  claim may_suggest(wall, best, max_shift)
+  claim if (old best).plan == plan_of(with_moves(wall, old best)) {
+    best.plan == plan_of(with_moves(wall, best))
+  }
+
+  openings = shifted(wall, shifts)
+  if shifts == best.shifts or not can_stand(wall, openings) { return }
+  redrawn = Wall { ..copy wall, openings }
+  if least_unbuilt(redrawn) > area_of(best.plan.misfits) { return }
+  trial = Suggestion { shifts, openings, plan: plan_of(redrawn) }
+  if rank(trial) < rank(best) { best = trial }
 }
 
 // Besides the shifts that change how the wall fits its bricks, the search tries each multiple of

@@ -46,6 +46,11 @@ test "windows that are level move down together" {
   expect suggest(wall, 50).plan.misfits == []
 }
 
+test "shrinking one window's strips doesn't stop two windows from having none" {
+  wall = stretcher_bond(5506, 2386, [movable(554, 958, 1575, 988), movable(3026, 862, 1544, 1142)])
+  expect suggest(wall, 50).plan.misfits == []
+}
+
 test "windows that touch move along together" {
   panes = [movable(920, 225, 300, 450), movable(1220, 225, 310, 450), movable(1530, 225, 300, 450)]
   expect moves(stretcher_bond(2690, 900, panes), 50) == List.filled(3, (-24, 0))
