@@ -475,3 +475,31 @@ test "a strip under a window isn't traded for a larger one over it" {
   expect unbuilt(set_out(wall)) == 45_600
   expect unbuilt(suggest_shifts(wall, 50).plan) <= 16_800
 }
+
+fn expect_66_whole_rows(wall: Wall) {
+  made = set_out(wall)
+  expect made.misfits == []
+  expect made.rows.size == 66
+}
+
+test "there's no gap between two storeys whose windows are out of line" {
+  openings = [
+    fixed(701, 1200, 746, 900),
+    fixed(1939, 1050, 1736, 1050),
+    fixed(832, 3600, 927, 1050),
+    fixed(2298, 3600, 1048, 1050),
+  ]
+
+  expect_66_whole_rows(with_rules(stretcher_bond(4872, 4950, openings), 100, 56))
+}
+
+test "nor with a third of a brick's lap" {
+  openings = [
+    fixed(1500, 0, 566, 2100),
+    fixed(3065, 1200, 1868, 900),
+    fixed(616, 3600, 1607, 1050),
+    fixed(3375, 3600, 667, 1050),
+  ]
+
+  expect_66_whole_rows(with_rules(stretcher_bond(6336, 4950, openings), 65, 75))
+}
