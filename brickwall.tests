@@ -1,6 +1,7 @@
 import ./src/plan { Misfit, Part, Row, Shift }
 import ./src/samples {
   House, Rise, Stretch, Toy, english_bond, fixed, flemish_bond, movable, stretcher_bond,
+  two_storeys,
 }
 import ./src/wall { Opening }
 
@@ -502,4 +503,18 @@ test "nor with a third of a brick's lap" {
   ]
 
   expect_66_whole_rows(with_rules(stretcher_bond(6336, 4950, openings), 65, 75))
+}
+
+test "two storeys of stretcher bond have no gap, if each is within the limits by itself" (
+  lower: House,
+  upper: House,
+  piece_easing: Easing,
+  offset_easing: Easing,
+) {
+  set_time_limit(120s)
+  wall = two_storeys(lower, upper)
+  for (min_piece, min_offset) in [(102, 56), (65, 75)] {
+    expect gaps(with_rules(wall, min_piece, min_offset)) == []
+    expect gaps(with_rules(wall, min_piece - piece_easing, min_offset - offset_easing)) == []
+  }
 }

@@ -114,3 +114,16 @@ pub fn House.wall(self, bond: fn(Int, Int, [Opening]) -> Wall) -> Wall {
 
   bond(x + @last_pier, wall_height, openings)
 }
+
+// Returns a wall with the first two openings of each house, and a band of exactly 1200 mm between
+// the two storeys. The shorter storey's last pier is widened to suit.
+pub fn two_storeys(lower: House, upper: House) -> Wall {
+  [below, above] = [lower, upper].map(house => {
+    House { ..house, bays: copy house.bays.first_items(2) }.wall(stretcher_bond)
+  }) else panic("a storey is missing")
+
+  band = below.openings.map(opening => opening.head()).max() else 0
+  lift = band + 1200 - (above.openings.map(opening => opening.y).min() else 0)
+  raised = above.openings.map(opening => Opening { ..opening, y: opening.y + lift })
+  stretcher_bond(max(below.length, above.length), above.height + lift, below.openings + raised)
+}

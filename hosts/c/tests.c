@@ -139,6 +139,40 @@ static void test_house_walls_in_stretcher_bond_have_no_misfits(void) {
   }
 }
 
+// Fills the wall's length with openings between two heights. They and the piers are at least 450 mm
+// wide, and often hardly more, since those leave the joints least room.
+static void add_storey(brickwall_Wall *wall, int64_t bottom, int64_t top) {
+  int64_t widest_pier = between(0, 1) ? 1500 : between(450, 600), widest = between(0, 1) ? 1800 : between(450, 600);
+  for (int64_t x = 0;;) {
+    brickwall_Opening next = {.x = x + between(450, widest_pier), .y = bottom, .height = top - bottom, .is_fixed = true};
+    next.width = between(450, widest);
+    x = next.x + next.width;
+    if (x + 450 > wall->length) return;
+    wall->openings.data[wall->openings.size++] = next;
+  }
+}
+
+static void test_two_storeys_in_stretcher_bond_have_no_gaps(void) {
+  static brickwall_Opening openings[2 * 100000 / 900];
+  for (int i = 0; i < 1000; i++) {
+    int64_t band = between(100, 900), length = i < 10 ? 100000 : between(1350, 9000);
+    brickwall_Wall wall = make_wall(STRETCHER_BOND, length, band + 1200 + between(300, 900), openings, 0);
+    add_storey(&wall, between(0, 1) ? 0 : between(0, band - 1), band);
+    add_storey(&wall, band + 1200, wall.height - (between(0, 1) ? 0 : between(0, 299)));
+    wall.min_piece = i % 2 ? 102 : 65;
+    wall.min_offset = i % 2 ? 56 : 75;
+
+    brickwall_PlanOrProblem made = brickwall_set_out(&wall);
+    EXPECT(made.kind == brickwall_PlanOrProblem_ok);
+    expect_rules(&wall, &made.ok);
+    for (size_t k = 0; k < made.ok.misfits.size; k++) {
+      brickwall_MisfitKind kind = made.ok.misfits.data[k].kind;
+      EXPECT(kind != brickwall_MisfitKind_sliver && kind != brickwall_MisfitKind_no_bond);
+    }
+    brickwall_drop_Plan(&made.ok);
+  }
+}
+
 static void expect_few_cuts(const brickwall_Wall *wall) {
   brickwall_PlanOrProblem made = brickwall_set_out(wall);
   EXPECT(made.kind == brickwall_PlanOrProblem_ok && made.ok.misfits.size == 0);
@@ -426,5 +460,6 @@ int main(void) {
   test_house_walls_keep_english_and_flemish_bond();
   test_suggestions_keep_english_and_flemish_bond();
   test_odd_walls_get_a_plan_with_no_needless_gap();
+  test_two_storeys_in_stretcher_bond_have_no_gaps();
   puts("The C tests passed.");
 }
