@@ -3,9 +3,6 @@
 ## Open questions about the spec
 - **Should a shift narrow a pier that's too narrow to build?** It does if it can't widen it enough,
   since that leaves less area unbuilt. So a 40 mm pier may be cut down to 1 mm, but is never closed.
-- **Should the promise of no gaps cover a wall of two storeys?** It doesn't, since one opening is over
-  another. With the storeys' windows out of line, about one such wall in ten has a gap in stretcher
-  bond at a minimum piece of 100 mm and an offset of 56. None of 1,000 did at 65 and 50.
 
 ## Rules that must always hold
 1. Every row adds up: its bricks, joints, openings and any reported gaps make exactly the wall's
@@ -19,7 +16,8 @@
    If I draw the openings there, I get the plan that was suggested.
 7. The cutting list and the quantities are those of the rows, so I don't run short.
 8. No rule about pieces, joints or the offset is bent to close a gap, keep the bond or save a cut.
-9. Within the limits that README.md gives for gaps, I'm never told that a wall can't be built.
+9. Within the limits that README.md gives for gaps, I'm never told that a wall of one or two storeys
+   can't be built.
 10. Within the limits that README.md gives for the bond, I get the bond that I asked for, with or
     without openings, and with only a few cuts in each pier's or opening's width.
 11. Openings that I drew in line, or touching, stay that way after any suggested shift.

@@ -80,12 +80,14 @@ the face. Any other is half a brick thick. NOTES.md has the smaller rules.
 
 Setting out a house wall takes a few milliseconds, or up to a tenth of a second if it has to be laid
 again to close a gap or keep its bond. Suggesting shifts of up to 50 mm takes about half a second for
-3 openings, 5 seconds for 10 along a 23 m wall, and over a minute for 30 at that spacing. At offsets
-of 45 and 46, English and Flemish usually take two or three times as long, and at worst ten. No
-length may be over a kilometer, and a wall that's a kilometer each way takes from 10 seconds and 4 GB
-to 100 seconds and 12 GB. Those figures are for ordinary bricks and joints. The memory grows with the
-number of bricks, and the time with the vertical joint's range too, so don't give a huge maximum to
-mean that there's none. A call that runs out of memory aborts the process.
+3 openings, 5 seconds for 10 along a 23 m wall, and a few minutes for 30 at that spacing. At offsets
+of 45 and 46, English and Flemish usually take two or three times as long, and at worst ten. No length
+may be over a kilometer, and a wall that's a kilometer each way takes from 10 seconds and 4 GB to 100
+seconds and 12 GB. Closing a gap between two storeys is slower: up to a minute for a crowded wall 150
+m long, and another 1.5 seconds for each 1,000 square meters. Those figures are for ordinary bricks
+and joints. The memory grows with the number of bricks, and the time with the vertical joint's range
+too, so don't give a huge maximum to mean that there's none. A call that runs out of memory aborts the
+process.
 
 ## What's promised about gaps, cuts and the bond
 
@@ -96,6 +98,11 @@ These are for bricks of 215 by 102 by 65 mm, with joints of 8 to 12 mm that are 
 - Every pier is at least 450 mm wide, including the two at the wall's ends.
 - The minimum piece is up to 102 mm with an offset up to 56 mm, or up to 65 mm with an offset up to
   75 mm.
+
+**That goes for a wall of two storeys too.** It has a band at least 1200 mm high, along its whole
+length, that no opening reaches into. The openings under the band must meet those limits when taken
+by themselves, and so must those over it. The two storeys' openings needn't be in line. To get from
+one storey's jambs to the other's, the joints may step sideways from row to row, which takes more cuts.
 
 **In English or Flemish bond, you get the bond that you asked for** when all of these hold:
 - No opening is over another, and each is at least 450 mm wide.
@@ -169,7 +176,7 @@ piece, an opening is outside the wall or overlaps another, or `max_shift` is neg
 far a pattern laps is only tested.
 
 **Only tested:**
-- The two promises about gaps, cuts and the bond.
+- The two promises about gaps, cuts and the bond, including that for two storeys.
 - No gap could be bricked up with the rest of the wall left as it is.
 - The rows follow the pattern, and the plain stretches between openings aren't chopped up. The search
   doesn't always find the fewest cuts.

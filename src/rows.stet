@@ -10,6 +10,7 @@ import ./gauge { Level }
 import ./interlock
 import ./plain_bond
 import ./plan { Part, PartKind, Row }
+import ./racking
 import ./rod { Rod }
 import ./rules
 import ./run { Span }
@@ -56,6 +57,11 @@ pub fn lay_rows(wall: Wall) -> List<Row> {
     if cut_from_pattern(wall) is some(rows) { best.keep_better(wall, Layout.new(wall, rows)) }
   }
 
+  // No one dry bond may suit the jambs of two storeys. Racking takes more cuts, so it comes last.
+  if wall.is_stretcher_bond() and best.flaws.gaps > 0 {
+    if lay_racked(wall) is some(rows) { best.keep_better(wall, Layout.new(wall, rows)) }
+  }
+
   take best.rows
 }
 
@@ -90,6 +96,17 @@ fn lay_over_dry_bond(wall: Wall, rod: Rod) -> List<Row>? {
 fn lay_over_plain_bond(wall: Wall, rod: Rod) -> List<Row> {
   whole = Span { start: 0, end: wall.length }
   lay_over(wall, rod, bond.guides_on(wall, rod).map(guide => plain_bond.lay(wall, whole, guide)))
+}
+
+// Each row has its own dry course, and aims for that in place of the pattern. As it leaves room for
+// the next one's, the only gaps are piers that are narrower than the minimum piece.
+fn lay_racked(wall: Wall) -> List<Row>? {
+  levels = gauge.levels(wall)
+  courses = try racking.lay(wall, levels.map(level => run_spans(wall, level)))
+  guides = courses.map(joints => joints.map(joint => joint.end))
+
+  // There's no course to leave room for over the top row.
+  lay_levels(Layer { wall, guides, dry_courses: courses + [[]], longest_repair: 0 }, levels)
 }
 
 fn lay_over(wall: Wall, rod: Rod, take dry_courses: List<List<Span>>) -> List<Row> {

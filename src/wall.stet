@@ -54,6 +54,13 @@ pub fn Opening.overlaps(self, other: Opening) -> Bool {
 
 pub fn Wall.has_headers(self) -> Bool { @pattern.any(course => course.faces.has(:header)) }
 
+// Returns whether each course is all stretchers, and laps the next by half a brick.
+pub fn Wall.is_stretcher_bond(self) -> Bool {
+  not @has_headers() and every i in 0..@pattern.size {
+    (@pattern[i].indent - @pattern[(i + 1) % @pattern.size].indent).abs() == twelfths_per_brick / 2
+  }
+}
+
 // Returns the lengths that can be laid without a cut.
 pub fn Wall.whole_faces(self) -> List<Int> {
   if @has_headers() { [@brick.length, @brick.width] } else { [@brick.length] }

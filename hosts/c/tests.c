@@ -153,9 +153,9 @@ static void add_storey(brickwall_Wall *wall, int64_t bottom, int64_t top) {
 }
 
 static void test_two_storeys_in_stretcher_bond_have_no_gaps(void) {
-  static brickwall_Opening openings[2 * 100000 / 900];
+  static brickwall_Opening openings[2 * 30000 / 900];
   for (int i = 0; i < 1000; i++) {
-    int64_t band = between(100, 900), length = i < 10 ? 100000 : between(1350, 9000);
+    int64_t band = between(100, 900), length = i < 10 ? 30000 : between(1350, 9000);
     brickwall_Wall wall = make_wall(STRETCHER_BOND, length, band + 1200 + between(300, 900), openings, 0);
     add_storey(&wall, between(0, 1) ? 0 : between(0, band - 1), band);
     add_storey(&wall, band + 1200, wall.height - (between(0, 1) ? 0 : between(0, 299)));
