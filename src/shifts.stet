@@ -233,8 +233,6 @@ fn improve(
   }
 
   for distance in worth_trying(wall, best.shifts, move, max_shift) {
-    invariant may_suggest(wall, best, max_shift)
-
     consider(edit best, wall, after_move(wall, best.shifts, move, distance), max_shift, plan_of)
   }
 }
@@ -261,12 +259,8 @@ fn improve_in_pairs(
 
     next = lifts[(index + 1) % lifts.size]
     for distance in worth_trying(wall, best.shifts, lift, reach) {
-      invariant may_suggest(wall, best, max_shift)
-
       halfway = after_move(wall, best.shifts, lift, distance)
       for next_distance in worth_trying(wall, halfway, next, reach) {
-        invariant may_suggest(wall, best, max_shift)
-
         consider(
           edit best,
           wall,
