@@ -1,26 +1,30 @@
 # Notes
 
 ## Open questions about the spec
-- **Should a shift narrow a pier that's too narrow to build?** It does if it can't widen it enough,
-  since that leaves less area unbuilt. So a 40 mm pier may be cut down to 1 mm, but is never closed.
+None.
 
 ## Rules that must always hold
-1. Every row adds up: its bricks, joints, openings and any reported gaps make exactly the wall's
-   length, in whole millimeters.
-2. I'm never asked to lay a piece smaller than my minimum, or a joint outside my limits.
+1. Every row adds up: its bricks, ends, joints, openings and any reported gaps make exactly the
+   wall's length, in whole millimeters.
+2. I'm never asked to lay a piece smaller than my minimum, or a joint outside my limits. The end of a
+   corner brick isn't a piece.
 3. Vertical joints in neighboring rows are at least my offset apart.
 4. No brick stands in an opening, and whatever else is left unbuilt is reported as a misfit, once.
 5. A fixed opening never moves, and no other moves further than I allow, out of the wall, into
-   another opening or off the ground.
+   another opening, off the ground or nearer to a corner than a brick's length.
 6. A suggested shift leaves me better off: less area unbuilt, or just as much and fewer cut pieces.
-   If I draw the openings there, I get the plan that was suggested.
-7. The cutting list and the quantities are those of the rows, so I don't run short.
+   A job is judged as a whole. If I draw the openings there, I get the plan that was suggested.
+7. The cutting list and the quantities are those of the rows, so I don't run short. In a job, nothing
+   at a corner is counted twice or left out.
 8. No rule about pieces, joints or the offset is bent to close a gap, keep the bond or save a cut.
-9. Within the limits that README.md gives for gaps, I'm never told that a wall of one or two storeys
-   can't be built.
+9. Within the limits that README.md gives for gaps, I'm never told that a wall of one or two storeys,
+   or a job of one, can't be built.
 10. Within the limits that README.md gives for the bond, I get the bond that I asked for, with or
     without openings, and with only a few cuts in each pier's or opening's width.
-11. Openings that I drew in line, or touching, stay that way after any suggested shift.
+11. Openings that I drew in line, or touching, stay that way after any suggested shift. Those that I
+    drew level stay level even in different walls of a job.
+12. At every corner the rows are level, and each has exactly one whole corner brick, from each wall in
+    turn.
 
 ## Other rules that a user would notice
 - What no layout was found for is left as a gap, and reported as a misfit. Outside the limits in
@@ -39,7 +43,8 @@
 - A row is a bed joint with its bricks on top, so the wall's height includes the joint under the
   first row. There's no joint at a jamb or at the wall's ends, and lintels aren't modeled.
 - A jamb doesn't count as a vertical joint for the offset.
-- If the bed joints can't meet every sill, head and top, they meet the greatest length of them.
+- If the bed joints can't meet every sill, head and top, they meet the greatest length of them. In a
+  job, that's over all its walls, so a wall may have a misfit that it wouldn't have alone.
 - Where an opening touches another or the wall's edge, there's no sill, head or jamb to suit. So a hole
   gets the same rows whether it's drawn as one opening or as several.
 - An opening that reaches partway into a row takes out that row's bricks across its width.
@@ -59,7 +64,14 @@
 - Shifts go along, up or down, and are meant to be made together. Of two that are as good, the
   smaller wins. None makes a pier appear or vanish by parting an opening from another or from the
   wall's edge, or by closing up to one. None takes an opening to the other side of another.
+- A shift may narrow a pier that's too narrow to build, if it can't widen it enough. So a 40 mm pier
+  may be cut down to 1 mm, but is never closed.
 - A shift may leave two staggered openings with no height in common.
 - Openings that have to move together are tried together. If one of them is fixed, or is on the wall's
   edge and would have to leave it, none moves that way, even where that leaves a misfit or more cuts.
 - A shift may bring openings into line that weren't drawn so.
+- At each corner, the wall that runs through in the bottom row is whichever gives the job fewer gaps,
+  and then fewer cuts.
+- A wall with a corner on its left takes its bond from that corner, whatever the pattern's indents.
+- A corner brick is laid even where that leaves a sliver between it and a jamb.
+- A strip under the top of a job is a misfit in each wall, along the whole of its face.
