@@ -1,5 +1,6 @@
 // Walls for the tests to start from, in British bricks with 10 mm joints.
 
+import ./job { Job, JobWall }
 import ./wall { Brick, Course, JointLimits, Opening, Wall }
 
 pub fn stretcher_bond(length: Int, height: Int, openings: [Opening] = []) -> Wall {
@@ -127,3 +128,12 @@ pub fn two_storeys(lower: House, upper: House) -> Wall {
   raised = above.openings.map(opening => Opening { ..opening, y: opening.y + lift })
   stretcher_bond(max(below.length, above.length), above.height + lift, below.openings + raised)
 }
+
+pub fn side(length: Int, openings: [Opening] = []) -> JobWall { JobWall { length, openings } }
+
+// Returns a job in stretcher bond, 2400 mm high, with an offset of 56 mm.
+pub fn job_of(walls: [JobWall]) -> Job {
+  Job { ..Job.of(stretcher_bond(1, 2400)), walls, min_offset: 56 }
+}
+
+pub fn plain_job(lengths: [Int]) -> Job { job_of(lengths.map(length => side(length))) }
