@@ -1,8 +1,10 @@
 // Chooses the heights of the rows, so that sills, heads and the top of the wall fall between two.
+// All the walls of a job have the same rows.
 
-import ./edges
+import ./edges { Edge }
+import ./job { Job }
 import ./rod { Mark, Rod, Scale }
-import ./wall { Opening, Wall }
+import ./wall { Opening }
 
 // The height that one row takes up: its bed joint, and then its bricks.
 pub data Level { bottom: Int, top: Int }
@@ -10,13 +12,15 @@ pub data Level { bottom: Int, top: Int }
 // Returns whether the opening reaches into this row at all.
 pub fn Level.meets(self, opening: Opening) -> Bool { opening.y < @top and @bottom < opening.head() }
 
+fn level_edges(job: Job) -> List<Edge> { job.walls.flat_map(own => edges.level(job.wall(own))) }
+
 // Returns a rod with one step for each row. A mark weighs as much as the strip that a miss would
 // leave is long.
-fn gauge_rod(wall: Wall) -> Rod {
-  marks = edges.level(wall).map(edge => Mark { at: edge.at, weight: edge.length })
+fn gauge_rod(job: Job) -> Rod {
+  marks = level_edges(job).map(edge => Mark { at: edge.at, weight: edge.length })
   scale = Scale {
-    brick: wall.brick.height,
-    joint: wall.bed_joint,
+    brick: job.brick.height,
+    joint: job.bed_joint,
     steps_per_brick: 1,
     rigid_steps: 0,
   }
@@ -26,21 +30,21 @@ fn gauge_rod(wall: Wall) -> Rod {
 
 // Returns where each level edge falls, as twice the number of rows under it, and one more if it's
 // partway up the next.
-pub fn fit(wall: Wall) -> List<Int> {
-  gauge = gauge_rod(wall)
-  edges.level(wall).map(edge => {
+pub fn fit(job: Job) -> List<Int> {
+  gauge = gauge_rod(job)
+  level_edges(job).map(edge => {
     rows = gauge.last_step_by(edge.at)
     2 * rows + if gauge.position(rows) < edge.at { 1 } else { 0 }
   })
 }
 
 // Returns every row that fits in the wall's height, from the bottom.
-pub fn levels(wall: Wall) -> List<Level> {
-  gauge = gauge_rod(wall)
+pub fn levels(job: Job) -> List<Level> {
+  gauge = gauge_rod(job)
   var found = List<Level>()
   loop {
     level = Level { bottom: gauge.position(found.size), top: gauge.position(found.size + 1) }
-    if level.top > wall.height { return found }
+    if level.top > job.height { return found }
     found.push(level)
   }
 }

@@ -1,6 +1,7 @@
-import ./samples { Toy, fixed, stretcher_bond }
+import ./samples { Toy, fixed, job_of, side, stretcher_bond }
+import ./wall { Wall }
 
-fn tops(wall: Wall) -> List<Int> { levels(wall).map(level => level.top) }
+fn tops(wall: Wall) -> List<Int> { levels(Job.of(wall)).map(level => level.top) }
 
 expect tops(stretcher_bond(900, 300)) == [75, 150, 225, 300]
 expect tops(stretcher_bond(900, 306)) == [76, 153, 229, 306]
@@ -11,8 +12,8 @@ expect tops(stretcher_bond(900, 260)) == [75, 150, 225]
 expect tops(stretcher_bond(900, 72)).is_empty()
 
 test "of two numbers of rows that fit, the one with the better joints is chosen" {
-  expect levels(stretcher_bond(900, 3020)).size == 40
-  expect levels(stretcher_bond(900, 3060)).size == 41
+  expect levels(Job.of(stretcher_bond(900, 3020))).size == 40
+  expect levels(Job.of(stretcher_bond(900, 3060))).size == 41
 }
 
 test "bed joints differ below, beside and above a window" {
@@ -40,7 +41,7 @@ test "the top is met whenever some rows add up to it" (height: Height) {
 
 test "bed joints keep to their limits" (sill: Height, window: Height, above: Height) {
   wall = stretcher_bond(900, sill + window + above, [fixed(300, sill, 300, window)])
-  expect levels(wall).all(level => 73 <= level.top - level.bottom <= 77)
+  expect levels(Job.of(wall)).all(level => 73 <= level.top - level.bottom <= 77)
 }
 
 fn is_brickwork(wall: Wall, x: Int, y: Int) -> Bool {
@@ -56,12 +57,16 @@ fn edge_length(wall: Wall, y: Int) -> Int {
 }
 
 // Tries every bed joint in every row, to find the greatest length of edges that rows can meet.
-fn most_that_can_be_met(wall: Wall) -> Int {
+fn most_that_can_be_met(walls: [Wall]) -> Int {
+  wall = walls[0]
   var met_up_to = Map.of_pairs([(0, 0)])
   for top in 1..=wall.height {
     for joint in wall.bed_joint.min..=wall.bed_joint.max {
       below = met_up_to.get(top - wall.brick.height - joint) else continue
-      met = max(below + edge_length(wall, top), met_up_to.get(top) else 0)
+      met = max(
+        below + walls.sum(each_wall => edge_length(each_wall, top)),
+        met_up_to.get(top) else 0,
+      )
       met_up_to[top] = met
     }
   }
@@ -71,14 +76,32 @@ fn most_that_can_be_met(wall: Wall) -> Int {
 
 test "no other bed joints meet a greater length of the brickwork's edges" (toy: Toy) {
   wall = toy.wall()
-  expect tops(wall).sum(top => edge_length(wall, top)) == most_that_can_be_met(wall)
+  expect tops(wall).sum(top => edge_length(wall, top)) == most_that_can_be_met([wall])
 }
 
 test "each edge's fit says which row it's in, and whether it's at the bottom of it" (toy: Toy) {
   wall = toy.wall()
   row_tops = tops(wall)
-  expect fit(wall) == edges.level(wall).map(edge => {
+  expect fit(Job.of(wall)) == edges.level(wall).map(edge => {
     is_met = edge.at == 0 or row_tops.has(edge.at)
     2 * row_tops.count(top => top <= edge.at) + if is_met { 0 } else { 1 }
   })
+}
+
+test "of two sills in different walls that can't both be met, the longer one is" {
+  (left, right, sill) = each((300, 600, 148), (600, 300, 152))
+  walls = [side(2000, [fixed(500, 152, left, 298)]), side(2000, [fixed(500, 148, right, 302)])]
+  expect levels(Job { ..job_of(walls), height: 450 })[1].top == sill
+}
+
+test "no other bed joints meet a greater length of the edges of several walls" (
+  first: Toy,
+  others: List<Toy>,
+) {
+  toys = [first] + others.first_items(3).map(other => Toy { ..other, height: first.height })
+  sides = toys.map(toy => side(toy.wall().length, toy.wall().openings))
+  job = Job { ..Job.of(first.wall()), walls: sides }
+  walls = sides.map(own => job.wall(own))
+  met = levels(job).sum(level => walls.sum(wall => edge_length(wall, level.top)))
+  expect met == most_that_can_be_met(walls)
 }

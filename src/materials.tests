@@ -1,9 +1,10 @@
-import ./rows { lay_rows }
+import ./elevation { Elevation }
+import ./rows
 import ./samples { Toy, english_bond, stretcher_bond }
 
 test "a half-brick wall, worked by hand" {
   wall = stretcher_bond(665, 150)
-  laid = lay_rows(wall)
+  laid = rows.lay_rows(Elevation.alone(wall))
   expect cutting_list(wall, laid) == [Cut { face: :stretcher, length: 102, count: 2 }]
   expect quantities(wall, laid) == Quantities {
     bricks: 6,
@@ -21,12 +22,12 @@ test "a half-brick wall, worked by hand" {
 
 test "the trade's rule of thumb holds: 60 bricks a square meter, or 120 in a one-brick wall" {
   (wall, bricks) = each((stretcher_bond(8990, 3000), 1600), (english_bond(8877, 3000), 3180))
-  expect quantities(wall, lay_rows(wall)).bricks == bricks
+  expect quantities(wall, rows.lay_rows(Elevation.alone(wall))).bricks == bricks
 }
 
 test "the cuts, the bricks and the mortar are those of the rows" (toy: Toy) {
   wall = toy.wall()
-  laid = lay_rows(wall)
+  laid = rows.lay_rows(Elevation.alone(wall))
   is_thick = toy.bond % 3 != 0
   var whole = 0, cut = Map<(Face, Int), Int>(), built = 0, clay = 0
   for row in laid {

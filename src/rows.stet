@@ -5,8 +5,8 @@
 
 import ./bond { Guide }
 import ./dry_bond
+import ./elevation { Elevation }
 import ./flaws { Layout }
-import ./gauge { Level }
 import ./interlock
 import ./plain_bond
 import ./plan { Part, PartKind, Row }
@@ -22,7 +22,7 @@ data Run { span: Span, joints: List<Span> }
 data Task { span: Span, course: Int, neighbors: List<Span> }
 
 type Layer {
-  wall: read Wall,
+  elevation: read Elevation,
   guides: List<Guide>,
   // The joints that each course can count on, if the wall was set out dry.
   dry_courses: List<List<Span>>? = none,
@@ -32,112 +32,123 @@ type Layer {
   answers: Map<Task, List<Span>> = Map(),
 }
 
-pub fn lay_rows(wall: Wall) -> List<Row> {
-  var best = Layout.new(wall, lay_from_base(wall))
+pub fn lay_rows(elevation: Elevation) -> List<Row> {
+  wall = elevation.wall
+  var best = Layout.new(wall, lay_from_base(elevation))
   first_gaps = best.flaws.gaps
 
   // The tight rod meets more jambs, and so takes fewer cuts. But only the ideal one is sure to keep
   // the lap that the wall was accepted for.
-  if best.flaws.irregular > 0 { try_dry_bond(edit best, wall, bond.tight_rod(wall)) }
-  if best.flaws.are_serious() { try_dry_bond(edit best, wall, bond.ideal_rod(wall)) }
+  if best.flaws.irregular > 0 { try_dry_bond(edit best, elevation, bond.tight_rod(wall)) }
+  if best.flaws.are_serious() { try_dry_bond(edit best, elevation, bond.ideal_rod(wall)) }
 
   // A dry bond carries each jamb's cuts through every row. Now that it has shown that gaps can be
   // closed, it's worth trying a slower way that often closes them with fewer cuts.
-  if best.flaws.gaps < first_gaps { best.keep_better(wall, Layout.new(wall, lay_from_top(wall))) }
+  if best.flaws.gaps < first_gaps {
+    best.keep_better(wall, Layout.new(wall, lay_from_top(elevation)))
+  }
 
   // A dry bond may also step out of order at each jamb, and a long run has all of those.
   if best.flaws.off_bond > 0 {
     for rod in [bond.tight_rod(wall), bond.ideal_rod(wall)] {
-      best.keep_better(wall, Layout.new(wall, lay_over_plain_bond(wall, rod)))
+      best.keep_better(wall, Layout.new(wall, lay_over_plain_bond(elevation, rod)))
     }
   }
 
   // Every search is free to leave the pattern, so only this is sure to keep the bond.
   if wall.has_headers() and (best.flaws.gaps > 0 or best.flaws.off_bond > 0) {
-    if cut_from_pattern(wall) is some(rows) { best.keep_better(wall, Layout.new(wall, rows)) }
+    if cut_from_pattern(elevation) is some(rows) { best.keep_better(wall, Layout.new(wall, rows)) }
   }
 
   // No one dry bond may suit the jambs of two storeys. Racking takes more cuts, so it comes last.
   if wall.is_stretcher_bond() and best.flaws.gaps > 0 {
-    if lay_racked(wall) is some(rows) { best.keep_better(wall, Layout.new(wall, rows)) }
+    if lay_racked(elevation) is some(rows) { best.keep_better(wall, Layout.new(wall, rows)) }
   }
 
   take best.rows
 }
 
-fn try_dry_bond(edit best: Layout, wall: Wall, rod: Rod) {
-  if lay_over_dry_bond(wall, rod) is some(rows) { best.keep_better(wall, Layout.new(wall, rows)) }
+fn try_dry_bond(edit best: Layout, elevation: Elevation, rod: Rod) {
+  wall = elevation.wall
+  if lay_over_dry_bond(elevation, rod) is some(rows) {
+    best.keep_better(wall, Layout.new(wall, rows))
+  }
 }
 
-pub fn lay_from_base(wall: Wall) -> List<Row> {
-  lay_levels(
-    Layer { wall, guides: bond.guides(wall), longest_repair: wall.length },
-    gauge.levels(wall),
-  )
+pub fn lay_from_base(elevation: Elevation) -> List<Row> {
+  wall = elevation.wall
+  lay_levels(Layer { elevation, guides: bond.guides(wall), longest_repair: wall.length })
 }
 
 // Most gaps are over an opening, where the piers on its two sides have got out of step. Working
 // down lays the rows over it first.
-fn lay_from_top(wall: Wall) -> List<Row> {
-  (levels, guides) = (gauge.levels(wall), bond.guides(wall))
-  top_row = levels.size - 1
+fn lay_from_top(elevation: Elevation) -> List<Row> {
+  wall = elevation.wall
+  (top_row, guides) = (elevation.levels.size - 1, bond.guides(wall))
   downward = List.filled_by(guides.size, depth => guides[(top_row - depth).floor_mod(guides.size)])
-  layer = Layer { wall, guides: downward, longest_repair: wall.length }
-  lay_levels(layer, levels.reversed()).reversed()
+  upside_down = elevation.upside_down()
+  lay_levels(Layer { elevation: upside_down, guides: downward, longest_repair: wall.length })
+    .reversed()
 }
 
 // Each row leaves room for the next one's dry course, so that row can always do as well as that
 // course. If no jamb cuts a sliver from the dry courses, no row has a gap.
-fn lay_over_dry_bond(wall: Wall, rod: Rod) -> List<Row>? {
-  lay_over(wall, rod, try dry_bond.lay(wall, rod))
+fn lay_over_dry_bond(elevation: Elevation, rod: Rod) -> List<Row>? {
+  lay_over(elevation, rod, try dry_bond.lay(elevation.wall, rod))
 }
 
 // Each row leaves room for the pattern itself, so a jamb only disturbs the rows that stop at it.
-fn lay_over_plain_bond(wall: Wall, rod: Rod) -> List<Row> {
+fn lay_over_plain_bond(elevation: Elevation, rod: Rod) -> List<Row> {
+  wall = elevation.wall
   whole = Span { start: 0, end: wall.length }
-  lay_over(wall, rod, bond.guides_on(wall, rod).map(guide => plain_bond.lay(wall, whole, guide)))
+  lay_over(
+    elevation,
+    rod,
+    bond.guides_on(wall, rod).map(guide => plain_bond.lay(wall, whole, guide)),
+  )
 }
 
 // Each row has its own dry course, and aims for that in place of the pattern. As it leaves room for
 // the next one's, the only gaps are piers that are narrower than the minimum piece.
-fn lay_racked(wall: Wall) -> List<Row>? {
-  levels = gauge.levels(wall)
-  courses = try racking.lay(wall, levels.map(level => run_spans(wall, level)))
+fn lay_racked(elevation: Elevation) -> List<Row>? {
+  wall = elevation.wall
+  courses = try racking.lay(wall, List.filled_by(elevation.levels.size, row => elevation.runs(row)))
   guides = courses.map(joints => joints.map(joint => joint.end))
 
   // There's no course to leave room for over the top row.
-  lay_levels(Layer { wall, guides, dry_courses: courses + [[]], longest_repair: 0 }, levels)
+  lay_levels(Layer { elevation, guides, dry_courses: courses + [[]], longest_repair: 0 })
 }
 
-fn lay_over(wall: Wall, rod: Rod, take dry_courses: List<List<Span>>) -> List<Row> {
+fn lay_over(elevation: Elevation, rod: Rod, take dry_courses: List<List<Span>>) -> List<Row> {
+  wall = elevation.wall
   layer = Layer {
-    wall,
+    elevation,
     guides: bond.guides_on(wall, rod),
     dry_courses,
     longest_repair: tight_pier(wall),
   }
 
-  lay_levels(layer, gauge.levels(wall))
+  lay_levels(layer)
 }
 
 // Returns none if that would break a rule, as it can with other bricks or patterns than the usual.
-fn cut_from_pattern(wall: Wall) -> List<Row>? {
-  (levels, guides) = (gauge.levels(wall), bond.guides_on(wall, bond.ideal_rod(wall)))
+fn cut_from_pattern(elevation: Elevation) -> List<Row>? {
+  wall = elevation.wall
+  guides = bond.guides_on(wall, bond.ideal_rod(wall))
   var rows = List<Row>()
-  for row, level in levels {
+  for row in 0..elevation.levels.size {
     guide = guides[row % guides.size]
-    runs =
-      run_spans(wall, level).map(span => Run { span, joints: plain_bond.lay(wall, span, guide) })
-    rows.push(to_row(wall, level, runs))
+    runs = elevation.runs(row).map(span => Run { span, joints: plain_bond.lay(wall, span, guide) })
+    rows.push(to_row(elevation, row, runs))
   }
 
   if rules.check(wall, rows) { rows } else { none }
 }
 
 // Returns the rows with no vertical joints, so that each run is a single piece or a gap.
-pub fn outline(wall: Wall) -> List<Row> {
-  gauge.levels(wall).map(level => {
-    to_row(wall, level, run_spans(wall, level).map(span => Run { span, joints: [] }))
+pub fn outline(elevation: Elevation) -> List<Row> {
+  List.filled_by(elevation.levels.size, row => {
+    to_row(elevation, row, elevation.runs(row).map(span => Run { span, joints: [] }))
   })
 }
 
@@ -145,12 +156,13 @@ pub fn outline(wall: Wall) -> List<Row> {
 fn tight_pier(wall: Wall) -> Int { 3 * wall.pitch() }
 
 // Lays the levels in the order given. Those that are already laid count as the rows below.
-fn lay_levels(take layer: Layer, levels: [Level]) -> List<Row> {
-  wall = layer.wall
+fn lay_levels(take layer: Layer) -> List<Row> {
+  elevation = layer.elevation
+  wall = elevation.wall
   var laid = List<List<Run>>()
-  for row, level in levels {
+  for row in 0..elevation.levels.size {
     var runs = List<Run>(), below = joints_in(laid, row - 1)
-    for span in run_spans(wall, level) {
+    for span in elevation.runs(row) {
       var next = layer.lay(span, row, below)
       if next.missing(wall) > 0 and layer.make_room(span, laid, runs) is some(repair) {
         next = repair.run
@@ -164,15 +176,15 @@ fn lay_levels(take layer: Layer, levels: [Level]) -> List<Row> {
     laid.push(runs)
   }
 
-  List.filled_by(levels.size, index => to_row(wall, levels[index], laid[index]))
+  List.filled_by(laid.size, row => to_row(elevation, row, laid[row]))
 }
 
 fn Layer.lay(edit self, span: Span, row: Int, neighbors: [Span]) -> Run {
-  nearby = neighbors.filter(joint => are_near(joint, span, @wall.min_offset))
+  nearby = neighbors.filter(joint => are_near(joint, span, @elevation.wall.min_offset))
   task = Task { span, course: row % @guides.size, neighbors: nearby }
   if @answers.get(task) is some(joints) { return Run { span, joints } }
   reserved: [Span] = if @dry_courses is some(dry) { dry[(row + 1) % dry.size] } else { [] }
-  joints = run.lay(@wall, span, @guides[task.course], task.neighbors, reserved)
+  joints = run.lay(@elevation.wall, span, @guides[task.course], task.neighbors, reserved)
   @answers[task] = joints
   Run { span, joints }
 }
@@ -186,9 +198,9 @@ data Repair { run: Run, rows_below: List<List<Run>> }
 fn Layer.make_room(edit self, span: Span, laid: [List<Run>], beside: [Run]) -> Repair? {
   if span.end - span.start > @longest_repair { return none }
   unhindered = @lay(span, laid.size, [])
-  if unhindered.missing(@wall) > 0 { return none }
+  if unhindered.missing(@elevation.wall) > 0 { return none }
   var repairs = List<Repair>()
-  for joints in [unhindered.joints] + interlock.layouts(@wall, span) {
+  for joints in [unhindered.joints] + interlock.layouts(@elevation.wall, span) {
     rows_below = @lay_downward(laid, span, joints_of(beside) + joints) else continue
     repairs.push(Repair { run: Run { span, joints }, rows_below })
     if rows_below.size == 1 { break }
@@ -232,10 +244,10 @@ fn Layer.lay_downward(
 fn Layer.lay_again(edit self, runs: [Run], row: Int, span: Span, neighbors: [Span]) -> List<Run>? {
   var again = copy runs
   for edit each_run in again {
-    if not are_near(each_run.span, span, @wall.min_offset) { continue }
-    missing_before = each_run.missing(@wall)
+    if not are_near(each_run.span, span, @elevation.wall.min_offset) { continue }
+    missing_before = each_run.missing(@elevation.wall)
     each_run = @lay(each_run.span, row, neighbors)
-    if each_run.missing(@wall) > missing_before { return none }
+    if each_run.missing(@elevation.wall) > missing_before { return none }
   }
 
   again
@@ -261,20 +273,9 @@ fn joints_in(laid: [List<Run>], row: Int) -> List<Span> {
 
 fn joints_of(runs: [Run]) -> List<Span> { runs.flat_map(each_run => each_run.joints) }
 
-// Returns the stretches of a row that no opening reaches into, from left to right.
-fn run_spans(wall: Wall, level: Level) -> List<Span> {
-  openings = wall.openings.filter(opening => level.meets(opening))
-  var spans = List<Span>(), start = 0
-  for opening in openings.sorted_by(each_opening => each_opening.x) {
-    if start < opening.x { spans.push(Span { start, end: opening.x }) }
-    start = max(start, opening.right())
-  }
-
-  if start < wall.length { spans.push(Span { start, end: wall.length }) }
-  spans
-}
-
-fn to_row(wall: Wall, level: Level, runs: [Run]) -> Row {
+fn to_row(elevation: Elevation, index: Int, runs: [Run]) -> Row {
+  wall = elevation.wall
+  level = elevation.levels[index]
   has_headers = wall.has_headers()
   var row = Row {
     y: level.bottom,

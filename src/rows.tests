@@ -4,7 +4,7 @@ import ./samples { House, Toy, english_bond, fixed, flemish_bond, stretcher_bond
 import ./wall { Brick, Course, JointLimits }
 
 fn has_gap(wall: Wall) -> Bool {
-  lay_rows(wall).any(row => row.parts.any(part => part.kind is :gap))
+  lay_rows(Elevation.alone(wall)).any(row => row.parts.any(part => part.kind is :gap))
 }
 
 test "the row below is laid again, to make room for a narrow pier's joint" {
@@ -25,9 +25,9 @@ test "a repair reaches down through several rows if it has to" {
 test "a hole is closed from the top down, where that takes fewer cuts than a dry bond" {
   window = fixed(500, 1050, 630, 1050)
   wall = Wall { ..stretcher_bond(1800, each(2325, 2400), [window]), min_piece: 100, min_offset: 56 }
-  expect Layout.new(wall, lay_from_base(wall)).flaws.gaps > 0 and not has_gap(wall)
-  rows = lay_rows(wall)
-  dry = lay_over_dry_bond(wall, bond.ideal_rod(wall)) else panic("no bond")
+  expect Layout.new(wall, lay_from_base(Elevation.alone(wall))).flaws.gaps > 0 and not has_gap(wall)
+  rows = lay_rows(Elevation.alone(wall))
+  dry = lay_over_dry_bond(Elevation.alone(wall), bond.ideal_rod(wall)) else panic("no bond")
   expect materials.quantities(wall, rows).cut_pieces < materials.quantities(wall, dry).cut_pieces
 
   // The pattern still starts from the bottom row.
@@ -38,7 +38,8 @@ fn count_gaps(rows: [Row]) -> Int { rows.sum(row => row.parts.count(part => part
 
 test "laying a wall again never adds a gap" (toy: Toy) {
   wall = toy.wall()
-  expect count_gaps(lay_rows(wall)) <= count_gaps(lay_from_base(wall))
+  expect count_gaps(lay_rows(Elevation.alone(wall)))
+    <= count_gaps(lay_from_base(Elevation.alone(wall)))
 }
 
 test "laying a sound wall again never adds a cut" (house: House) {
@@ -50,9 +51,9 @@ test "laying a sound wall again never adds a cut" (house: House) {
   ]
 
   for wall in walls {
-    first = Layout.new(wall, lay_from_base(wall))
+    first = Layout.new(wall, lay_from_base(Elevation.alone(wall)))
     if first.flaws.are_serious() { continue }
-    expect materials.quantities(wall, lay_rows(wall)).cut_pieces
+    expect materials.quantities(wall, lay_rows(Elevation.alone(wall))).cut_pieces
       <= materials.quantities(wall, first.rows).cut_pieces
   }
 }
@@ -64,9 +65,9 @@ test "a bond that's lost is kept with fewer cuts than cutting it from the patter
     min_offset: 46,
   }
 
-  expect Layout.new(wall, lay_from_base(wall)).flaws.off_bond > 0
-  laid = Layout.new(wall, lay_rows(wall))
-  cut = cut_from_pattern(wall) else panic("a rule was broken")
+  expect Layout.new(wall, lay_from_base(Elevation.alone(wall))).flaws.off_bond > 0
+  laid = Layout.new(wall, lay_rows(Elevation.alone(wall)))
+  cut = cut_from_pattern(Elevation.alone(wall)) else panic("a rule was broken")
   expect not laid.flaws.are_serious()
   expect materials.quantities(wall, laid.rows).cut_pieces
     < materials.quantities(wall, cut).cut_pieces
@@ -81,7 +82,7 @@ fn expect_cut_in_bond(x: Int, width: Int, last_pier: Int, min_piece: Int) {
   (length, window) = (x + width + last_pier, fixed(x, 75, width, 150))
   for bonded in [english_bond(length, 300, [window]), flemish_bond(length, 300, [window])] {
     wall = Wall { ..bonded, min_piece, min_offset: 46 }
-    rows = cut_from_pattern(wall) else panic("a rule was broken")
+    rows = cut_from_pattern(Elevation.alone(wall)) else panic("a rule was broken")
 
     // No run has more than four pieces that are cut or out of order.
     expect Layout.new(wall, rows).flaws == Flaws {}
@@ -115,14 +116,15 @@ const garden_wall_bond: List<Course> = [
 
 test "rows aren't cut from a pattern if that would break the offset" {
   // The middle of a stretcher is where the next course of stretchers has a joint.
-  expect cut_from_pattern(Wall { ..english_bond(1100, 300), pattern: garden_wall_bond }) is none
+  wall = Wall { ..english_bond(1100, 300), pattern: garden_wall_bond }
+  expect cut_from_pattern(Elevation.alone(wall)) is none
 }
 
 test "a pattern that rows can't be cut from is still kept around a window" {
   english = english_bond(3198, 2400, [fixed(1289, 1350, 697, 675)])
   wall = Wall { ..english, pattern: garden_wall_bond, min_piece: 56, min_offset: 46 }
-  expect Layout.new(wall, lay_from_base(wall)).flaws.off_bond > 0
-  expect not Layout.new(wall, lay_rows(wall)).flaws.are_serious()
+  expect Layout.new(wall, lay_from_base(Elevation.alone(wall))).flaws.off_bond > 0
+  expect not Layout.new(wall, lay_rows(Elevation.alone(wall))).flaws.are_serious()
 }
 
 // Returns every way to lay one row with 1 mm joints, as the places of those joints.

@@ -1,5 +1,6 @@
 // Turns a wall that has been checked into a plan.
 
+import ./elevation { Elevation }
 import ./materials
 import ./misfits
 import ./plan { Plan, Row, area_of }
@@ -22,15 +23,18 @@ pub spec fn is_true_once_checked(wall: Wall, plan: Plan) -> Bool {
     or is_true_of_its_rows(wall, plan)
 }
 
-pub fn make_plan(wall: Wall) -> Plan { plan_for(wall, rows.lay_rows(wall)) }
+pub fn make_plan(wall: Wall) -> Plan { plan_for(wall, rows.lay_rows(Elevation.alone(wall))) }
 
 // Returns the plan of a first try, which is quicker, but may have a flaw that `make_plan` avoids.
-pub fn make_draft(wall: Wall) -> Plan { plan_for(wall, rows.lay_from_base(wall)) }
+pub fn make_draft(wall: Wall) -> Plan { plan_for(wall, rows.lay_from_base(Elevation.alone(wall))) }
 
 // Returns the area of the strips, and of the piers that are too narrow, which no layout can build.
 // It's far quicker than a draft.
 pub fn least_unbuilt(wall: Wall) -> Int {
-  area_of(misfits.find(wall, rows.outline(wall)).filter(misfit => misfit.kind is not :no_bond))
+  area_of(
+    misfits.find(wall, rows.outline(Elevation.alone(wall)))
+      .filter(misfit => misfit.kind is not :no_bond)
+  )
 }
 
 fn plan_for(wall: Wall, take laid: List<Row>) -> Plan {

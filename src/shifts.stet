@@ -7,6 +7,7 @@
 import ./bond
 import ./edges
 import ./gauge
+import ./job { Job }
 import ./plan { Plan, Shift, Suggestion, area_of }
 import ./problem
 import ./setting_out { is_true_once_checked, least_unbuilt, make_draft, make_plan }
@@ -332,7 +333,7 @@ fn worth_trying(wall: Wall, now: [Shift], move: Move, max_shift: Int) -> List<In
 // Sums up how the wall suits its bricks on the move's axis, which is quick to find. Along the wall,
 // that includes which edges are too near a moved opening for a piece to stand between them.
 fn fit_of(wall: Wall, move: Move) -> List<Int> {
-  if move.axis is :up { return gauge.fit(wall) }
+  if move.axis is :up { return gauge.fit(Job.of(wall)) }
   (starts, ends) = (edges.run_starts(wall), edges.run_ends(wall))
   piers = move.indexes.flat_map(index => {
     opening = wall.openings[index]
