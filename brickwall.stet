@@ -1,5 +1,6 @@
 // Sets out a brick wall around its doors and windows. All lengths are whole millimeters.
 
+import ./src/job { Corners }
 import ./src/plan { Plan, Suggestion }
 import ./src/problem { Problem }
 import ./src/rules
@@ -10,7 +11,7 @@ import ./src/wall { Wall }
 // Sets out every row, with each opening just where it's drawn.
 export fn set_out(wall: Wall) -> Plan fails Problem {
   claim succeeds == problem.makes_sense(wall)
-  claim if succeeds { rules.keeps_rules(wall, result.rows) }
+  claim if succeeds { rules.keeps_rules(wall, result.rows, Corners {}) }
   claim if succeeds { setting_out.is_true_of_its_rows(wall, result) }
 
   problem.check(wall)
@@ -29,7 +30,7 @@ export fn suggest_shifts(wall: Wall, max_shift: Int) -> Suggestion fails Problem
   claim if succeeds { shifts.stay_in_line(wall.openings, result.openings) }
   claim if succeeds { problem.makes_sense(with_moves(wall, result)) }
   claim if succeeds {
-    rules.keeps_rules(with_moves(wall, result), result.plan.rows)
+    rules.keeps_rules(with_moves(wall, result), result.plan.rows, Corners {})
   }
 
   claim if succeeds {
@@ -53,7 +54,7 @@ export fn suggest_shifts(wall: Wall, max_shift: Int) -> Suggestion fails Problem
 
 // Only a bug in the search can fail this, and a wrong plan mustn't reach a quote.
 fn insist_on_rules(wall: Wall, made: Plan) {
-  claim rules.keeps_rules(wall, made.rows)
+  claim rules.keeps_rules(wall, made.rows, Corners {})
 
   if not rules.check(wall, made.rows) { panic("the rows that were laid break a rule") }
 }

@@ -89,7 +89,7 @@ fn whole_face(piece: Part) -> Face? {
   match piece.kind {
     :stretcher => :stretcher
     :header => :header
-    :cut_stretcher | :cut_header | :joint | :opening | :gap => none
+    :cut_stretcher | :cut_header | :joint | :opening | :gap | :end => none
   }
 }
 

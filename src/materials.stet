@@ -2,6 +2,9 @@
 //
 // A pattern with headers makes a wall one brick thick. Its headers go right through, and each
 // stretcher has a twin behind it. Any other wall is half a brick thick.
+//
+// A corner brick, and the mortar under it, count in the wall that shows it as a stretcher. Its end
+// counts for nothing.
 
 import ./plan { Cut, Part, PartKind, Quantities, Row }
 import ./rules
@@ -104,7 +107,7 @@ spec fn mortar_in(wall: Wall, rows: [Row]) -> Int {
 }
 
 spec fn volume_built(wall: Wall, row: Row, part: Part) -> Int {
-  if part.kind is :opening | :gap { return 0 }
+  if part.kind is :opening | :gap | :end { return 0 }
   part.length * (row.bed_joint + wall.brick.height) * thickness_of(wall)
 }
 
@@ -113,7 +116,7 @@ spec fn volume_of_clay(wall: Wall, part: Part) -> Int {
     :stretcher | :cut_stretcher =>
       layers(wall, part.kind) * part.length * wall.brick.height * wall.brick.width
     :header | :cut_header => part.length * wall.brick.height * thickness_of(wall)
-    :joint | :opening | :gap => 0
+    :joint | :opening | :gap | :end => 0
   }
 }
 
@@ -248,7 +251,7 @@ fn mortar_volume(wall: Wall, rows: [Row]) -> Int {
         :joint => depth
         :stretcher | :cut_stretcher => collar
         :header | :cut_header => 0
-        :opening | :gap => continue
+        :opening | :gap | :end => continue
       }
 
       volume += part.length * (row.bed_joint * depth + wall.brick.height * filled_depth)

@@ -57,7 +57,7 @@ spec fn once_if(condition: Bool) -> Int {
 
 // Returns the misfits from the bottom row up.
 pub fn find(wall: Wall, rows: [Row]) -> List<Misfit> {
-  spec is_sound = problem.makes_sense(wall) and rules.keeps_rules(wall, rows)
+  spec is_sound = problem.makes_sense(wall) and rules.are_arranged(wall, rows)
   claim if is_sound { cover_the_unbuilt(wall, rows, result) }
 
   var found = List<Misfit>(), built = 0
@@ -88,7 +88,7 @@ pub fn find(wall: Wall, rows: [Row]) -> List<Misfit> {
 }
 
 fn find_in_row(wall: Wall, row: Row) -> List<Misfit> {
-  spec is_sound = problem.makes_sense(wall) and rules.row_keeps_rules(wall, row)
+  spec is_sound = problem.makes_sense(wall) and rules.row_is_arranged(wall, row)
   claim if is_sound { have_area(result) }
   claim if is_sound {
     every spot: Spot {
@@ -131,7 +131,7 @@ fn gaps(wall: Wall, row: Row, level: Level) -> List<Misfit> {
   }
 
   row.parts.filter(part => part.kind is :gap).map(gap => Misfit {
-    kind: if gap.length < wall.min_piece { :sliver } else { :no_bond },
+    kind: if gap.length > wall.brick.length { :no_bond } else { :sliver },
     x: gap.x,
     y: level.bottom,
     width: gap.length,

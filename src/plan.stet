@@ -2,8 +2,9 @@
 
 import ./wall { Face, Opening }
 
-// A cut header is narrowed along its length, like a queen closer. A gap is a misfit.
-pub type PartKind = stretcher | header | cut_stretcher | cut_header | joint | opening | gap
+// A cut header is narrowed along its length, like a queen closer. A gap is a misfit. An end is
+// the end of a corner brick, which is a stretcher in the wall that this one meets.
+pub type PartKind = stretcher | header | cut_stretcher | cut_header | joint | opening | gap | end
 
 pub data Part { kind: PartKind, x: Int, length: Int }
 
@@ -16,7 +17,8 @@ pub data Row {
 }
 
 pub type MisfitKind =
-  // A gap in one row that's shorter than the minimum piece, as in a very narrow pier.
+  // A gap in one row that's shorter than the minimum piece, as in a very narrow pier. Beside a
+  // corner brick, it may be one that's too short even for a joint.
   | sliver
   // A gap in one row that's longer than a brick, where no place was found for a joint.
   | no_bond
@@ -72,5 +74,7 @@ pub data Suggestion {
 pub fn Part.end(self) -> Int { @x + @length }
 
 pub fn Part.is_piece(self) -> Bool { @kind is :stretcher | :header | :cut_stretcher | :cut_header }
+
+pub fn Part.is_brick(self) -> Bool { @is_piece() or @kind is :end }
 
 pub fn area_of(misfits: [Misfit]) -> Int { misfits.sum(misfit => misfit.width * misfit.height) }

@@ -8,6 +8,7 @@ import ./dry_bond
 import ./elevation { Elevation }
 import ./flaws { Layout }
 import ./interlock
+import ./job { Corners }
 import ./plain_bond
 import ./plan { Part, PartKind, Row }
 import ./racking
@@ -145,10 +146,15 @@ fn cut_from_pattern(elevation: Elevation) -> List<Row>? {
   if rules.check(wall, rows) { rows } else { none }
 }
 
-// Returns the rows with no vertical joints, so that each run is a single piece or a gap.
+// Returns the rows with no vertical joints but those at corners, so that each run is a single piece
+// or a gap.
 pub fn outline(elevation: Elevation) -> List<Row> {
   List.filled_by(elevation.levels.size, row => {
-    to_row(elevation, row, elevation.runs(row).map(span => Run { span, joints: [] }))
+    runs = elevation.runs(row).map(span => {
+      Run { span, joints: run.corner_joints(elevation.wall, span, elevation.corners_of(span)) }
+    })
+
+    to_row(elevation, row, runs)
   })
 }
 
@@ -180,11 +186,19 @@ fn lay_levels(take layer: Layer) -> List<Row> {
 }
 
 fn Layer.lay(edit self, span: Span, row: Int, neighbors: [Span]) -> Run {
-  nearby = neighbors.filter(joint => are_near(joint, span, @elevation.wall.min_offset))
+  wall = @elevation.wall
+  var nearby = neighbors.filter(joint => are_near(joint, span, wall.min_offset))
+
+  // A corner brick is never cut, so the rows on both sides must always have room for its joint.
+  if @elevation.is_near_corner(span) {
+    nearby.append(@elevation.corner_joints(row - 1) + @elevation.corner_joints(row + 1))
+  }
+
   task = Task { span, course: row % @guides.size, neighbors: nearby }
   if @answers.get(task) is some(joints) { return Run { span, joints } }
   reserved: [Span] = if @dry_courses is some(dry) { dry[(row + 1) % dry.size] } else { [] }
-  joints = run.lay(@elevation.wall, span, @guides[task.course], task.neighbors, reserved)
+  corners = @elevation.corners_of(span)
+  joints = run.lay(wall, span, @guides[task.course], task.neighbors, reserved, corners)
   @answers[task] = joints
   Run { span, joints }
 }
@@ -199,8 +213,14 @@ fn Layer.make_room(edit self, span: Span, laid: [List<Run>], beside: [Run]) -> R
   if span.end - span.start > @longest_repair { return none }
   unhindered = @lay(span, laid.size, [])
   if unhindered.missing(@elevation.wall) > 0 { return none }
-  var repairs = List<Repair>()
-  for joints in [unhindered.joints] + interlock.layouts(@elevation.wall, span) {
+  var repairs = List<Repair>(), layouts: List<List<Span>> = [unhindered.joints]
+
+  // These take no account of corner bricks.
+  if not @elevation.is_near_corner(span) {
+    layouts.append(interlock.layouts(@elevation.wall, span))
+  }
+
+  for joints in layouts {
     rows_below = @lay_downward(laid, span, joints_of(beside) + joints) else continue
     repairs.push(Repair { run: Run { span, joints }, rows_below })
     if rows_below.size == 1 { break }
@@ -258,7 +278,10 @@ fn Run.missing(self, wall: Wall) -> Int {
   starts = [@span.start] + @joints.map(joint => joint.end)
   ends = @joints.map(joint => joint.start) + [@span.end]
   lengths = List.filled_by(starts.size, index => ends[index] - starts[index])
-  lengths.sum(length => if run.is_gap(wall, length) { max(length, wall.brick.length) } else { 0 })
+
+  // There's nothing between a corner brick and its joint.
+  gaps = lengths.filter(length => length > 0 and run.is_gap(wall, length))
+  gaps.sum(length => max(length, wall.brick.length))
 }
 
 fn are_near(a: Span, b: Span, offset: Int) -> Bool {
@@ -283,8 +306,15 @@ fn to_row(elevation: Elevation, index: Int, runs: [Run]) -> Row {
     parts: [],
   }
 
+  if elevation.left_brick(index) is some(brick) { row.parts.push(brick) }
   for each_run in runs {
     extend(edit row, each_run.span.start, _ => :opening)
+
+    // No piece can stand against a corner brick with no joint.
+    if each_run.joints.is_empty() and elevation.corners_of(each_run.span) != Corners {} {
+      extend(edit row, each_run.span.end, _ => :gap)
+    }
+
     for joint in each_run.joints {
       extend(edit row, joint.start, length => piece_kind(wall, has_headers, length))
       extend(edit row, joint.end, _ => :joint)
@@ -293,7 +323,9 @@ fn to_row(elevation: Elevation, index: Int, runs: [Run]) -> Row {
     extend(edit row, each_run.span.end, length => piece_kind(wall, has_headers, length))
   }
 
-  extend(edit row, wall.length, _ => :opening)
+  last = elevation.right_brick(index)
+  extend(edit row, last?.x else wall.length, _ => :opening)
+  if last is some(brick) { row.parts.push(brick) }
   row
 }
 

@@ -1,3 +1,4 @@
+import ./elevation { Showing }
 import ./flaws { Flaws }
 import ./materials
 import ./samples { House, Toy, english_bond, fixed, flemish_bond, stretcher_bond }
@@ -165,4 +166,45 @@ test "a plain pier has no gap if any two rows would bond" {
   }
 
   expect missed == []
+}
+
+fn cornered(wall: Wall, left: Showing?, right: Showing?) -> Elevation {
+  Elevation.new(wall, Elevation.alone(wall).levels, left, right)
+}
+
+fn lengths(rows: [Row]) -> List<List<Int>> {
+  rows.map(row => row.parts.filter(part => part.kind is not :joint).map(part => part.length))
+}
+
+test "a corner shows a stretcher and an end by turns, and the bond starts from it" {
+  rows = lay_rows(cornered(stretcher_bond(777, 150), :end, :stretcher))
+  expect lengths(rows) == [[102, 215, 215, 215], [215, 215, 215, 102]]
+  expect rows.map(row => row.parts[0].kind) == [:end, :stretcher]
+  expect rows.map(row => row.parts[6].kind) == [:stretcher, :end]
+}
+
+test "an odd cut is never on the corner" {
+  rows = lay_rows(cornered(stretcher_bond(850, 150), none, :stretcher))
+  expect lengths(rows) == [[215, 215, 175, 215], [69, 215, 215, 215, 102]]
+}
+
+test "a wall that's laid from the top down has the same corner bricks" {
+  elevation = cornered(stretcher_bond(890, each(150, 225)), :end, :end)
+  expect lengths(lay_from_top(elevation)) == lengths(lay_from_base(elevation))
+}
+
+test "a narrow pier keeps its corner brick, and the rest is a gap if no joint and piece fit" {
+  (pier, min_piece, rest): (Int, Int, List<PartKind>) = each(
+    (215, 65, [:opening]),
+    (216, 1, [:gap, :opening]),
+    (223, 1, [:gap, :opening]),
+    (224, 1, [:joint, :cut_stretcher, :opening]),
+    (287, 65, [:joint, :gap, :opening]),
+    (288, 65, [:joint, :cut_stretcher, :opening]),
+  )
+
+  wall = Wall { ..stretcher_bond(900, 150, [fixed(pier, 0, 900 - pier, 150)]), min_piece }
+  rows = lay_rows(cornered(wall, :stretcher, none))
+  expect rows[0].parts.map(part => part.kind) == [:stretcher] + rest
+  expect rules.check(wall, rows, Corners { left: true })
 }

@@ -1,10 +1,18 @@
 // The rules that every plan keeps, and a check that's proved to pass exactly the rows that keep
 // them. It shares no code with the search that lays the rows.
 
+import ./job { Corners }
 import ./plan { Part, Row }
 import ./wall { Opening, Wall }
 
-pub spec fn keeps_rules(wall: Wall, rows: [Row]) -> Bool {
+pub spec fn keeps_rules(wall: Wall, rows: [Row], corners: Corners) -> Bool {
+  are_arranged(wall, rows) and every row in rows {
+    every part in row.parts { has_right_size(wall, corners, part) }
+  }
+}
+
+// All the rules but those for the size of each part.
+pub spec fn are_arranged(wall: Wall, rows: [Row]) -> Bool {
   are_well_laid(wall, rows) and has_no_room_for_a_row(wall, rows)
 }
 
@@ -17,18 +25,17 @@ pub spec fn built_height(wall: Wall, rows: [Row]) -> Int {
 }
 
 spec fn are_well_laid(wall: Wall, rows: [Row]) -> Bool {
-  (every row in rows { row_keeps_rules(wall, row) })
+  (every row in rows { row_is_arranged(wall, row) })
     and (every i in 0..rows.size {
       rows[i].y == if i == 0 { 0 } else { top_of(wall, rows[i - 1]) }
     })
     and (every i in 1..rows.size { keeps_offset(wall, rows[i - 1].parts, rows[i].parts) })
 }
 
-pub spec fn row_keeps_rules(wall: Wall, row: Row) -> Bool {
+pub spec fn row_is_arranged(wall: Wall, row: Row) -> Bool {
   adds_up(row.parts, wall.length)
     and wall.bed_joint.min <= row.bed_joint <= wall.bed_joint.max
     and top_of(wall, row) <= wall.height
-    and (every part in row.parts { has_right_size(wall, part) })
     and (every i in 1..row.parts.size {
       not (is_brick(row.parts[i - 1]) and is_brick(row.parts[i]))
     })
@@ -60,16 +67,29 @@ pub spec fn adds_up(parts: [Part], length: Int) -> Bool {
   }
 }
 
-spec fn has_right_size(wall: Wall, part: Part) -> Bool {
-  (not is_brick(part) or part.length >= wall.min_piece) and match part.kind {
+spec fn has_right_size(wall: Wall, corners: Corners, part: Part) -> Bool {
+  (not is_brick(part) or part.kind is :end or part.length >= wall.min_piece) and match part.kind {
     :stretcher => part.length == wall.brick.length
     :header => is_one_brick_thick(wall) and part.length == wall.brick.width
     :cut_stretcher => part.length < wall.brick.length
     :cut_header => is_one_brick_thick(wall) and part.length < wall.brick.width
     :joint => wall.vertical_joint.min <= part.length <= wall.vertical_joint.max
-    :gap => part.length < wall.min_piece or part.length > wall.brick.length
+    :gap => part.length < wall.min_piece
+      or part.length > wall.brick.length
+      or (part.length <= wall.vertical_joint.min and is_beside_corner_brick(wall, corners, part))
     :opening => true
+    :end => part.length == wall.brick.width and is_from_corner(wall, corners, part, 0)
   }
+}
+
+spec fn is_beside_corner_brick(wall: Wall, corners: Corners, part: Part) -> Bool {
+  is_from_corner(wall, corners, part, wall.brick.length)
+    or is_from_corner(wall, corners, part, wall.brick.width)
+}
+
+spec fn is_from_corner(wall: Wall, corners: Corners, part: Part, distance: Int) -> Bool {
+  (corners.left and part.x == distance)
+    or (corners.right and part.x + part.length + distance == wall.length)
 }
 
 // Any other wall is half a brick thick, and a header would stick out of it.
@@ -117,8 +137,16 @@ spec fn is_in_order(parts: [Part]) -> Bool {
   }
 }
 
-pub fn check(wall: Wall, rows: [Row]) -> Bool {
-  claim result == keeps_rules(wall, rows)
+pub fn check(wall: Wall, rows: [Row], corners: Corners = Corners {}) -> Bool {
+  claim result == keeps_rules(wall, rows, corners)
+
+  has_headers = wall.has_headers()
+  check_arrangement(wall, rows)
+    and rows.all(row => row.parts.all(part => check_size(wall, corners, has_headers, part)))
+}
+
+fn check_arrangement(wall: Wall, rows: [Row]) -> Bool {
+  claim result == are_arranged(wall, rows)
 
   var y = 0
   for i, row in rows {
@@ -150,14 +178,13 @@ fn check_sum(parts: [Part], length: Int) -> Bool {
 }
 
 fn check_row(wall: Wall, row: Row) -> Bool {
-  claim if adds_up(row.parts, wall.length) { result == row_keeps_rules(wall, row) }
+  claim if adds_up(row.parts, wall.length) { result == row_is_arranged(wall, row) }
 
-  (top, has_headers) = (row.y + row.bed_joint + wall.brick.height, wall.has_headers())
+  top = row.y + row.bed_joint + wall.brick.height
   wall.bed_joint.min <= row.bed_joint <= wall.bed_joint.max
     and top <= wall.height
-    and row.parts.all(part => check_size(wall, has_headers, part))
     and (every i in 1..row.parts.size {
-      not (row.parts[i - 1].is_piece() and row.parts[i].is_piece())
+      not (row.parts[i - 1].is_brick() and row.parts[i].is_brick())
     })
     and check_joints(row.parts)
     and wall.openings.all(opening => {
@@ -166,9 +193,9 @@ fn check_row(wall: Wall, row: Row) -> Bool {
     and row.parts.all(part => part.kind is not :opening or check_open(wall, row, part))
 }
 
-fn check_size(wall: Wall, has_headers: Bool, part: Part) -> Bool {
+fn check_size(wall: Wall, corners: Corners, has_headers: Bool, part: Part) -> Bool {
   proved require has_headers == is_one_brick_thick(wall)
-  claim result == has_right_size(wall, part)
+  claim result == has_right_size(wall, corners, part)
 
   match part.kind {
     :stretcher => wall.min_piece <= part.length and part.length == wall.brick.length
@@ -177,8 +204,17 @@ fn check_size(wall: Wall, has_headers: Bool, part: Part) -> Bool {
     :cut_header => has_headers and wall.min_piece <= part.length < wall.brick.width
     :joint => wall.vertical_joint.min <= part.length <= wall.vertical_joint.max
     :gap => not wall.min_piece <= part.length <= wall.brick.length
+      or (part.length <= wall.vertical_joint.min
+        and (check_place(wall, corners, part, wall.brick.length)
+          or check_place(wall, corners, part, wall.brick.width)))
     :opening => true
+    :end => part.length == wall.brick.width and check_place(wall, corners, part, 0)
   }
+}
+
+fn check_place(wall: Wall, corners: Corners, part: Part, from_corner: Int) -> Bool {
+  (corners.left and part.x == from_corner)
+    or (corners.right and wall.length - part.end() == from_corner)
 }
 
 fn check_joints(parts: [Part]) -> Bool {

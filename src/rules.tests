@@ -105,3 +105,24 @@ test "a header is only laid in a wall that's thick enough for it" {
   expect check(english_bond(length, 75), [row(0, [(kind, length)])])
   expect not check(stretcher_bond(length, 75), [row(0, [(kind, length)])])
 }
+
+test "an end is as long as a brick is wide, and is only at a corner, whatever the minimum piece" {
+  wall = Wall { ..stretcher_bond(260, 75), min_piece: 140 }
+  rows = [row(0, [(:end, 102), (:joint, 10), (:cut_stretcher, 148)])]
+  expect check(wall, rows, Corners { left: true })
+  expect not check(wall, rows) and not check(wall, rows, Corners { right: true })
+  wrong = each(
+    row(0, [(:end, 103), (:joint, 10), (:cut_stretcher, 147)]),
+    row(0, [(:end, 102), (:cut_stretcher, 158)]),
+  )
+
+  expect not check(wall, [wrong], Corners { left: true })
+}
+
+test "a gap that one piece would fill is only beside a corner brick, with no room for a joint" {
+  (gap, passes) = each((8, true), (9, false))
+  wall = Wall { ..stretcher_bond(430, 75, [fixed(0, 0, 215 - gap, 75)]), min_piece: 1 }
+  rows = [row(0, [(:opening, 215 - gap), (:gap, gap), (:stretcher, 215)])]
+  expect check(wall, rows, Corners { right: true }) == passes
+  expect not check(wall, rows, Corners { left: true })
+}

@@ -1,7 +1,9 @@
-// Lays a run: the part of one row between two edges, which starts and ends with a brick.
+// Lays a run: the part of one row between two edges, which starts and ends with a brick. Where
+// an edge is a corner brick, the run starts or ends with a joint instead.
 //
 // This is a shortest path over the run's millimeters, so it leaves no gap that it could avoid.
 
+import ./job { Corners }
 import ./wall { Wall, twelfths_per_brick }
 
 pub data Span { start: Int, end: Int }
@@ -10,17 +12,37 @@ pub data Span { start: Int, end: Int }
 // than a brick, there's a gap.
 pub fn is_gap(wall: Wall, length: Int) -> Bool { not wall.min_piece <= length <= wall.brick.length }
 
+// Returns a tight joint beside each of the run's corner bricks, unless the run is too short to have
+// anything after it.
+pub fn corner_joints(wall: Wall, run: Span, corners: Corners) -> List<Span> {
+  width = wall.vertical_joint.min
+  var joints = List<Span>()
+  if run.end - run.start <= width { return joints }
+  if corners.left {
+    joints.push(Span { start: run.start, end: run.start + width })
+  }
+
+  if corners.right { joints.push(Span { start: run.end - width, end: run.end }) }
+  joints
+}
+
 // Returns the run's joints in order, which keep the offset from `neighbors`. They leave as little
 // as possible in gaps, keep the offset from `reserved` too wherever they can, and then balance few
 // cuts against staying near `guide`, which is where the pattern would start each brick.
+// The neighbors must leave room for its corner joints.
 pub fn lay(
   wall: Wall,
   run: Span,
   guide: [Int],
   neighbors: [Span],
   reserved: [Span] = [],
+  corners: Corners = Corners {},
 ) -> List<Span> {
   length = run.end - run.start
+  if (corners.left or corners.right) and length < wall.vertical_joint.min + wall.min_piece {
+    return corner_joints(wall, run, corners)
+  }
+
   prices = Prices.new(wall)
   preferred = preferred_pieces(wall, prices)
   is_blocked = blocked_millimeters(run, neighbors, wall.min_offset)
@@ -28,7 +50,8 @@ pub fn lay(
 
   // The best ways for a piece to start, and for one to end, at each distance into the run.
   var starts = List.filled(length + 1, no_way), ends = List.filled(length + 1, no_way)
-  starts[0] = Way { missing: 0, cost: 0, from: 0 }
+  first = Way { missing: 0, cost: 0, from: 0 }
+  if corners.left { ends[0] = first } else { starts[0] = first }
 
   var cut_starts = Window { nearest: wall.min_piece, furthest: wall.brick.length }
   var sliver_starts = Window { nearest: 1, furthest: wall.min_piece - 1 }
@@ -40,7 +63,7 @@ pub fn lay(
     if at > wall.brick.length {
       from = at - wall.brick.length - 1
       long_gap.consider(starts[from], from, 0, missing: wall.brick.length)
-      long_gap.missing += 1
+      if long_gap.exists() { long_gap.missing += 1 }
       ends[at] = long_gap
     }
 
@@ -67,7 +90,7 @@ pub fn lay(
     }
   }
 
-  var joints = List<Span>(), piece_start = ends[length].from
+  var joints = List<Span>(), piece_start = if corners.right { length } else { ends[length].from }
   while piece_start > 0 {
     joint_start = starts[piece_start].from
     joints.push(Span { start: run.start + joint_start, end: run.start + piece_start })

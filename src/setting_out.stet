@@ -1,6 +1,7 @@
 // Turns a wall that has been checked into a plan.
 
 import ./elevation { Elevation }
+import ./job { Corners }
 import ./materials
 import ./misfits
 import ./plan { Plan, Row, area_of }
@@ -19,7 +20,7 @@ pub spec fn is_true_of_its_rows(wall: Wall, plan: Plan) -> Bool {
 pub spec fn is_true_once_checked(wall: Wall, plan: Plan) -> Bool {
   opaque
 
-  not (problem.makes_sense(wall) and rules.keeps_rules(wall, plan.rows))
+  not (problem.makes_sense(wall) and rules.keeps_rules(wall, plan.rows, Corners {}))
     or is_true_of_its_rows(wall, plan)
 }
 

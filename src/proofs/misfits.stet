@@ -36,7 +36,7 @@ proof fn one_part_spans(parts: [Part], length: Int, x: Int) {
 }
 
 proof fn is_open_just_at_openings(wall: Wall, row: Row, x: Int) {
-  require problem.openings_fit(wall, wall.openings), rules.row_keeps_rules(wall, row)
+  require problem.openings_fit(wall, wall.openings), rules.row_is_arranged(wall, row)
   claim row.parts.count(part => part.kind is :gap and spans(part, x)) == once_if(
     0 <= x < wall.length
       and not rules.is_open_at(wall, row, x)
