@@ -1,7 +1,10 @@
-// Sets out a brick wall around its doors and windows. All lengths are whole millimeters.
+// Sets out a brick wall around its doors and windows, or a job of walls that meet at corners. All
+// lengths are whole millimeters.
 
-import ./src/job { Corners }
-import ./src/plan { Plan, Suggestion }
+import ./src/job { Corners, Job }
+import ./src/job_problem { JobProblem }
+import ./src/job_rules
+import ./src/plan { JobPlan, Plan, Suggestion }
 import ./src/problem { Problem }
 import ./src/rules
 import ./src/setting_out
@@ -52,6 +55,18 @@ export fn suggest_shifts(wall: Wall, max_shift: Int) -> Suggestion fails Problem
   suggestion
 }
 
+// Sets out two, three or four walls together, on the same rows and bonded at their corners.
+export fn set_out_job(job: Job) -> JobPlan fails JobProblem {
+  claim succeeds == job_problem.makes_sense(job)
+  claim if succeeds { job_rules.keeps_rules(job, result.walls) }
+  claim if succeeds { setting_out.is_true_of_all_rows(job, result) }
+
+  job_problem.check(job)
+  made = setting_out.make_job_plan(job)
+  insist_on_job_rules(job, made)
+  made
+}
+
 // Only a bug in the search can fail this, and a wrong plan mustn't reach a quote.
 fn insist_on_rules(wall: Wall, made: Plan) {
   claim rules.keeps_rules(wall, made.rows, Corners {})
@@ -59,5 +74,14 @@ fn insist_on_rules(wall: Wall, made: Plan) {
   if not rules.check(wall, made.rows) { panic("the rows that were laid break a rule") }
 }
 
+fn insist_on_job_rules(job: Job, made: JobPlan) {
+  claim job_rules.keeps_rules(job, made.walls)
+
+  if not job_rules.check(job, made.walls) { panic("the rows that were laid break a rule") }
+}
+
 // Returns a sentence for the user, which counts openings and courses from 1.
 export fn describe(refusal: Problem) -> Text { "{refusal}" }
+
+// Returns a sentence for the user, which names any wall at fault.
+export fn describe_job_problem(refusal: JobProblem) -> Text { "{refusal}" }

@@ -58,6 +58,17 @@ pub data Plan {
   quantities: Quantities,
 }
 
+// One wall of a job, as seen from outside.
+pub data WallPlan { rows: List<Row>, misfits: List<Misfit> }
+
+pub data JobPlan {
+  // One for each wall, in the same order.
+  walls: List<WallPlan>,
+  // These are for the whole job. A corner brick counts once, as a whole brick.
+  cuts: List<Cut>,
+  quantities: Quantities,
+}
+
 // A move to the right and upward. Either may be negative.
 pub data Shift { dx: Int, dy: Int }
 

@@ -137,3 +137,22 @@ pub fn job_of(walls: [JobWall]) -> Job {
 }
 
 pub fn plain_job(lengths: [Int]) -> Job { job_of(lengths.map(length => side(length))) }
+
+// What a test generates to get a toy job. Its walls share all but the openings of the first.
+pub data ToyJob { first: Toy, second: Toy, others: List<Toy> }
+
+// Returns a job that makes sense, whatever was generated. Each toy gets a brick more at a corner.
+pub fn ToyJob.job(self) -> Job {
+  toys = [@first, @second] + copy @others.first_items(@others.size % 3)
+  var job = Job { ..Job.of(Toy { ..@first, bond: 0 }.wall()), walls: toys.map(_ => side(0)) }
+  for index, toy in toys {
+    length = toys[if toys.size == 4 { index % 2 } else { index }].length
+    wall = Toy { ..toy, length, height: @first.height, play: @first.play }.wall()
+    corners = job.corners(index)
+    (left, right) = (if corners.left { 22 } else { 0 }, if corners.right { 22 } else { 0 })
+    openings = wall.openings.map(hole => Opening { ..hole, x: hole.x + left })
+    job.walls[index] = side(left + right + max(wall.length, left + right), openings)
+  }
+
+  job
+}

@@ -1,13 +1,15 @@
-// Turns a wall that has been checked into a plan.
+// Turns a wall or a job that has been checked into a plan.
 
 import ./elevation { Elevation }
-import ./job { Corners }
+import ./gauge
+import ./job { Corners, Job }
 import ./materials
 import ./misfits
-import ./plan { Plan, Row, area_of }
+import ./plan { JobPlan, Plan, Row, WallPlan, area_of }
 import ./problem
 import ./rows
 import ./rules
+import ./turns { Score }
 import ./wall { Wall }
 
 pub spec fn is_true_of_its_rows(wall: Wall, plan: Plan) -> Bool {
@@ -46,5 +48,35 @@ fn plan_for(wall: Wall, take laid: List<Row>) -> Plan {
     cuts: materials.cutting_list(wall, laid),
     quantities: materials.quantities(wall, laid),
     rows: laid,
+  }
+}
+
+// Each wall's misfits are those of its rows, and the materials are those of all the rows together.
+pub spec fn is_true_of_all_rows(job: Job, plan: JobPlan) -> Bool {
+  all_rows = plan.walls.flat_map(own => own.rows)
+  plan.walls.size == job.walls.size
+    and (every i in 0..job.walls.size {
+      misfits.cover_the_unbuilt(job.wall(job.walls[i]), plan.walls[i].rows, plan.walls[i].misfits)
+    })
+    and materials.lists_the_cuts(job.shared(), all_rows, plan.cuts)
+    and materials.are_the_quantities(job.shared(), all_rows, plan.quantities)
+}
+
+pub fn make_job_plan(job: Job) -> JobPlan {
+  chosen = turns.choose(job, gauge.levels(job), way => Score.of(way.wall, rows.lay_rows(way)))
+  job_plan_for(job, chosen.map(way => rows.lay_rows(way)))
+}
+
+fn job_plan_for(job: Job, take laid: List<List<Row>>) -> JobPlan {
+  var walls = List<WallPlan>()
+  for index, own in take laid {
+    walls.push(WallPlan { misfits: misfits.find(job.wall(job.walls[index]), own), rows: own })
+  }
+
+  all_rows = walls.flat_map(own => own.rows)
+  JobPlan {
+    cuts: materials.cutting_list(job.shared(), all_rows),
+    quantities: materials.quantities(job.shared(), all_rows),
+    walls,
   }
 }

@@ -95,6 +95,7 @@ static bool draw(const char *path, const brickwall_Wall *wall, const brickwall_P
     [brickwall_PartKind_joint] = NULL,
     [brickwall_PartKind_opening] = NULL,
     [brickwall_PartKind_gap] = NULL,
+    [brickwall_PartKind_end] = "#8c3b2a",
   };
 
   FILE *svg = fopen(path, "w");
