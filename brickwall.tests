@@ -1,7 +1,7 @@
 import ./src/plan { Cut, Misfit, Part, PartKind, Row, Shift, WallPlan }
 import ./src/samples {
   House, Rise, Stretch, Toy, ToyJob, english_bond, fixed, flemish_bond, movable, stretcher_bond,
-  job_of, plain_job, side, two_storeys,
+  job_of, job_of_houses, plain_job, side, two_storeys,
 }
 import ./src/wall { Opening }
 
@@ -657,4 +657,25 @@ test "seen from above, nothing is laid twice, and the quantities are what's ther
   expect made.quantities.whole_bricks == whole
   clay = (22 * whole + made.cuts.sum(line => line.length * line.count)) * 10 * 3
   expect made.quantities.mortar_cubic_mm == built - clay
+}
+
+fn has_gap(job: Job) -> Bool {
+  set_out_job(job).walls.any(own => count_parts(own, :gap) > 0)
+}
+
+test "plain walls have no gap at a third of a brick's lap, even if only one start suits them" {
+  lengths: List<Int> = each([1587, 764], [1695, 1700, 1695, 1700], [920, 1020, 920, 1020])
+  expect not has_gap(Job { ..plain_job(lengths), min_offset: 75 })
+}
+
+type WallCount = Int where 2 <= it <= 4
+
+test "a job of one storey has no gap, if its piers at corners are 665 mm or more" (
+  houses: [House; 4],
+  count: WallCount,
+  is_wide_lap: Bool,
+) {
+  set_time_limit(120s)
+  (min_piece, min_offset) = if is_wide_lap { (65, 75) } else { (102, 56) }
+  expect not has_gap(Job { ..job_of_houses(houses[..count]), min_piece, min_offset })
 }

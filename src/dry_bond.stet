@@ -5,18 +5,20 @@
 // jamb that it would leave a sliver, and then every row of the wall can be cut out of one of them.
 //
 // This is a shortest path over where both courses have got to. That would be too slow by the
-// millimeter, so here a brick can only start on a rod's step, or halfway between two.
+// millimeter, so here a brick can only start on a rod's step, or halfway between two. Where
+// the wall has a corner, the two courses take turns to have a stretcher and an end there.
 
 import ./bond { Guide }
 import ./edges
+import ./elevation { Elevation }
 import ./rod { Rod }
 import ./run { Prices, Span, Way, no_way }
 import ./wall { Wall, twelfths_per_brick }
 
 // Returns the joints of each course of the pattern, or none if two courses can't be bonded.
-pub fn lay(wall: Wall, rod: Rod) -> List<List<Span>>? {
-  search = Search.new(wall, rod)
-  guides = bond.guides_on(wall, rod)
+pub fn lay(elevation: Elevation, rod: Rod) -> List<List<Span>>? {
+  search = Search.new(elevation, rod)
+  guides = bond.guides_on(elevation.wall, rod)
   var courses = List<List<Span>>()
   for first in 0..guides.size by 2 {
     courses.append(try search.lay_pair([guides[first], guides[(first + 1) % guides.size]]))
@@ -28,6 +30,7 @@ pub fn lay(wall: Wall, rod: Rod) -> List<List<Span>>? {
 
 type Search {
   wall: read Wall,
+  elevation: read Elevation,
   faces: List<Int>,
   prices: Prices,
   // Where a brick may start, in order from 0.
@@ -39,7 +42,8 @@ type Search {
 // The most places that a brick and its joint can cover, and so that one course can be ahead by.
 const reach = 2 * twelfths_per_brick
 
-fn Search.new(wall: Wall, rod: Rod) -> Search {
+fn Search.new(elevation: Elevation, rod: Rod) -> Search {
+  wall = elevation.wall
   var places = List<Int>(), step = 0
   while rod.position(step) < wall.length {
     (here, next) = (rod.position(step), rod.position(step + 1))
@@ -47,13 +51,36 @@ fn Search.new(wall: Wall, rod: Rod) -> Search {
     step += 1
   }
 
-  places.dedup()
   places.retain(place => place < wall.length)
+
+  // A corner brick isn't cut, so the nearest place moves to suit it.
+  for course in 0..2 {
+    if elevation.left_brick(course) is some(brick) {
+      move_nearest(edit places, brick.end() + wall.vertical_joint.ideal)
+    }
+
+    if elevation.right_brick(course) is some(brick) { move_nearest(edit places, brick.x) }
+  }
+
+  places.dedup()
   pieces = edges.run_starts(wall).map(edge => edge.at)
     + edges.run_ends(wall).map(edge => edge.at - wall.min_piece)
 
   clearances = places.map(place => clearance(wall, pieces, place))
-  Search { wall, faces: wall.whole_faces(), prices: Prices.new(wall), places, clearances }
+  Search {
+    wall,
+    elevation,
+    faces: wall.whole_faces(),
+    prices: Prices.new(wall),
+    places,
+    clearances,
+  }
+}
+
+fn move_nearest(edit places: List<Int>, to: Int) {
+  if places.find_min_by(place => (place - to).abs()) is some(index) and index > 0 {
+    places[index] = to
+  }
 }
 
 // `pieces` has where the shortest piece would start, against each edge.
@@ -88,7 +115,7 @@ fn Search.lay_pair(self, guides: [Guide]) -> List<List<Span>>? {
     for course in 0..2 {
       (from, other) = (fronts[course], fronts[1 - course])
       for to in max(from + 1, other)..min(min(from, other) + reach + 1, @places.size) {
-        joint = @joint_between(from, to) else continue
+        joint = @joint_between(course, from, to) else continue
         if other > 0 and not @keeps_offset(joint, @places[other]) { continue }
         width = joint.end - joint.start
         price = @piece_price(joint.start - @places[from])
@@ -105,7 +132,7 @@ fn Search.lay_pair(self, guides: [Guide]) -> List<List<Span>>? {
     }
 
     last_pieces = [@wall.length - @places[fronts[0]], @wall.length - @places[fronts[1]]]
-    if not last_pieces.any(piece => run.is_gap(@wall, piece)) {
+    if @can_end_with(0, last_pieces[0]) and @can_end_with(1, last_pieces[1]) {
       finish.consider(way, number, last_pieces.sum(piece => @piece_price(piece)))
     }
   }
@@ -113,12 +140,18 @@ fn Search.lay_pair(self, guides: [Guide]) -> List<List<Span>>? {
   if finish.exists() { @joints_leading_to(finish.from, ways) } else { none }
 }
 
+fn Search.can_end_with(self, course: Int, piece: Int) -> Bool {
+  brick = @elevation.right_brick(course) else return not run.is_gap(@wall, piece)
+  piece == brick.length
+}
+
 fn Search.joints_leading_to(self, last: Int, ways: [Way]) -> List<List<Span>> {
   var courses = List.filled(2, List<Span>()), number = last
   while to_fronts(number) != [0, 0] {
     (from, to) = (to_fronts(ways[number].from), to_fronts(number))
     course = if from[0] != to[0] { 0 } else { 1 }
-    joint = @joint_between(from[course], to[course]) else panic("each step of a way has a joint")
+    joint =
+      @joint_between(course, from[course], to[course]) else panic("each step of a way has a joint")
     courses[course].push(joint)
     number = ways[number].from
   }
@@ -128,8 +161,13 @@ fn Search.joints_leading_to(self, last: Int, ways: [Way]) -> List<List<Span>> {
 
 // Returns the joint after one piece that fills the room between two places. The piece is whole if
 // it can be. Otherwise the joint is tight, which leaves the most for the other course to lap.
-fn Search.joint_between(self, from: Int, to: Int) -> Span? {
+fn Search.joint_between(self, course: Int, from: Int, to: Int) -> Span? {
   (start, end, limits) = (@places[from], @places[to], @wall.vertical_joint)
+  if from == 0 and @elevation.left_brick(course) is some(brick) {
+    if not limits.min <= end - brick.length <= limits.max { return none }
+    return Span { start: brick.length, end }
+  }
+
   whole = @faces.first_where(face => limits.min <= end - start - face <= limits.max)
   piece = whole else (end - start - limits.min)
   if run.is_gap(@wall, piece) { none } else { Span { start: start + piece, end } }

@@ -1,6 +1,7 @@
+import ./elevation { Showing }
 import ./samples { House, fixed, stretcher_bond }
 
-fn lay_ideal(wall: Wall) -> List<List<Span>>? { lay(wall, bond.ideal_rod(wall)) }
+fn lay_ideal(wall: Wall) -> List<List<Span>>? { lay(Elevation.alone(wall), bond.ideal_rod(wall)) }
 
 // Checks that the course can be cut off at both ends of a stretch, and leave only legal pieces.
 fn expect_legal_pieces(wall: Wall, joints: [Span], start: Int, end: Int) {
@@ -45,5 +46,15 @@ test "every row of a house wall can be cut out of two courses that keep the offs
       expect_legal_pieces(wall, joints, 0, wall.length)
       for pier, start in starts { expect_legal_pieces(wall, joints, start, ends[pier]) }
     }
+  }
+}
+
+test "the two courses take turns to have a whole stretcher and an end at each corner" {
+  wall = stretcher_bond(each(1000, 1777), 150)
+  (left, right) = (each(Showing.all), each(Showing.all))
+  elevation = Elevation.new(wall, Elevation.alone(wall).levels, left, right)
+  for course, joints in lay(elevation, bond.ideal_rod(wall)) else panic("no bond") {
+    expect joints.first()?.start == elevation.left_brick(course)?.length
+    expect joints.last()?.end == elevation.right_brick(course)?.x
   }
 }

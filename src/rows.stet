@@ -95,7 +95,7 @@ fn lay_from_top(elevation: Elevation) -> List<Row> {
 // Each row leaves room for the next one's dry course, so that row can always do as well as that
 // course. If no jamb cuts a sliver from the dry courses, no row has a gap.
 fn lay_over_dry_bond(elevation: Elevation, rod: Rod) -> List<Row>? {
-  lay_over(elevation, rod, try dry_bond.lay(elevation.wall, rod))
+  lay_over(elevation, rod, try dry_bond.lay(elevation, rod))
 }
 
 // Each row leaves room for the pattern itself, so a jamb only disturbs the rows that stop at it.

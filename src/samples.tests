@@ -156,3 +156,23 @@ pub fn ToyJob.job(self) -> Job {
 
   job
 }
+
+// Returns a low job of these houses' walls, whose piers at corners are at least 665 mm wide. With
+// four, the shorter of two opposite walls has its last pier widened to suit.
+pub fn job_of_houses(houses: [House]) -> Job {
+  var job = Job { ..job_of(houses.map(_ => side(0))), height: 900 }
+  for index, house in houses {
+    wall = House { ..house, bays: copy house.bays.first_items(1) }.wall(stretcher_bond)
+    corners = job.corners(index)
+    (left, right) = (if corners.left { 215 } else { 0 }, if corners.right { 215 } else { 0 })
+    openings = wall.openings.map(hole => Opening { ..hole, x: hole.x + left })
+    job.walls[index] = side(left + wall.length + right, openings)
+  }
+
+  if houses.size < 4 { return job }
+  for index in 0..4 {
+    job.walls[index].length = max(job.walls[index].length, job.walls[(index + 2) % 4].length)
+  }
+
+  job
+}

@@ -13,4 +13,6 @@ diff hosts/c/estimate.expected dist/estimate.txt
 grep -q '</svg>' dist/garage.svg
 
 compile tests
-dist/tests
+dist/tests jobs &
+dist/tests walls
+wait $!

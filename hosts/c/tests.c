@@ -64,6 +64,8 @@ static void expect_rules(const brickwall_Wall *wall, const brickwall_Plan *plan)
         for (int64_t near = x - wall->min_offset; near < x + part->length + wall->min_offset; near++) {
           EXPECT(r == 0 || near < 0 || near >= wall->length || joint_rows[near] != r);
         }
+      } else if (part->kind == brickwall_PartKind_end) {
+        EXPECT(part->length == wall->brick.width && (part == first || part + 1 == end));
       } else if (part->kind != brickwall_PartKind_opening) {
         EXPECT(part->length >= wall->min_piece && part->length <= wall->brick.length);
       }
@@ -450,7 +452,145 @@ static void test_odd_walls_get_a_plan_with_no_needless_gap(void) {
   }
 }
 
-int main(void) {
+static brickwall_Job make_job(const brickwall_Wall *shared, brickwall_JobWall *walls, size_t count) {
+  return (brickwall_Job){
+    {walls, count, 0}, shared->height, shared->brick, shared->pattern, shared->vertical_joint, shared->bed_joint,
+    shared->min_piece, shared->min_offset, shared->saw_kerf,
+  };
+}
+
+static bool has_left_corner(size_t index, size_t count) { return count == 4 || index > 0; }
+static bool has_right_corner(size_t index, size_t count) { return count == 4 || index + 1 < count; }
+
+// Checks each wall's face and each corner, and that no gap could be bricked up. Returns how many
+// gaps there are. `wall` has what the job's walls share.
+static size_t expect_job_rules(brickwall_Wall wall, const brickwall_JobWallList *walls, const brickwall_JobPlan *plan) {
+  size_t count = walls->size, gaps = 0;
+  int64_t whole_bricks = 0;
+  EXPECT(plan->walls.size == count);
+  for (size_t i = 0; i < count; i++) {
+    brickwall_Plan face = {.rows = plan->walls.data[i].rows, .misfits = plan->walls.data[i].misfits};
+    brickwall_RowList next = plan->walls.data[(i + 1) % count].rows;
+    wall.length = walls->data[i].length;
+    expect_rules(&wall, &face);
+    EXPECT(next.size == face.rows.size);
+    bool ran_through = false;
+    for (size_t r = 0; r < face.rows.size; r++) {
+      brickwall_Row row = face.rows.data[r];
+      for (size_t k = 0; k < row.parts.size; k++) {
+        brickwall_Part part = row.parts.data[k];
+        whole_bricks += part.kind == brickwall_PartKind_stretcher;
+        if (part.kind != brickwall_PartKind_gap) continue;
+        bool touches_corner_brick = (k == 1 && has_left_corner(i, count)) || (k + 2 == row.parts.size && has_right_corner(i, count));
+        EXPECT(touches_corner_brick ? part.length <= wall.vertical_joint.min : !can_close(&wall, &face, r, part));
+        gaps++;
+      }
+
+      if (!has_right_corner(i, count)) continue;
+      brickwall_PartKind own = row.parts.data[row.parts.size - 1].kind, other = next.data[r].parts.data[0].kind;
+      bool runs_through = own == brickwall_PartKind_stretcher;
+      EXPECT(runs_through ? other == brickwall_PartKind_end : own == brickwall_PartKind_end && other == brickwall_PartKind_stretcher);
+      EXPECT(r == 0 || runs_through != ran_through);
+      EXPECT(row.y == next.data[r].y && row.bed_joint == next.data[r].bed_joint);
+      ran_through = runs_through;
+    }
+  }
+  EXPECT(plan->quantities.whole_bricks == whole_bricks);
+  return gaps;
+}
+
+// Returns how many gaps the job has.
+static size_t set_out_job_and_check(const brickwall_Wall *shared, brickwall_JobWall *walls, size_t count) {
+  brickwall_Job job = make_job(shared, walls, count);
+  brickwall_JobPlanOrJobProblem made = brickwall_set_out_job(&job);
+  EXPECT(made.kind == brickwall_JobPlanOrJobProblem_ok);
+  size_t gaps = expect_job_rules(*shared, &job.walls, &made.ok);
+  brickwall_drop_JobPlan(&made.ok);
+  return gaps;
+}
+
+static void test_jobs_of_one_storey_have_no_gaps(void) {
+  for (int i = 0; i < 600; i++) {
+    brickwall_Opening openings[4][5];
+    brickwall_JobWall walls[4];
+    size_t count = (size_t)between(2, 4);
+    int64_t height = between(150, 600), indent = between(0, 1) ? 0 : between(0, 11);
+    for (size_t k = 0; k < count; k++) {
+      // A storey's piers are 450 mm or more, and this adds 215 to those at corners.
+      int64_t left = 215 * has_left_corner(k, count), right = 215 * has_right_corner(k, count);
+      int64_t length = count == 4 && k >= 2 ? walls[k - 2].length : between(450 + left + right, between(0, 1) ? 2000 : 5000);
+      brickwall_Wall inner = make_wall(STRETCHER_BOND, length - left - right, height, openings[k], 0);
+      add_storey(&inner, between(0, 1) ? 0 : between(0, 75), between(76, height));
+      for (size_t n = 0; n < inner.openings.size; n++) openings[k][n].x += left;
+      walls[k] = (brickwall_JobWall){length, inner.openings};
+    }
+
+    brickwall_Wall shared = make_wall(STRETCHER_BOND, 0, height, NULL, 0);
+    shared.pattern.data = (brickwall_Course[]){{{stretchers, 1, 0}, indent}, {{stretchers, 1, 0}, (indent + 6) % 12}};
+    shared.min_piece = (i % 2 ? 102 : 65) - (i % 5 ? 0 : between(0, 56));
+    shared.min_offset = (i % 2 ? 56 : 75) - (i % 5 ? 0 : between(0, 56));
+    EXPECT(set_out_job_and_check(&shared, walls, count) == 0);
+  }
+}
+
+// Fills in a small job with any bricks and joints, whose openings may be as near a corner as is
+// allowed. Returns what its walls share.
+static brickwall_Wall odd_job(brickwall_JobWall *walls, size_t count, brickwall_Opening openings[4][4]) {
+  brickwall_Wall shared = make_wall(STRETCHER_BOND, 0, between(1, 50), NULL, 0);
+  shared.vertical_joint = odd_joint();
+  shared.bed_joint = odd_joint();
+  int64_t ideal = shared.vertical_joint.ideal, width = between(1, 16), length = width + ideal + between(0, 20);
+  shared.brick = (brickwall_Brick){length, width, between(1, 6)};
+  shared.min_piece = between(1, length);
+  shared.min_offset = between(0, length - width - ideal);
+  while (shared.min_offset > (length + ideal) / 2 - ideal) shared.min_offset--;
+
+  for (size_t k = 0; k < count; k++) {
+    int64_t left = length * has_left_corner(k, count), corners = left + length * has_right_corner(k, count);
+    walls[k].length = count == 4 && k >= 2 ? walls[k - 2].length : 2 * corners + between(0, length * between(0, 8));
+    brickwall_Wall inner = shared;
+    inner.length = walls[k].length - corners;
+    inner.openings.data = openings[k];
+    for (int64_t tries = between(0, 4); tries > 0; tries--) add_odd_opening(&inner);
+    for (size_t n = 0; n < inner.openings.size; n++) openings[k][n].x += left;
+    walls[k].openings = inner.openings;
+  }
+  return shared;
+}
+
+static void test_odd_jobs_get_a_plan_with_no_needless_gap(void) {
+  for (int i = 0; i < 1500; i++) {
+    brickwall_Opening openings[4][4];
+    brickwall_JobWall walls[4];
+    size_t count = (size_t)between(2, 4);
+    brickwall_Wall shared = odd_job(walls, count, openings);
+    set_out_job_and_check(&shared, walls, count);
+  }
+}
+
+static void test_a_bad_job_is_refused_with_its_wall(void) {
+  brickwall_Wall shared = make_wall(STRETCHER_BOND, 0, 2400, NULL, 0);
+  brickwall_Job job = make_job(&shared, (brickwall_JobWall[]){{.length = 3000}, {.length = 429}}, 2);
+  brickwall_JobPlanOrJobProblem made = brickwall_set_out_job(&job);
+  EXPECT(made.kind == brickwall_JobPlanOrJobProblem_failed);
+  EXPECT(made.failed.wall_number == 2 && made.failed.reason.kind == brickwall_JobReason_short_wall);
+
+  const char *expected = "wall 2: it must be at least two bricks long for each of its corners";
+  brickwall_Text reason = brickwall_describe_job_problem(&made.failed);
+  EXPECT(reason.size == strlen(expected) && memcmp(reason.data, expected, reason.size) == 0);
+  brickwall_drop_Text(&reason);
+
+  made = brickwall_set_out_job(&(brickwall_Job){0});
+  EXPECT(made.kind == brickwall_JobPlanOrJobProblem_failed && made.failed.reason.kind == brickwall_JobReason_bad_wall_count);
+}
+
+static void test_jobs(void) {
+  test_jobs_of_one_storey_have_no_gaps();
+  test_odd_jobs_get_a_plan_with_no_needless_gap();
+  test_a_bad_job_is_refused_with_its_wall();
+}
+
+static void test_walls(void) {
   test_random_walls_keep_the_rules();
   test_house_walls_in_stretcher_bond_have_no_misfits();
   test_plain_walls_have_few_cuts_at_the_bonds_own_lap();
@@ -461,5 +601,14 @@ int main(void) {
   test_suggestions_keep_english_and_flemish_bond();
   test_odd_walls_get_a_plan_with_no_needless_gap();
   test_two_storeys_in_stretcher_bond_have_no_gaps();
+}
+
+// Tests the calls for jobs if it's given the word "jobs", and otherwise those for one wall.
+int main(int argc, char **argv) {
+  if (argc > 1 && strcmp(argv[1], "jobs") == 0) {
+    test_jobs();
+  } else {
+    test_walls();
+  }
   puts("The C tests passed.");
 }
