@@ -182,7 +182,30 @@ fn lay_levels(take layer: Layer) -> List<Row> {
     laid.push(runs)
   }
 
+  // A wall by itself goes without this, so that its plans stay as they've always been.
+  if elevation.left is not none or elevation.right is not none { layer.close_gaps(edit laid) }
   List.filled_by(laid.size, row => to_row(elevation, row, laid[row]))
+}
+
+// A repair can make room beside a gap that it doesn't lay again. So this tries each run with a gap
+// between its two neighbors, until none gets any better.
+fn Layer.close_gaps(edit self, edit laid: List<List<Run>>) {
+  loop {
+    var has_gained = false
+    for row in 0..laid.size {
+      for index in 0..laid[row].size {
+        missing = laid[row][index].missing(@elevation.wall)
+        if missing == 0 { continue }
+        again =
+          @lay(laid[row][index].span, row, joints_in(laid, row - 1) + joints_in(laid, row + 1))
+        if again.missing(@elevation.wall) >= missing { continue }
+        laid[row][index] = again
+        has_gained = true
+      }
+    }
+
+    if not has_gained { return }
+  }
 }
 
 fn Layer.lay(edit self, span: Span, row: Int, neighbors: [Span]) -> Run {

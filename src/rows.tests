@@ -208,3 +208,17 @@ test "a narrow pier keeps its corner brick, and the rest is a gap if no joint an
   expect rows[0].parts.map(part => part.kind) == [:stretcher] + rest
   expect rules.check(wall, rows, Corners { left: true })
 }
+
+test "a gap is closed if a repair further up has made room for it" {
+  wall = Wall {
+    ..stretcher_bond(192, 35, [fixed(133, 10, 11, 9), fixed(35, 10, 4, 23)]),
+    brick: Brick { length: 24, width: 3, height: 2 },
+    vertical_joint: JointLimits { min: 3, ideal: 7, max: 9 },
+    bed_joint: JointLimits { min: 1, ideal: 1, max: 1 },
+    min_piece: 9,
+    min_offset: 8,
+  }
+
+  rows = lay_rows(cornered(wall, :end, :stretcher))
+  expect not rows[3].parts.any(part => part.kind is :gap and part.x >= 144)
+}
