@@ -32,12 +32,21 @@ pub fn make_plan(wall: Wall) -> Plan { plan_for(wall, rows.lay_rows(Elevation.al
 pub fn make_draft(wall: Wall) -> Plan { plan_for(wall, rows.lay_from_base(Elevation.alone(wall))) }
 
 // Returns the area of the strips, and of the piers that are too narrow, which no layout can build.
-// It's far quicker than a draft.
-pub fn least_unbuilt(wall: Wall) -> Int {
-  area_of(
-    misfits.find(wall, rows.outline(Elevation.alone(wall)))
-      .filter(misfit => misfit.kind is not :no_bond)
-  )
+// It's far quicker than laying the rows.
+pub fn least_unbuilt(job: Job) -> Int {
+  levels = gauge.levels(job)
+  var total = 0
+  for index in 0..job.walls.size {
+    areas = turns.ways(job, index, levels).map(way => {
+      area_of(
+        misfits.find(way.wall, rows.outline(way)).filter(misfit => misfit.kind is not :no_bond)
+      )
+    })
+
+    total += areas.min() else panic("a wall has at least one way")
+  }
+
+  total
 }
 
 fn plan_for(wall: Wall, take laid: List<Row>) -> Plan {

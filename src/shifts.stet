@@ -292,7 +292,7 @@ fn consider(
   openings = shifted(wall, shifts)
   if shifts == best.shifts or not can_stand(wall, openings) { return }
   redrawn = Wall { ..copy wall, openings }
-  if least_unbuilt(redrawn) > area_of(best.plan.misfits) { return }
+  if least_unbuilt(Job.of(redrawn)) > area_of(best.plan.misfits) { return }
   trial = Suggestion { shifts, openings, plan: plan_of(redrawn) }
   if rank(trial) < rank(best) { best = trial }
 }
@@ -320,7 +320,7 @@ fn worth_trying(wall: Wall, now: [Shift], move: Move, max_shift: Int) -> List<In
       fit = fit_of(trial, move)
       is_plain_step = move.axis is :along and (size % plain_step == 0 or size == max_shift)
       if is_plain_step or not best_by_fit.has(fit) { distances.push(distance) }
-      place = Place { distance, unbuilt: least_unbuilt(trial) }
+      place = Place { distance, unbuilt: least_unbuilt(Job.of(trial)) }
       edit best = best_by_fit.get_or_insert(fit, place)
       if place.unbuilt < best.unbuilt { best = place }
     }

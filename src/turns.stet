@@ -4,7 +4,7 @@
 // the job gets the best of those that agree at every corner.
 
 import ./elevation { Elevation, Showing }
-import ./flaws { Layout }
+import ./flaws { Flaws, Layout }
 import ./gauge { Level }
 import ./job { Job }
 import ./materials
@@ -12,12 +12,23 @@ import ./plan { Row }
 import ./wall { Wall }
 
 // How well a wall came out.
-pub data Score { gaps: Int, missing: Int, cut_pieces: Int }
+pub data Score {
+  flaws: Flaws,
+  cut_pieces: Int,
+  // The length of each row that's neither open nor a gap.
+  built: List<Int>,
+}
 
 pub fn Score.of(wall: Wall, take rows: List<Row>) -> Score {
-  cut_pieces = materials.quantities(wall, rows).cut_pieces
-  found = Layout.new(wall, rows).flaws
-  Score { gaps: found.gaps, missing: found.missing, cut_pieces }
+  Score {
+    cut_pieces: materials.quantities(wall, rows).cut_pieces,
+    built: rows.map(row => row.parts.sum(part => if part.kind is :opening | :gap {
+      0
+    } else {
+      part.length
+    })),
+    flaws: Layout.new(wall, rows).flaws,
+  }
 }
 
 // Returns a wall with each choice at each of its corners.
@@ -60,7 +71,7 @@ fn Chain.with_next(self, pick: Int, score: Score) -> Chain {
   (gaps, missing, cut_pieces) = @total
   Chain {
     picks: @picks + [pick],
-    total: (gaps + score.gaps, missing + score.missing, cut_pieces + score.cut_pieces),
+    total: (gaps + score.flaws.gaps, missing + score.flaws.missing, cut_pieces + score.cut_pieces),
   }
 }
 
