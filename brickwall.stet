@@ -28,7 +28,10 @@ export fn set_out(wall: Wall) -> Plan fails Problem {
 // touching, move together. If it finds no such moves, it returns the wall as drawn.
 export fn suggest_shifts(wall: Wall, max_shift: Int) -> Suggestion fails Problem {
   claim succeeds == (problem.makes_sense(wall) and max_shift >= 0)
-  claim if succeeds { shifts.moves_are_allowed(wall.openings, result, max_shift) }
+  claim if succeeds {
+    shifts.moves_are_allowed(wall.openings, result.shifts, result.openings, max_shift)
+  }
+
   claim if succeeds { shifts.keeps_the_design(wall, result.openings) }
   claim if succeeds { shifts.stay_in_line(wall.openings, result.openings) }
   claim if succeeds { problem.makes_sense(with_moves(wall, result)) }

@@ -27,21 +27,22 @@ pub fn Elevation.alone(wall: Wall) -> Elevation {
   Elevation { wall, levels: gauge.levels(Job.of(wall)) }
 }
 
-// A corner on the left decides how each course starts, in place of the pattern's own indents.
 pub fn Elevation.new(
   take wall: Wall,
   levels: [Level],
   left: Showing?,
   right: Showing?,
 ) -> Elevation {
-  if left is some(first) {
-    wall.pattern = [first, first.other()].map(showing => Course {
-      faces: [:stretcher],
-      indent: if showing is :end { twelfths_per_brick / 2 } else { 0 },
-    })
-  }
-
+  if left is some(first) { wall.pattern = pattern_from(first) }
   Elevation { wall, levels, left, right }
+}
+
+// A corner on the left decides how each course starts, in place of the pattern's own indents.
+pub fn pattern_from(first: Showing) -> List<Course> {
+  [first, first.other()].map(showing => Course {
+    faces: [:stretcher],
+    indent: if showing is :end { twelfths_per_brick / 2 } else { 0 },
+  })
 }
 
 // Returns the same rows from the top down.

@@ -28,9 +28,6 @@ pub spec fn is_true_once_checked(wall: Wall, plan: Plan) -> Bool {
 
 pub fn make_plan(wall: Wall) -> Plan { plan_for(wall, rows.lay_rows(Elevation.alone(wall))) }
 
-// Returns the plan of a first try, which is quicker, but may have a flaw that `make_plan` avoids.
-pub fn make_draft(wall: Wall) -> Plan { plan_for(wall, rows.lay_from_base(Elevation.alone(wall))) }
-
 // Returns the area of the strips, and of the piers that are too narrow, which no layout can build.
 // It's far quicker than laying the rows.
 pub fn least_unbuilt(job: Job) -> Int {

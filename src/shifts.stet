@@ -1,26 +1,33 @@
 // Looks for small moves of the openings that leave less unbuilt or save cuts.
 //
-// It moves one opening at a time, along or up, with all those that have to go with it. Then it sets
-// the whole wall out again, and keeps the move if that's better. It stops when no move that it
-// tries helps.
+// It moves one opening at a time, along or up, with all those that have to go with it. Then it
+// judges the whole job again, and keeps the move if that's better. It stops when no move that it
+// tries helps. A wall by itself is a job of one.
 
 import ./bond
 import ./edges
+import ./elevation
 import ./gauge
-import ./job { Job }
+import ./job { Job, JobWall }
+import ./job_problem
+import ./judge { Judge, Trouble }
 import ./plan { Plan, Shift, Suggestion, area_of }
 import ./problem
-import ./setting_out { is_true_once_checked, least_unbuilt, make_draft, make_plan }
+import ./rows
+import ./setting_out { is_true_once_checked, least_unbuilt, make_plan }
 import ./wall { Opening, Wall }
 
 // Each opening is where it was drawn plus its shift, which is within the limit, and is nothing if
 // it's fixed.
-pub spec fn moves_are_allowed(drawn: [Opening], suggestion: Suggestion, max_shift: Int) -> Bool {
-  suggestion.shifts.size == drawn.size
-    and suggestion.openings.size == drawn.size
-    and every i in 0..drawn.size {
-      is_allowed_move(drawn[i], suggestion.shifts[i], suggestion.openings[i], max_shift)
-    }
+pub spec fn moves_are_allowed(
+  drawn: [Opening],
+  shifts: [Shift],
+  moved: [Opening],
+  max_shift: Int,
+) -> Bool {
+  shifts.size == drawn.size
+    and moved.size == drawn.size
+    and every i in 0..drawn.size { is_allowed_move(drawn[i], shifts[i], moved[i], max_shift) }
 }
 
 spec fn is_allowed_move(drawn: Opening, shift: Shift, moved: Opening, max_shift: Int) -> Bool {
@@ -32,9 +39,12 @@ spec fn is_allowed_move(drawn: Opening, shift: Shift, moved: Opening, max_shift:
     and is_allowed_shift(drawn, shift, max_shift)
 }
 
-spec fn are_allowed(drawn: [Opening], shifts: [Shift], max_shift: Int) -> Bool {
-  shifts.size == drawn.size
-    and every i in 0..drawn.size { is_allowed_shift(drawn[i], shifts[i], max_shift) }
+spec fn are_allowed(job: Job, shifts: [List<Shift>], max_shift: Int) -> Bool {
+  shifts.size == job.walls.size and every w in 0..shifts.size {
+    drawn = job.walls[w].openings
+    shifts[w].size == drawn.size
+      and every i in 0..drawn.size { is_allowed_shift(drawn[i], shifts[w][i], max_shift) }
+  }
 }
 
 spec fn is_allowed_shift(drawn: Opening, shift: Shift, max_shift: Int) -> Bool {
@@ -85,10 +95,45 @@ pub spec fn stay_in_line(drawn: [Opening], moved: [Opening]) -> Bool {
 }
 
 spec fn pair_stays_in_line(a: Opening, b: Opening, moved_a: Opening, moved_b: Opening) -> Bool {
-  is_level = a.y == b.y or a.y + a.height == b.y + b.height
   is_plumb = a.x == b.x or a.x + a.width == b.x + b.width or 2 * a.x + a.width == 2 * b.x + b.width
-  (if is_level or not have_space(a, b) { moved_a.y - a.y == moved_b.y - b.y })
+  (if are_level(a, b) or not have_space(a, b) { moved_a.y - a.y == moved_b.y - b.y })
     and (if is_plumb or not have_space(a, b) { moved_a.x - a.x == moved_b.x - b.x })
+}
+
+spec fn are_level(a: Opening, b: Opening) -> Bool { a.y == b.y or a.y + a.height == b.y + b.height }
+
+// Sills and heads that were drawn level in two different walls still are.
+spec fn stay_level(a: [Opening], b: [Opening], moved_a: [Opening], moved_b: [Opening]) -> Bool {
+  moved_a.size == a.size and moved_b.size == b.size and every i in 0..a.size {
+    every j in 0..b.size {
+      if are_level(a[i], b[j]) { moved_a[i].y - a[i].y == moved_b[j].y - b[j].y }
+    }
+  }
+}
+
+// Each wall keeps its own design, with no opening too near a corner, and stays level with the rest.
+pub spec fn keeps_the_job(job: Job, moved: [JobWall]) -> Bool {
+  drawn = job.walls
+  moved.size == drawn.size and every w in 0..drawn.size {
+    moved[w].length == drawn[w].length
+      and keeps_the_design(job.wall(drawn[w]), moved[w].openings)
+      and stay_in_line(drawn[w].openings, moved[w].openings)
+      and (every opening in moved[w].openings { job_problem.is_clear_of_corners(job, w, opening) })
+      and every v in 0..w {
+        stay_level(drawn[v].openings, drawn[w].openings, moved[v].openings, moved[w].openings)
+      }
+  }
+}
+
+pub spec fn all_moves_are_allowed(
+  job: Job,
+  shifts: [List<Shift>],
+  moved: [JobWall],
+  max_shift: Int,
+) -> Bool {
+  shifts.size == job.walls.size and moved.size == job.walls.size and every w in 0..job.walls.size {
+    moves_are_allowed(job.walls[w].openings, shifts[w], moved[w].openings, max_shift)
+  }
 }
 
 pub spec fn unbuilt(plan: Plan) -> Int { plan.misfits.sum(misfit => misfit.width * misfit.height) }
@@ -110,59 +155,90 @@ pub spec fn with_moves(wall: Wall, suggestion: Suggestion) -> Wall {
   Wall { ..wall, openings: suggestion.openings }
 }
 
+// Some shifts for each wall, the walls once they're made, and how the job would then come out.
+data Trial { shifts: List<List<Shift>>, walls: List<JobWall>, trouble: Trouble }
+
 // What holds at every stage of the search.
-spec fn may_suggest(wall: Wall, suggestion: Suggestion, max_shift: Int) -> Bool {
-  problem.makes_sense(wall)
-    and moves_are_allowed(wall.openings, suggestion, max_shift)
-    and keeps_the_design(wall, suggestion.openings)
-    and stay_in_line(wall.openings, suggestion.openings)
-    and is_true_once_checked(with_moves(wall, suggestion), suggestion.plan)
+spec fn may_suggest(job: Job, trial: Trial, max_shift: Int) -> Bool {
+  all_moves_are_allowed(job, trial.shifts, trial.walls, max_shift)
+    and keeps_the_job(job, trial.walls)
 }
 
 type Axis = along | up
 
+// An opening, by the index of its wall and its own index there.
+data Member { wall: Size, index: Size }
+
 // Openings that all go the same distance from where they were drawn, on one axis.
-data Move { indexes: List<Size>, axis: Axis }
+data Move { members: List<Member>, axis: Axis }
 
 pub fn suggest(wall: Wall, max_shift: Int) -> Suggestion {
   require max_shift >= 0
   proved require problem.makes_sense(wall)
-  claim may_suggest(wall, result, max_shift)
+  claim moves_are_allowed(wall.openings, result.shifts, result.openings, max_shift)
+  claim keeps_the_design(wall, result.openings) and stay_in_line(wall.openings, result.openings)
+  claim is_true_once_checked(with_moves(wall, result), result.plan)
   claim is_worthwhile(result, make_plan(wall))
   claim result.plan == make_plan(with_moves(wall, result))
 
-  unmoved = List.filled(wall.openings.size, Shift { dx: 0, dy: 0 })
-  as_drawn = Suggestion { shifts: unmoved, openings: wall.openings, plan: make_plan(wall) }
-
-  // Drafts are quick, and for most walls they're the same as the plans.
-  var best = Suggestion { ..copy as_drawn, plan: make_draft(wall) }
-  is_sound = best.plan == as_drawn.plan
-  search(edit best, wall, max_shift, make_draft)
-
-  // Otherwise a flaw may have misled the search, so it carries on with the plans themselves.
-  draft = replace(edit best.plan, make_plan(Wall { ..copy wall, openings: best.openings }))
-  if not is_sound or best.plan != draft {
-    if rank(as_drawn) < rank(best) { best = as_drawn }
-    search(edit best, wall, max_shift, make_plan)
+  as_drawn = Suggestion {
+    shifts: no_shifts(wall.openings),
+    openings: wall.openings,
+    plan: make_plan(wall),
   }
 
-  if trouble(best.plan) < trouble(as_drawn.plan) { best } else { as_drawn }
+  best = find_shifts(Job.of(wall), max_shift) else return as_drawn
+  openings = best.walls[0].openings
+  found = Suggestion {
+    shifts: best.shifts[0],
+    openings,
+    plan: make_plan(Wall { ..wall, openings }),
+  }
+
+  if trouble(found.plan) < trouble(as_drawn.plan) { found } else { as_drawn }
 }
 
-fn search(edit best: Suggestion, wall: Wall, max_shift: Int, plan_of: fn(Wall) -> Plan) {
-  proved require may_suggest(wall, best, max_shift)
-  claim may_suggest(wall, best, max_shift)
-  claim if (old best).plan == plan_of(with_moves(wall, old best)) {
-    best.plan == plan_of(with_moves(wall, best))
+fn no_shifts(openings: [Opening]) -> List<Shift> {
+  List.filled(openings.size, Shift { dx: 0, dy: 0 })
+}
+
+// Returns none if every opening is best left where it is.
+fn find_shifts(job: Job, max_shift: Int) -> Trial? {
+  proved require max_shift >= 0 and keeps_the_job(job, job.walls)
+  claim if result is some(best) { may_suggest(job, best, max_shift) }
+
+  moves = possible_moves(job)
+  if moves.is_empty() or max_shift == 0 { return none }
+
+  // Drafts are a first try at laying each wall. They're quick, and mostly the same as the plans.
+  var drafts = Judge.new(rows.lay_from_base), plans = Judge.new(rows.lay_rows)
+  unmoved = job.walls.map(own => no_shifts(own.openings))
+  var best = Trial { shifts: unmoved, walls: job.walls, trouble: drafts.trouble(job) }
+  search(edit best, job, moves, max_shift, edit drafts)
+
+  // Where they aren't, a flaw may have misled the search, so it carries on with the plans.
+  redrawn = Job { ..job, walls: best.walls }
+  if drafts.scores_of(job) != plans.scores_of(job)
+      or drafts.scores_of(redrawn) != plans.scores_of(redrawn) {
+    best.trouble = plans.trouble(redrawn)
+    as_drawn = Trial { shifts: unmoved, walls: job.walls, trouble: plans.trouble(job) }
+    if rank(as_drawn) < rank(best) { best = as_drawn }
+    search(edit best, job, moves, max_shift, edit plans)
   }
 
-  moves = possible_moves(wall)
+  if best.shifts == unmoved { none } else { best }
+}
+
+fn search(edit best: Trial, job: Job, moves: [Move], max_shift: Int, edit judge: Judge) {
+  proved require may_suggest(job, best, max_shift)
+  claim may_suggest(job, best, max_shift)
+
   lifts = moves.filter(move => move.axis is :up)
   loop {
     before = rank(best)
-    for move in moves { improve(edit best, wall, move, max_shift, plan_of) }
-    if rank(best) == before and lifts.size > 1 and not best.plan.misfits.is_empty() {
-      improve_in_pairs(edit best, wall, lifts, max_shift, plan_of)
+    for move in moves { improve(edit best, job, move, max_shift, edit judge) }
+    if rank(best) == before and lifts.size > 1 and best.trouble.0 > 0 {
+      improve_in_pairs(edit best, job, lifts, max_shift, edit judge)
     }
 
     if rank(best) == before { return }
@@ -170,32 +246,52 @@ fn search(edit best: Suggestion, wall: Wall, max_shift: Int, plan_of: fn(Wall) -
 }
 
 // Returns a move for each group of openings on each axis, unless one of them can't go that way.
-fn possible_moves(wall: Wall) -> List<Move> {
+fn possible_moves(job: Job) -> List<Move> {
   var moves = List<Move>()
-  for index in 0..wall.openings.size {
+  for member in all_members(job) {
     for axis in [Axis.up, Axis.along] {
-      if moves.any(move => move.axis == axis and move.indexes.has(index)) { continue }
-      moves.push(Move { indexes: group_of(wall, index, axis), axis })
+      if moves.any(move => move.axis == axis and move.members.has(member)) { continue }
+      moves.push(Move { members: group_of(job, member, axis), axis })
     }
   }
 
-  moves.filter(move => move.indexes.all(index => is_free(wall, wall.openings[index], move.axis)))
+  moves.filter(move => move.members.all(member => is_free(job, member, move.axis)))
 }
 
-fn is_free(wall: Wall, opening: Opening, axis: Axis) -> Bool {
+fn all_members(job: Job) -> List<Member> {
+  var members = List<Member>()
+  for wall, own in job.walls {
+    for index in 0..own.openings.size { members.push(Member { wall, index }) }
+  }
+
+  members
+}
+
+fn Member.opening(self, job: Job) -> Opening { job.walls[@wall].openings[@index] }
+
+fn is_free(job: Job, member: Member, axis: Axis) -> Bool {
+  opening = member.opening(job)
   not opening.is_fixed and match axis {
-    :along => 0 < opening.x and opening.right() < wall.length
-    :up => 0 < opening.y and opening.head() < wall.height
+    :along => 0 < opening.x and opening.right() < job.walls[member.wall].length
+    :up => 0 < opening.y and opening.head() < job.height
   }
 }
 
 // Returns the opening, and every one that it goes with, directly or through others.
-fn group_of(wall: Wall, first: Size, axis: Axis) -> List<Size> {
-  var group: List<Size> = [first], done = 0
+fn group_of(job: Job, first: Member, axis: Axis) -> List<Member> {
+  members = all_members(job)
+  var group: List<Member> = [first], done = 0
   while done < group.size {
-    member = wall.openings[group[done]]
-    for index, other in wall.openings {
-      if go_together(member, other, axis) { group.push_unique(index) }
+    member = group[done]
+    for other in members {
+      (a, b) = (member.opening(job), other.opening(job))
+      is_tied = if member.wall == other.wall {
+        go_together(a, b, axis)
+      } else {
+        axis is :up and is_level(a, b)
+      }
+
+      if is_tied { group.push_unique(other) }
     }
 
     done += 1
@@ -204,70 +300,55 @@ fn group_of(wall: Wall, first: Size, axis: Axis) -> List<Size> {
   group
 }
 
-// Returns whether two openings, as they're drawn, have to move the same distance on this axis.
+// Returns whether two openings in one wall, as they're drawn, have to move the same distance on
+// this axis.
 fn go_together(a: Opening, b: Opening, axis: Axis) -> Bool {
   touch(a, b) or match axis {
     :along => a.x == b.x or a.right() == b.right() or a.x + a.right() == b.x + b.right()
-    :up => a.y == b.y or a.head() == b.head()
+    :up => is_level(a, b)
   }
 }
 
-fn trouble(plan: Plan) -> (Int, Int) { (area_of(plan.misfits), plan.quantities.cut_pieces) }
+fn is_level(a: Opening, b: Opening) -> Bool { a.y == b.y or a.head() == b.head() }
+
+fn trouble(plan: Plan) -> Trouble { (area_of(plan.misfits), plan.quantities.cut_pieces) }
 
 // Of two that are as good, the one that moves less wins.
-fn rank(suggestion: Suggestion) -> ((Int, Int), Int) {
-  (trouble(suggestion.plan), suggestion.shifts.sum(shift => shift.dx.abs() + shift.dy.abs()))
+fn rank(trial: Trial) -> (Trouble, Int) {
+  (trial.trouble, trial.shifts.sum(own => own.sum(shift => shift.dx.abs() + shift.dy.abs())))
 }
 
 // Tries other distances for one move, and keeps the best.
-fn improve(
-  edit best: Suggestion,
-  wall: Wall,
-  move: Move,
-  max_shift: Int,
-  plan_of: fn(Wall) -> Plan,
-) {
-  proved require may_suggest(wall, best, max_shift)
-  claim may_suggest(wall, best, max_shift)
-  claim if (old best).plan == plan_of(with_moves(wall, old best)) {
-    best.plan == plan_of(with_moves(wall, best))
-  }
+fn improve(edit best: Trial, job: Job, move: Move, max_shift: Int, edit judge: Judge) {
+  proved require may_suggest(job, best, max_shift)
+  claim may_suggest(job, best, max_shift)
 
-  for distance in worth_trying(wall, best.shifts, move, max_shift) {
-    consider(edit best, wall, after_move(wall, best.shifts, move, distance), max_shift, plan_of)
+  for distance in worth_trying(job, best.shifts, move, max_shift) {
+    consider(edit best, job, after_move(job, best.shifts, move, distance), max_shift, edit judge)
   }
 }
 
 // Shrinking one opening's strips can take the rows that another needs, and then neither gains by
 // moving alone. So this tries each move up or down together with the next.
-fn improve_in_pairs(
-  edit best: Suggestion,
-  wall: Wall,
-  lifts: [Move],
-  max_shift: Int,
-  plan_of: fn(Wall) -> Plan,
-) {
-  proved require may_suggest(wall, best, max_shift)
-  claim may_suggest(wall, best, max_shift)
-  claim if (old best).plan == plan_of(with_moves(wall, old best)) {
-    best.plan == plan_of(with_moves(wall, best))
-  }
+fn improve_in_pairs(edit best: Trial, job: Job, lifts: [Move], max_shift: Int, edit judge: Judge) {
+  proved require may_suggest(job, best, max_shift)
+  claim may_suggest(job, best, max_shift)
 
   // Beyond a row's height, the strips are much the same again.
-  reach = min(max_shift, wall.brick.height + wall.bed_joint.max)
+  reach = min(max_shift, job.brick.height + job.bed_joint.max)
   for index, lift in lifts {
-    invariant may_suggest(wall, best, max_shift)
+    invariant may_suggest(job, best, max_shift)
 
     next = lifts[(index + 1) % lifts.size]
-    for distance in worth_trying(wall, best.shifts, lift, reach) {
-      halfway = after_move(wall, best.shifts, lift, distance)
-      for next_distance in worth_trying(wall, halfway, next, reach) {
+    for distance in worth_trying(job, best.shifts, lift, reach) {
+      halfway = after_move(job, best.shifts, lift, distance)
+      for next_distance in worth_trying(job, halfway, next, reach) {
         consider(
           edit best,
-          wall,
-          after_move(wall, halfway, next, next_distance),
+          job,
+          after_move(job, halfway, next, next_distance),
           max_shift,
-          plan_of,
+          edit judge,
         )
       }
     }
@@ -276,24 +357,21 @@ fn improve_in_pairs(
 
 // Keeps these shifts if they keep the design, and are better.
 fn consider(
-  edit best: Suggestion,
-  wall: Wall,
-  take shifts: List<Shift>,
+  edit best: Trial,
+  job: Job,
+  take shifts: List<List<Shift>>,
   max_shift: Int,
-  plan_of: fn(Wall) -> Plan,
+  edit judge: Judge,
 ) {
-  proved require may_suggest(wall, best, max_shift)
-  proved require are_allowed(wall.openings, shifts, max_shift)
-  claim may_suggest(wall, best, max_shift)
-  claim if (old best).plan == plan_of(with_moves(wall, old best)) {
-    best.plan == plan_of(with_moves(wall, best))
-  }
+  proved require may_suggest(job, best, max_shift)
+  proved require are_allowed(job, shifts, max_shift)
+  claim may_suggest(job, best, max_shift)
 
-  openings = shifted(wall, shifts)
-  if shifts == best.shifts or not can_stand(wall, openings) { return }
-  redrawn = Wall { ..copy wall, openings }
-  if least_unbuilt(Job.of(redrawn)) > area_of(best.plan.misfits) { return }
-  trial = Suggestion { shifts, openings, plan: plan_of(redrawn) }
+  walls = shifted(job, shifts)
+  if shifts == best.shifts or not can_all_stand(job, walls) { return }
+  redrawn = Job { ..copy job, walls }
+  if least_unbuilt(redrawn) > best.trouble.0 { return }
+  trial = Trial { shifts, walls, trouble: judge.trouble(redrawn) }
   if rank(trial) < rank(best) { best = trial }
 }
 
@@ -307,20 +385,20 @@ data Place { distance: Int, unbuilt: Int }
 // Returns the distances at which to try a move. Setting out a wall is too slow to try every
 // millimeter. So for each way that it can fit, this gives the smallest shift, and the one whose
 // strips and slivers are the smallest.
-fn worth_trying(wall: Wall, now: [Shift], move: Move, max_shift: Int) -> List<Int> {
-  proved require now.size == wall.openings.size
+fn worth_trying(job: Job, now: [List<Shift>], move: Move, max_shift: Int) -> List<Int> {
   claim every distance in result { -max_shift <= distance <= max_shift }
 
-  var trial = copy wall
+  room = if move.axis is :along { job.walls[move.members[0].wall].length } else { job.height }
+  var trial = copy job
   var distances = List<Int>(), best_by_fit = Map<List<Int>, Place>()
-  for size in 0..=min(max_shift, if move.axis is :along { wall.length } else { wall.height }) {
+  for size in 0..=min(max_shift, room) {
     for distance in [-size, size] {
-      trial.openings = shifted(wall, after_move(wall, now, move, distance))
-      if distances.last() == distance or not can_stand(wall, trial.openings) { continue }
+      trial.walls = shifted(job, after_move(job, now, move, distance))
+      if distances.last() == distance or not can_all_stand(job, trial.walls) { continue }
       fit = fit_of(trial, move)
       is_plain_step = move.axis is :along and (size % plain_step == 0 or size == max_shift)
       if is_plain_step or not best_by_fit.has(fit) { distances.push(distance) }
-      place = Place { distance, unbuilt: least_unbuilt(Job.of(trial)) }
+      place = Place { distance, unbuilt: least_unbuilt(trial) }
       edit best = best_by_fit.get_or_insert(fit, place)
       if place.unbuilt < best.unbuilt { best = place }
     }
@@ -330,29 +408,57 @@ fn worth_trying(wall: Wall, now: [Shift], move: Move, max_shift: Int) -> List<In
   distances
 }
 
-// Sums up how the wall suits its bricks on the move's axis, which is quick to find. Along the wall,
-// that includes which edges are too near a moved opening for a piece to stand between them.
-fn fit_of(wall: Wall, move: Move) -> List<Int> {
-  if move.axis is :up { return gauge.fit(Job.of(wall)) }
-  (starts, ends) = (edges.run_starts(wall), edges.run_ends(wall))
-  piers = move.indexes.flat_map(index => {
-    opening = wall.openings[index]
-    starts.map(edge => opening.x - edge.at) + ends.map(edge => edge.at - opening.right())
-  })
+// Sums up how the job suits its bricks on the move's axis, which is quick to find. Along a wall,
+// that includes which edges, and which corner bricks, are too near a moved opening for a piece to
+// stand between them.
+fn fit_of(job: Job, move: Move) -> List<Int> {
+  if move.axis is :up { return gauge.fit(job) }
 
-  bond.fit(wall) + piers.map(width => if 0 < width < wall.min_piece { 1 } else { 0 })
+  // Openings only go along together within one wall.
+  index = move.members[0].wall
+  corners = job.corners(index)
+  var wall = job.wall(job.walls[index])
+  if corners.left { wall.pattern = elevation.pattern_from(:stretcher) }
+  (starts, ends) = (edges.run_starts(wall), edges.run_ends(wall))
+  var fit = bond.fit(wall)
+  for member in move.members {
+    opening = member.opening(job)
+    piers = starts.map(edge => opening.x - edge.at) + ends.map(edge => edge.at - opening.right())
+    fit.append(piers.map(width => if 0 < width < wall.min_piece { 1 } else { 0 }))
+    if corners.left { fit.push(count_slivers(wall, opening.x)) }
+    if corners.right { fit.push(count_slivers(wall, wall.length - opening.right())) }
+  }
+
+  fit
+}
+
+// Counts how many of the two kinds of row have a sliver in a pier of this width at a corner.
+fn count_slivers(wall: Wall, pier: Int) -> Int {
+  [wall.brick.length, wall.brick.width].count(
+    brick => 0 < pier - brick < wall.vertical_joint.min + wall.min_piece
+  )
 }
 
 // Returns the shifts once the move is made. No move can take a fixed opening with it.
-fn after_move(wall: Wall, shifts: [Shift], move: Move, distance: Int) -> List<Shift> {
-  List.filled_by(shifts.size, index => {
-    takes_part = move.indexes.has(index) and not wall.openings[index].is_fixed
-    if takes_part { with_distance(shifts[index], move.axis, distance) } else { shifts[index] }
-  })
+fn after_move(job: Job, shifts: [List<Shift>], move: Move, distance: Int) -> List<List<Shift>> {
+  List.filled_by(shifts.size, wall => List.filled_by(shifts[wall].size, index => {
+    member = Member { wall, index }
+    takes_part = move.members.has(member) and not member.opening(job).is_fixed
+    if takes_part {
+      with_distance(shifts[wall][index], move.axis, distance)
+    } else {
+      shifts[wall][index]
+    }
+  }))
 }
 
-fn shifted(wall: Wall, shifts: [Shift]) -> List<Opening> {
-  List.filled_by(shifts.size, index => moved(wall.openings[index], shifts[index]))
+fn shifted(job: Job, shifts: [List<Shift>]) -> List<JobWall> {
+  List.filled_by(shifts.size, wall => {
+    drawn = job.walls[wall]
+    openings =
+      List.filled_by(shifts[wall].size, index => moved(drawn.openings[index], shifts[wall][index]))
+    JobWall { length: drawn.length, openings }
+  })
 }
 
 fn with_distance(shift: Shift, axis: Axis, distance: Int) -> Shift {
@@ -366,16 +472,39 @@ fn moved(opening: Opening, shift: Shift) -> Opening {
   Opening { ..opening, x: opening.x + shift.dx, y: opening.y + shift.dy }
 }
 
+fn can_all_stand(job: Job, walls: [JobWall]) -> Bool {
+  claim if result { keeps_the_job(job, walls) }
+
+  drawn = job.walls
+  walls.size == drawn.size and every w in 0..drawn.size {
+    walls[w].length == drawn[w].length
+      and can_stand(job.wall(drawn[w]), walls[w].openings)
+      and not walls[w].openings.any(opening => job_problem.is_near_corner(job, w, opening))
+      and every v in 0..w {
+        are_still_level(drawn[v].openings, drawn[w].openings, walls[v].openings, walls[w].openings)
+      }
+  }
+}
+
+fn are_still_level(a: [Opening], b: [Opening], moved_a: [Opening], moved_b: [Opening]) -> Bool {
+  claim if result { stay_level(a, b, moved_a, moved_b) }
+
+  moved_a.size == a.size and moved_b.size == b.size and every i in 0..a.size {
+    every j in 0..b.size {
+      not is_level(a[i], b[j]) or moved_a[i].y - a[i].y == moved_b[j].y - b[j].y
+    }
+  }
+}
+
 // A move mustn't change the design. So a door stays on the ground, no pier opens up or closes, and
 // no opening jumps over another or leaves its line.
 fn can_stand(wall: Wall, openings: [Opening]) -> Bool {
-  proved require openings.size == wall.openings.size
   claim if result {
     keeps_the_design(wall, openings) and stay_in_line(wall.openings, openings)
   }
 
   drawn = wall.openings
-  every j in 0..drawn.size {
+  openings.size == drawn.size and every j in 0..drawn.size {
     problem.is_inside(openings[j], wall)
       and edges_touched(wall, openings[j]) == edges_touched(wall, drawn[j])
       and every i in 0..j {

@@ -75,14 +75,15 @@ test "windows with one center line move along together, and half a millimeter of
   centered = stretcher_bond(2690, 900, [lower, movable(1145, 525, 460, 225)])
   [first, second] = moves(centered, 50) else panic("a shift is missing")
   expect first == second and first.0 != 0
-  expect group_of(stretcher_bond(2690, 900, [lower, movable(1145, 525, 461, 225)]), 0, :along)
-    == [0]
+  off_center = Job.of(stretcher_bond(2690, 900, [lower, movable(1145, 525, 461, 225)]))
+  expect group_of(off_center, Member { wall: 0, index: 0 }, :along)
+    == [Member { wall: 0, index: 0 }]
 }
 
 test "of two suggestions that are as good, the one that moves less on either axis wins" {
-  still = suggest(stretcher_bond(2690, 900, [movable(890, 225, 910, 450)]), 0)
+  still = Trial { shifts: [[Shift { dx: 0, dy: 0 }]], walls: [], trouble: (0, 12) }
   (dx, dy) = each((1, 0), (-1, 0), (0, 1), (0, -1))
-  expect rank(still) < rank(Suggestion { ..still, shifts: [Shift { dx, dy }] })
+  expect rank(still) < rank(Trial { ..still, shifts: [[Shift { dx, dy }]] })
 }
 
 test "a narrow pier is widened if its opening can move, and reported if it's fixed" {
@@ -122,7 +123,7 @@ test "a wall whose draft is flawed gets a suggestion with its real plan" {
     Wall { ..english_bond(4400, 2400, [movable(3100, 0, 900, 2100)]), min_offset: 46 },
   )
 
-  expect make_draft(wall) != make_plan(wall)
+  expect rows.lay_from_base(elevation.Elevation.alone(wall)) != make_plan(wall).rows
   suggestion = suggest(wall, 10)
   expect suggestion.plan == make_plan(Wall { ..wall, openings: suggestion.openings })
   expect suggestion.plan.misfits == []
