@@ -4,11 +4,11 @@
 import ./src/job { Corners, Job }
 import ./src/job_problem { JobProblem }
 import ./src/job_rules
-import ./src/plan { JobPlan, Plan, Suggestion }
+import ./src/plan { JobPlan, JobSuggestion, Plan, Suggestion }
 import ./src/problem { Problem }
 import ./src/rules
 import ./src/setting_out
-import ./src/shifts { with_moves }
+import ./src/shifts { job_with_moves, with_moves }
 import ./src/wall { Wall }
 
 // Sets out every row, with each opening just where it's drawn.
@@ -68,6 +68,40 @@ export fn set_out_job(job: Job) -> JobPlan fails JobProblem {
   made = setting_out.make_job_plan(job)
   insist_on_job_rules(job, made)
   made
+}
+
+// Looks for shifts as `suggest_shifts` does, and judges them on the whole job. Openings with level
+// sills or heads move up or down together even in different walls, and none comes nearer to a
+// corner than a brick's length.
+export fn suggest_job_shifts(job: Job, max_shift: Int) -> JobSuggestion fails JobProblem {
+  claim succeeds == (job_problem.makes_sense(job) and max_shift >= 0)
+  claim if succeeds {
+    shifts.all_moves_are_allowed(job, result.shifts, result.walls, max_shift)
+  }
+
+  claim if succeeds { shifts.keeps_the_job(job, result.walls) }
+  claim if succeeds { job_problem.makes_sense(job_with_moves(job, result)) }
+  claim if succeeds {
+    job_rules.keeps_rules(job_with_moves(job, result), result.plan.walls)
+  }
+
+  claim if succeeds {
+    setting_out.is_true_of_all_rows(job_with_moves(job, result), result.plan)
+  }
+
+  claim if succeeds {
+    if set_out_job(job_with_moves(job, result)) returns redrawn { result.plan == redrawn }
+  }
+
+  claim if set_out_job(job) returns as_drawn {
+    if succeeds { shifts.is_worthwhile_for_job(result, as_drawn) }
+  }
+
+  job_problem.check(job)
+  if max_shift < 0 { fail JobProblem { reason: :as_for_one_wall(:bad_max_shift) } }
+  suggestion = shifts.suggest_for_job(job, max_shift)
+  insist_on_job_rules(Job { ..job, walls: suggestion.walls }, suggestion.plan)
+  suggestion
 }
 
 // Only a bug in the search can fail this, and a wrong plan mustn't reach a quote.

@@ -1,7 +1,7 @@
 import ./src/plan { Cut, Misfit, Part, PartKind, Row, Shift, WallPlan }
 import ./src/samples {
-  House, Rise, Stretch, Toy, ToyJob, english_bond, fixed, flemish_bond, movable, stretcher_bond,
-  job_of, job_of_houses, plain_job, side, two_storeys,
+  Digit, House, Rise, Stretch, Toy, ToyJob, english_bond, fixed, flemish_bond, movable,
+  stretcher_bond, job_of, job_of_houses, plain_job, side, two_storeys,
 }
 import ./src/wall { Opening }
 
@@ -678,4 +678,67 @@ test "a job of one storey has no gap, if its piers at corners are 665 mm or more
   set_time_limit(120s)
   (min_piece, min_offset) = if is_wide_lap { (65, 75) } else { (102, 56) }
   expect not has_gap(Job { ..job_of_houses(houses[..count]), min_piece, min_offset })
+}
+
+test "a window stays level with a door in the next wall, and moves along to save cuts" {
+  job = job_of([
+    side(2690, [fixed(665, 0, 910, 2100)]),
+    side(3590, [movable(1140, 1090, 1360, 1010)]),
+  ])
+
+  expect suggest_shifts(job.wall(job.walls[1]), 50).shifts[0].dy == -12
+  found = suggest_job_shifts(job, 50)
+  expect found.shifts[0] == [Shift { dx: 0, dy: 0 }]
+  expect found.shifts[1][0].dy == 0 and found.shifts[1][0].dx != 0
+  expect found.plan.quantities.cut_pieces <= 74
+}
+
+test "level windows in different walls move down together, and along by themselves" {
+  // These would be plumb, and would touch, if they were in one wall.
+  windows = [movable(920, 250, 910, 450), movable(920, 250, 460, 450)]
+  job = Job { ..job_of([side(2690, windows[..1]), side(2690, windows[1..])]), height: 900 }
+  found = suggest_job_shifts(job, 50)
+  expect has_no_misfits(found.plan)
+  expect found.shifts[0][0].dy == -19 and found.shifts[1][0].dy == -19
+
+  held = Job { ..job, walls: [job.walls[0], side(2690, [fixed(920, 250, 460, 450)])] }
+  shift = suggest_job_shifts(held, 50).shifts[0][0]
+  expect shift.dy == 0 and shift.dx != 0
+}
+
+test "a window moves onto the rows that another wall's sill has set" {
+  job = job_of([
+    side(2690, [fixed(665, 1036, 1360, 1064)]),
+    side(2690, [movable(1115, 1064, 685, 912)]),
+  ])
+
+  expect not has_no_misfits(set_out_job(job))
+  expect has_no_misfits(suggest_job_shifts(job, 50).plan)
+}
+
+test "a sliver at a corner is closed from either side, but never by cutting the corner brick" {
+  (pier, max_shift, moved) = each((232, 30, 215), (271, 17, 288), (250, 20, 230))
+  doorway = side(2690, [movable(pier, 0, 910, 300)])
+  found = suggest_job_shifts(Job { ..job_of([side(890), doorway]), height: 300 }, max_shift)
+  expect found.walls[1].openings[0].x == moved
+  expect has_no_misfits(found.plan) == (moved != 230)
+}
+
+test "a job's limit for shifts can't be negative" {
+  expect suggest_job_shifts(plain_job([890, 665]), -1) fails JobProblem {
+    wall_number: 0,
+    reason: :as_for_one_wall(:bad_max_shift),
+  }
+
+  expect suggest_job_shifts(plain_job([890]), 10) fails JobProblem { reason: :bad_wall_count, .. }
+}
+
+test "a job's suggestion is a job that's accepted, with that job's plan" (
+  toy: ToyJob,
+  max_shift: Digit,
+) {
+  set_time_limit(120s)
+  job = toy.job()
+  found = suggest_job_shifts(job, max_shift)
+  expect found.plan == set_out_job(Job { ..job, walls: found.walls })
 }

@@ -1,5 +1,6 @@
 // What the caller gets back.
 
+import ./job { JobWall }
 import ./wall { Face, Opening }
 
 // A cut header is narrowed along its length, like a queen closer. A gap is a misfit. An end is
@@ -80,6 +81,16 @@ pub data Suggestion {
   openings: List<Opening>,
   // The wall with those openings.
   plan: Plan,
+}
+
+// The shifts are meant to be made together.
+pub data JobSuggestion {
+  // A list for each wall, with one shift for each of its openings.
+  shifts: List<List<Shift>>,
+  // The walls, with their openings after those shifts.
+  walls: List<JobWall>,
+  // The job with those walls.
+  plan: JobPlan,
 }
 
 pub fn Part.end(self) -> Int { @x + @length }

@@ -11,10 +11,10 @@ import ./gauge
 import ./job { Job, JobWall }
 import ./job_problem
 import ./judge { Judge, Trouble }
-import ./plan { Plan, Shift, Suggestion, area_of }
+import ./plan { JobPlan, JobSuggestion, Plan, Shift, Suggestion, area_of }
 import ./problem
 import ./rows
-import ./setting_out { is_true_once_checked, least_unbuilt, make_plan }
+import ./setting_out { is_true_once_checked, least_unbuilt, make_job_plan, make_plan }
 import ./wall { Opening, Wall }
 
 // Each opening is where it was drawn plus its shift, which is within the limit, and is nothing if
@@ -155,6 +155,26 @@ pub spec fn with_moves(wall: Wall, suggestion: Suggestion) -> Wall {
   Wall { ..wall, openings: suggestion.openings }
 }
 
+spec fn unbuilt_in_job(plan: JobPlan) -> Int {
+  plan.walls.sum(own => own.misfits.sum(misfit => misfit.width * misfit.height))
+}
+
+// It's either better than the plan as drawn, over all the walls, or is that plan with nothing
+// moved.
+pub spec fn is_worthwhile_for_job(suggestion: JobSuggestion, as_drawn: JobPlan) -> Bool {
+  plan = suggestion.plan
+  unbuilt_in_job(plan) < unbuilt_in_job(as_drawn)
+    or (unbuilt_in_job(plan) == unbuilt_in_job(as_drawn)
+      and plan.quantities.cut_pieces < as_drawn.quantities.cut_pieces)
+    or (identical(plan, as_drawn) and every own in suggestion.shifts {
+      every shift in own { shift.dx == 0 and shift.dy == 0 }
+    })
+}
+
+pub spec fn job_with_moves(job: Job, suggestion: JobSuggestion) -> Job {
+  Job { ..job, walls: suggestion.walls }
+}
+
 // Some shifts for each wall, the walls once they're made, and how the job would then come out.
 data Trial { shifts: List<List<Shift>>, walls: List<JobWall>, trouble: Trouble }
 
@@ -196,6 +216,22 @@ pub fn suggest(wall: Wall, max_shift: Int) -> Suggestion {
   }
 
   if trouble(found.plan) < trouble(as_drawn.plan) { found } else { as_drawn }
+}
+
+pub fn suggest_for_job(job: Job, max_shift: Int) -> JobSuggestion {
+  require max_shift >= 0
+  proved require job_problem.makes_sense(job)
+  claim all_moves_are_allowed(job, result.shifts, result.walls, max_shift)
+  claim keeps_the_job(job, result.walls)
+  claim is_worthwhile_for_job(result, make_job_plan(job))
+  claim result.plan == make_job_plan(job_with_moves(job, result))
+
+  unmoved = job.walls.map(own => no_shifts(own.openings))
+  as_drawn = JobSuggestion { shifts: unmoved, walls: job.walls, plan: make_job_plan(job) }
+  best = find_shifts(job, max_shift) else return as_drawn
+  plan = make_job_plan(Job { ..job, walls: best.walls })
+  if job_trouble(plan) >= job_trouble(as_drawn.plan) { return as_drawn }
+  JobSuggestion { shifts: best.shifts, walls: best.walls, plan }
 }
 
 fn no_shifts(openings: [Opening]) -> List<Shift> {
@@ -312,6 +348,10 @@ fn go_together(a: Opening, b: Opening, axis: Axis) -> Bool {
 fn is_level(a: Opening, b: Opening) -> Bool { a.y == b.y or a.head() == b.head() }
 
 fn trouble(plan: Plan) -> Trouble { (area_of(plan.misfits), plan.quantities.cut_pieces) }
+
+fn job_trouble(plan: JobPlan) -> Trouble {
+  (plan.walls.sum(own => area_of(own.misfits)), plan.quantities.cut_pieces)
+}
 
 // Of two that are as good, the one that moves less wins.
 fn rank(trial: Trial) -> (Trouble, Int) {
