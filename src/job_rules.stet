@@ -7,15 +7,15 @@ import ./rules
 // Each wall keeps the rules on its own face, and is bonded to the one on its right.
 pub spec fn keeps_rules(job: Job, walls: [WallPlan]) -> Bool {
   walls.size == job.walls.size
-    and (every i in 0..walls.size {
-      rules.keeps_rules(job.wall(job.walls[i]), walls[i].rows, corners_of(walls.size, i))
-    })
+    and (every i in 0..walls.size { face_keeps_rules(job, i, walls[i].rows) })
     and (every i in 1..walls.size { are_bonded(walls[i - 1].rows, walls[i].rows) })
     and if walls.size == 4 { are_bonded(walls[3].rows, walls[0].rows) }
 }
 
-pub spec fn corners_of(count: Int, index: Int) -> Corners {
-  Corners { left: count == 4 or index != 0, right: count == 4 or index != count - 1 }
+spec fn face_keeps_rules(job: Job, index: Int, rows: [Row]) -> Bool {
+  count = job.walls.size
+  corners = Corners { left: count == 4 or index > 0, right: count == 4 or index < count - 1 }
+  0 <= index < count and rules.keeps_rules(job.wall(job.walls[index]), rows, corners)
 }
 
 // The rows are level. In each, one wall has a whole stretcher at the corner and the other has its
@@ -42,11 +42,14 @@ spec fn ends_with(row: Row, kind: PartKind) -> Bool {
 pub fn check(job: Job, walls: [WallPlan]) -> Bool {
   claim result == keeps_rules(job, walls)
 
-  walls.size == job.walls.size
-    and (every i in 0..walls.size {
-      rules.check(job.wall(job.walls[i]), walls[i].rows, job.corners(i))
-    })
-    and (every i in 1..walls.size { check_corner(walls[i - 1].rows, walls[i].rows) })
+  if walls.size != job.walls.size { return false }
+  for i, own in walls {
+    invariant every done in 0..i { face_keeps_rules(job, done, walls[done].rows) }
+
+    if not rules.check(job.wall(job.walls[i]), own.rows, job.corners(i)) { return false }
+  }
+
+  (every i in 1..walls.size { check_corner(walls[i - 1].rows, walls[i].rows) })
     and (walls.size != 4 or check_corner(walls[3].rows, walls[0].rows))
 }
 

@@ -3,6 +3,8 @@
 import ./elevation { Elevation }
 import ./gauge
 import ./job { Corners, Job }
+import ./job_problem
+import ./job_rules
 import ./materials
 import ./misfits
 import ./plan { JobPlan, Plan, Row, WallPlan, area_of }
@@ -18,7 +20,7 @@ pub spec fn is_true_of_its_rows(wall: Wall, plan: Plan) -> Bool {
     and materials.are_the_quantities(wall, plan.rows, plan.quantities)
 }
 
-// A search makes many plans, and only the one that's returned has its rows checked.
+// A search makes several plans, and only the one that's returned has its rows checked.
 pub spec fn is_true_once_checked(wall: Wall, plan: Plan) -> Bool {
   opaque
 
@@ -59,24 +61,42 @@ fn plan_for(wall: Wall, take laid: List<Row>) -> Plan {
 
 // Each wall's misfits are those of its rows, and the materials are those of all the rows together.
 pub spec fn is_true_of_all_rows(job: Job, plan: JobPlan) -> Bool {
-  all_rows = plan.walls.flat_map(own => own.rows)
   plan.walls.size == job.walls.size
     and (every i in 0..job.walls.size {
       misfits.cover_the_unbuilt(job.wall(job.walls[i]), plan.walls[i].rows, plan.walls[i].misfits)
     })
-    and materials.lists_the_cuts(job.shared(), all_rows, plan.cuts)
+    and has_the_materials(job, plan)
+}
+
+spec fn has_the_materials(job: Job, plan: JobPlan) -> Bool {
+  all_rows = plan.walls.flat_map(own => own.rows)
+  materials.lists_the_cuts(job.shared(), all_rows, plan.cuts)
     and materials.are_the_quantities(job.shared(), all_rows, plan.quantities)
 }
 
+pub spec fn is_true_of_job_once_checked(job: Job, plan: JobPlan) -> Bool {
+  opaque
+
+  not (job_problem.makes_sense(job) and job_rules.keeps_rules(job, plan.walls))
+    or is_true_of_all_rows(job, plan)
+}
+
 pub fn make_job_plan(job: Job) -> JobPlan {
+  claim is_true_of_job_once_checked(job, result)
+
   chosen = turns.choose(job, gauge.levels(job), way => Score.of(way.wall, rows.lay_rows(way)))
   job_plan_for(job, chosen.map(way => rows.lay_rows(way)))
 }
 
 fn job_plan_for(job: Job, take laid: List<List<Row>>) -> JobPlan {
+  claim is_true_of_job_once_checked(job, result)
+
   var walls = List<WallPlan>()
   for index, own in take laid {
-    walls.push(WallPlan { misfits: misfits.find(job.wall(job.walls[index]), own), rows: own })
+    invariant walls.size == index and index <= job.walls.size
+    invariant every i in 0..index { has_true_misfits(job.wall(job.walls[i]), walls[i]) }
+
+    walls.push(wall_plan_for(job.wall(job.walls[index]), own))
   }
 
   all_rows = walls.flat_map(own => own.rows)
@@ -85,4 +105,15 @@ fn job_plan_for(job: Job, take laid: List<List<Row>>) -> JobPlan {
     quantities: materials.quantities(job.shared(), all_rows),
     walls,
   }
+}
+
+fn wall_plan_for(wall: Wall, take laid: List<Row>) -> WallPlan {
+  claim has_true_misfits(wall, result)
+
+  WallPlan { misfits: misfits.find(wall, laid), rows: laid }
+}
+
+spec fn has_true_misfits(wall: Wall, plan: WallPlan) -> Bool {
+  not (problem.makes_sense(wall) and rules.are_arranged(wall, plan.rows))
+    or misfits.cover_the_unbuilt(wall, plan.rows, plan.misfits)
 }

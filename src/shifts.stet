@@ -223,6 +223,7 @@ pub fn suggest_for_job(job: Job, max_shift: Int) -> JobSuggestion {
   proved require job_problem.makes_sense(job)
   claim all_moves_are_allowed(job, result.shifts, result.walls, max_shift)
   claim keeps_the_job(job, result.walls)
+  claim setting_out.is_true_of_job_once_checked(job_with_moves(job, result), result.plan)
   claim is_worthwhile_for_job(result, make_job_plan(job))
   claim result.plan == make_job_plan(job_with_moves(job, result))
 
@@ -350,7 +351,12 @@ fn is_level(a: Opening, b: Opening) -> Bool { a.y == b.y or a.head() == b.head()
 fn trouble(plan: Plan) -> Trouble { (area_of(plan.misfits), plan.quantities.cut_pieces) }
 
 fn job_trouble(plan: JobPlan) -> Trouble {
-  (plan.walls.sum(own => area_of(own.misfits)), plan.quantities.cut_pieces)
+  claim result.0 == unbuilt_in_job(plan) and result.1 == plan.quantities.cut_pieces
+
+  (
+    plan.walls.sum(own => own.misfits.sum(misfit => misfit.width * misfit.height)),
+    plan.quantities.cut_pieces,
+  )
 }
 
 // Of two that are as good, the one that moves less wins.
