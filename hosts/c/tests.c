@@ -565,7 +565,45 @@ static void test_odd_jobs_get_a_plan_with_no_needless_gap(void) {
     size_t count = (size_t)between(2, 4);
     brickwall_Wall shared = odd_job(walls, count, openings);
     set_out_job_and_check(&shared, walls, count);
+
+    if (i % 15 != 0) continue;
+    brickwall_Job job = make_job(&shared, walls, count);
+    brickwall_JobSuggestionOrJobProblem found = brickwall_suggest_job_shifts(&job, between(0, 12));
+    EXPECT(found.kind == brickwall_JobSuggestionOrJobProblem_ok);
+    expect_job_rules(shared, &found.ok.walls, &found.ok.plan);
+    brickwall_drop_JobSuggestion(&found.ok);
   }
+}
+
+static void test_extreme_jobs(void) {
+  const int64_t most = brickwall_max_length;
+  static brickwall_Opening windows[400];
+  for (int i = 0; i < 400; i++) {
+    windows[i] = (brickwall_Opening){.x = 700 + 2497 * i, .y = 900, .width = 1200, .height = 1200, .is_fixed = true};
+  }
+
+  brickwall_Wall shared = make_wall(STRETCHER_BOND, 0, 3000, NULL, 0);
+  brickwall_JobWall longest[] = {{most, {windows, 400, 0}}, {.length = 860}, {.length = most}, {.length = 860}};
+  EXPECT(set_out_job_and_check(&shared, longest, 4) == 0);
+  brickwall_JobWall narrowest[] = {{.length = 860}, {.length = 860}, {.length = 860}, {.length = 860}};
+  shared.height = most;
+  EXPECT(set_out_job_and_check(&shared, narrowest, 4) == 0);
+  shared.height = 1;
+  EXPECT(set_out_job_and_check(&shared, narrowest, 4) == 0);
+
+  // The thickest walls, with nearly nothing in them but mortar, still have a volume.
+  const int64_t width = most / 4 - 10;
+  shared.height = most;
+  shared.brick = (brickwall_Brick){.length = most / 4, .width = width, .height = 1};
+  shared.bed_joint = (brickwall_JointLimits){.min = 1, .ideal = most - 1, .max = most};
+  shared.min_offset = 0;
+  brickwall_JobWall square[] = {{.length = most}, {.length = most}, {.length = most}, {.length = most}};
+  brickwall_Job giant = make_job(&shared, square, 4);
+  brickwall_JobPlanOrJobProblem made = brickwall_set_out_job(&giant);
+  EXPECT(made.kind == brickwall_JobPlanOrJobProblem_ok);
+  int64_t footprint = 4 * (most - width) * width, mortar = made.ok.quantities.mortar_cubic_mm;
+  EXPECT(footprint * (most - 1) < mortar && mortar < footprint * most);
+  brickwall_drop_JobPlan(&made.ok);
 }
 
 static void test_a_bad_job_is_refused_with_its_wall(void) {
@@ -588,6 +626,7 @@ static void test_jobs(void) {
   test_jobs_of_one_storey_have_no_gaps();
   test_odd_jobs_get_a_plan_with_no_needless_gap();
   test_a_bad_job_is_refused_with_its_wall();
+  test_extreme_jobs();
 }
 
 static void test_walls(void) {
