@@ -73,5 +73,8 @@ None.
 - At each corner, the wall that runs through in the bottom row is whichever gives the job fewer gaps,
   and then fewer cuts.
 - A wall with a corner on its left takes its bond from that corner, whatever the pattern's indents.
-- A corner brick is laid even where that leaves a sliver between it and a jamb.
+- A corner brick is laid even where that leaves a gap between it and a jamb. With ordinary bricks, a
+  65 mm minimum and a 56 mm offset, that's so of a pier from 216 to 287 mm wide, or from 330 to 351.
+- If a brick's end isn't half its length, a long wall has a cut near the corner to get to a half lap.
+- An opening may be shifted past the height of one in another wall.
 - A strip under the top of a job is a misfit in each wall, along the whole of its face.

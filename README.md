@@ -3,6 +3,7 @@
 A library for C that sets out a brick wall around its doors and windows. It lays every row, adjusts
 the mortar joints within your limits to avoid slivers, and returns the rows, a cutting list, and the
 bricks and mortar needed. It also suggests small shifts of the openings that would save cutting.
+It does the same for a job of two, three or four walls that meet at corners, such as a garage.
 
 ## Build it, and run the sample caller
 
@@ -10,9 +11,9 @@ bricks and mortar needed. It also suggests small shifts of the openings that wou
     cc -O2 -iquote out hosts/c/estimate.c out/libbrickwall.a -pthread -o out/estimate
     out/estimate out/garage.svg
 
-That draws a garage's front in out/garage.svg, and prints:
+That sets out one wall and then a garage of four, draws the garage in out/garage.svg, and prints:
 
-    As drawn: 32 rows, 0 misfits
+    One wall, as drawn: 32 rows, 0 misfits
       cut   7 stretchers to 185 mm
       cut   7 stretchers to 170 mm
       cut   7 stretchers to 133 mm
@@ -24,6 +25,26 @@ That draws a garage's front in out/garage.svg, and prints:
     Then: 32 rows, 0 misfits
       cut  74 stretchers to 102 mm
       394 bricks, of which 37 are cut into 74 pieces, and 114 liters of mortar
+    A garage, as drawn:
+      wall 1: 32 rows, 0 misfits
+      wall 2: 32 rows, 0 misfits
+      wall 3: 32 rows, 0 misfits
+      wall 4: 32 rows, 0 misfits
+      cut   7 stretchers to 185 mm
+      cut   7 stretchers to 170 mm
+      cut   7 stretchers to 133 mm
+      cut  28 stretchers to 102 mm
+      cut   7 stretchers to 72 mm
+      cut   7 stretchers to 65 mm
+      2278 bricks, of which 39 are cut into 63 pieces, and 672 liters of mortar
+    Move opening 1 of wall 2 by -12 mm along and +0 mm up
+    Then:
+      wall 1: 32 rows, 0 misfits
+      wall 2: 32 rows, 0 misfits
+      wall 3: 32 rows, 0 misfits
+      wall 4: 32 rows, 0 misfits
+      cut  42 stretchers to 102 mm
+      2274 bricks, of which 21 are cut into 42 pieces, and 672 liters of mortar
 
 ## Call it
 
@@ -62,6 +83,9 @@ int main(void) {
 | `brickwall_set_out(&wall)` | The plan, with every opening where it's drawn | `brickwall_drop_Plan` |
 | `brickwall_suggest_shifts(&wall, max_shift)` | A shift for each opening, and the plan that they'd give | `brickwall_drop_Suggestion` |
 | `brickwall_describe(&problem)` | Why a wall was refused, as text with no zero byte after it | `brickwall_drop_Text` |
+| `brickwall_set_out_job(&job)` | Each wall's rows and misfits, and the job's cutting list and quantities | `brickwall_drop_JobPlan` |
+| `brickwall_suggest_job_shifts(&job, max_shift)` | Each wall's shifts, the walls after them, and the plan that they'd give | `brickwall_drop_JobSuggestion` |
+| `brickwall_describe_job_problem(&problem)` | Why a job was refused, naming any wall at fault by its number from 1 | `brickwall_drop_Text` |
 
 A **misfit** is a rectangle that the rules left unbuilt: a gap in a row, or a strip where a sill, a
 head or the top of the wall falls between rows.
@@ -89,6 +113,53 @@ and joints. The memory grows with the number of bricks, and the time with the ve
 too, so don't give a huge maximum to mean that there's none. A call that runs out of memory aborts the
 process.
 
+## Walls that meet at corners
+
+A **job** is two, three or four walls in stretcher bond, from left to right as seen from outside. Each
+one's right end meets the next one's left end at a square outside corner. Four close into a rectangle,
+and with fewer, the two outer ends are finished like a single wall's. Each wall has its own openings
+and a length along its outside face, and they share everything else. With `bond` from above:
+
+```c
+brickwall_Opening door = {.x = 665, .y = 0, .width = 2260, .height = 2100, .is_fixed = true};
+brickwall_JobWall walls[] = {{3590, {&door, 1, 0}}, {.length = 5840}, {.length = 3590}, {.length = 5840}};
+brickwall_Job garage = {
+  .walls = {walls, 4, 0}, .height = 2400,
+  .brick = {.length = 215, .width = 102, .height = 65},
+  .pattern = {bond, 2, 0},
+  .vertical_joint = {.min = 8, .ideal = 10, .max = 12},
+  .bed_joint = {.min = 8, .ideal = 10, .max = 12},
+  .min_piece = 65, .min_offset = 56, .saw_kerf = 3,
+};
+
+brickwall_JobPlanOrJobProblem plan = brickwall_set_out_job(&garage);
+if (plan.kind == brickwall_JobPlanOrJobProblem_failed) return 1;
+
+// This is 2,330 whole bricks and 28 cut pieces. Each of plan.ok.walls has its rows and its misfits.
+printf("%lld bricks\n", (long long)plan.ok.quantities.bricks);
+brickwall_drop_JobPlan(&plan.ok);
+```
+
+All the walls have the same rows. At a corner, one wall runs through with a whole stretcher, and the
+other shows that brick's **end**, a part that's as long as a brick is wide. They swap at every row. The
+brick and the mortar under it count once. An end isn't a piece, so the minimum doesn't apply to it.
+
+Shifts are judged on the whole job. Openings with level sills or heads go up or down together even in
+different walls, but plumb and touching only count within a wall.
+
+A job is refused if:
+- It has under two walls or over four, or four with opposite lengths unequal.
+- Its pattern isn't stretcher bond.
+- A brick's length, less its width and an ideal joint, is under the offset.
+- A wall is under two bricks' lengths long for each corner that it has.
+- An opening is nearer to a corner than a brick's length.
+- Any wall, or the limit for shifts, would be refused by the calls for one wall.
+
+Setting out a garage takes about a twentieth of a second, and up to a quarter. Shifts of up to 50 mm
+for four openings take 1 to 5 seconds, or up to 20 if they're all out of gauge in one long wall. For
+32 openings in four 23 m walls, they take about a minute. Four walls that are a kilometer long and
+200 m high take 45 seconds and 5 GB, and both grow with the area.
+
 ## What's promised about gaps, cuts and the bond
 
 These are for bricks of 215 by 102 by 65 mm, with joints of 8 to 12 mm that are ideally 10.
@@ -103,6 +174,10 @@ These are for bricks of 215 by 102 by 65 mm, with joints of 8 to 12 mm that are 
 length, that no opening reaches into. The openings under the band must meet those limits when taken
 by themselves, and so must those over it. The two storeys' openings needn't be in line. To get from
 one storey's jambs to the other's, the joints may step sideways from row to row, which takes more cuts.
+
+**It also goes for a job of one storey,** if each wall is within those limits and every pier at a corner
+is at least 665 mm wide. A wall with no openings is one pier. Nothing is promised for a job of two
+storeys.
 
 **In English or Flemish bond, you get the bond that you asked for** when all of these hold:
 - No opening is over another, and each is at least 450 mm wide.
@@ -142,10 +217,14 @@ rather than return the plan.
 - The rows stack from the base without passing the top, until there's no room for another on an ideal
   joint.
 - Nothing is laid in an opening, and a row is only open where an opening reaches into it.
-- No gap has a length that one piece would fill. A longer one passes, even if it's the whole row, and
-  is then a misfit.
+- No gap has a length that one piece would fill, unless it's beside a corner brick and no longer than
+  the thinnest joint. A longer one passes, even if it's the whole row, and is then a misfit.
+- In a job, all of those hold on each wall's face. An end is only at a corner, and is as long as a
+  brick is wide.
+- At each corner the two walls' rows are level. In every row one has a whole stretcher there and the
+  other an end, and they swap in the next.
 
-**Proved of every plan,** from either call, once its rows have passed that check:
+**Proved of every plan,** from any call, once its rows have passed that check:
 - Each square millimeter of the wall that's neither built nor an opening is in exactly one misfit. No
   misfit is empty, or covers anything else.
 - The cutting list has one line for each size of cut piece in the rows, with its true count, and no
@@ -155,6 +234,9 @@ rather than return the plan.
 - The bricks to cut give all the cut pieces, at most two from each, with room for the saw's kerf.
   They're as few as pairing the shortest pieces from the outside in allows.
 - The mortar is the volume that's built, less its bricks, and is rounded up to liters.
+- In a job, each wall has its own misfits, and the rest is true of all the walls' rows together. An
+  end counts for no brick and no mortar, so each corner brick counts once, as the other wall's
+  stretcher.
 
 **Proved of every suggestion:**
 - A fixed opening never moves. No other moves further than `max_shift` on either axis, or changes
@@ -169,24 +251,30 @@ rather than return the plan.
 - `set_out` doesn't refuse the wall with those openings, and the plan is the one that it gives.
 - Either the plan is better than the wall as drawn, with a smaller total area of misfits, or the same
   area and fewer cut pieces, or else nothing moves and it's the plan as drawn.
+- In a job, the first three hold within each wall, and the last two of the whole job and
+  `set_out_job`. Two openings in different walls also move the same distance up or down if their
+  sills or heads were drawn level, and none ends up nearer to a corner than a brick's length.
 
 **Proved of refusals:** a call is refused if, and only if, a length or a joint is out of range, the
 pattern is malformed or laps by less than the offset, its headers don't suit the brick or the minimum
-piece, an opening is outside the wall or overlaps another, or `max_shift` is negative. Working out how
-far a pattern laps is only tested.
+piece, an opening is outside the wall or overlaps another, or `max_shift` is negative. A job is refused
+if, and only if, one of the reasons listed for jobs applies. Working out how far a pattern laps is
+only tested.
 
 **Only tested:**
-- The two promises about gaps, cuts and the bond, including that for two storeys.
+- The two promises about gaps, cuts and the bond, including those for two storeys and for jobs.
 - No gap could be bricked up with the rest of the wall left as it is.
 - The rows follow the pattern, and the plain stretches between openings aren't chopped up. The search
   doesn't always find the fewest cuts.
-- The bed joints meet as great a length of the sills, the heads and the top as any could.
+- The bed joints meet as great a length of the sills, the heads and the top as any could, over all the
+  walls of a job.
+- A job's mortar is what fills its walls as seen from above, with each corner counted once.
 - A hole gets the same rows whether it's drawn as one opening or as several.
 - Each misfit's kind, and how what's unbuilt is divided into misfits.
 - The order of the cutting list, and that no other way of pairing the pieces takes fewer bricks.
 - The search for shifts finds useful ones, and prefers the smaller. It doesn't try them all. Along
   the wall it skips most millimeters, and for about one wall in five, another would save more cuts.
-- Which reason a refusal gives.
+- Which reason a refusal gives, and which wall it names.
 
 The tests in C are in hosts/c/tests.c, and test/hosts.sh builds and runs them. They include 20,000
-small walls with odd bricks, joints and patterns.
+small walls with odd bricks, joints and patterns, and 1,500 such jobs.
