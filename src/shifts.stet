@@ -348,7 +348,11 @@ fn go_together(a: Opening, b: Opening, axis: Axis) -> Bool {
 
 fn is_level(a: Opening, b: Opening) -> Bool { a.y == b.y or a.head() == b.head() }
 
-fn trouble(plan: Plan) -> Trouble { (area_of(plan.misfits), plan.quantities.cut_pieces) }
+fn trouble(plan: Plan) -> Trouble {
+  claim result.0 == unbuilt(plan) and result.1 == plan.quantities.cut_pieces
+
+  (area_of(plan.misfits), plan.quantities.cut_pieces)
+}
 
 fn job_trouble(plan: JobPlan) -> Trouble {
   claim result.0 == unbuilt_in_job(plan) and result.1 == plan.quantities.cut_pieces
