@@ -1,7 +1,9 @@
 # Notes
 
 ## Open questions about the spec
-None.
+- Should a cut piece go to a multiple of the cut step even where that breaks a rule? The ticket rounds
+  every piece, but doesn't name the minimum piece, the joint limits, the offset or the bond. So those
+  win (rules 1 to 3 and 10): the piece takes the further multiple, or else keeps its length.
 
 ## Rules that must always hold
 1. Every row adds up: its bricks, ends, joints, openings and any reported gaps make exactly the
@@ -16,7 +18,8 @@ None.
    A job is judged as a whole. If I draw the openings there, I get the plan that was suggested.
 7. The cutting list and the quantities are those of the rows, so I don't run short. In a job, nothing
    at a corner is counted twice or left out.
-8. No rule about pieces, joints or the offset is bent to close a gap, keep the bond or save a cut.
+8. No rule about pieces, joints or the offset is bent to close a gap, keep the bond, save a cut or
+   round one.
 9. Within the limits that README.md gives for gaps, I'm never told that a wall of one or two storeys,
    or a job of one, can't be built.
 10. Within the limits that README.md gives for the bond, I get the bond that I asked for, with or
@@ -25,6 +28,9 @@ None.
     drew level stay level even in different walls of a job.
 12. At every corner the rows are level, and each has exactly one whole corner brick, from each wall in
     turn.
+13. A cut step changes only cut pieces and the joints beside them. A piece goes to the multiple just
+    under or just over its length, if it changes at all, and stays shorter than its whole face.
+14. The misfits, the number of cut pieces and the suggested shifts are the same with a step as without.
 
 ## Other rules that a user would notice
 - What no layout was found for is left as a gap, and reported as a misfit. Outside the limits in
@@ -78,3 +84,8 @@ None.
 - If a brick's end isn't half its length, a long wall has a cut near the corner to get to a half lap.
 - An opening may be shifted past the height of one in another wall.
 - A strip under the top of a job is a misfit in each wall, along the whole of its face.
+- In rounding, more pieces on a multiple come first, then more on their nearer one, and then even shares.
+  So a piece may take its further multiple, or an uneven share, to let a neighbor be rounded.
+- A rounded piece doesn't slide: a shorter one stays within its old place, and a longer one covers it.
+- A cut stretcher is still one if it's rounded to a header's length, or less.
+- Rounding takes no account of which pieces share a brick, so it can add bricks as well as save them.
