@@ -742,3 +742,22 @@ test "a job's suggestion is a job that's accepted, with that job's plan" (
   found = suggest_job_shifts(job, max_shift)
   expect found.plan == set_out_job(Job { ..job, walls: found.walls })
 }
+
+test "a cut step that's negative or over a kilometer is refused, and names no wall" {
+  cut_step = each(Int.min_value(), -1, 1_000_001, Int.max_value())
+  wall = Wall { ..stretcher_bond(792, 150), cut_step }
+  expect set_out(wall) fails :bad_cut_step
+  expect suggest_shifts(wall, 50) fails :bad_cut_step
+  expect describe(:bad_cut_step) == "the cut step must be from 0 to 1000000 mm"
+
+  job = Job { ..plain_job([890, 665]), cut_step }
+  expect set_out_job(job) fails JobProblem {
+    wall_number: 0,
+    reason: :as_for_one_wall(:bad_cut_step),
+  }
+
+  expect suggest_job_shifts(job, 50) fails JobProblem {
+    wall_number: 0,
+    reason: :as_for_one_wall(:bad_cut_step),
+  }
+}

@@ -18,6 +18,7 @@ pub data Job {
   min_piece: Int,
   min_offset: Int,
   saw_kerf: Int,
+  cut_step: Int,
 }
 
 // Which of a wall's ends meet another wall.
@@ -41,6 +42,7 @@ pub fn Job.wall(self, own: JobWall) -> Wall {
     min_piece: @min_piece,
     min_offset: @min_offset,
     saw_kerf: @saw_kerf,
+    cut_step: @cut_step,
   }
 }
 
@@ -59,5 +61,6 @@ pub fn Job.of(wall: Wall) -> Job {
     min_piece: wall.min_piece,
     min_offset: wall.min_offset,
     saw_kerf: wall.saw_kerf,
+    cut_step: wall.cut_step,
   }
 }

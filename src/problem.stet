@@ -19,6 +19,7 @@ pub type Problem =
   | pattern_breaks_offset(Size)
   | bad_opening(Size)
   | overlapping_opening(Size)
+  | bad_cut_step
 
 Problem is Shown {
   fn text(self) -> Text {
@@ -38,6 +39,7 @@ Problem is Shown {
       :pattern_breaks_offset(index) => "course {index + 1} laps the next by less than the offset"
       :bad_opening(index) => "opening {index + 1} is empty, or isn't inside the wall"
       :overlapping_opening(index) => "opening {index + 1} overlaps an earlier one"
+      :bad_cut_step => "the cut step must be from 0 to {max_length} mm"
     }
   }
 }
@@ -57,6 +59,7 @@ spec fn has_sensible_sizes(wall: Wall) -> Bool {
     and is_between(1, wall.min_piece, wall.brick.length)
     and is_between(0, wall.min_offset, max_length)
     and is_between(0, wall.saw_kerf, max_length)
+    and is_between(0, wall.cut_step, max_length)
 }
 
 spec fn is_between(low: Int, length: Int, high: Int) -> Bool { low <= length <= high }
@@ -109,6 +112,7 @@ pub fn check(wall: Wall) fails Problem {
   if not 1 <= wall.min_piece <= wall.brick.length { fail :bad_min_piece }
   if not 0 <= wall.min_offset <= max_length { fail :bad_min_offset }
   if not 0 <= wall.saw_kerf <= max_length { fail :bad_saw_kerf }
+  if not 0 <= wall.cut_step <= max_length { fail :bad_cut_step }
   check_pattern(wall)
   check_openings(wall)
 }

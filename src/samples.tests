@@ -15,6 +15,7 @@ pub fn stretcher_bond(length: Int, height: Int, openings: [Opening] = []) -> Wal
     min_piece: 65,
     min_offset: 40,
     saw_kerf: 3,
+    cut_step: 0,
   }
 }
 

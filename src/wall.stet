@@ -42,6 +42,8 @@ pub data Wall {
   min_offset: Int,
   // What a cut wastes, which decides whether a brick gives two pieces.
   saw_kerf: Int,
+  // Cut pieces are rounded to a multiple of this, where the rules allow. 0 or 1 is no rounding.
+  cut_step: Int,
 }
 
 pub fn Opening.right(self) -> Int { @x + @width }

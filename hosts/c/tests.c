@@ -455,7 +455,7 @@ static void test_odd_walls_get_a_plan_with_no_needless_gap(void) {
 static brickwall_Job make_job(const brickwall_Wall *shared, brickwall_JobWall *walls, size_t count) {
   return (brickwall_Job){
     {walls, count, 0}, shared->height, shared->brick, shared->pattern, shared->vertical_joint, shared->bed_joint,
-    shared->min_piece, shared->min_offset, shared->saw_kerf,
+    shared->min_piece, shared->min_offset, shared->saw_kerf, shared->cut_step,
   };
 }
 
