@@ -60,11 +60,11 @@ fn Flaws.add_run(edit self, wall: Wall, course: Course, run: [Part], jambs: [Int
   }
 
   strays = count_strays(course, run)
-  @irregular += excess(run.count(is_cut) + strays)
+  @irregular += excess(run.count(Part.is_cut) + strays)
   if not wall.has_headers() { return }
   between_jambs = run.chunks_by(part => jambs.partition_point(x => x <= middle(part)))
-  @off_bond += excess(strays) + between_jambs.sum(stretch => excess(stretch.count(is_cut)))
-  @chopped += run.split_where(part => not is_cut(part)).sum(cuts => excess(cuts.size))
+  @off_bond += excess(strays) + between_jambs.sum(stretch => excess(stretch.count(Part.is_cut)))
+  @chopped += run.split_where(part => not part.is_cut()).sum(cuts => excess(cuts.size))
 }
 
 // Counts the whole bricks that follow one which they never do in the pattern.
@@ -80,8 +80,6 @@ fn count_strays(course: Course, run: [Part]) -> Int {
 }
 
 fn excess(pieces: Int) -> Int { max(0, pieces - few_pieces) }
-
-fn is_cut(part: Part) -> Bool { part.kind is :cut_stretcher | :cut_header }
 
 fn middle(part: Part) -> Int { part.x + part.length / 2 }
 

@@ -97,6 +97,8 @@ pub fn Part.end(self) -> Int { @x + @length }
 
 pub fn Part.is_piece(self) -> Bool { @kind is :stretcher | :header | :cut_stretcher | :cut_header }
 
+pub fn Part.is_cut(self) -> Bool { @kind is :cut_stretcher | :cut_header }
+
 pub fn Part.is_brick(self) -> Bool { @is_piece() or @kind is :end }
 
 pub fn area_of(misfits: [Misfit]) -> Int { misfits.sum(misfit => misfit.width * misfit.height) }

@@ -9,6 +9,7 @@ import ./materials
 import ./misfits
 import ./plan { JobPlan, Plan, Row, WallPlan, area_of }
 import ./problem
+import ./rounding
 import ./rows
 import ./rules
 import ./turns { Score }
@@ -28,7 +29,14 @@ pub spec fn is_true_once_checked(wall: Wall, plan: Plan) -> Bool {
     or is_true_of_its_rows(wall, plan)
 }
 
-pub fn make_plan(wall: Wall) -> Plan { plan_for(wall, rows.lay_rows(Elevation.alone(wall))) }
+pub fn make_plan(wall: Wall) -> Plan { plan_for(wall, lay_and_round(Elevation.alone(wall))) }
+
+// Rounding changes no gap and no count of cuts, so corners and shifts are judged without it.
+fn lay_and_round(elevation: Elevation) -> List<Row> {
+  var laid = rows.lay_rows(elevation)
+  rounding.round_cuts(elevation.wall, edit laid)
+  laid
+}
 
 // Returns the area of the strips, and of the piers that are too narrow, which no layout can build.
 // It's far quicker than laying the rows.
@@ -85,7 +93,7 @@ pub fn make_job_plan(job: Job) -> JobPlan {
   claim is_true_of_job_once_checked(job, result)
 
   chosen = turns.choose(job, gauge.levels(job), way => Score.of(way.wall, rows.lay_rows(way)))
-  job_plan_for(job, chosen.map(way => rows.lay_rows(way)))
+  job_plan_for(job, chosen.map(lay_and_round))
 }
 
 fn job_plan_for(job: Job, take laid: List<List<Row>>) -> JobPlan {
