@@ -114,18 +114,50 @@ fn choose(wall: Wall, rows: [Row]) -> Choices {
   }
 }
 
-// Returns whether it found a better choice for the piece.
+// Returns whether it found a better choice for the piece, either alone or with its neighbors.
 fn Search.improve(edit self, place: Place) -> Bool {
-  @best_choice(place) is some(choice) and @consider(place, choice)
+  if @best_choice(place) is some(choice) and @consider(place, choice, []) { return true }
+
+  // Two pieces that share a joint or a lap can each be in the other's way.
+  var has_gained = false
+  for (direction, length) in @lengths(place) {
+    (low, high) = room(@limits(place, length).filter(limit => not @can_give_way(limit)))
+    for x in low..=high {
+      broken = @limits(place, length).filter(limit => not limit.low <= x <= limit.high)
+      in_the_way = broken.filter_map(limit => limit.neighbor)
+      if @consider(place, Choice { direction, x }, in_the_way) { has_gained = true }
+    }
+  }
+
+  has_gained
 }
 
-// Keeps this choice if it's better, and returns whether it was.
-fn Search.consider(edit self, place: Place, choice: Choice) -> Bool {
-  (before, earlier) = (@cost([place]), copy @choices.get(place))
+fn Search.can_give_way(self, limit: Limit) -> Bool {
+  limit.neighbor is some(neighbor) and @needs_rounding(neighbor)
+}
+
+// Keeps this choice if the pieces in its way can be rounded to suit it, and that's better over all.
+// Returns whether it did.
+fn Search.consider(edit self, place: Place, choice: Choice, in_the_way: [Place]) -> Bool {
+  var group: List<Place> = [place]
+  for other in in_the_way { group.push_unique(other) }
+  before = @cost(group)
+  earlier = group.map(member => copy @choices.get(member))
+
   @choices[place] = choice
-  if @cost([place]) < before { return true }
-  @restore(place, earlier)
+  if @round_all(group[1..]) and @cost(group) < before { return true }
+  for index, member in group { @restore(member, earlier[index]) }
   false
+}
+
+// Returns false as soon as a piece can't be rounded.
+fn Search.round_all(edit self, places: [Place]) -> Bool {
+  for place in places {
+    choice = @best_choice(place) else return false
+    @choices[place] = choice
+  }
+
+  true
 }
 
 fn Search.restore(edit self, place: Place, earlier: Choice?) {

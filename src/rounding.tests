@@ -81,6 +81,22 @@ test "a piece takes the room that a later one makes" {
   expect rounded(in_fives(), [[212, 11, 113, 10, 215]]) == [[210, 12, 115, 9, 215]]
 }
 
+test "two pieces that share a joint both get their nearer multiple" {
+  expect rounded(in_fives(), [[116, 12, 113, 10, 215]]) == [[115, 12, 115, 9, 215]]
+}
+
+test "pieces are rounded together where none could be alone" {
+  wall = Wall { ..in_fives(), vertical_joint: JointLimits { min: 10, ideal: 10, max: 10 } }
+  expect rounded(wall, [[107, 10, 113]]) == [[105, 10, 115]]
+  expect rounded(wall, [[106, 10, 113, 10, 121]]) == [[105, 10, 115, 10, 120]]
+  expect rounded(wall, [[107, 10, 114]]) == [[107, 10, 114]]
+}
+
+test "a piece takes its further multiple, so that one in the next row can be rounded" {
+  wall = Wall { ..in_fives(), min_offset: 101 }
+  expect rounded(wall, [[100, 11, 207], [212, 10, 96]]) == [[100, 8, 210], [210, 8, 100]]
+}
+
 // Returns the rows with a piece's edges moved, or none if an edge has no joint to take that up.
 fn with_edges(take rows: List<Row>, place: Place, start: Int, end: Int) -> List<Row>? {
   edit parts = rows[place.row].parts
