@@ -27,6 +27,11 @@ pub fn run_starts(wall: Wall) -> List<Edge> { exposed(facing_right(wall), facing
 // Returns the edges that have brickwork on their left.
 pub fn run_ends(wall: Wall) -> List<Edge> { exposed(facing_left(wall), facing_right(wall)) }
 
+// Returns where all the upright edges are, including the wall's ends, from left to right.
+pub fn jambs(wall: Wall) -> List<Int> {
+  (run_starts(wall) + run_ends(wall)).map(edge => edge.at).sorted()
+}
+
 fn facing_right(wall: Wall) -> List<Side> {
   jambs = wall.openings.map(hole => Side { at: hole.right(), start: hole.y, end: hole.head() })
   jambs + [Side { at: 0, start: 0, end: wall.height }]

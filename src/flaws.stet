@@ -7,7 +7,7 @@ import ./plan { Part, Row }
 import ./wall { Course, Face, Wall }
 
 // How many cut pieces, or whole ones out of the pattern's order, are too few to be a flaw.
-const few_pieces = 4
+pub const few_pieces = 4
 
 pub data Flaws {
   // The gaps that some other layout might close, and their length. A sliver counts for a brick's.
@@ -29,7 +29,7 @@ pub fn Flaws.are_serious(self) -> Bool { @gaps > 0 or @off_bond > 0 or @chopped 
 pub data Layout { rows: List<Row>, flaws: Flaws }
 
 pub fn Layout.new(wall: Wall, take rows: List<Row>) -> Layout {
-  jambs = (edges.run_starts(wall) + edges.run_ends(wall)).map(edge => edge.at).sorted()
+  jambs = edges.jambs(wall)
   var flaws = Flaws {}
   for index, row in rows {
     for run in row.parts.split_where(part => part.kind is :opening) {
@@ -62,7 +62,7 @@ fn Flaws.add_run(edit self, wall: Wall, course: Course, run: [Part], jambs: [Int
   strays = count_strays(course, run)
   @irregular += excess(run.count(Part.is_cut) + strays)
   if not wall.has_headers() { return }
-  between_jambs = run.chunks_by(part => jambs.partition_point(x => x <= middle(part)))
+  between_jambs = run.chunks_by(part => jambs.partition_point(x => x <= part.middle()))
   @off_bond += excess(strays) + between_jambs.sum(stretch => excess(stretch.count(Part.is_cut)))
   @chopped += run.split_where(part => not part.is_cut()).sum(cuts => excess(cuts.size))
 }
@@ -80,8 +80,6 @@ fn count_strays(course: Course, run: [Part]) -> Int {
 }
 
 fn excess(pieces: Int) -> Int { max(0, pieces - few_pieces) }
-
-fn middle(part: Part) -> Int { part.x + part.length / 2 }
 
 fn whole_face(piece: Part) -> Face? {
   match piece.kind {

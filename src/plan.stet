@@ -95,6 +95,8 @@ pub data JobSuggestion {
 
 pub fn Part.end(self) -> Int { @x + @length }
 
+pub fn Part.middle(self) -> Int { @x + @length / 2 }
+
 pub fn Part.is_piece(self) -> Bool { @kind is :stretcher | :header | :cut_stretcher | :cut_header }
 
 pub fn Part.is_cut(self) -> Bool { @kind is :cut_stretcher | :cut_header }

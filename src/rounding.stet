@@ -1,8 +1,10 @@
 // Rounds the cut pieces of rows that have been laid to multiples of the cut step.
 //
-// The rules for pieces, joints and the offset come first. So a piece goes to the nearer multiple if
-// it can, or else to the further one, or else keeps its length.
+// The rules for pieces, joints, the offset and the bond come first. So a piece goes to the nearer
+// multiple if it can, or else to the further one, or else keeps its length.
 
+import ./edges
+import ./flaws { few_pieces }
 import ./plan { Part, Row }
 import ./wall { Wall }
 
@@ -88,11 +90,11 @@ fn multiple(step: Int, length: Int, direction: Direction) -> Int {
 }
 
 // The rows keep the rules with the choices that have been made so far.
-type Search { wall: read Wall, rows: [Row], choices: Choices = Map() }
+type Search { wall: read Wall, rows: [Row], jambs: List<Int>, choices: Choices = Map() }
 
 // Rounding one piece can make room for another, so this goes on until none gets any better.
 fn choose(wall: Wall, rows: [Row]) -> Choices {
-  var search = Search { wall, rows }, waiting = List<Place>()
+  var search = Search { wall, rows, jambs: edges.jambs(wall) }, waiting = List<Place>()
   for row in 0..rows.size {
     for index in 0..rows[row].parts.size {
       place = Place { row, index }
@@ -124,6 +126,7 @@ fn Search.improve(edit self, place: Place) -> Bool {
     (low, high) = room(@limits(place, length).filter(limit => not @can_give_way(limit)))
     for x in low..=high {
       broken = @limits(place, length).filter(limit => not limit.low <= x <= limit.high)
+      if not broken.all(limit => @can_give_way(limit)) { continue }
       in_the_way = broken.filter_map(limit => limit.neighbor)
       if @consider(place, Choice { direction, x }, in_the_way) { has_gained = true }
     }
@@ -256,7 +259,37 @@ fn Search.limits(self, place: Place, length: Int) -> List<Limit> {
     limits.push(Limit { low: held_right, high: held_right })
   }
 
+  if @wall.has_headers() { limits.push(@bond_limit(place, length)) }
   limits
+}
+
+// The bond allows only a few cut pieces from one jamb to the next, and each counts where its middle
+// is. So that mustn't cross into a stretch that's full.
+fn Search.bond_limit(self, place: Place, length: Int) -> Limit {
+  middle = @now(place).middle()
+  stretch = @stretch_at(middle)
+  (left, right) = (@jambs[stretch - 1], @jambs[stretch])
+  var limit = Limit {}
+  if middle - left < @wall.cut_step and @is_full(place.row, @stretch_at(left - 1)) {
+    limit.low = left - length / 2
+  }
+
+  if right - middle < @wall.cut_step and @is_full(place.row, @stretch_at(right)) {
+    limit.high = right - 1 - length / 2
+  }
+
+  limit
+}
+
+fn Search.stretch_at(self, x: Int) -> Int { @jambs.partition_point(jamb => jamb <= x) }
+
+fn Search.is_full(self, row: Int, stretch: Int) -> Bool {
+  // No part has moved by as much as a step.
+  parts = @rows[row].parts
+  first = parts.partition_point(part => @stretch_at(part.end() + @wall.cut_step) < stretch)
+  end = parts.partition_point(part => @stretch_at(part.x - @wall.cut_step) <= stretch)
+  nearby = List.filled_by(end - first, i => @now(Place { row, index: first + i }))
+  nearby.count(part => part.is_cut() and @stretch_at(part.middle()) == stretch) >= few_pieces
 }
 
 table Side | sign: Int {

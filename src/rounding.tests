@@ -2,7 +2,7 @@ import ./elevation { Elevation }
 import ./plan { PartKind }
 import ./rows as laying
 import ./rules
-import ./samples { Digit, Toy, english_bond, stretcher_bond }
+import ./samples { Digit, Toy, english_bond, fixed, stretcher_bond }
 import ./wall { JointLimits }
 
 // Returns a row from the lengths of its pieces and the joints between them.
@@ -95,6 +95,22 @@ test "pieces are rounded together where none could be alone" {
 test "a piece takes its further multiple, so that one in the next row can be rounded" {
   wall = Wall { ..in_fives(), min_offset: 101 }
   expect rounded(wall, [[100, 11, 207], [212, 10, 96]]) == [[100, 8, 210], [210, 8, 100]]
+}
+
+test "a piece's middle doesn't cross a jamb to make a fifth cut on that side" {
+  (last, is_full) = each((215, false), (200, true))
+  is_mirrored = each(false, true)
+
+  // The 212 can only be shortened at one end, which takes its middle toward the other cuts.
+  var lengths: List<Int> = [215, 10, 212, 12, 100, 10, 100, 10, 100, 10, last]
+  if is_mirrored { lengths.reverse() }
+  index = if is_mirrored { 8 } else { 2 }
+  var rows: List<Row> = [row_of(0, lengths)]
+  jamb = rows[0].parts[index].x + if is_mirrored { 106 } else { 107 }
+  wall = Wall { ..english_bond(lengths.sum(), 100, [fixed(0, 90, jamb, 10)]), cut_step: 5 }
+  round_cuts(wall, edit rows)
+  expect rules.check(wall, rows)
+  expect rows[0].parts[index].length == if is_full { 212 } else { 210 }
 }
 
 // Returns the rows with a piece's edges moved, or none if an edge has no joint to take that up.
