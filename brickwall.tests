@@ -831,3 +831,25 @@ test "a suggestion has the same shifts with a step, and a rounded plan" {
   expect found.plan.quantities.bricks == 320
   expect found.plan.quantities.mortar_cubic_mm == 89_831_400
 }
+
+// Returns all that a step mustn't change in a wall's rows.
+fn fixed_parts(rows: [Row]) -> List<Row> {
+  rows.map(row => Row {
+    ..row,
+    parts: row.parts.filter(part => part.kind is not :joint and not is_cut(part)),
+  })
+}
+
+test "a step changes none of a wall's shifts, whole bricks or misfits, nor how many cuts it has" (
+  toy: Toy,
+  step: Digit,
+  max_shift: Digit,
+) {
+  set_time_limit(120s)
+  plain = suggest_shifts(toy.wall(), max_shift / 3)
+  found = suggest_shifts(with_step(toy.wall(), step), max_shift / 3)
+  expect found.shifts == plain.shifts
+  expect fixed_parts(found.plan.rows) == fixed_parts(plain.plan.rows)
+  expect found.plan.misfits == plain.plan.misfits
+  expect found.plan.quantities.cut_pieces == plain.plan.quantities.cut_pieces
+}

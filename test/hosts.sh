@@ -14,5 +14,9 @@ grep -q '</svg>' dist/garage.svg
 
 compile tests
 dist/tests jobs &
+jobs=$!
+dist/tests steps &
+steps=$!
 dist/tests walls
-wait $!
+wait $jobs
+wait $steps

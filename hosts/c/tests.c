@@ -421,6 +421,17 @@ static bool can_close(const brickwall_Wall *wall, const brickwall_Plan *plan, si
   return can_end;
 }
 
+// Lowers the wall's offset until it's accepted.
+static brickwall_PlanOrProblem set_out_odd_wall(brickwall_Wall *wall) {
+  brickwall_PlanOrProblem made = brickwall_set_out(wall);
+  while (made.kind == brickwall_PlanOrProblem_failed) {
+    EXPECT(made.failed.kind == brickwall_Problem_pattern_breaks_offset && wall->min_offset > 0);
+    wall->min_offset--;
+    made = brickwall_set_out(wall);
+  }
+  return made;
+}
+
 // The library aborts rather than break a rule, so it matters that each of these calls returns.
 static void test_odd_walls_get_a_plan_with_no_needless_gap(void) {
   for (int i = 0; i < 20000; i++) {
@@ -428,13 +439,7 @@ static void test_odd_walls_get_a_plan_with_no_needless_gap(void) {
     brickwall_Course courses[5];
     brickwall_Opening openings[8];
     brickwall_Wall wall = odd_wall(faces, courses, openings);
-    brickwall_PlanOrProblem made = brickwall_set_out(&wall);
-    while (made.kind == brickwall_PlanOrProblem_failed) {
-      EXPECT(made.failed.kind == brickwall_Problem_pattern_breaks_offset && wall.min_offset > 0);
-      wall.min_offset--;
-      made = brickwall_set_out(&wall);
-    }
-
+    brickwall_PlanOrProblem made = set_out_odd_wall(&wall);
     expect_rules(&wall, &made.ok);
     for (size_t r = 0; r < made.ok.rows.size; r++) {
       for (size_t k = 0; k < made.ok.rows.data[r].parts.size; k++) {
@@ -622,6 +627,115 @@ static void test_a_bad_job_is_refused_with_its_wall(void) {
   EXPECT(made.kind == brickwall_JobPlanOrJobProblem_failed && made.failed.reason.kind == brickwall_JobReason_bad_wall_count);
 }
 
+static bool is_cut(brickwall_Part part) {
+  return part.kind == brickwall_PartKind_cut_stretcher || part.kind == brickwall_PartKind_cut_header;
+}
+
+// Checks that a step has changed only joints, and cut pieces to the multiple just under or over.
+static void expect_rounded_from(int64_t step, brickwall_WallPlan plain, brickwall_WallPlan rounded) {
+  EXPECT(rounded.rows.size == plain.rows.size && rounded.misfits.size == plain.misfits.size);
+  for (size_t r = 0; r < plain.rows.size; r++) {
+    brickwall_Row old_row = plain.rows.data[r], row = rounded.rows.data[r];
+    EXPECT(row.y == old_row.y && row.bed_joint == old_row.bed_joint && row.parts.size == old_row.parts.size);
+    for (size_t i = 0; i < row.parts.size; i++) {
+      brickwall_Part before = old_row.parts.data[i], after = row.parts.data[i];
+      EXPECT(after.kind == before.kind);
+      if (after.kind == brickwall_PartKind_joint || (after.x == before.x && after.length == before.length)) continue;
+      EXPECT(is_cut(after) && before.length % step != 0);
+      EXPECT(after.length % step == 0 && llabs(after.length - before.length) < step);
+    }
+  }
+
+  for (size_t i = 0; i < plain.misfits.size; i++) {
+    brickwall_Misfit a = plain.misfits.data[i], b = rounded.misfits.data[i];
+    EXPECT(a.kind == b.kind && a.x == b.x && a.y == b.y && a.width == b.width && a.height == b.height);
+  }
+}
+
+static brickwall_WallPlan face_of(const brickwall_Plan *plan) { return (brickwall_WallPlan){plan->rows, plan->misfits}; }
+
+static int64_t odd_step(void) { return between(2, between(0, 3) ? 6 : 40); }
+
+static void test_odd_walls_are_rounded_within_the_rules(void) {
+  for (int i = 0; i < 20000; i++) {
+    brickwall_Face faces[5][4];
+    brickwall_Course courses[5];
+    brickwall_Opening openings[8];
+    brickwall_Wall wall = odd_wall(faces, courses, openings);
+    brickwall_PlanOrProblem plain = set_out_odd_wall(&wall);
+    wall.cut_step = odd_step();
+    brickwall_PlanOrProblem made = brickwall_set_out(&wall);
+    EXPECT(made.kind == brickwall_PlanOrProblem_ok);
+    expect_rules(&wall, &made.ok);
+    expect_rounded_from(wall.cut_step, face_of(&plain.ok), face_of(&made.ok));
+    brickwall_drop_Plan(&plain.ok);
+    brickwall_drop_Plan(&made.ok);
+  }
+}
+
+static void test_odd_jobs_are_rounded_and_get_the_same_shifts(void) {
+  for (int i = 0; i < 1000; i++) {
+    brickwall_Opening openings[4][4];
+    brickwall_JobWall walls[4];
+    size_t count = (size_t)between(2, 4);
+    brickwall_Wall shared = odd_job(walls, count, openings);
+    brickwall_Job job = make_job(&shared, walls, count);
+    int64_t max_shift = i % 10 ? 0 : between(1, 6);
+    brickwall_JobSuggestionOrJobProblem plain = brickwall_suggest_job_shifts(&job, max_shift);
+    job.cut_step = odd_step();
+    brickwall_JobSuggestionOrJobProblem found = brickwall_suggest_job_shifts(&job, max_shift);
+    EXPECT(plain.kind == brickwall_JobSuggestionOrJobProblem_ok && found.kind == plain.kind);
+    for (size_t k = 0; k < count; k++) {
+      expect_rounded_from(job.cut_step, plain.ok.plan.walls.data[k], found.ok.plan.walls.data[k]);
+      for (size_t n = 0; n < walls[k].openings.size; n++) {
+        brickwall_Shift a = plain.ok.shifts.data[k].data[n], b = found.ok.shifts.data[k].data[n];
+        EXPECT(a.dx == b.dx && a.dy == b.dy);
+      }
+    }
+    brickwall_drop_JobSuggestion(&plain.ok);
+    brickwall_drop_JobSuggestion(&found.ok);
+  }
+}
+
+static void test_rounded_house_walls_keep_english_and_flemish_bond(void) {
+  for (int i = 0; i < 300; i++) {
+    int bond = i % 2 ? ENGLISH_BOND : FLEMISH_BOND;
+    brickwall_Opening openings[4];
+    brickwall_Wall wall = random_house(bond, openings);
+    wall.min_offset = between(42, 46);
+    wall.cut_step = i % 3 ? 5 : between(2, 10);
+    brickwall_PlanOrProblem made = brickwall_set_out(&wall);
+    EXPECT(made.kind == brickwall_PlanOrProblem_ok);
+    expect_in_bond(bond, &wall, &made.ok);
+    brickwall_drop_Plan(&made.ok);
+  }
+}
+
+static void test_nearly_every_piece_of_a_house_wall_goes_to_a_five(void) {
+  int64_t pieces = 0, off_step = 0;
+  for (int i = 0; i < 300; i++) {
+    brickwall_Opening openings[4];
+    brickwall_Wall wall = random_house(STRETCHER_BOND, openings);
+    wall.min_offset = 56;
+    wall.cut_step = 5;
+    brickwall_PlanOrProblem made = brickwall_set_out(&wall);
+    EXPECT(made.kind == brickwall_PlanOrProblem_ok);
+    pieces += made.ok.quantities.cut_pieces;
+    for (size_t k = 0; k < made.ok.cuts.size; k++) {
+      if (made.ok.cuts.data[k].length % 5 != 0) off_step += made.ok.cuts.data[k].count;
+    }
+    brickwall_drop_Plan(&made.ok);
+  }
+  EXPECT(100 * off_step < pieces);
+}
+
+static void test_steps(void) {
+  test_odd_walls_are_rounded_within_the_rules();
+  test_odd_jobs_are_rounded_and_get_the_same_shifts();
+  test_rounded_house_walls_keep_english_and_flemish_bond();
+  test_nearly_every_piece_of_a_house_wall_goes_to_a_five();
+}
+
 static void test_jobs(void) {
   test_jobs_of_one_storey_have_no_gaps();
   test_odd_jobs_get_a_plan_with_no_needless_gap();
@@ -642,10 +756,12 @@ static void test_walls(void) {
   test_two_storeys_in_stretcher_bond_have_no_gaps();
 }
 
-// Tests the calls for jobs if it's given the word "jobs", and otherwise those for one wall.
+// Tests jobs or cut steps if it's given the word "jobs" or "steps", and otherwise single walls.
 int main(int argc, char **argv) {
   if (argc > 1 && strcmp(argv[1], "jobs") == 0) {
     test_jobs();
+  } else if (argc > 1 && strcmp(argv[1], "steps") == 0) {
+    test_steps();
   } else {
     test_walls();
   }
