@@ -3,7 +3,7 @@
 ## Open questions about the spec
 - Should a cut piece go to a multiple of the cut step even where that breaks a rule? The ticket rounds
   every piece, but doesn't name the minimum piece, the joint limits, the offset or the bond. So those
-  win (rules 1 to 3 and 10): the piece takes the further multiple, or else keeps its length.
+  win (rules 2, 3 and 10): the piece takes the further multiple, or else keeps its length.
 
 ## Rules that must always hold
 1. Every row adds up: its bricks, ends, joints, openings and any reported gaps make exactly the

@@ -11,7 +11,8 @@ It does the same for a job of two, three or four walls that meet at corners, suc
     cc -O2 -iquote out hosts/c/estimate.c out/libbrickwall.a -pthread -o out/estimate
     out/estimate out/garage.svg
 
-That sets out one wall and then a garage of four, draws the garage in out/garage.svg, and prints:
+That sets out one wall, and then a garage of four with its cuts rounded to fives. It draws the garage
+in out/garage.svg, and prints:
 
     One wall, as drawn: 32 rows, 0 misfits
       cut   7 stretchers to 185 mm
@@ -25,16 +26,17 @@ That sets out one wall and then a garage of four, draws the garage in out/garage
     Then: 32 rows, 0 misfits
       cut  74 stretchers to 102 mm
       394 bricks, of which 37 are cut into 74 pieces, and 114 liters of mortar
-    A garage, as drawn:
+    A garage, as drawn, with a cut step of 5 mm:
       wall 1: 32 rows, 0 misfits
       wall 2: 32 rows, 0 misfits
       wall 3: 32 rows, 0 misfits
       wall 4: 32 rows, 0 misfits
       cut   7 stretchers to 185 mm
       cut   7 stretchers to 170 mm
-      cut   7 stretchers to 133 mm
-      cut  28 stretchers to 102 mm
-      cut   7 stretchers to 72 mm
+      cut   7 stretchers to 135 mm
+      cut  14 stretchers to 105 mm
+      cut  14 stretchers to 100 mm
+      cut   7 stretchers to 70 mm
       cut   7 stretchers to 65 mm
       2278 bricks, of which 39 are cut into 63 pieces, and 672 liters of mortar
     Move opening 1 of wall 2 by -12 mm along and +0 mm up
@@ -43,7 +45,8 @@ That sets out one wall and then a garage of four, draws the garage in out/garage
       wall 2: 32 rows, 0 misfits
       wall 3: 32 rows, 0 misfits
       wall 4: 32 rows, 0 misfits
-      cut  42 stretchers to 102 mm
+      cut  21 stretchers to 105 mm
+      cut  21 stretchers to 100 mm
       2274 bricks, of which 21 are cut into 42 pieces, and 672 liters of mortar
 
 ## Call it
@@ -160,6 +163,36 @@ for four openings take 1 to 5 seconds, or up to 20 if they're all out of gauge i
 32 openings in four 23 m walls, they take about a minute. Four walls that are a kilometer long and
 200 m high take 45 seconds and 5 GB, and both grow with the area.
 
+## Cutting to round sizes
+
+Set `.cut_step = 5` in a wall or a job if your saw's stop is marked in fives. A step of 0 or 1 means
+none, and one that's negative or over a kilometer is refused.
+
+The rows are set out as they are with no step. Then each cut piece goes to the multiple just under or
+just over its length: the nearer, or in a tie the shorter. The joints beside it take up the difference,
+as evenly as the rules allow. The rows, the cutting list and the quantities all show the rounded
+pieces, in a suggestion too. Whole bricks, the ends of corner bricks, the misfits, the number of cut
+pieces and the shifts don't change.
+
+**Your other rules come first, so some pieces may still fall between the marks.** A piece takes the
+further multiple if the nearer would be a whole face or more, or would break your minimum piece, your
+joint limits, your offset or the bond's limit of four cuts. If both would, it keeps its length. With a
+step of 5 and joints of 8 to 12 mm:
+
+| Piece | Beside it | Becomes |
+|-|-|-|
+| 117 | Two 10 mm joints | 115, with two of 11 |
+| 117 | One 10 mm joint | 115, with a joint of 12 |
+| 117 | One 11 mm joint | 120, with a joint of 8 |
+| 213 | One 9 mm joint | 210, with a joint of 12 |
+| 213 | One 10 mm joint | 213, since 210 would need a joint of 13 |
+| 117 | No joint, as it fills a pier | 117 |
+
+In drawn house walls with those joints, a 65 mm minimum and a 56 mm offset, over 99 in 100 of the
+pieces that were off a five were rounded. With a 100 mm minimum or a 75 mm offset it was 90 to 95, and
+in English bond at its full lap of 46 mm, about 75. A step that's much wider than the joints' range
+rounds far fewer. Rounding adds little to the time or the memory.
+
 ## What's promised about gaps, cuts and the bond
 
 These are for bricks of 215 by 102 by 65 mm, with joints of 8 to 12 mm that are ideally 10.
@@ -206,10 +239,11 @@ Every proof is about the calls that return. That a call does return, without abo
 only tested.
 
 **Checked on every call,** by a check that's proved to pass only rows that keep these rules. The
-search that lays the rows isn't proved. If a bug in it broke a rule, the call would abort the process
-rather than return the plan.
+searches that lay the rows and round their pieces aren't proved to keep them. If a bug in either broke
+a rule, the call would abort the process rather than return the plan.
 - Each row's bricks, joints, openings and gaps add up to the wall's length.
 - No piece is under the minimum, and no header is laid in a half-brick wall.
+- A cut piece is shorter than its whole face.
 - Every vertical joint and bed joint is within its limits, and no two bricks in a row touch.
 - A vertical joint has a piece or a gap on each side, so it's never beside another, at a jamb or at
   the wall's end.
@@ -238,6 +272,14 @@ rather than return the plan.
   end counts for no brick and no mortar, so each corner brick counts once, as the other wall's
   stretcher.
 
+**Proved of rounding,** by comparing the rows before it and after:
+- With a step of 0 or 1, it changes nothing.
+- Each row keeps its level, and the same kinds of part in the same order, and so as many cut pieces.
+- No whole brick, end, opening or gap moves or changes its length, nor any joint that isn't beside a
+  cut piece.
+- A cut piece is either left as it was, or is on a multiple less than a step from its old length.
+  That it's rounded when it can be is only tested.
+
 **Proved of every suggestion:**
 - A fixed opening never moves. No other moves further than `max_shift` on either axis, or changes
   size.
@@ -255,15 +297,18 @@ rather than return the plan.
   `set_out_job`. Two openings in different walls also move the same distance up or down if their
   sills or heads were drawn level, and none ends up nearer to a corner than a brick's length.
 
-**Proved of refusals:** a call is refused if, and only if, a length or a joint is out of range, the
-pattern is malformed or laps by less than the offset, its headers don't suit the brick or the minimum
-piece, an opening is outside the wall or overlaps another, or `max_shift` is negative. A job is refused
-if, and only if, one of the reasons listed for jobs applies. Working out how far a pattern laps is
-only tested.
+**Proved of refusals:** a call is refused if, and only if, a length, a joint or the cut step is out of
+range, the pattern is malformed or laps by less than the offset, its headers don't suit the brick or the
+minimum piece, an opening is outside the wall or overlaps another, or `max_shift` is negative. A job is
+refused if, and only if, one of the reasons listed for jobs applies. Working out how far a pattern laps
+is only tested.
 
 **Only tested:**
 - The two promises about gaps, cuts and the bond, including those for two storeys and for jobs.
-- No gap could be bricked up with the rest of the wall left as it is.
+- No gap could be bricked up with the rest of the wall left as it is, before any rounding.
+- A step makes no difference to the rows before they're rounded, to the list of misfits or to the shifts.
+- No one piece could be rounded any better with the rest left as they are. Pieces that are in each
+  other's way are tried together, but a longer chain of changes may round a few more.
 - The rows follow the pattern, and the plain stretches between openings aren't chopped up. The search
   doesn't always find the fewest cuts.
 - The bed joints meet as great a length of the sills, the heads and the top as any could, over all the

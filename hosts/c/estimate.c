@@ -56,6 +56,7 @@ static const brickwall_Job garage = {
   .min_piece = 65,
   .min_offset = 50,
   .saw_kerf = 3,
+  .cut_step = 5,  // The saw's stop is marked in fives.
 };
 
 static void print_rows(const brickwall_RowList *rows, const brickwall_MisfitList *misfits) {
@@ -220,7 +221,7 @@ static int estimate_wall(const brickwall_Wall *wall) {
 static int estimate_job(const brickwall_Job *job, const char *path) {
   brickwall_JobPlanOrJobProblem drawn = brickwall_set_out_job(job);
   if (drawn.kind == brickwall_JobPlanOrJobProblem_failed) return refuse(brickwall_describe_job_problem(&drawn.failed));
-  puts("A garage, as drawn:");
+  printf("A garage, as drawn, with a cut step of %" PRId64 " mm:\n", job->cut_step);
   print_job_plan(&drawn.ok);
   bool is_drawn = !path || draw(path, job, &drawn.ok);
   brickwall_drop_JobPlan(&drawn.ok);
