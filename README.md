@@ -236,7 +236,7 @@ or a top that falls between rows is still a misfit.
 ## How far you can trust it
 
 Every proof is about the calls that return. That a call does return, without aborting the process, is
-only tested.
+only tested. So is the step that hands each wall of a job the job's brick, joints and other settings.
 
 **Checked on every call,** by a check that's proved to pass only rows that keep these rules. The
 searches that lay the rows and round their pieces aren't proved to keep them. If a bug in either broke
@@ -251,8 +251,9 @@ a rule, the call would abort the process rather than return the plan.
 - The rows stack from the base without passing the top, until there's no room for another on an ideal
   joint.
 - Nothing is laid in an opening, and a row is only open where an opening reaches into it.
-- No gap has a length that one piece would fill, unless it's beside a corner brick and no longer than
-  the thinnest joint. A longer one passes, even if it's the whole row, and is then a misfit.
+- A gap is shorter than the minimum piece, or longer than a brick. Beside a corner brick, it may also
+  be as short as the thinnest joint, or shorter. The check doesn't ask whether a gap was avoidable, so even a
+  whole row left unbuilt would pass, and be reported as a misfit.
 - In a job, all of those hold on each wall's face. An end is only at a corner, and is as long as a
   brick is wide.
 - At each corner the two walls' rows are level. In every row one has a whole stretcher there and the
@@ -263,10 +264,12 @@ a rule, the call would abort the process rather than return the plan.
   misfit is empty, or covers anything else.
 - The cutting list has one line for each size of cut piece in the rows, with its true count, and no
   other line.
-- The counts of whole bricks and cut pieces are those of the rows, with the stretchers behind the
-  face, and the total is the whole bricks plus the bricks to cut.
-- The bricks to cut give all the cut pieces, at most two from each, with room for the saw's kerf.
-  They're as few as pairing the shortest pieces from the outside in allows.
+- The counts of whole bricks and cut pieces are those of the rows, and the total is the whole bricks
+  plus the bricks to cut.
+- In a wall one brick thick, the list and the counts have each stretcher twice, whole or cut, for the
+  one behind the face.
+- The bricks to cut give all the cut pieces, at most two from each, with room for the saw's kerf. One
+  brick fewer wouldn't do, if short pieces are paired with long ones in order of size.
 - The mortar is the volume that's built, less its bricks, and is rounded up to liters.
 - In a job, each wall has its own misfits, and the rest is true of all the walls' rows together. An
   end counts for no brick and no mortar, so each corner brick counts once, as the other wall's
@@ -305,10 +308,13 @@ is only tested.
 
 **Only tested:**
 - The two promises about gaps, cuts and the bond, including those for two storeys and for jobs.
+  English and Flemish bond are tested as the table of patterns gives them. Written another way, English
+  bond can be lost at an offset of 46 mm, which is a bug that REVIEWS.md describes.
 - No gap could be bricked up with the rest of the wall left as it is, before any rounding.
 - A step makes no difference to the rows before they're rounded, to the list of misfits or to the shifts.
-- No one piece could be rounded any better with the rest left as they are. Pieces that are in each
-  other's way are tried together, but a longer chain of changes may round a few more.
+- No one piece could be rounded any better, short of sliding it along the row or changing others.
+  Pieces that are in each other's way are tried together, but a longer chain of changes may round a
+  few more.
 - The rows follow the pattern, and the plain stretches between openings aren't chopped up. The search
   doesn't always find the fewest cuts.
 - The bed joints meet as great a length of the sills, the heads and the top as any could, over all the
