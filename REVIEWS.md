@@ -56,3 +56,75 @@ All of it was through the released C library, with checks written apart from the
 - Openings listed in reverse, a screen wall with 200 holes, walls a kilometer long or high, the largest
   and smallest 64-bit numbers, and four threads at once. Memory didn't grow over 3,600 calls.
 - Shifts for two-storey houses took up to 11 s for a wall, and 52 s for a job with 26 openings.
+
+## 2027-01-09, second review, of f3d4755
+
+The defaults are those of the review above. The code hasn't changed, so its bug is still open. This one
+looked at patterns and offsets that README.md's promises leave out, and at the number of cuts.
+
+### Bug: a plain wall in raking bond is chopped up, and worse with every row
+
+**Input.** `set_out` for a wall 3850 long with no openings. The pattern is three courses of stretchers,
+at indents 0, 4 and 8.
+
+**What it did.** It gave 262 cut pieces in 42 sizes, and 587 bricks, with no misfit. Rows 1 to 4 have two
+cuts each. From there, short pieces spread leftward from the wall's end, until from row 25 up about every
+other piece in a row is a cut, mostly of 65 to 85 mm, and the pattern is gone. At 4800 high it has 662.
+A wall 10 mm longer or shorter has 42. Of the lengths from 2000 to 6000, 4% have a row with more than
+six cuts, and 8% do at an offset of 65. It wasn't seen at 45 or less.
+
+**Right answer.** About 64 cut pieces, and 555 bricks. README.md says that "the rows
+follow the pattern, and the plain stretches between openings aren't chopped up". It allows that the
+fewest cuts may be missed, and that a row may leave its bond, but nobody would quote for this wall. These
+three rows keep every rule when they're repeated, and the library lays them itself for indents 0, 8, 4:
+- 16 stretchers, 184 and 65
+- 65, 16 stretchers and 195
+- 140, 16 stretchers and 131
+
+### Bug: near a full half lap, a plain wall in stretcher bond has strings of shaved bricks
+
+**Input.** `set_out` with no openings, and stretcher bond as in README.md's table. Offsets up to 102 are
+accepted.
+
+| Length | Offset | What it did | Right answer |
+|-|-|-|-|
+| 5640 | 102 | 206 cut pieces, of which 156 are 212 mm. Row 2 has 12 of those side by side | 48 cut pieces. Rows of 65 and 24 stretchers take turns with rows of 175, 24 stretchers and 101 |
+| 2260 | 100 | 116 cut pieces, of which 55 are 208 mm. Row 1 has six of those side by side | 64 cut pieces. Rows of 65, 9 stretchers and 178 take turns with rows of 173, 9 stretchers and 67 |
+
+The same sentence in README.md rules this out. The library gives those right answers for indents 3 and
+9, and its own rows for 0 and 6 already start with the same two pieces. Of 700 lengths from 2000 to
+8990, 79 had a row with more than four cuts at an offset of 102, 19 at 100 and 16 at 95. No plain wall had
+more than four cuts side by side at 90 or less, unless the minimum piece was raised to 102.
+
+### For the owner to decide
+
+README.md or NOTES.md allows each of these, but they could cost you.
+- **A pier in a one-brick wall can have no header at all,** so nothing ties its two skins together. That's
+  within the promise about the bond, which allows four bricks out of order in each run. Take a wall 2380
+  long with a door at (687, 0, 1135, 2100), in Flemish bond at an offset of 40. The 558 mm pier on the
+  right has no header in its 28 rows. In English bond at 46, so has the left pier of a wall 2405 long with
+  a door at (588, 0, 1135, 2100). It was up to 1 in 75 drawn walls with piers of 450 to 900 mm.
+- **Other bonds with headers can lose nearly all of them at an offset of 46,** even with no openings, and
+  with no misfit. English garden wall bond (stretchers at 0, 6 and 0, then headers at 9) in a wall 4840
+  long has 2 headers in each header course, against 40 at an offset of 45. Header bond (0 and 9) in a wall
+  8980 long has 38 stretchers side by side in row 2. Try these when the first review's bug is fixed.
+- **An offset of 100 leaves gaps in 1 in 5 drawn house walls, and makes shifts slow.** A wall 2300 long
+  with a window at (1126, 750, 630, 1350) has 18 gaps, and none with indents 3 and 9. Shifts of 50 mm for
+  a two-storey wall with eight openings took 79 s, against 1.2 s at an offset of 56.
+- **Allowing a larger shift can give a worse suggestion,** as it did for 3% of drawn walls. A wall 6750
+  long has openings at (575, 0, 1135, 2100), (2859, 750, 1135, 1350) and (5203, 0, 504, 2100). It gets 106
+  cut pieces with 25 mm allowed, and 124 with 50.
+- **With a thick blade, a step of 5 can nearly double the bricks to cut.** Take a wall 2132 long with a door
+  at (554, 0, 910, 2100), and a kerf of 6. Its halves of 102 nearly all go to 105, and two no longer come
+  from one brick. So it takes 220 bricks in place of 192.
+
+### What else was tried, with no bug found
+
+All of it was through the released C library.
+- 490,000 tiny walls and jobs with odd bricks, joints, patterns and steps, some with shifts. None aborted
+  or hung.
+- The promises about gaps and the bond, on 31,000 walls and jobs with openings of any height from 1 mm,
+  and with two storeys of 70 openings each. Splitting one storey's openings changed no row, and
+  starting a garage from its next wall changed neither its misfits' area nor its number of cuts.
+- English and Flemish bond with five other sizes of brick, and plain jobs in blocks and with thin joints.
+- Shifts in walls with piers just over 450 mm never lost the bond, and a limit of 2^62 took under 8 s.
