@@ -1,9 +1,7 @@
 # Notes
 
 ## Open questions about the spec
-- Should a cut piece go to a multiple of the cut step even where that breaks a rule? The ticket rounds
-  every piece, but doesn't name the minimum piece, the joint limits, the offset or the bond. So those
-  win (rules 2, 3 and 10): the piece takes the further multiple, or else keeps its length.
+None.
 
 ## Rules that must always hold
 1. Every row adds up: its bricks, ends, joints, openings and any reported gaps make exactly the
@@ -31,6 +29,8 @@
 13. A cut step changes only cut pieces and the joints beside them. A piece goes to the multiple just
     under or just over its length, if it changes at all, and stays shorter than its whole face.
 14. The misfits, the number of cut pieces and the suggested shifts are the same with a step as without.
+15. The minimum piece, the joint limits, the offset and the bond all win over the cut step. A piece
+    takes the further multiple, or else keeps its length.
 
 ## Other rules that a user would notice
 - What no layout was found for is left as a gap, and reported as a misfit. Outside the limits in
