@@ -424,6 +424,37 @@ test "English and Flemish bond are kept if the piers and openings are 450 mm or 
   }
 }
 
+// Returns each run of a row, as its two ends and whether it has a header, whole or cut.
+fn runs_of(row: Row) -> List<(Int, Int, Bool)> {
+  runs = row.parts.split_where(part => part.kind is :opening).filter(run => not run.is_empty())
+  runs.map(run => {
+    (run[0].x, run[run.size - 1].end(), run.any(part => part.kind is :header | :cut_header))
+  })
+}
+
+fn expect_tied(rows: [Row]) {
+  for index in 1..rows.size {
+    for (start, end, has_header) in runs_of(rows[index - 1]) {
+      for (upper_start, upper_end, upper_has_header) in runs_of(rows[index]) {
+        if start < upper_end and upper_start < end { expect has_header or upper_has_header }
+      }
+    }
+  }
+}
+
+test "a pier in Flemish bond has headers to tie its two skins" {
+  wall = flemish_bond(2380, 2400, [fixed(687, 0, 1135, 2100)])
+  expect_32_rows_in_bond(wall)
+  expect_tied(set_out(wall).rows)
+}
+
+test "so has a pier in English bond at its full lap, with a step or without" {
+  english = with_rules(english_bond(2405, 2400, [fixed(588, 0, 1135, 2100)]), 65, 46)
+  wall = with_step(english, each(0, 5))
+  expect_32_rows_in_bond(wall)
+  expect_tied(set_out(wall).rows)
+}
+
 fn house_front(length: Int, height: Int, openings: [Opening]) -> Wall {
   with_rules(stretcher_bond(length, height, openings), 65, 56)
 }
