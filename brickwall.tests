@@ -354,9 +354,28 @@ test "no pier, and no stretch under or over an opening, has more than four cuts 
   }
 }
 
-// The three things that README.md promises of English and Flemish bond, for a wall whose openings
+// Returns each run of a row, as its two ends and whether it has a header, whole or cut.
+fn runs_of(row: Row) -> List<(Int, Int, Bool)> {
+  runs = row.parts.split_where(part => part.kind is :opening).filter(run => not run.is_empty())
+  runs.map(run => {
+    (run[0].x, run[run.size - 1].end(), run.any(part => part.kind is :header | :cut_header))
+  })
+}
+
+fn expect_tied(rows: [Row]) {
+  for index in 1..rows.size {
+    for (start, end, has_header) in runs_of(rows[index - 1]) {
+      for (upper_start, upper_end, upper_has_header) in runs_of(rows[index]) {
+        if start < upper_end and upper_start < end { expect has_header or upper_has_header }
+      }
+    }
+  }
+}
+
+// The four things that README.md promises of English and Flemish bond, for a wall whose openings
 // are in order from the left.
 fn expect_in_bond(wall: Wall, rows: [Row]) {
+  expect_tied(rows)
   edges = [0] + wall.openings.flat_map(opening => [opening.x, opening.right()]) + [wall.length]
   for index, row in rows {
     expect not row.parts.any(part => part.kind is :gap)
@@ -424,35 +443,13 @@ test "English and Flemish bond are kept if the piers and openings are 450 mm or 
   }
 }
 
-// Returns each run of a row, as its two ends and whether it has a header, whole or cut.
-fn runs_of(row: Row) -> List<(Int, Int, Bool)> {
-  runs = row.parts.split_where(part => part.kind is :opening).filter(run => not run.is_empty())
-  runs.map(run => {
-    (run[0].x, run[run.size - 1].end(), run.any(part => part.kind is :header | :cut_header))
-  })
-}
-
-fn expect_tied(rows: [Row]) {
-  for index in 1..rows.size {
-    for (start, end, has_header) in runs_of(rows[index - 1]) {
-      for (upper_start, upper_end, upper_has_header) in runs_of(rows[index]) {
-        if start < upper_end and upper_start < end { expect has_header or upper_has_header }
-      }
-    }
-  }
-}
-
 test "a pier in Flemish bond has headers to tie its two skins" {
-  wall = flemish_bond(2380, 2400, [fixed(687, 0, 1135, 2100)])
-  expect_32_rows_in_bond(wall)
-  expect_tied(set_out(wall).rows)
+  expect_32_rows_in_bond(flemish_bond(2380, 2400, [fixed(687, 0, 1135, 2100)]))
 }
 
 test "so has a pier in English bond at its full lap, with a step or without" {
   english = with_rules(english_bond(2405, 2400, [fixed(588, 0, 1135, 2100)]), 65, 46)
-  wall = with_step(english, each(0, 5))
-  expect_32_rows_in_bond(wall)
-  expect_tied(set_out(wall).rows)
+  expect_32_rows_in_bond(with_step(english, each(0, 5)))
 }
 
 fn house_front(length: Int, height: Int, openings: [Opening]) -> Wall {

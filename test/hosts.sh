@@ -17,6 +17,9 @@ dist/tests jobs &
 jobs=$!
 dist/tests steps &
 steps=$!
+dist/tests bonds &
+bonds=$!
 dist/tests walls
 wait $jobs
 wait $steps
+wait $bonds

@@ -281,9 +281,36 @@ static size_t jambs_up_to(const brickwall_Wall *wall, int64_t x) {
   return jambs;
 }
 
-// The three things that README.md promises of English and Flemish bond, for up to four openings.
+// Returns whether the row has a run at x that has no header, whole or cut.
+static bool lacks_header_at(const brickwall_Row *row, int64_t x) {
+  bool has_x = false, has_header = false;
+  for (size_t i = 0; i < row->parts.size; i++) {
+    brickwall_Part part = row->parts.data[i];
+    if (part.kind == brickwall_PartKind_opening) {
+      if (has_x) break;
+      has_header = false;
+      continue;
+    }
+    has_x |= part.x <= x && x < part.x + part.length;
+    has_header |= part.kind == brickwall_PartKind_header || part.kind == brickwall_PartKind_cut_header;
+  }
+  return has_x && !has_header;
+}
+
+// Where two runs lie one on the other, one of them starts over or under the other.
+static void expect_tied(const brickwall_Wall *wall, const brickwall_Plan *plan) {
+  for (size_t r = 1; r < plan->rows.size; r++) {
+    for (size_t k = 0; k <= wall->openings.size; k++) {
+      int64_t x = k == 0 ? 0 : wall->openings.data[k - 1].x + wall->openings.data[k - 1].width;
+      EXPECT(!lacks_header_at(&plan->rows.data[r - 1], x) || !lacks_header_at(&plan->rows.data[r], x));
+    }
+  }
+}
+
+// The four things that README.md promises of English and Flemish bond, for up to four openings.
 static void expect_in_bond(int bond, const brickwall_Wall *wall, const brickwall_Plan *plan) {
   expect_rules(wall, plan);
+  expect_tied(wall, plan);
   for (size_t r = 0; r < plan->rows.size; r++) {
     int out_of_order = 0, cuts[9] = {0};
     const brickwall_Part *last_whole = NULL;
@@ -316,6 +343,22 @@ static void test_house_walls_keep_english_and_flemish_bond(void) {
     EXPECT(made.kind == brickwall_PlanOrProblem_ok);
     expect_in_bond(bond, &wall, &made.ok);
     brickwall_drop_Plan(&made.ok);
+  }
+}
+
+// Only a short run can have no header and still be in order.
+static void test_a_pier_of_any_width_is_tied(void) {
+  for (int bond = ENGLISH_BOND; bond <= FLEMISH_BOND; bond++) {
+    for (int64_t pier = 450; pier < 1125; pier++) {
+      brickwall_Opening door = {.x = pier, .width = between(450, 1800), .height = 450, .is_fixed = true};
+      brickwall_Wall wall = make_wall(bond, pier + door.width + between(450, 700), 750, &door, 1);
+      for (wall.min_offset = 40; wall.min_offset <= 46; wall.min_offset += 3) {
+        brickwall_PlanOrProblem made = brickwall_set_out(&wall);
+        EXPECT(made.kind == brickwall_PlanOrProblem_ok);
+        expect_in_bond(bond, &wall, &made.ok);
+        brickwall_drop_Plan(&made.ok);
+      }
+    }
   }
 }
 
@@ -743,6 +786,10 @@ static void test_jobs(void) {
   test_extreme_jobs();
 }
 
+static void test_bonds(void) {
+  test_a_pier_of_any_width_is_tied();
+}
+
 static void test_walls(void) {
   test_random_walls_keep_the_rules();
   test_house_walls_in_stretcher_bond_have_no_misfits();
@@ -756,12 +803,14 @@ static void test_walls(void) {
   test_two_storeys_in_stretcher_bond_have_no_gaps();
 }
 
-// Tests jobs or cut steps if it's given the word "jobs" or "steps", and otherwise single walls.
+// Runs the group that it's given, which is "jobs", "steps" or "bonds", or else tests single walls.
 int main(int argc, char **argv) {
   if (argc > 1 && strcmp(argv[1], "jobs") == 0) {
     test_jobs();
   } else if (argc > 1 && strcmp(argv[1], "steps") == 0) {
     test_steps();
+  } else if (argc > 1 && strcmp(argv[1], "bonds") == 0) {
+    test_bonds();
   } else {
     test_walls();
   }
