@@ -21,7 +21,8 @@ None.
 9. Within the limits that README.md gives for gaps, I'm never told that a wall of one or two storeys,
    or a job of one, can't be built.
 10. Within the limits that README.md gives for the bond, I get the bond that I asked for, with or
-    without openings, and with only a few cuts in each pier's or opening's width.
+    without openings, with its piers tied by headers, and with only a few cuts in each pier's or
+    opening's width.
 11. Openings that I drew in line, or touching, stay that way after any suggested shift. Those that I
     drew level stay level even in different walls of a job.
 12. At every corner the rows are level, and each has exactly one whole corner brick, from each wall in

@@ -218,13 +218,15 @@ storeys.
   is one pier.
 - The minimum piece is up to 65 mm, with any offset that's accepted.
 
-That means three things:
+That means four things:
 - No run has more than four bricks out of order. A **run** is a row's brickwork from a jamb or an end
   of the wall to the next in that row. A whole brick is **out of order** if it directly follows a
   whole brick that it never follows in its course of the pattern.
 - No row has a gap.
 - No row shows more than four cut pieces in one pier's width, or in one opening's width under or over
   it. A piece that crosses the line of a jamb counts on the side where its middle is.
+- Of any two runs that lie one on the other, at least one has a header, whole or cut. So every pier
+  has its two skins tied together.
 
 Both promises go for a suggestion's plan too, if its openings are within the limits after their
 shifts.

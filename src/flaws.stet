@@ -4,6 +4,7 @@
 import ./edges
 import ./materials
 import ./plan { Part, Row }
+import ./run { Span }
 import ./wall { Course, Face, Wall }
 
 // How many cut pieces, or whole ones out of the pattern's order, are too few to be a flaw.
@@ -21,6 +22,9 @@ pub data Flaws {
   chopped: Int = 0,
   // The cut pieces and stray bricks beyond a few to each run. There may be a good reason for these.
   irregular: Int = 0,
+  // The pairs of runs, one on the other, that have no header where the pattern does. Nothing ties
+  // the wall's two skins together there.
+  untied: Int = 0,
 }
 
 // Returns whether there's a flaw that's worth more cuts to be rid of.
@@ -34,11 +38,27 @@ pub fn Layout.new(wall: Wall, take rows: List<Row>) -> Layout {
   for index, row in rows {
     for run in row.parts.split_where(part => part.kind is :opening) {
       pieces = run.filter(part => part.kind is not :joint)
-      flaws.add_run(wall, wall.pattern[index % wall.pattern.size], pieces, jambs)
+      flaws.add_run(wall, wall.course_of(index), pieces, jambs)
+    }
+
+    if index > 0
+        and [index - 1, index].any(each_row => wall.course_of(each_row).faces.has(:header)) {
+      flaws.untied += count_untied(wall, rows[index - 1], row)
     }
   }
 
   Layout { rows, flaws }
+}
+
+// Returns whether the rows have no gap and keep the bond, as README.md promises within its limits.
+pub fn Layout.is_sound(self) -> Bool {
+  @flaws.gaps == 0 and @flaws.off_bond == 0 and @flaws.untied == 0
+}
+
+// Takes the other layout only if it's sound, so this never leaves more unbuilt.
+pub fn Layout.keep_sound(edit self, wall: Wall, take other: Layout) {
+  if not other.is_sound() { return }
+  if @is_sound() { @keep_better(wall, other) } else { self = other }
 }
 
 pub fn Layout.keep_better(edit self, wall: Wall, take other: Layout) {
@@ -65,6 +85,23 @@ fn Flaws.add_run(edit self, wall: Wall, course: Course, run: [Part], jambs: [Int
   between_jambs = run.chunks_by(part => jambs.partition_point(x => x <= part.middle()))
   @off_bond += excess(strays) + between_jambs.sum(stretch => excess(stretch.count(Part.is_cut)))
   @chopped += run.split_where(part => not part.is_cut()).sum(cuts => excess(cuts.size))
+}
+
+fn count_untied(wall: Wall, lower: Row, upper: Row) -> Int {
+  above = runs_without_headers(wall, upper)
+  runs_without_headers(wall, lower).sum(a => above.count(b => a.start < b.end and b.start < a.end))
+}
+
+// This leaves out any run under two bricks long, which may have no room for a header.
+fn runs_without_headers(wall: Wall, row: Row) -> List<Span> {
+  var spans = List<Span>()
+  for parts in row.parts.split_where(part => part.kind is :opening) {
+    if parts.sum(part => part.length) < 2 * wall.pitch() { continue }
+    if parts.any(part => part.kind is :header | :cut_header) { continue }
+    spans.push(Span { start: parts[0].x, end: parts[parts.size - 1].end() })
+  }
+
+  spans
 }
 
 // Counts the whole bricks that follow one which they never do in the pattern.

@@ -1,7 +1,8 @@
 // Lays the rows from the bottom up, each one bonded to the one below.
 //
 // That gives few cuts, but a row can leave the next with no good way to be laid. So a wall that
-// comes out with a flaw is laid again in other ways, and the best is kept.
+// comes out with a flaw is laid again in other ways, and the best is kept. If even that isn't
+// sound, the pattern itself comes to the rescue.
 
 import ./bond { Guide }
 import ./dry_bond
@@ -34,6 +35,12 @@ type Layer {
 }
 
 pub fn lay_rows(elevation: Elevation) -> List<Row> {
+  var best = search(elevation)
+  if elevation.wall.has_headers() and not best.is_sound() { restore_bond(edit best, elevation) }
+  take best.rows
+}
+
+fn search(elevation: Elevation) -> Layout {
   wall = elevation.wall
   var best = Layout.new(wall, lay_from_base(elevation))
   first_gaps = best.flaws.gaps
@@ -66,7 +73,21 @@ pub fn lay_rows(elevation: Elevation) -> List<Row> {
     if lay_racked(elevation) is some(rows) { best.keep_better(wall, Layout.new(wall, rows)) }
   }
 
-  take best.rows
+  best
+}
+
+// Rows that are cut from the pattern are sound wherever the bond is promised. Once they've shown
+// that this wall can be, it's worth looking for a sound way that takes fewer cuts.
+fn restore_bond(edit best: Layout, elevation: Elevation) {
+  wall = elevation.wall
+  cut = cut_from_pattern(elevation) else return
+  best.keep_sound(wall, Layout.new(wall, cut))
+  if not best.is_sound() { return }
+  for rod in [bond.tight_rod(wall), bond.ideal_rod(wall)] {
+    best.keep_sound(wall, Layout.new(wall, lay_over_plain_bond(elevation, rod)))
+    dry = lay_over_dry_bond(elevation, rod) else continue
+    best.keep_sound(wall, Layout.new(wall, dry))
+  }
 }
 
 fn try_dry_bond(edit best: Layout, elevation: Elevation, rod: Rod) {

@@ -53,7 +53,7 @@ test "laying a sound wall again never adds a cut" (house: House) {
 
   for wall in walls {
     first = Layout.new(wall, lay_from_base(Elevation.alone(wall)))
-    if first.flaws.are_serious() { continue }
+    if first.flaws.are_serious() or not first.is_sound() { continue }
     expect materials.quantities(wall, lay_rows(Elevation.alone(wall))).cut_pieces
       <= materials.quantities(wall, first.rows).cut_pieces
   }
@@ -72,6 +72,24 @@ test "a bond that's lost is kept with fewer cuts than cutting it from the patter
   expect not laid.flaws.are_serious()
   expect materials.quantities(wall, laid.rows).cut_pieces
     < materials.quantities(wall, cut).cut_pieces
+}
+
+test "a pier is tied with fewer cuts than cutting the wall from the pattern takes" {
+  wall = flemish_bond(2380, 2400, [fixed(687, 0, 1135, 2100)])
+  expect search(Elevation.alone(wall)).flaws.untied == 27
+  laid = Layout.new(wall, lay_rows(Elevation.alone(wall)))
+  cut = cut_from_pattern(Elevation.alone(wall)) else panic("a rule was broken")
+  expect laid.is_sound()
+  expect materials.quantities(wall, laid.rows).cut_pieces
+    < materials.quantities(wall, cut).cut_pieces
+}
+
+test "the search's rows are only ever given up for sound ones, and never if they're sound" (
+  toy: Toy,
+) {
+  wall = toy.wall()
+  (found, rows) = (search(Elevation.alone(wall)), lay_rows(Elevation.alone(wall)))
+  expect rows == found.rows or (Layout.new(wall, rows).is_sound() and not found.is_sound())
 }
 
 type Piece = Int where 1 <= it <= 65

@@ -54,6 +54,8 @@ pub fn Opening.overlaps(self, other: Opening) -> Bool {
   @x < other.right() and other.x < @right() and @y < other.head() and other.y < @head()
 }
 
+pub fn Wall.course_of(self, row: Int) -> read Course { @pattern[row % @pattern.size] }
+
 pub fn Wall.has_headers(self) -> Bool { @pattern.any(course => course.faces.has(:header)) }
 
 // Returns whether each course is all stretchers, and laps the next by half a brick.
