@@ -452,6 +452,14 @@ test "so has a pier in English bond at its full lap, with a step or without" {
   expect_32_rows_in_bond(with_step(english, each(0, 5)))
 }
 
+test "a suggestion is still found if the way to it leads through a wall that has to be tied" {
+  windows = [movable(695, 613, 837, 1487), movable(2116, 1050, 603, 960)]
+  wall = with_rules(english_bond(3279, 2400, windows), 65, 45)
+  found = suggest_shifts(wall, 40)
+  expect_in_bond(Wall { ..wall, openings: found.openings }, found.plan.rows)
+  expect found.plan.misfits == [] and found.plan.quantities.cut_pieces <= 132
+}
+
 fn house_front(length: Int, height: Int, openings: [Opening]) -> Wall {
   with_rules(stretcher_bond(length, height, openings), 65, 56)
 }

@@ -40,6 +40,9 @@ pub fn lay_rows(elevation: Elevation) -> List<Row> {
   take best.rows
 }
 
+// Returns the rows that `lay_rows` does, unless they aren't sound.
+pub fn lay_by_search(elevation: Elevation) -> List<Row> { take search(elevation).rows }
+
 fn search(elevation: Elevation) -> Layout {
   wall = elevation.wall
   var best = Layout.new(wall, lay_from_base(elevation))

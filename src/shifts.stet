@@ -248,22 +248,42 @@ fn find_shifts(job: Job, max_shift: Int) -> Trial? {
   if moves.is_empty() or max_shift == 0 { return none }
 
   // Drafts are a first try at laying each wall. They're quick, and mostly the same as the plans.
-  var drafts = Judge.new(rows.lay_from_base), plans = Judge.new(rows.lay_rows)
+  var drafts = Judge.new(rows.lay_from_base)
   unmoved = job.walls.map(own => no_shifts(own.openings))
   var best = Trial { shifts: unmoved, walls: job.walls, trouble: drafts.trouble(job) }
   search(edit best, job, moves, max_shift, edit drafts)
 
-  // Where they aren't, a flaw may have misled the search, so it carries on with the plans.
+  // The cuts that restore a bond are counted last, or they could bar the way to a good sound wall.
+  var searched = Judge.new(rows.lay_by_search), plans = Judge.new(rows.lay_rows)
+  carry_on(edit best, job, moves, max_shift, edit drafts, edit searched)
+  carry_on(edit best, job, moves, max_shift, edit searched, edit plans)
+  if best.shifts == unmoved { none } else { best }
+}
+
+// If two judges disagree, the earlier may have misled the search, so it carries on with the later.
+fn carry_on(
+  edit best: Trial,
+  job: Job,
+  moves: [Move],
+  max_shift: Int,
+  edit earlier: Judge,
+  edit later: Judge,
+) {
+  proved require max_shift >= 0 and keeps_the_job(job, job.walls)
+  proved require may_suggest(job, best, max_shift)
+  claim may_suggest(job, best, max_shift)
+
   redrawn = Job { ..job, walls: best.walls }
-  if drafts.scores_of(job) != plans.scores_of(job)
-      or drafts.scores_of(redrawn) != plans.scores_of(redrawn) {
-    best.trouble = plans.trouble(redrawn)
-    as_drawn = Trial { shifts: unmoved, walls: job.walls, trouble: plans.trouble(job) }
-    if rank(as_drawn) < rank(best) { best = as_drawn }
-    search(edit best, job, moves, max_shift, edit plans)
+  if earlier.scores_of(job) == later.scores_of(job)
+      and earlier.scores_of(redrawn) == later.scores_of(redrawn) {
+    return
   }
 
-  if best.shifts == unmoved { none } else { best }
+  best.trouble = later.trouble(redrawn)
+  unmoved = job.walls.map(own => no_shifts(own.openings))
+  as_drawn = Trial { shifts: unmoved, walls: job.walls, trouble: later.trouble(job) }
+  if rank(as_drawn) < rank(best) { best = as_drawn }
+  search(edit best, job, moves, max_shift, edit later)
 }
 
 fn search(edit best: Trial, job: Job, moves: [Move], max_shift: Int, edit judge: Judge) {
