@@ -3,7 +3,7 @@ import ./src/samples {
   Digit, House, Rise, Stretch, Toy, ToyJob, english_bond, fixed, flemish_bond, movable,
   stretcher_bond, job_of, job_of_houses, plain_job, side, two_storeys,
 }
-import ./src/wall { JointLimits, Opening }
+import ./src/wall { Course, JointLimits, Opening }
 
 // Shows a row's pieces by their lengths, its openings in brackets, its gaps with a question mark
 // and the ends of corner bricks as "end".
@@ -458,6 +458,26 @@ test "a suggestion is still found if the way to it leads through a wall that has
   found = suggest_shifts(wall, 40)
   expect_in_bond(Wall { ..wall, openings: found.openings }, found.plan.rows)
   expect found.plan.misfits == [] and found.plan.quantities.cut_pieces <= 132
+}
+
+test "English bond is kept at its full lap if the header course has the indent" {
+  openings = [
+    fixed(1420, 0, 1200, 2100),
+    fixed(3270, 1050, 1770, 1050),
+    fixed(6360, 1050, 630, 1050),
+    fixed(7440, 900, 630, 1200),
+  ]
+
+  wall = each(
+    english_bond(2710, 2400, [fixed(1130, 1050, 630, 1050)]),
+    english_bond(8540, 2400, openings),
+  )
+
+  pattern = [
+    Course { faces: [:stretcher], indent: 0 },
+    Course { faces: [:header], indent: each(3, 9) },
+  ]
+  expect_32_rows_in_bond(Wall { ..wall, pattern, min_offset: 46 })
 }
 
 fn house_front(length: Int, height: Int, openings: [Opening]) -> Wall {
