@@ -480,6 +480,13 @@ test "English bond is kept at its full lap if the header course has the indent" 
   expect_32_rows_in_bond(Wall { ..wall, pattern, min_offset: 46 })
 }
 
+test "English and Flemish bond are kept however they're written" (house: House, way: Size) {
+  set_time_limit(120s)
+  patterns = samples.english_and_flemish_patterns()
+  wall = Wall { ..house.wall(english_bond), pattern: patterns[way % patterns.size], min_offset: 46 }
+  expect_in_bond(wall, set_out(wall).rows)
+}
+
 fn house_front(length: Int, height: Int, openings: [Opening]) -> Wall {
   with_rules(stretcher_bond(length, height, openings), 65, 56)
 }

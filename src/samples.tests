@@ -1,7 +1,7 @@
 // Walls for the tests to start from, in British bricks with 10 mm joints.
 
 import ./job { Job, JobWall }
-import ./wall { Brick, Course, JointLimits, Opening, Wall }
+import ./wall { Brick, Course, Face, JointLimits, Opening, Wall }
 
 pub fn stretcher_bond(length: Int, height: Int, openings: [Opening] = []) -> Wall {
   Wall {
@@ -35,6 +35,36 @@ pub fn flemish_bond(length: Int, height: Int, openings: [Opening] = []) -> Wall 
     ],
   }
 }
+
+// Returns every way to write English or Flemish bond, with either course first, either face first
+// and any indents that center the headers on the stretchers.
+pub fn english_and_flemish_patterns() -> List<List<Course>> {
+  var patterns = List<List<Course>>()
+  for first in 0..12 {
+    for second in 0..12 {
+      for (lower, upper, repeat, lap) in ways_to_write {
+        if (second - first).floor_mod(repeat) != lap { continue }
+        patterns.push([
+          Course { faces: lower, indent: first },
+          Course { faces: upper, indent: second },
+        ])
+      }
+    }
+  }
+
+  patterns
+}
+
+// The faces of two courses, and the twelfths by which the second's indent is past the first's, as
+// the remainder of some repeat.
+const ways_to_write: List<(List<Face>, List<Face>, Int, Int)> = [
+  ([:header], [:stretcher], 6, 3),
+  ([:stretcher], [:header], 6, 3),
+  ([:header, :stretcher], [:header, :stretcher], 18, 9),
+  ([:stretcher, :header], [:stretcher, :header], 18, 9),
+  ([:header, :stretcher], [:stretcher, :header], 18, 15),
+  ([:stretcher, :header], [:header, :stretcher], 18, 3),
+]
 
 pub fn fixed(x: Int, y: Int, width: Int, height: Int) -> Opening {
   Opening { x, y, width, height, is_fixed: true }

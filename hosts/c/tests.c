@@ -265,10 +265,11 @@ static void test_extreme_sizes(void) {
   brickwall_drop_Plan(&made.ok);
 }
 
-// Whether `right` ever follows `left` in this row of English or Flemish bond. Both are whole bricks.
-static bool is_in_order(int bond, size_t row, brickwall_PartKind left, brickwall_PartKind right) {
-  if (bond == FLEMISH_BOND) return left != right;
-  return left == right && left == (row % 2 ? brickwall_PartKind_stretcher : brickwall_PartKind_header);
+// Whether `right` ever follows `left` in this row's course of the pattern. Both are whole bricks.
+static bool is_in_order(const brickwall_Wall *wall, size_t row, brickwall_PartKind left, brickwall_PartKind right) {
+  brickwall_FaceList faces = wall->pattern.data[row % wall->pattern.size].faces;
+  if (faces.size == 2) return left != right;
+  return left == right && (left == brickwall_PartKind_header) == (faces.data[0] == brickwall_Face_header);
 }
 
 // Counts the jambs up to x, which numbers the piers and the openings from the left.
@@ -308,7 +309,7 @@ static void expect_tied(const brickwall_Wall *wall, const brickwall_Plan *plan) 
 }
 
 // The four things that README.md promises of English and Flemish bond, for up to four openings.
-static void expect_in_bond(int bond, const brickwall_Wall *wall, const brickwall_Plan *plan) {
+static void expect_in_bond(const brickwall_Wall *wall, const brickwall_Plan *plan) {
   expect_rules(wall, plan);
   expect_tied(wall, plan);
   for (size_t r = 0; r < plan->rows.size; r++) {
@@ -318,7 +319,7 @@ static void expect_in_bond(int bond, const brickwall_Wall *wall, const brickwall
       const brickwall_Part *part = &plan->rows.data[r].parts.data[i];
       EXPECT(part->kind != brickwall_PartKind_gap);
       if (part->kind == brickwall_PartKind_stretcher || part->kind == brickwall_PartKind_header) {
-        out_of_order += last_whole && !is_in_order(bond, r, last_whole->kind, part->kind);
+        out_of_order += last_whole && !is_in_order(wall, r, last_whole->kind, part->kind);
         EXPECT(out_of_order <= 4);
         last_whole = part;
       } else if (part->kind == brickwall_PartKind_opening) {
@@ -341,7 +342,7 @@ static void test_house_walls_keep_english_and_flemish_bond(void) {
     wall.min_offset = i % 5 ? between(45, 46) : between(0, 44);
     brickwall_PlanOrProblem made = brickwall_set_out(&wall);
     EXPECT(made.kind == brickwall_PlanOrProblem_ok);
-    expect_in_bond(bond, &wall, &made.ok);
+    expect_in_bond(&wall, &made.ok);
     brickwall_drop_Plan(&made.ok);
   }
 }
@@ -355,10 +356,50 @@ static void test_a_pier_of_any_width_is_tied(void) {
       for (wall.min_offset = 40; wall.min_offset <= 46; wall.min_offset += 3) {
         brickwall_PlanOrProblem made = brickwall_set_out(&wall);
         EXPECT(made.kind == brickwall_PlanOrProblem_ok);
-        expect_in_bond(bond, &wall, &made.ok);
+        expect_in_bond(&wall, &made.ok);
         brickwall_drop_Plan(&made.ok);
       }
     }
+  }
+}
+
+static brickwall_Face both_reversed[] = {brickwall_Face_stretcher, brickwall_Face_header};
+
+// Returns a course of English bond's, or of Flemish bond's with either face first, at any indent.
+static brickwall_Course random_course(int bond, bool is_header_first) {
+  brickwall_FaceList english = {is_header_first ? headers : stretchers, 1, 0};
+  brickwall_FaceList flemish = {is_header_first ? both : both_reversed, 2, 0};
+  return (brickwall_Course){bond == ENGLISH_BOND ? english : flemish, between(0, 11)};
+}
+
+// Writes the bond in any way that centers its headers on the other course's stretchers.
+static void write_bond(int bond, brickwall_Course courses[2]) {
+  for (;;) {
+    bool first = between(0, 1), second = bond == ENGLISH_BOND ? !first : between(0, 1);
+    courses[0] = random_course(bond, first);
+    courses[1] = random_course(bond, second);
+
+    // This is the distance between a header's start in each course, in twelfths.
+    int64_t apart = llabs((courses[0].indent + (first ? 0 : 12)) - (courses[1].indent + (second ? 0 : 12)));
+    if (bond == ENGLISH_BOND ? apart % 6 == 3 : apart % 18 == 9) return;
+  }
+}
+
+static void test_english_and_flemish_bond_are_kept_however_they_are_written(void) {
+  for (int i = 0; i < 1200; i++) {
+    int bond = i % 3 ? ENGLISH_BOND : FLEMISH_BOND;
+    brickwall_Opening openings[4];
+    brickwall_Course courses[2];
+    brickwall_Wall wall = random_house(bond, openings);
+    write_bond(bond, courses);
+    wall.pattern.data = courses;
+    wall.min_piece = i % 4 ? 65 : between(1, 65);
+    wall.min_offset = i % 5 ? 46 : between(0, 45);
+    wall.cut_step = i % 2 ? 0 : 5;
+    brickwall_PlanOrProblem made = brickwall_set_out(&wall);
+    EXPECT(made.kind == brickwall_PlanOrProblem_ok);
+    expect_in_bond(&wall, &made.ok);
+    brickwall_drop_Plan(&made.ok);
   }
 }
 
@@ -373,7 +414,7 @@ static void test_suggestions_keep_english_and_flemish_bond(void) {
     brickwall_SuggestionOrProblem found = brickwall_suggest_shifts(&wall, 50);
     EXPECT(found.kind == brickwall_SuggestionOrProblem_ok);
     wall.openings = found.ok.openings;
-    expect_in_bond(bond, &wall, &found.ok.plan);
+    expect_in_bond(&wall, &found.ok.plan);
     brickwall_drop_Suggestion(&found.ok);
   }
 }
@@ -749,7 +790,7 @@ static void test_rounded_house_walls_keep_english_and_flemish_bond(void) {
     wall.cut_step = i % 3 ? 5 : between(2, 10);
     brickwall_PlanOrProblem made = brickwall_set_out(&wall);
     EXPECT(made.kind == brickwall_PlanOrProblem_ok);
-    expect_in_bond(bond, &wall, &made.ok);
+    expect_in_bond(&wall, &made.ok);
     brickwall_drop_Plan(&made.ok);
   }
 }
@@ -788,6 +829,7 @@ static void test_jobs(void) {
 
 static void test_bonds(void) {
   test_a_pier_of_any_width_is_tied();
+  test_english_and_flemish_bond_are_kept_however_they_are_written();
 }
 
 static void test_walls(void) {
