@@ -218,7 +218,8 @@ storeys.
   is one pier.
 - The minimum piece is up to 65 mm, with any offset that's accepted.
 
-That means four things:
+Either course may come first, and either may have the indent, so long as the headers are centered on
+the other course's stretchers. The promise means four things:
 - No run has more than four bricks out of order. A **run** is a row's brickwork from a jamb or an end
   of the wall to the next in that row. A whole brick is **out of order** if it directly follows a
   whole brick that it never follows in its course of the pattern.
@@ -310,8 +311,6 @@ is only tested.
 
 **Only tested:**
 - The two promises about gaps, cuts and the bond, including those for two storeys and for jobs.
-  English and Flemish bond are tested as the table of patterns gives them. Written another way, English
-  bond can be lost at an offset of 46 mm, which is a bug that REVIEWS.md describes.
 - No gap could be bricked up with the rest of the wall left as it is, before any rounding.
 - A step makes no difference to the rows before they're rounded, to the list of misfits or to the shifts.
 - No one piece could be rounded any better, short of sliding it along the row or changing others.

@@ -37,6 +37,10 @@ pub fn tight_rod(wall: Wall) -> Rod {
 // Returns a rod that keeps the ideal joint all along, wherever the jambs are.
 pub fn ideal_rod(wall: Wall) -> Rod { Rod.new(scale(wall), [], _ => true) }
 
+// Returns `ideal_rod`, and then those that round its steps in other ways. A header's full lap has
+// no millimeter to spare, and which of them keeps it depends on the pattern's indents.
+pub fn ideal_rods(wall: Wall) -> List<Rod> { rod.each_rounding(scale(wall)) }
+
 fn scale(wall: Wall) -> Scale {
   // The joint at a mark isn't really there, so it can't be adjusted.
   Scale {

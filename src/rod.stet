@@ -19,8 +19,9 @@ pub data Mark { at: Int, weight: Int }
 // A step that lands on a mark.
 data Anchor { step: Int, at: Int }
 
-// The anchors rise, starting from step 0 at 0.
-pub type Rod { scale: Scale, anchors: List<Anchor> }
+// The anchors rise, starting from step 0 at 0. A step is rounded down to a whole millimeter, after
+// `nudge` is added, which is in parts of a millimeter that are as many as a brick's steps.
+pub type Rod { scale: Scale, anchors: List<Anchor>, nudge: Int = 0 }
 
 // The best way that was found to land on one mark, and on some of those before it.
 data Chain { anchor: Anchor, previous: Size?, weight: Int, strain: Int }
@@ -55,6 +56,14 @@ pub fn Rod.new(scale: Scale, marks: [Mark], can_land: fn(Int) -> Bool) -> Rod {
   Rod { scale, anchors: anchors.reversed() }
 }
 
+// Returns a rod of ideal steps for each way that they can be rounded to whole millimeters.
+pub fn each_rounding(scale: Scale) -> List<Rod> {
+  grain = scale.pitch().gcd(scale.steps_per_brick)
+  List.filled_by(scale.steps_per_brick / grain, index => {
+    Rod { scale, anchors: [Anchor { step: 0, at: 0 }], nudge: index * grain }
+  })
+}
+
 fn rank(chain: Chain) -> (Int, Int) { (-chain.weight, chain.strain) }
 
 // Returns one mark for each place beyond 0, in order.
@@ -73,7 +82,7 @@ pub fn Rod.position(self, step: Int) -> Int {
   require step >= 0
 
   (from, to) = @stretch_before(@anchors.partition_point(anchor => anchor.step <= step))
-  from.at + (step - from.step) * (to.at - from.at) / (to.step - from.step)
+  from.at + ((step - from.step) * (to.at - from.at) + @nudge) / (to.step - from.step)
 }
 
 // Returns the last step that falls at this place or before it.
@@ -81,7 +90,7 @@ pub fn Rod.last_step_by(self, at: Int) -> Int {
   require at >= 0
 
   (from, to) = @stretch_before(@anchors.partition_point(anchor => anchor.at <= at))
-  from.step + ((at + 1 - from.at) * (to.step - from.step) - 1) / (to.at - from.at)
+  from.step + ((at + 1 - from.at) * (to.step - from.step) - 1 - @nudge) / (to.at - from.at)
 }
 
 // Returns the two ends of the stretch before an anchor. After the last, that's one ideal brick.

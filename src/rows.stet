@@ -66,9 +66,11 @@ fn search(elevation: Elevation) -> Layout {
     }
   }
 
-  // Every search is free to leave the pattern, so only this is sure to keep the bond.
+  // Every search is free to leave the pattern, and this isn't.
   if wall.has_headers() and (best.flaws.gaps > 0 or best.flaws.off_bond > 0) {
-    if cut_from_pattern(elevation) is some(rows) { best.keep_better(wall, Layout.new(wall, rows)) }
+    if cut_on(elevation, bond.ideal_rod(wall)) is some(rows) {
+      best.keep_better(wall, Layout.new(wall, rows))
+    }
   }
 
   // No one dry bond may suit the jambs of two storeys. Racking takes more cuts, so it comes last.
@@ -83,10 +85,10 @@ fn search(elevation: Elevation) -> Layout {
 // that this wall can be, it's worth looking for a sound way that takes fewer cuts.
 fn restore_bond(edit best: Layout, elevation: Elevation) {
   wall = elevation.wall
-  cut = cut_from_pattern(elevation) else return
+  (ideal, cut) = cut_from_pattern(elevation) else return
   best.keep_sound(wall, Layout.new(wall, cut))
   if not best.is_sound() { return }
-  for rod in [bond.tight_rod(wall), bond.ideal_rod(wall)] {
+  for rod in [bond.tight_rod(wall), ideal] {
     best.keep_sound(wall, Layout.new(wall, lay_over_plain_bond(elevation, rod)))
     dry = lay_over_dry_bond(elevation, rod) else continue
     best.keep_sound(wall, Layout.new(wall, dry))
@@ -156,10 +158,20 @@ fn lay_over(elevation: Elevation, rod: Rod, take dry_courses: List<List<Span>>) 
   lay_levels(layer)
 }
 
-// Returns none if that would break a rule, as it can with other bricks or patterns than the usual.
-fn cut_from_pattern(elevation: Elevation) -> List<Row>? {
+// Returns a rod that the rows can be cut on, and those rows. There may be none with other bricks or
+// patterns than the usual.
+fn cut_from_pattern(elevation: Elevation) -> (Rod, List<Row>)? {
+  for rod in bond.ideal_rods(elevation.wall) {
+    if cut_on(elevation, rod) is some(rows) { return (rod, rows) }
+  }
+
+  none
+}
+
+// Cuts each run out of the pattern. Returns none if that would break a rule.
+fn cut_on(elevation: Elevation, rod: Rod) -> List<Row>? {
   wall = elevation.wall
-  guides = bond.guides_on(wall, bond.ideal_rod(wall))
+  guides = bond.guides_on(wall, rod)
   var rows = List<Row>()
   for row in 0..elevation.levels.size {
     guide = guides[row % guides.size]

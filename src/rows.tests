@@ -68,7 +68,7 @@ test "a bond that's lost is kept with fewer cuts than cutting it from the patter
 
   expect Layout.new(wall, lay_from_base(Elevation.alone(wall))).flaws.off_bond > 0
   laid = Layout.new(wall, lay_rows(Elevation.alone(wall)))
-  cut = cut_from_pattern(Elevation.alone(wall)) else panic("a rule was broken")
+  (_, cut) = cut_from_pattern(Elevation.alone(wall)) else panic("a rule was broken")
   expect not laid.flaws.are_serious()
   expect materials.quantities(wall, laid.rows).cut_pieces
     < materials.quantities(wall, cut).cut_pieces
@@ -78,7 +78,7 @@ test "a pier is tied with fewer cuts than cutting the wall from the pattern take
   wall = flemish_bond(2380, 2400, [fixed(687, 0, 1135, 2100)])
   expect search(Elevation.alone(wall)).flaws.untied == 27
   laid = Layout.new(wall, lay_rows(Elevation.alone(wall)))
-  cut = cut_from_pattern(Elevation.alone(wall)) else panic("a rule was broken")
+  (_, cut) = cut_from_pattern(Elevation.alone(wall)) else panic("a rule was broken")
   expect laid.is_sound()
   expect materials.quantities(wall, laid.rows).cut_pieces
     < materials.quantities(wall, cut).cut_pieces
@@ -100,7 +100,7 @@ fn expect_cut_in_bond(pattern: [Course], x: Int, width: Int, last_pier: Int, min
   // Each course is laid beside the window, and through the wall next to a row that isn't.
   (length, window) = (x + width + last_pier, fixed(x, 75, width, 150))
   wall = Wall { ..english_bond(length, 300, [window]), pattern, min_piece, min_offset: 46 }
-  rows = cut_from_pattern(Elevation.alone(wall)) else panic("a rule was broken")
+  (_, rows) = cut_from_pattern(Elevation.alone(wall)) else panic("a rule was broken")
 
   // No run has more than four pieces that are cut or out of order, and every pier is tied.
   expect Layout.new(wall, rows).flaws == Flaws {}
