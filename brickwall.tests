@@ -1,7 +1,7 @@
 import ./src/plan { Cut, Misfit, Part, PartKind, Row, Shift, WallPlan }
 import ./src/samples {
-  Digit, House, Rise, Stretch, Toy, ToyJob, english_bond, fixed, flemish_bond, movable,
-  stretcher_bond, job_of, job_of_houses, plain_job, side, two_storeys,
+  Digit, House, Rise, Stretch, Toy, ToyJob, english_bond, fixed, flemish_bond, garden_wall_bond,
+  header_bond, movable, stretcher_bond, job_of, job_of_houses, plain_job, side, two_storeys,
 }
 import ./src/wall { Course, JointLimits, Opening }
 
@@ -287,13 +287,13 @@ test "a row isn't chopped up under openings whose jambs are close together" {
   expect second_row.parts.count(part => part.kind is :stretcher) > second_row.parts.count(is_cut)
 }
 
-// Counts the places in a run where two whole bricks meet as they never do in that row of English
-// bond, or in any row of Flemish.
+// Counts the places in a run where two whole bricks meet as they never do in that row's course,
+// which has one face or has both by turns.
 fn out_of_order(wall: Wall, index: Int, run: [Part]) -> Int {
   kinds = run.filter(part => part.is_piece()).map(part => part.kind)
   pairs = List.filled_by(kinds.size - 1, i => (kinds[i], kinds[i + 1]))
   whole = pairs.filter(pair => pair is (:header | :stretcher, :header | :stretcher))
-  match wall.pattern[index % 2].faces {
+  match wall.pattern[index % wall.pattern.size].faces {
     [:header] => whole.count(pair => pair != (:header, :header))
     [:stretcher] => whole.count(pair => pair != (:stretcher, :stretcher))
     else => whole.count(((left, right)) => left == right)
@@ -485,6 +485,27 @@ test "English and Flemish bond are kept however they're written" (house: House, 
   patterns = samples.english_and_flemish_patterns()
   wall = Wall { ..house.wall(english_bond), pattern: patterns[way % patterns.size], min_offset: 46 }
   expect_in_bond(wall, set_out(wall).rows)
+}
+
+// What README.md promises of a wall with no openings. Its height has to suit its rows.
+fn expect_plain_promise(wall: Wall) {
+  expect_few_cuts(wall)
+  expect_bond_kept(wall)
+}
+
+test "English garden wall bond keeps its headers at their full lap" {
+  wall = with_rules(garden_wall_bond(4840, 2400), 65, 46)
+  expect_plain_promise(wall)
+  expect set_out(wall).rows[3].parts.count(part => part.kind is :header) >= 40
+}
+
+test "so does header bond" {
+  expect_plain_promise(with_rules(header_bond(8980, 2400), 65, 46))
+}
+
+test "at a millimeter less, neither takes more cuts to keep them" {
+  expect set_out(with_rules(garden_wall_bond(4840, 2400), 65, 45)).quantities.cut_pieces <= 32
+  expect set_out(with_rules(header_bond(8980, 2400), 65, 45)).quantities.cut_pieces <= 64
 }
 
 fn house_front(length: Int, height: Int, openings: [Opening]) -> Wall {

@@ -36,6 +36,21 @@ pub fn flemish_bond(length: Int, height: Int, openings: [Opening] = []) -> Wall 
   }
 }
 
+pub fn garden_wall_bond(length: Int, height: Int) -> Wall {
+  stretchers = [0, 6, 0].map(indent => Course { faces: [:stretcher], indent })
+  Wall {
+    ..stretcher_bond(length, height),
+    pattern: stretchers + [Course { faces: [:header], indent: 9 }],
+  }
+}
+
+pub fn header_bond(length: Int, height: Int) -> Wall {
+  Wall {
+    ..stretcher_bond(length, height),
+    pattern: [0, 9].map(indent => Course { faces: [:header], indent }),
+  }
+}
+
 // Returns every way to write English or Flemish bond, with either course first, either face first
 // and any indents that center the headers on the stretchers.
 pub fn english_and_flemish_patterns() -> List<List<Course>> {
