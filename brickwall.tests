@@ -508,6 +508,23 @@ test "at a millimeter less, neither takes more cuts to keep them" {
   expect set_out(with_rules(header_bond(8980, 2400), 65, 45)).quantities.cut_pieces <= 64
 }
 
+type PromisedLength = Int where 2000 <= it <= 9000
+type RowCount = Int where 1 <= it <= 40
+
+test "a plain wall in garden wall or header bond has no gap, few cuts and few bricks out of order" (
+  length: PromisedLength,
+  rows: RowCount,
+  min_piece: Piece,
+  min_offset: Lap,
+  cut_step: Digit,
+) {
+  set_time_limit(120s)
+  for wall in [garden_wall_bond(length, 75 * rows), header_bond(length, 75 * rows)] {
+    expect_plain_promise(with_rules(wall, min_piece, min_offset))
+    expect_plain_promise(with_step(with_rules(wall, min_piece, 46), cut_step))
+  }
+}
+
 fn house_front(length: Int, height: Int, openings: [Opening]) -> Wall {
   with_rules(stretcher_bond(length, height, openings), 65, 56)
 }

@@ -308,10 +308,9 @@ static void expect_tied(const brickwall_Wall *wall, const brickwall_Plan *plan) 
   }
 }
 
-// The four things that README.md promises of English and Flemish bond, for up to four openings.
-static void expect_in_bond(const brickwall_Wall *wall, const brickwall_Plan *plan) {
+// No gap, and only a few cuts and bricks out of order, for up to four openings.
+static void expect_in_pattern(const brickwall_Wall *wall, const brickwall_Plan *plan) {
   expect_rules(wall, plan);
-  expect_tied(wall, plan);
   for (size_t r = 0; r < plan->rows.size; r++) {
     int out_of_order = 0, cuts[9] = {0};
     const brickwall_Part *last_whole = NULL;
@@ -331,6 +330,12 @@ static void expect_in_bond(const brickwall_Wall *wall, const brickwall_Plan *pla
       }
     }
   }
+}
+
+// The four things that README.md promises of English and Flemish bond.
+static void expect_in_bond(const brickwall_Wall *wall, const brickwall_Plan *plan) {
+  expect_in_pattern(wall, plan);
+  expect_tied(wall, plan);
 }
 
 static void test_house_walls_keep_english_and_flemish_bond(void) {
@@ -401,6 +406,44 @@ static void test_english_and_flemish_bond_are_kept_however_they_are_written(void
     expect_in_bond(&wall, &made.ok);
     brickwall_drop_Plan(&made.ok);
   }
+}
+
+static void expect_plain_promise(const brickwall_Wall *wall) {
+  brickwall_PlanOrProblem made = brickwall_set_out(wall);
+  EXPECT(made.kind == brickwall_PlanOrProblem_ok);
+  expect_in_pattern(wall, &made.ok);
+  brickwall_drop_Plan(&made.ok);
+}
+
+// The shortest walls have the fewest joints to adjust, so this tries each of those lengths with the
+// tightest rules. Then it tries other sizes and rules, and the longest wall and the tallest.
+static void expect_plain_walls_in_pattern(brickwall_CourseList pattern, int64_t shortest, int64_t offset) {
+  brickwall_Wall wall = make_wall(STRETCHER_BOND, 0, 2400, NULL, 0);
+  wall.pattern = pattern;
+  wall.min_offset = offset;
+  for (wall.length = shortest; wall.length < shortest + 675; wall.length++) expect_plain_promise(&wall);
+  wall.length = brickwall_max_length;
+  expect_plain_promise(&wall);
+  wall.length = shortest + 50;
+  wall.height = brickwall_max_length;
+  expect_plain_promise(&wall);
+
+  for (int i = 0; i < 300; i++) {
+    wall.length = between(shortest, i % 10 ? 9000 : 30000);
+    wall.height = between(75, 6000);
+    wall.min_piece = i % 2 ? 65 : between(1, 65);
+    wall.min_offset = offset - (i % 3 ? between(0, 1) : between(0, offset));
+    wall.cut_step = i % 5 ? 0 : between(2, 10);
+    expect_plain_promise(&wall);
+  }
+}
+
+static void test_plain_walls_keep_their_headers(void) {
+  brickwall_FaceList stretcher = {stretchers, 1, 0}, header = {headers, 1, 0};
+  brickwall_Course garden_wall[] = {{stretcher, 0}, {stretcher, 6}, {stretcher, 0}, {header, 9}};
+  brickwall_Course header_bond[] = {{header, 0}, {header, 9}};
+  expect_plain_walls_in_pattern((brickwall_CourseList){garden_wall, 4, 0}, 2000, 46);
+  expect_plain_walls_in_pattern((brickwall_CourseList){header_bond, 2, 0}, 2000, 46);
 }
 
 static void test_suggestions_keep_english_and_flemish_bond(void) {
@@ -828,6 +871,7 @@ static void test_jobs(void) {
 }
 
 static void test_bonds(void) {
+  test_plain_walls_keep_their_headers();
   test_a_pier_of_any_width_is_tied();
   test_english_and_flemish_bond_are_kept_however_they_are_written();
 }
