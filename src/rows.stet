@@ -7,6 +7,7 @@
 import ./bond { Guide }
 import ./dry_bond
 import ./elevation { Elevation }
+import ./even_bond
 import ./flaws { Layout }
 import ./interlock
 import ./job { Corners }
@@ -35,8 +36,13 @@ type Layer {
 }
 
 pub fn lay_rows(elevation: Elevation) -> List<Row> {
+  wall = elevation.wall
   var best = search(elevation)
-  if elevation.wall.has_headers() and not best.is_sound() { restore_bond(edit best, elevation) }
+  if wall.has_headers() and wall.openings.is_empty() and not best.is_sound() {
+    if lay_evenly(elevation) is some(rows) { best.keep_sound(wall, Layout.new(wall, rows)) }
+  }
+
+  if wall.has_headers() and not best.is_sound() { restore_bond(edit best, elevation) }
   take best.rows
 }
 
@@ -144,6 +150,16 @@ fn lay_racked(elevation: Elevation) -> List<Row>? {
 
   // There's no course to leave room for over the top row.
   lay_levels(Layer { elevation, guides, dry_courses: courses + [[]], longest_repair: 0 })
+}
+
+// Every course is set out at once, so no row can leave the next worse off. This is only for a wall
+// with no openings and no corners.
+fn lay_evenly(elevation: Elevation) -> List<Row>? {
+  courses = try even_bond.lay(elevation.wall)
+  span = Span { start: 0, end: elevation.wall.length }
+  List.filled_by(elevation.levels.size, row => {
+    to_row(elevation, row, [Run { span, joints: courses[row % courses.size] }])
+  })
 }
 
 fn lay_over(elevation: Elevation, rod: Rod, take dry_courses: List<List<Span>>) -> List<Row> {

@@ -1,0 +1,168 @@
+// Sets out a wall that has no openings, with whole bricks between the two end pieces of each
+// course. The pattern slides along, and its joints open or tighten, until both ends work out.
+//
+// Once it's chosen which of the pattern's joints are in the wall, every rule says that one edge is
+// at least some distance beyond another. So the edges start where the pattern has them, and are
+// pushed right until no rule is broken. The wall itself is pushed too, which slides the pattern.
+
+import ./run { Span }
+import ./wall { Wall, twelfths_per_brick }
+
+// Returns the joints of some courses that repeat up the wall, or none if it finds no way.
+pub fn lay(wall: Wall) -> List<List<Span>>? {
+  pattern = wall.pattern.map(course => Endless { joints: course.joints(), repeat: course.repeat() })
+  fewest_cuts(wall, pattern)
+}
+
+// A course of an endless wall. Its joints and its repeat are in steps of a twelfth of a brick.
+data Endless { joints: List<Int>, repeat: Int }
+
+fn Endless.has_joint_at(self, step: Int) -> Bool {
+  @joints.any(joint => (step - joint).floor_mod(@repeat) == 0)
+}
+
+// The part of a pattern that's in the wall, which starts at one step and has its last joint at
+// another. A course with a joint at the first of those may have to start with a whole brick.
+data Extent { origin: Int, last: Int, starts_whole: Bool }
+
+// Of two that take as many cuts, this prefers the one that starts nearer to the pattern's indents.
+fn fewest_cuts(wall: Wall, pattern: [Endless]) -> List<List<Span>>? {
+  steps = wall.length * twelfths_per_brick / pitch(wall)
+  var found = List<List<List<Span>>>()
+  for origin in 0..twelfths_per_brick {
+    for last in origin + steps - twelfths_per_brick..=origin + steps + twelfths_per_brick / 3 {
+      if not [origin, last].all(step => pattern.any(course => course.has_joint_at(step))) {
+        continue
+      }
+
+      for starts_whole in [true, false] {
+        frame = Frame.new(wall, pattern, Extent { origin, last, starts_whole })
+        if frame.settle() is some(courses) { found.push(courses) }
+      }
+    }
+  }
+
+  found.min_by(courses => courses.sum(joints => count_cuts(wall, joints)))
+}
+
+// In a wall one brick thick, a cut stretcher has another behind it.
+fn count_cuts(wall: Wall, joints: [Span]) -> Int {
+  starts = [0] + joints.map(joint => joint.end)
+  ends = joints.map(joint => joint.start) + [wall.length]
+  faces = wall.whole_faces()
+  cuts = List.filled_by(starts.size, i => ends[i] - starts[i]).filter(piece => not faces.has(piece))
+  cuts.size + cuts.count(piece => wall.has_headers() and piece > wall.brick.width)
+}
+
+// An open joint would shorten a header's lap, so this suits whichever face is the tighter.
+fn pitch(wall: Wall) -> Int {
+  two_headers = 2 * (wall.brick.width + wall.vertical_joint.ideal)
+  if wall.has_headers() { min(wall.pitch(), two_headers) } else { wall.pitch() }
+}
+
+fn millimeters(wall: Wall, steps: Int) -> Int { steps * pitch(wall) / twelfths_per_brick }
+
+// One side of a joint, or an end of the wall. It pushes others to at least some distance beyond it.
+data Edge { at: Int, pushes: List<Push> = [] }
+
+data Push { edge: Int, distance: Int }
+
+// A joint's step in the pattern, and the index of each of its edges.
+data Joint { step: Int, start: Int, end: Int }
+
+// These are the first two edges.
+const left_end = 0
+const right_end = 1
+
+type Frame { wall: read Wall, edges: List<Edge>, courses: List<List<Joint>> }
+
+fn Frame.new(wall: Wall, pattern: [Endless], extent: Extent) -> Frame {
+  var frame = Frame {
+    wall,
+    edges: [Edge { at: 0 }, Edge { at: wall.length }],
+    courses: List.filled(pattern.size, List<Joint>()),
+  }
+
+  frame.link(left_end, right_end, wall.length, wall.length)
+  for step in extent.origin + 1..=extent.last {
+    end = millimeters(wall, step - extent.origin)
+
+    // A sliver at the start goes to the brick beside it.
+    if end - wall.vertical_joint.ideal < wall.min_piece { continue }
+    for index, course in pattern {
+      if not course.has_joint_at(step) { continue }
+      is_whole = extent.starts_whole and course.has_joint_at(extent.origin)
+      frame.add_joint(index, step, end, if is_whole { extent.origin } else { none })
+    }
+  }
+
+  for index in 0..pattern.size {
+    last = frame.courses[index].last()?.end else left_end
+    frame.link(last, right_end, wall.min_piece, wall.brick.length)
+  }
+
+  frame
+}
+
+// Adds a course's next joint, with the rules that tie it to those before it. `first_step` is where
+// the course's first brick starts, if that has to be whole.
+fn Frame.add_joint(edit self, course: Int, step: Int, end: Int, first_step: Int?) {
+  (wall, limits) = (@wall, @wall.vertical_joint)
+  joint = Joint { step, start: @edges.size, end: @edges.size + 1 }
+  @edges.extend([Edge { at: end - limits.ideal }, Edge { at: end }])
+  @link(joint.start, joint.end, limits.min, limits.max)
+
+  before = copy @courses[course].last()
+  piece_step = before?.step else first_step
+  (shortest, longest) = if piece_step == step - twelfths_per_brick {
+    (wall.brick.length, wall.brick.length)
+  } else if piece_step == step - twelfths_per_brick / 2 {
+    (wall.brick.width, wall.brick.width)
+  } else {
+    (wall.min_piece, wall.brick.length)
+  }
+
+  @link(before?.end else left_end, joint.start, shortest, longest)
+  for neighbor in [course - 1, course + 1] {
+    lapped = copy @courses[neighbor.floor_mod(@courses.size)].last() else continue
+
+    // Only a wall with no offset can have its joints in line.
+    if lapped.step == step { continue }
+
+    // However small the offset is, no lap is more than a step short of the pattern's.
+    lap = max(wall.min_offset, millimeters(wall, step - lapped.step - 1) - limits.ideal)
+    @edges[lapped.end].pushes.push(Push { edge: joint.start, distance: lap })
+  }
+
+  @courses[course].push(joint)
+}
+
+// Keeps one edge within a range of distances beyond another.
+fn Frame.link(edit self, from: Int, to: Int, least: Int, most: Int) {
+  @edges[from].pushes.push(Push { edge: to, distance: least })
+  @edges[to].pushes.push(Push { edge: from, distance: -most })
+}
+
+// Returns each course's joints once no rule is broken. If the rules can't all be kept, the edges
+// would push each other along for ever, so this gives up when one has gone a brick's length.
+fn Frame.settle(self) -> List<List<Span>>? {
+  var places = @edges.map(edge => edge.at)
+  var waiting = Deque<Int>(), is_waiting = List.filled(@edges.size, true)
+  for index in 0..@edges.size { waiting.push_back(index) }
+  while waiting.pop_front() is some(from) {
+    is_waiting[from] = false
+    for push in @edges[from].pushes {
+      place = places[from] + push.distance
+      if place <= places[push.edge] { continue }
+      if place > @edges[push.edge].at + @wall.brick.length { return none }
+      places[push.edge] = place
+      if not is_waiting[push.edge] { waiting.push_back(push.edge) }
+      is_waiting[push.edge] = true
+    }
+  }
+
+  slide = places[left_end]
+  @courses.map(joints => {
+    joints.map(joint => Span { start: places[joint.start] - slide, end: places[joint.end] - slide })
+  })
+}

@@ -1,0 +1,58 @@
+import ./samples { garden_wall_bond, header_bond }
+
+fn pieces(wall: Wall, joints: [Span]) -> List<Int> {
+  starts = [0] + joints.map(joint => joint.end)
+  ends = joints.map(joint => joint.start) + [wall.length]
+  List.filled_by(starts.size, index => ends[index] - starts[index])
+}
+
+fn all_pieces(wall: Wall) -> List<List<Int>> {
+  courses = lay(wall) else panic("no bond")
+  courses.map(joints => pieces(wall, joints))
+}
+
+test "a wall that suits its bricks starts as its indents say" {
+  expect all_pieces(Wall { ..header_bond(550, 150), min_offset: 46 })
+    == [[102, 102, 102, 102, 102], [158, 102, 102, 158]]
+}
+
+test "there's no even bond where two rows can't be bonded" {
+  expect lay(Wall { ..header_bond(250, 150), min_piece: 102, min_offset: 46 }) is none
+}
+
+type Length = Int where 2000 <= it <= 9000
+type Piece = Int where 1 <= it <= 65
+type Lap = Int where 0 <= it <= 46
+
+// The courses repeat, so this holds of a wall of any height.
+test "each course has its own face from one end piece to the other" (
+  length: Length,
+  min_piece: Piece,
+  min_offset: Lap,
+) {
+  set_time_limit(120s)
+  for sample in [garden_wall_bond(length, 300), header_bond(length, 150)] {
+    wall = Wall { ..sample, min_piece, min_offset: each(min_offset, 46) }
+    for index, course in all_pieces(wall) {
+      face = if wall.pattern[index].faces == [:header] { 102 } else { 215 }
+      expect course[1..course.size - 1].all(piece => piece == face)
+    }
+  }
+}
+
+// Expects each joint to be about this far past the one before it in the course below.
+fn expect_lap(lower: [Span], upper: [Span], distance: Int) {
+  for joint in upper {
+    before = lower.last_where(other => other.start < joint.start) else continue
+    expect (joint.start - before.start - distance).abs() <= 25
+  }
+}
+
+test "the stretchers of garden wall bond lap by about half, though the offset would allow less" (
+  length: Length,
+) {
+  set_time_limit(120s)
+  courses = lay(Wall { ..garden_wall_bond(length, 300), min_offset: 46 }) else panic("no bond")
+  expect_lap(courses[0], courses[1], 112)
+  expect_lap(courses[1], courses[2], 112)
+}
