@@ -1,7 +1,8 @@
 import ./src/plan { Cut, Misfit, Part, PartKind, Row, Shift, WallPlan }
 import ./src/samples {
   Digit, House, Rise, Stretch, Toy, ToyJob, english_bond, fixed, flemish_bond, garden_wall_bond,
-  header_bond, movable, stretcher_bond, job_of, job_of_houses, plain_job, side, two_storeys,
+  header_bond, movable, raking_bond, stretcher_bond, job_of, job_of_houses, plain_job, side,
+  two_storeys,
 }
 import ./src/wall { Course, JointLimits, Opening }
 
@@ -506,6 +507,25 @@ test "so does header bond" {
 test "at a millimeter less, neither takes more cuts to keep them" {
   expect set_out(with_rules(garden_wall_bond(4840, 2400), 65, 45)).quantities.cut_pieces <= 32
   expect set_out(with_rules(header_bond(8980, 2400), 65, 45)).quantities.cut_pieces <= 64
+}
+
+test "a plain wall in raking bond isn't chopped up, however high it is" {
+  rows = each(32, 64)
+  wall = with_rules(raking_bond(3850, 75 * rows), 65, 56)
+  expect_plain_promise(wall)
+  expect set_out(wall).quantities.cut_pieces <= 2 * rows
+}
+
+test "one that's a little longer or shorter takes no more cuts to keep its bond" {
+  wall = with_rules(raking_bond(each(3840, 3860), 2400), 65, 56)
+  expect set_out(wall).misfits == [] and set_out(wall).quantities.cut_pieces <= 42
+}
+
+test "near a full half lap, a plain wall in stretcher bond has no string of shaved bricks" {
+  (length, offset, cut_pieces) = each((5640, 102, 48), (2260, 100, 64))
+  wall = with_rules(stretcher_bond(length, 2400), 65, offset)
+  expect_plain_promise(wall)
+  expect set_out(wall).quantities.cut_pieces <= cut_pieces
 }
 
 type PromisedLength = Int where 2000 <= it <= 9000

@@ -36,6 +36,11 @@ pub fn flemish_bond(length: Int, height: Int, openings: [Opening] = []) -> Wall 
   }
 }
 
+pub fn raking_bond(length: Int, height: Int) -> Wall {
+  pattern = [0, 4, 8].map(indent => Course { faces: [:stretcher], indent })
+  Wall { ..stretcher_bond(length, height), pattern }
+}
+
 pub fn garden_wall_bond(length: Int, height: Int) -> Wall {
   stretchers = [0, 6, 0].map(indent => Course { faces: [:stretcher], indent })
   Wall {
