@@ -545,6 +545,25 @@ test "a plain wall in garden wall or header bond has no gap, few cuts and few br
   }
 }
 
+test "a plain wall in stretcher or raking bond has no gap and few cuts" (
+  length: PromisedLength,
+  rows: RowCount,
+  min_piece: Piece,
+  easing: Easing,
+  cut_step: Digit,
+) {
+  set_time_limit(120s)
+  walls = [
+    Wall { ..stretcher_bond(length, 75 * rows), min_offset: if length < 3000 { 100 } else { 102 } },
+    Wall { ..raking_bond(length, 75 * rows), min_offset: 65 },
+  ]
+
+  for wall in walls {
+    expect_plain_promise(with_step(wall, cut_step))
+    expect_plain_promise(with_rules(wall, min_piece, wall.min_offset - easing))
+  }
+}
+
 fn house_front(length: Int, height: Int, openings: [Opening]) -> Wall {
   with_rules(stretcher_bond(length, height, openings), 65, 56)
 }

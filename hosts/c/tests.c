@@ -446,6 +446,15 @@ static void test_plain_walls_keep_their_headers(void) {
   expect_plain_walls_in_pattern((brickwall_CourseList){header_bond, 2, 0}, 2000, 46);
 }
 
+static void test_plain_walls_are_not_chopped_up(void) {
+  brickwall_FaceList stretcher = {stretchers, 1, 0};
+  brickwall_Course raking[] = {{stretcher, 0}, {stretcher, 4}, {stretcher, 8}};
+  expect_plain_walls_in_pattern((brickwall_CourseList){bonds[STRETCHER_BOND], 2, 0}, 2000, 100);
+  expect_plain_walls_in_pattern((brickwall_CourseList){bonds[STRETCHER_BOND], 2, 0}, 3000, 102);
+  expect_plain_walls_in_pattern((brickwall_CourseList){raking, 3, 0}, 2000, 56);
+  expect_plain_walls_in_pattern((brickwall_CourseList){raking, 3, 0}, 2000, 65);
+}
+
 static void test_suggestions_keep_english_and_flemish_bond(void) {
   for (int i = 0; i < 20; i++) {
     int bond = i % 2 ? ENGLISH_BOND : FLEMISH_BOND;
@@ -871,6 +880,7 @@ static void test_jobs(void) {
 }
 
 static void test_bonds(void) {
+  test_plain_walls_are_not_chopped_up();
   test_plain_walls_keep_their_headers();
   test_a_pier_of_any_width_is_tied();
   test_english_and_flemish_bond_are_kept_however_they_are_written();
