@@ -45,6 +45,11 @@ pub fn pattern_from(first: Showing) -> List<Course> {
   })
 }
 
+// Returns whether every row is one run, from one free end of the wall to the other.
+pub fn Elevation.is_plain(self) -> Bool {
+  @wall.openings.is_empty() and @left is none and @right is none
+}
+
 // Returns the same rows from the top down.
 pub fn Elevation.upside_down(self) -> Elevation {
   top = @levels.size - 1

@@ -1,4 +1,4 @@
-import ./samples { garden_wall_bond, header_bond }
+import ./samples { garden_wall_bond, header_bond, raking_bond, stretcher_bond }
 
 fn pieces(wall: Wall, joints: [Span]) -> List<Int> {
   starts = [0] + joints.map(joint => joint.end)
@@ -55,4 +55,23 @@ test "the stretchers of garden wall bond lap by about half, though the offset wo
   courses = lay(Wall { ..garden_wall_bond(length, 300), min_offset: 46 }) else panic("no bond")
   expect_lap(courses[0], courses[1], 112)
   expect_lap(courses[1], courses[2], 112)
+}
+
+test "stretcher bond has whole bricks that lap by about half, however the offset is eased" (
+  length: Length,
+  min_piece: Piece,
+  easing: Lap,
+) {
+  set_time_limit(120s)
+  widest = if length < 3000 { 100 } else { 102 }
+  wall = Wall { ..stretcher_bond(length, 150), min_piece, min_offset: widest - each(0, easing) }
+  courses = lay(wall) else panic("no bond")
+  expect_lap(courses[0], courses[1], 112)
+  for course in all_pieces(wall) { expect course[1..course.size - 1].all(piece => piece == 215) }
+}
+
+test "raking bond repeats every three rows if whole bricks can reach both ends" {
+  courses = lay(Wall { ..raking_bond(3850, 225), min_offset: 56 }) else panic("no bond")
+  expect courses.size == 3
+  for row in 0..3 { expect_lap(courses[row], courses[(row + 1) % 3], 75) }
 }

@@ -25,6 +25,8 @@ pub data Flaws {
   // The pairs of runs, one on the other, that have no header where the pattern does. Nothing ties
   // the wall's two skins together there.
   untied: Int = 0,
+  // In a wall with no openings, the cut pieces beyond a few to each row.
+  overcut: Int = 0,
 }
 
 // Returns whether there's a flaw that's worth more cuts to be rid of.
@@ -52,7 +54,7 @@ pub fn Layout.new(wall: Wall, take rows: List<Row>) -> Layout {
 
 // Returns whether the rows have no gap and keep the bond, as README.md promises within its limits.
 pub fn Layout.is_sound(self) -> Bool {
-  @flaws.gaps == 0 and @flaws.off_bond == 0 and @flaws.untied == 0
+  @flaws.gaps == 0 and @flaws.off_bond == 0 and @flaws.untied == 0 and @flaws.overcut == 0
 }
 
 // Takes the other layout only if it's sound, so this never leaves more unbuilt.
@@ -81,6 +83,7 @@ fn Flaws.add_run(edit self, wall: Wall, course: Course, run: [Part], jambs: [Int
 
   strays = count_strays(course, run)
   @irregular += excess(run.count(Part.is_cut) + strays)
+  if wall.openings.is_empty() { @overcut += excess(run.count(Part.is_cut)) }
   if not wall.has_headers() { return }
   between_jambs = run.chunks_by(part => jambs.partition_point(x => x <= part.middle()))
   @off_bond += excess(strays) + between_jambs.sum(stretch => excess(stretch.count(Part.is_cut)))

@@ -38,7 +38,7 @@ type Layer {
 pub fn lay_rows(elevation: Elevation) -> List<Row> {
   wall = elevation.wall
   var best = search(elevation)
-  if wall.has_headers() and wall.openings.is_empty() and not best.is_sound() {
+  if elevation.is_plain() and not best.is_sound() {
     if lay_evenly(elevation) is some(rows) { best.keep_sound(wall, Layout.new(wall, rows)) }
   }
 
@@ -152,9 +152,10 @@ fn lay_racked(elevation: Elevation) -> List<Row>? {
   lay_levels(Layer { elevation, guides, dry_courses: courses + [[]], longest_repair: 0 })
 }
 
-// Every course is set out at once, so no row can leave the next worse off. This is only for a wall
-// with no openings and no corners.
+// Every course is set out at once, so no row can leave the next worse off.
 fn lay_evenly(elevation: Elevation) -> List<Row>? {
+  require elevation.is_plain()
+
   courses = try even_bond.lay(elevation.wall)
   span = Span { start: 0, end: elevation.wall.length }
   List.filled_by(elevation.levels.size, row => {
