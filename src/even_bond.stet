@@ -11,7 +11,8 @@ import ./wall { Wall, twelfths_per_brick }
 // Returns the joints of some courses that repeat up the wall, or none if it finds no way.
 pub fn lay(wall: Wall) -> List<List<Span>>? {
   pattern = wall.pattern.map(course => Endless { joints: course.joints(), repeat: course.repeat() })
-  fewest_cuts(wall, pattern)
+  if fewest_cuts(wall, pattern) is some(courses) { return courses }
+  fewest_cuts(wall, try raking_with_cuts(wall))
 }
 
 // A course of an endless wall. Its joints and its repeat are in steps of a twelfth of a brick.
@@ -19,6 +20,26 @@ data Endless { joints: List<Int>, repeat: Int }
 
 fn Endless.has_joint_at(self, step: Int) -> Bool {
   @joints.any(joint => (step - joint).floor_mod(@repeat) == 0)
+}
+
+// A wall of more bricks than this has enough joints to take up any length.
+const short_wall = 40
+
+// Near its full lap, raking bond has so little play that three repeating rows can't reach both ends
+// of some short walls. So this has a piece of about two thirds in each row, in a line that rakes
+// with the bond. The next line starts a brick short of the wall's length after it.
+fn raking_with_cuts(wall: Wall) -> List<Endless>? {
+  rake = try wall.rake()
+  bricks = wall.length / wall.pitch() - 1
+  if not 1 <= bricks <= short_wall { return none }
+  repeat = (bricks + 1) * twelfths_per_brick - rake.abs()
+  List.filled_by(repeat / rake.abs(), row => {
+    first = wall.pattern[0].indent + row * rake
+    Endless {
+      joints: List.filled_by(bricks + 1, brick => first + brick * twelfths_per_brick),
+      repeat,
+    }
+  })
 }
 
 // The part of a pattern that's in the wall, which starts at one step and has its last joint at

@@ -75,3 +75,42 @@ test "raking bond repeats every three rows if whole bricks can reach both ends" 
   expect courses.size == 3
   for row in 0..3 { expect_lap(courses[row], courses[(row + 1) % 3], 75) }
 }
+
+test "elsewhere, a line of cut pieces rakes through it" {
+  courses = all_pieces(Wall { ..raking_bond(2050, 225), min_offset: 56 })
+  places = courses.map(course => course[1..course.size - 1].find_where(piece => piece != 215))
+  expect places[3..12] == [0, 0, 0, 1, 1, 1, 2, 2, 2]
+}
+
+// The courses repeat, so this holds of a wall of any height.
+fn expect_raking(wall: Wall, distance: Int) {
+  courses = lay(wall) else panic("no bond")
+  for row, joints in courses {
+    expect pieces(wall, joints).count(piece => piece != 215) <= 4
+    above = courses[(row + 1) % courses.size]
+    if distance > 0 {
+      expect_lap(joints, above, distance)
+    } else {
+      expect_lap(above, joints, -distance)
+    }
+  }
+}
+
+test "every row of raking bond laps the last by about a third, and has few cuts" (
+  length: Length,
+  min_piece: Piece,
+  easing: Lap,
+) {
+  set_time_limit(120s)
+  wall = Wall { ..raking_bond(length, 225), min_piece, min_offset: 65 - easing }
+  expect_raking(wall, 75)
+}
+
+test "so it does at its full lap, whichever way it rakes" {
+  set_time_limit(120s)
+  for length in 2000..2225 by 7 {
+    wall = Wall { ..raking_bond(length, 225), min_offset: 65 }
+    expect_raking(wall, 75)
+    expect_raking(Wall { ..wall, pattern: wall.pattern.reversed() }, -75)
+  }
+}

@@ -65,6 +65,17 @@ pub fn Wall.is_stretcher_bond(self) -> Bool {
   }
 }
 
+// In raking bond, each course is all stretchers and is a third of a brick along from the last.
+// Returns that distance in twelfths, which is negative if it's to the left.
+pub fn Wall.rake(self) -> Int? {
+  if @has_headers() { return none }
+  [twelfths_per_brick / 3, -twelfths_per_brick / 3].first_where(
+    rake => every row in 0..@pattern.size {
+      (@course_of(row).indent + rake).floor_mod(twelfths_per_brick) == @course_of(row + 1).indent
+    }
+  )
+}
+
 // Returns the lengths that can be laid without a cut.
 pub fn Wall.whole_faces(self) -> List<Int> {
   if @has_headers() { [@brick.length, @brick.width] } else { [@brick.length] }
