@@ -1,7 +1,12 @@
 # Notes
 
 ## Open questions about the spec
-None.
+- In raking bond, must the rows repeat every three courses? At some lengths no three rows can: none of
+  2035 mm do with an offset and a minimum piece of 65, however many cuts they have. So I took it that
+  they needn't. Where whole bricks can't reach both ends, every row still laps the last by about a
+  third, and a line of cut pieces rakes through the wall.
+- Is it Flemish bond if the headers aren't centered on the stretchers, as with indents of 0 and 3? I
+  took it not to be. It gets the same search, but a narrow pier may have no header.
 
 ## Rules that must always hold
 1. Every row adds up: its bricks, ends, joints, openings and any reported gaps make exactly the
@@ -22,7 +27,7 @@ None.
    or a job of one, can't be built.
 10. Within the limits that README.md gives for the bond, I get the bond that I asked for, with or
     without openings, with its piers tied by headers, and with only a few cuts in each pier's or
-    opening's width.
+    opening's width. In a bond other than English or Flemish, that's only for a wall with no openings.
 11. Openings that I drew in line, or touching, stay that way after any suggested shift. Those that I
     drew level stay level even in different walls of a job.
 12. At every corner the rows are level, and each has exactly one whole corner brick, from each wall in
@@ -45,6 +50,9 @@ None.
   or keeping the bond can add cuts, even in rows far from the trouble.
 - Up to four bricks out of order in a run don't count as losing the bond, and may be laid to save a
   cut.
+- A tie is worth any number of cuts. A run under two bricks long isn't laid again to get one.
+- A wall is only laid again for a tie, or for a plain row's cuts, if that leaves all of it with no gap
+  and in its bond. So outside README.md's limits, one bad pier can leave another untied.
 - A row in a pattern with headers is chopped if it has more than four cut pieces side by side, or
   between one jamb or end of the wall and the next.
 - A row is a bed joint with its bricks on top, so the wall's height includes the joint under the

@@ -96,11 +96,14 @@ head or the top of the wall falls between rows.
 A **pattern** is a list of courses from the bottom up. Each has faces that repeat along the row, and
 an indent, which is the cut piece that it starts with, in twelfths of a brick.
 
-| Bond | First course | Second course |
-|-|-|-|
-| Stretcher | stretcher, indent 0 | stretcher, indent 6 |
-| English | header, indent 0 | stretcher, indent 9 |
-| Flemish | header and stretcher, indent 0 | header and stretcher, indent 9 |
+| Bond | Courses |
+|-|-|
+| Stretcher | stretcher, at indents 0 and 6 |
+| English | header at indent 0, and then stretcher at 9 |
+| Flemish | header and stretcher, at indents 0 and 9 |
+| Raking | stretcher, at indents 0, 4 and 8 |
+| English garden wall | stretcher at indents 0, 6 and 0, and then header at 9 |
+| Header | header, at indents 0 and 9 |
 
 A pattern with headers makes a wall one brick thick, and the quantities include the stretchers behind
 the face. Any other is half a brick thick. NOTES.md has the smaller rules.
@@ -229,8 +232,18 @@ the other course's stretchers. The promise means four things:
 - Of any two runs that lie one on the other, at least one has a header, whole or cut. So every pier
   has its two skins tied together.
 
-Both promises go for a suggestion's plan too, if its openings are within the limits after their
-shifts.
+**A plain wall keeps its bond, with only a few cuts,** when all of these hold:
+- It's a single wall in stretcher, raking, English garden wall or header bond, as in the table.
+- It has no openings, and is at least 2000 mm long, or 3000 at an offset over 100 mm. It may be any
+  height.
+- The minimum piece is up to 65 mm, with any offset that's accepted.
+
+Then no row has a gap, shows more than four cut pieces, or has more than four bricks out of order. The
+rows still follow the pattern, though they may start with another piece than the indent gives. In
+raking bond, some lengths also take a line of cut pieces that rakes through the wall with the bond.
+
+All these promises hold with a cut step. They go for a suggestion's plan too, if its openings are
+within the limits after their shifts.
 
 Other walls and bricks get the same search, but it doesn't try every layout. So **outside these
 limits, a reported gap may be avoidable, and a row may leave its bond.** In any wall, a sill, a head
@@ -310,14 +323,14 @@ refused if, and only if, one of the reasons listed for jobs applies. Working out
 is only tested.
 
 **Only tested:**
-- The two promises about gaps, cuts and the bond, including those for two storeys and for jobs.
+- The three promises about gaps, cuts and the bond, including those for two storeys and for jobs.
 - No gap could be bricked up with the rest of the wall left as it is, before any rounding.
 - A step makes no difference to the rows before they're rounded, to the list of misfits or to the shifts.
 - No one piece could be rounded any better, short of sliding it along the row or changing others.
   Pieces that are in each other's way are tried together, but a longer chain of changes may round a
   few more.
-- The rows follow the pattern, and the plain stretches between openings aren't chopped up. The search
-  doesn't always find the fewest cuts.
+- The rows follow the pattern, and at ordinary offsets the plain stretches between openings aren't
+  chopped up. The search doesn't always find the fewest cuts.
 - The bed joints meet as great a length of the sills, the heads and the top as any could, over all the
   walls of a job.
 - A job's mortar is what fills its walls as seen from above, with each corner counted once.

@@ -1,5 +1,7 @@
 # Reviews
 
+The three bugs below have since been fixed, and so have the untied piers and the lost headers.
+
 ## 2027-01-09, of 8f1d9b6
 
 Unless a case says otherwise, the wall is 2400 high and in stretcher bond, bricks are 215 by 102 by 65

@@ -27,7 +27,7 @@ const short_wall = 40
 
 // Near its full lap, raking bond has so little play that three repeating rows can't reach both ends
 // of some short walls. So this has a piece of about two thirds in each row, in a line that rakes
-// with the bond. The next line starts a brick short of the wall's length after it.
+// with the bond. A new line starts at about the row where the last one leaves the wall.
 fn raking_with_cuts(wall: Wall) -> List<Endless>? {
   rake = try wall.rake()
   bricks = wall.length / wall.pitch() - 1

@@ -20,7 +20,7 @@ pub data Mark { at: Int, weight: Int }
 data Anchor { step: Int, at: Int }
 
 // The anchors rise, starting from step 0 at 0. A step is rounded down to a whole millimeter, after
-// `nudge` is added, which is in parts of a millimeter that are as many as a brick's steps.
+// adding `nudge` / `steps_per_brick` of one. Only a rod with no marks has a nudge.
 pub type Rod { scale: Scale, anchors: List<Anchor>, nudge: Int = 0 }
 
 // The best way that was found to land on one mark, and on some of those before it.

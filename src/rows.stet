@@ -2,7 +2,7 @@
 //
 // That gives few cuts, but a row can leave the next with no good way to be laid. So a wall that
 // comes out with a flaw is laid again in other ways, and the best is kept. If even that isn't
-// sound, the pattern itself comes to the rescue.
+// sound, it's laid straight from the pattern.
 
 import ./bond { Guide }
 import ./dry_bond
