@@ -192,15 +192,15 @@ fn with_rules(wall: Wall, min_piece: Int, min_offset: Int) -> Wall {
   Wall { ..wall, min_piece, min_offset }
 }
 
-fn expect_32_whole_rows(wall: Wall) {
+fn expect_whole_rows(wall: Wall, count: Int) {
   made = set_out(wall)
   expect made.misfits == []
-  expect made.rows.size == 32
+  expect made.rows.size == count
 }
 
 test "there's no hole in the brickwork over a window" {
   wall = stretcher_bond(1800, 2400, [fixed(500, 1050, 630, 1050)])
-  expect_32_whole_rows(with_rules(wall, 100, 56))
+  expect_whole_rows(with_rules(wall, 100, 56), 32)
 }
 
 test "there's no sliver at the wall's end, where the first pier starts" {
@@ -210,11 +210,11 @@ test "there's no sliver at the wall's end, where the first pier starts" {
     fixed(4307, 900, 1770, 1200),
   ]
 
-  expect_32_whole_rows(with_rules(stretcher_bond(7209, 2400, windows), 100, 56))
+  expect_whole_rows(with_rules(stretcher_bond(7209, 2400, windows), 100, 56), 32)
 }
 
 test "there's no hole over a door, with a third of a brick's lap" {
-  expect_32_whole_rows(with_rules(stretcher_bond(2710, 2400, [fixed(1040, 0, 910, 2100)]), 65, 75))
+  expect_whole_rows(with_rules(stretcher_bond(2710, 2400, [fixed(1040, 0, 910, 2100)]), 65, 75), 32)
 }
 
 test "a wall that can't be bonded still has its misfits" {
@@ -253,18 +253,12 @@ test "stretcher bond has no gap if its piers and openings are 450 mm or more" (
 
 fn is_cut(part: Part) -> Bool { part.kind is :cut_stretcher | :cut_header }
 
-fn expect_few_cuts(wall: Wall) {
-  made = set_out(wall)
-  expect made.misfits == []
-  for row in made.rows { expect row.parts.count(is_cut) <= 4 }
-}
-
 test "English bond isn't chopped up at its own lap" {
-  expect_few_cuts(with_rules(english_bond(3100, 2400), 65, 46))
+  expect_plain_promise(with_rules(english_bond(3100, 2400), 65, 46))
 }
 
 test "Flemish bond isn't chopped up at its own lap" {
-  expect_few_cuts(with_rules(flemish_bond(5600, 2400), 65, 46))
+  expect_plain_promise(with_rules(flemish_bond(5600, 2400), 65, 46))
 }
 
 test "a tight pier and one that's too narrow don't leave the rest of the wall chopped up" {
@@ -301,57 +295,24 @@ fn out_of_order(wall: Wall, index: Int, run: [Part]) -> Int {
   }
 }
 
-fn expect_bond_kept(wall: Wall) {
-  for index, row in set_out(wall).rows { expect out_of_order(wall, index, row.parts) <= 4 }
-}
-
 test "a plain wall doesn't give up its bond to save a cut" {
-  expect_bond_kept(with_rules(flemish_bond(8617, 2400), 65, 46))
-  expect_bond_kept(with_rules(flemish_bond(5096, 2400), 65, 45))
-  expect_bond_kept(with_rules(english_bond(1695, 2400), 65, 45))
+  expect_plain_promise(with_rules(flemish_bond(8617, 2400), 65, 46))
+  expect_plain_promise(with_rules(flemish_bond(5096, 2400), 65, 45))
+  expect_plain_promise(with_rules(english_bond(1695, 2400), 65, 45))
 }
 
 type PlainLength = Int where 1000 <= it <= 6000
 type Piece = Int where 1 <= it <= 65
 type Lap = Int where 0 <= it <= 46
 
-test "a plain wall in English or Flemish bond has no gap, and at most four cuts in a row" (
+test "a plain wall in English or Flemish bond has no gap, few cuts and few bricks out of order" (
   length: PlainLength,
   min_piece: Piece,
   min_offset: Lap,
 ) {
   set_time_limit(120s)
   for wall in [english_bond(length, 450), flemish_bond(length, 450)] {
-    expect_few_cuts(with_rules(wall, min_piece, min_offset))
-    expect_few_cuts(with_rules(wall, min_piece, 46))
-  }
-}
-
-test "a plain wall in English or Flemish bond has at most four bricks out of order in a row" (
-  length: PlainLength,
-  min_piece: Piece,
-  min_offset: Lap,
-) {
-  set_time_limit(120s)
-  for wall in [english_bond(length, 450), flemish_bond(length, 450)] {
-    for offset in [min_offset, 45, 46] { expect_bond_kept(with_rules(wall, min_piece, offset)) }
-  }
-}
-
-test "no pier, and no stretch under or over an opening, has more than four cuts in a row" (
-  house: House,
-) {
-  set_time_limit(120s)
-  for wall in [house.wall(english_bond), house.wall(flemish_bond)] {
-    edges = [0] + wall.openings.flat_map(opening => [opening.x, opening.right()]) + [wall.length]
-    for row in set_out(with_rules(wall, 65, 46)).rows {
-      for i in 1..edges.size {
-        cuts = row.parts.count(
-          part => is_cut(part) and edges[i - 1] <= part.x and part.end() <= edges[i]
-        )
-        expect cuts <= 4
-      }
-    }
+    for offset in [min_offset, 45, 46] { expect_plain_promise(with_rules(wall, min_piece, offset)) }
   }
 }
 
@@ -373,11 +334,10 @@ fn expect_tied(rows: [Row]) {
   }
 }
 
-// The four things that README.md promises of English and Flemish bond, for a wall whose openings
-// are in order from the left.
-fn expect_in_bond(wall: Wall, rows: [Row]) {
-  expect_tied(rows)
-  edges = [0] + wall.openings.flat_map(opening => [opening.x, opening.right()]) + [wall.length]
+// No row has a gap, more than four bricks out of order in a run, or more than four cut pieces in
+// one pier's or opening's width. The wall's openings have to be in order from the left.
+fn expect_in_pattern(wall: Wall, rows: [Row]) {
+  jambs = [0] + wall.openings.flat_map(opening => [opening.x, opening.right()]) + [wall.length]
   for index, row in rows {
     expect not row.parts.any(part => part.kind is :gap)
     for run in row.parts.split_where(part => part.kind is :opening) {
@@ -385,12 +345,18 @@ fn expect_in_bond(wall: Wall, rows: [Row]) {
     }
 
     middles = row.parts.filter(is_cut).map(part => part.x + part.length / 2)
-    for i in 1..edges.size { expect middles.count(x => edges[i - 1] <= x < edges[i]) <= 4 }
+    for i in 1..jambs.size { expect middles.count(x => jambs[i - 1] <= x < jambs[i]) <= 4 }
   }
 }
 
+// The four things that README.md promises of English and Flemish bond.
+fn expect_in_bond(wall: Wall, rows: [Row]) {
+  expect_in_pattern(wall, rows)
+  expect_tied(rows)
+}
+
 fn expect_32_rows_in_bond(wall: Wall) {
-  expect_32_whole_rows(wall)
+  expect_whole_rows(wall, 32)
   expect_in_bond(wall, set_out(wall).rows)
 }
 
@@ -490,8 +456,9 @@ test "English and Flemish bond are kept however they're written" (house: House, 
 
 // What README.md promises of a wall with no openings. Its height has to suit its rows.
 fn expect_plain_promise(wall: Wall) {
-  expect_few_cuts(wall)
-  expect_bond_kept(wall)
+  made = set_out(wall)
+  expect made.misfits == []
+  expect_in_pattern(wall, made.rows)
 }
 
 test "English garden wall bond keeps its headers at their full lap" {
@@ -618,12 +585,6 @@ test "a strip under a window isn't traded for a larger one over it" {
   expect unbuilt(suggest_shifts(wall, 50).plan) <= 16_800
 }
 
-fn expect_66_whole_rows(wall: Wall) {
-  made = set_out(wall)
-  expect made.misfits == []
-  expect made.rows.size == 66
-}
-
 test "there's no gap between two storeys whose windows are out of line" {
   openings = [
     fixed(701, 1200, 746, 900),
@@ -632,7 +593,7 @@ test "there's no gap between two storeys whose windows are out of line" {
     fixed(2298, 3600, 1048, 1050),
   ]
 
-  expect_66_whole_rows(with_rules(stretcher_bond(4872, 4950, openings), 100, 56))
+  expect_whole_rows(with_rules(stretcher_bond(4872, 4950, openings), 100, 56), 66)
 }
 
 test "nor with a third of a brick's lap" {
@@ -643,7 +604,7 @@ test "nor with a third of a brick's lap" {
     fixed(3375, 3600, 667, 1050),
   ]
 
-  expect_66_whole_rows(with_rules(stretcher_bond(6336, 4950, openings), 65, 75))
+  expect_whole_rows(with_rules(stretcher_bond(6336, 4950, openings), 65, 75), 66)
 }
 
 test "two storeys of stretcher bond have no gap, if each is within the limits by itself" (
