@@ -414,7 +414,7 @@ test "a pier in Flemish bond has headers to tie its two skins" {
   expect_32_rows_in_bond(flemish_bond(2380, 2400, [fixed(687, 0, 1135, 2100)]))
 }
 
-test "so has a pier in English bond at its full lap, with a step or without" {
+test "a pier in English bond has headers at its full lap, with a step or without" {
   english = with_rules(english_bond(2405, 2400, [fixed(588, 0, 1135, 2100)]), 65, 46)
   expect_32_rows_in_bond(with_step(english, each(0, 5)))
 }
@@ -467,11 +467,11 @@ test "English garden wall bond keeps its headers at their full lap" {
   expect set_out(wall).rows[3].parts.count(part => part.kind is :header) >= 40
 }
 
-test "so does header bond" {
+test "header bond keeps its headers at their full lap" {
   expect_plain_promise(with_rules(header_bond(8980, 2400), 65, 46))
 }
 
-test "at a millimeter less, neither takes more cuts to keep them" {
+test "a millimeter under their full lap, garden wall and header bond take no extra cuts" {
   expect set_out(with_rules(garden_wall_bond(4840, 2400), 65, 45)).quantities.cut_pieces <= 32
   expect set_out(with_rules(header_bond(8980, 2400), 65, 45)).quantities.cut_pieces <= 64
 }
@@ -483,7 +483,7 @@ test "a plain wall in raking bond isn't chopped up, however high it is" {
   expect set_out(wall).quantities.cut_pieces <= 2 * rows
 }
 
-test "one that's a little longer or shorter takes no more cuts to keep its bond" {
+test "a plain wall in raking bond takes no extra cuts at lengths that suit it" {
   wall = with_rules(raking_bond(each(3840, 3860), 2400), 65, 56)
   expect set_out(wall).misfits == [] and set_out(wall).quantities.cut_pieces <= 42
 }
@@ -596,7 +596,7 @@ test "there's no gap between two storeys whose windows are out of line" {
   expect_whole_rows(with_rules(stretcher_bond(4872, 4950, openings), 100, 56), 66)
 }
 
-test "nor with a third of a brick's lap" {
+test "there's no gap between two storeys with a third of a brick's lap" {
   openings = [
     fixed(1500, 0, 566, 2100),
     fixed(3065, 1200, 1868, 900),
@@ -885,7 +885,7 @@ test "pieces go to the nearer multiple of the step, and their joints take up the
   expect made.quantities.bricks == 8 and made.quantities.mortar_cubic_mm == 2_040_000
 }
 
-test "a tie goes to the shorter multiple" {
+test "a piece that's halfway between two multiples goes to the shorter" {
   made = set_out(with_step(house_front(792, 150, []), 2))
   expect pieces_and_joints(made) == [(116, 11), (112, 11)]
   expect made.quantities.mortar_cubic_mm == 2_053_260

@@ -76,7 +76,7 @@ test "raking bond repeats every three rows if whole bricks can reach both ends" 
   for row in 0..3 { expect_lap(courses[row], courses[(row + 1) % 3], 75) }
 }
 
-test "elsewhere, a line of cut pieces rakes through it" {
+test "a line of cut pieces rakes through raking bond if whole bricks can't reach both ends" {
   courses = all_pieces(Wall { ..raking_bond(2050, 225), min_offset: 56 })
   places = courses.map(course => course[1..course.size - 1].find_where(piece => piece != 215))
   expect places[3..12] == [0, 0, 0, 1, 1, 1, 2, 2, 2]
@@ -106,7 +106,7 @@ test "every row of raking bond laps the last by about a third, and has few cuts"
   expect_raking(wall, 75)
 }
 
-test "so it does at its full lap, whichever way it rakes" {
+test "raking bond laps by about a third at its full lap, whichever way it rakes" {
   set_time_limit(120s)
   for length in 2000..2225 by 7 {
     wall = Wall { ..raking_bond(length, 225), min_offset: 65 }

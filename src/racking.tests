@@ -52,7 +52,7 @@ test "two storeys can be racked however long they are, with the fewest rows that
   }
 }
 
-test "it gives up at once on a pier that can't be bonded, however far along the wall that is" {
+test "racking gives up at once on a pier that can't be bonded, however far along the wall that is" {
   wall = Wall { ..stretcher_bond(1_000_000, 300), min_piece: 100, min_offset: 56 }
   runs = [Span { start: 0, end: 999_000 }, Span { start: 999_750, end: 1_000_000 }]
   expect lay(wall, List.filled(4, copy runs)) is none

@@ -131,7 +131,7 @@ test "rows that are cut from the pattern have no flaw, however it's written and 
   }
 }
 
-const garden_wall_bond: List<Course> = [
+const headers_under_three_stretcher_courses: List<Course> = [
   Course { faces: [:header], indent: 0 },
   Course { faces: [:stretcher], indent: 9 },
   Course { faces: [:stretcher], indent: 3 },
@@ -140,13 +140,19 @@ const garden_wall_bond: List<Course> = [
 
 test "rows aren't cut from a pattern if that would break the offset" {
   // The middle of a stretcher is where the next course of stretchers has a joint.
-  wall = Wall { ..english_bond(1100, 300), pattern: garden_wall_bond }
+  wall = Wall { ..english_bond(1100, 300), pattern: headers_under_three_stretcher_courses }
   expect cut_from_pattern(Elevation.alone(wall)) is none
 }
 
 test "a pattern that rows can't be cut from is still kept around a window" {
   english = english_bond(3198, 2400, [fixed(1289, 1350, 697, 675)])
-  wall = Wall { ..english, pattern: garden_wall_bond, min_piece: 56, min_offset: 46 }
+  wall = Wall {
+    ..english,
+    pattern: headers_under_three_stretcher_courses,
+    min_piece: 56,
+    min_offset: 46,
+  }
+
   expect Layout.new(wall, lay_from_base(Elevation.alone(wall))).flaws.off_bond > 0
   expect not Layout.new(wall, lay_rows(Elevation.alone(wall))).flaws.are_serious()
 }

@@ -21,12 +21,12 @@ fn pier() -> Wall { stretcher_bond(260, 150) }
 // This has room for a thick bed joint, but not for a second row.
 fn one_row() -> Wall { stretcher_bond(260, 100) }
 
-test "rows that are just within every rule pass" {
+test "rows that are just within every rule pass the check" {
   expect check(pier(), [pair(0, 65, 8, 187), pair(75, 113, 12, 135)])
   expect check(pier(), [pair(0, 113, 12, 135), pair(75, 65, 8, 187)])
 }
 
-test "a row that's a millimeter outside one rule doesn't" {
+test "a row that's a millimeter outside one rule fails the check" {
   expect check(one_row(), [pair(0, 65, 8, 187)])
   expect not check(one_row(), [
     each(
@@ -44,17 +44,17 @@ test "a row that's a millimeter outside one rule doesn't" {
   ])
 }
 
-test "joints that are too close don't, on either side" {
+test "joints that are too close fail the check, on either side" {
   expect not check(pier(), [pair(0, 65, 8, 187), pair(75, 112, 12, 136)])
   expect not check(pier(), [pair(0, 112, 12, 136), pair(75, 65, 8, 187)])
 }
 
-test "a brick in an opening or above the wall doesn't" {
+test "a brick in an opening or above the wall fails the check" {
   expect not check(stretcher_bond(260, 75, [fixed(259, 74, 1, 1)]), [pair(0, 65, 8, 187)])
   expect not check(stretcher_bond(260, 74), [pair(0, 65, 8, 187)])
 }
 
-test "nor do two joints side by side, or one at the wall's end" {
+test "two joints side by side, or one at the wall's end, fail the check" {
   expect not check(stretcher_bond(260, 75), [
     each(
       row(0, [(:cut_stretcher, 120), (:joint, 10), (:joint, 10), (:cut_stretcher, 120)]),

@@ -152,7 +152,7 @@ test "a window doesn't change places with a door, however far it may move" {
   expect suggest(wall, 3000).openings[1].right() < 665
 }
 
-test "nor with an opening that's over it" {
+test "a window doesn't change places with an opening that's over it" {
   wall = stretcher_bond(1340, 900, [fixed(440, 225, 460, 150), movable(440, 20, 460, 150)])
   expect suggest(wall, 900).openings[1].head() < 225
 }
