@@ -1,22 +1,13 @@
-import ./src/plan { Cut, Misfit, Part, PartKind, Row, Shift, WallPlan }
+import ./src/plan { Cut, Misfit, Part, Row, Shift }
 import ./src/samples {
-  Digit, House, Rise, Stretch, Toy, ToyJob, english_bond, fixed, flemish_bond, garden_wall_bond,
-  header_bond, movable, raking_bond, stretcher_bond, job_of, job_of_houses, plain_job, side,
-  two_storeys,
+  Digit, Easing, House, Lap, Piece, Rise, Stretch, Toy, ToyJob, english_bond, fixed, flemish_bond,
+  garden_wall_bond, header_bond, house_front, job_of, job_of_houses, movable, plain_job,
+  raking_bond, side, stretcher_bond, two_storeys, with_rules, with_step,
 }
 import ./src/wall { Course, JointLimits, Opening }
-
-// Shows a row's pieces by their lengths, its openings in brackets, its gaps with a question mark
-// and the ends of corner bricks as "end".
-fn sketch(row: Row) -> Text {
-  words = row.parts.filter(part => part.kind is not :joint).map(part => match part.kind {
-    :opening => "[{part.length}]"
-    :gap => "{part.length}?"
-    :end => "end"
-    else => "{part.length}"
-  })
-
-  words.join(" ")
+import ./tests/checks {
+  count_parts, expect_in_bond, expect_in_pattern, expect_whole_rows, has_no_misfits, is_cut, paint,
+  sketch,
 }
 
 fn sketches(wall: Wall) -> List<Text> { set_out(wall).rows.map(sketch) }
@@ -146,12 +137,6 @@ test "a wall that makes no sense is refused, with a reason" {
   expect describe(:bad_opening(0)) == "opening 1 is empty, or isn't inside the wall"
 }
 
-fn paint(edit coats: List<List<Int>>, x: Int, y: Int, width: Int, height: Int) {
-  for up in y..y + height {
-    for across in x..x + width { coats[up][across] += 1 }
-  }
-}
-
 test "every square millimeter is just one of: built, an opening or a misfit" (toy: Toy) {
   wall = toy.wall()
   made = set_out(wall)
@@ -186,16 +171,6 @@ test "with ordinary rules, a door and a window fit wherever they stand" (
   for wall in [stretcher_bond(length, 600, openings), flemish_bond(length, 600, openings)] {
     expect set_out(wall).misfits == []
   }
-}
-
-fn with_rules(wall: Wall, min_piece: Int, min_offset: Int) -> Wall {
-  Wall { ..wall, min_piece, min_offset }
-}
-
-fn expect_whole_rows(wall: Wall, count: Int) {
-  made = set_out(wall)
-  expect made.misfits == []
-  expect made.rows.size == count
 }
 
 test "there's no hole in the brickwork over a window" {
@@ -236,8 +211,6 @@ fn gaps(wall: Wall) -> List<Misfit> {
   set_out(wall).misfits.filter(misfit => misfit.kind is :sliver | :no_bond)
 }
 
-type Easing = Int where 0 <= it <= 56
-
 test "stretcher bond has no gap if its piers and openings are 450 mm or more" (
   house: House,
   piece_easing: Easing,
@@ -250,8 +223,6 @@ test "stretcher bond has no gap if its piers and openings are 450 mm or more" (
     expect gaps(with_rules(wall, min_piece - piece_easing, min_offset - offset_easing)) == []
   }
 }
-
-fn is_cut(part: Part) -> Bool { part.kind is :cut_stretcher | :cut_header }
 
 test "English bond isn't chopped up at its own lap" {
   expect_plain_promise(with_rules(english_bond(3100, 2400), 65, 46))
@@ -282,19 +253,6 @@ test "a row isn't chopped up under openings whose jambs are close together" {
   expect second_row.parts.count(part => part.kind is :stretcher) > second_row.parts.count(is_cut)
 }
 
-// Counts the places in a run where two whole bricks meet as they never do in that row's course,
-// which has one face or has both by turns.
-fn out_of_order(wall: Wall, index: Int, run: [Part]) -> Int {
-  kinds = run.filter(part => part.is_piece()).map(part => part.kind)
-  pairs = List.filled_by(kinds.size - 1, i => (kinds[i], kinds[i + 1]))
-  whole = pairs.filter(pair => pair is (:header | :stretcher, :header | :stretcher))
-  match wall.pattern[index % wall.pattern.size].faces {
-    [:header] => whole.count(pair => pair != (:header, :header))
-    [:stretcher] => whole.count(pair => pair != (:stretcher, :stretcher))
-    else => whole.count(((left, right)) => left == right)
-  }
-}
-
 test "a plain wall doesn't give up its bond to save a cut" {
   expect_plain_promise(with_rules(flemish_bond(8617, 2400), 65, 46))
   expect_plain_promise(with_rules(flemish_bond(5096, 2400), 65, 45))
@@ -302,8 +260,6 @@ test "a plain wall doesn't give up its bond to save a cut" {
 }
 
 type PlainLength = Int where 1000 <= it <= 6000
-type Piece = Int where 1 <= it <= 65
-type Lap = Int where 0 <= it <= 46
 
 test "a plain wall in English or Flemish bond has no gap, few cuts and few bricks out of order" (
   length: PlainLength,
@@ -314,45 +270,6 @@ test "a plain wall in English or Flemish bond has no gap, few cuts and few brick
   for wall in [english_bond(length, 450), flemish_bond(length, 450)] {
     for offset in [min_offset, 45, 46] { expect_plain_promise(with_rules(wall, min_piece, offset)) }
   }
-}
-
-// Returns each run of a row, as its two ends and whether it has a header, whole or cut.
-fn runs_of(row: Row) -> List<(Int, Int, Bool)> {
-  runs = row.parts.split_where(part => part.kind is :opening).filter(run => not run.is_empty())
-  runs.map(run => {
-    (run[0].x, run[run.size - 1].end(), run.any(part => part.kind is :header | :cut_header))
-  })
-}
-
-fn expect_tied(rows: [Row]) {
-  for index in 1..rows.size {
-    for (start, end, has_header) in runs_of(rows[index - 1]) {
-      for (upper_start, upper_end, upper_has_header) in runs_of(rows[index]) {
-        if start < upper_end and upper_start < end { expect has_header or upper_has_header }
-      }
-    }
-  }
-}
-
-// No row has a gap, more than four bricks out of order in a run, or more than four cut pieces in
-// one pier's or opening's width. The wall's openings have to be in order from the left.
-fn expect_in_pattern(wall: Wall, rows: [Row]) {
-  jambs = [0] + wall.openings.flat_map(opening => [opening.x, opening.right()]) + [wall.length]
-  for index, row in rows {
-    expect not row.parts.any(part => part.kind is :gap)
-    for run in row.parts.split_where(part => part.kind is :opening) {
-      expect out_of_order(wall, index, run) <= 4
-    }
-
-    middles = row.parts.filter(is_cut).map(part => part.x + part.length / 2)
-    for i in 1..jambs.size { expect middles.count(x => jambs[i - 1] <= x < jambs[i]) <= 4 }
-  }
-}
-
-// The four things that README.md promises of English and Flemish bond.
-fn expect_in_bond(wall: Wall, rows: [Row]) {
-  expect_in_pattern(wall, rows)
-  expect_tied(rows)
 }
 
 fn expect_32_rows_in_bond(wall: Wall) {
@@ -531,10 +448,6 @@ test "a plain wall in stretcher or raking bond has no gap and few cuts" (
   }
 }
 
-fn house_front(length: Int, height: Int, openings: [Opening]) -> Wall {
-  with_rules(stretcher_bond(length, height, openings), 65, 56)
-}
-
 fn unbuilt(made: Plan) -> Int { made.misfits.sum(misfit => misfit.width * misfit.height) }
 
 test "a fanlight doesn't slide along its fixed door" {
@@ -619,12 +532,6 @@ test "two storeys of stretcher bond have no gap, if each is within the limits by
     expect gaps(with_rules(wall, min_piece, min_offset)) == []
     expect gaps(with_rules(wall, min_piece - piece_easing, min_offset - offset_easing)) == []
   }
-}
-
-fn has_no_misfits(made: JobPlan) -> Bool { made.walls.all(own => own.misfits.is_empty()) }
-
-fn count_parts(own: WallPlan, kind: PartKind) -> Int {
-  own.rows.sum(row => row.parts.count(part => part.kind == kind))
 }
 
 test "two walls take turns to run through their corner" {
@@ -862,8 +769,6 @@ test "a cut step that's negative or over a kilometer is refused, and names no wa
     reason: :as_for_one_wall(:bad_cut_step),
   }
 }
-
-fn with_step(wall: Wall, cut_step: Int) -> Wall { Wall { ..wall, cut_step } }
 
 fn stretchers(count: Int, length: Int) -> Cut { Cut { face: :stretcher, length, count } }
 

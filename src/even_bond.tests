@@ -1,4 +1,4 @@
-import ./samples { garden_wall_bond, header_bond, raking_bond, stretcher_bond }
+import ./samples { Lap, Piece, garden_wall_bond, header_bond, raking_bond, stretcher_bond }
 
 fn pieces(wall: Wall, joints: [Span]) -> List<Int> {
   starts = [0] + joints.map(joint => joint.end)
@@ -21,8 +21,6 @@ test "there's no even bond where two rows can't be bonded" {
 }
 
 type Length = Int where 2000 <= it <= 9000
-type Piece = Int where 1 <= it <= 65
-type Lap = Int where 0 <= it <= 46
 
 // The courses repeat, so this holds of a wall of any height.
 test "each course has its own face from one end piece to the other" (

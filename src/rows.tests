@@ -1,7 +1,7 @@
 import ./elevation { Showing }
 import ./flaws { Flaws }
 import ./materials
-import ./samples { House, Toy, english_bond, fixed, flemish_bond, stretcher_bond }
+import ./samples { House, Piece, Toy, english_bond, fixed, flemish_bond, stretcher_bond }
 import ./wall { Brick, Course, JointLimits }
 
 fn has_gap(wall: Wall) -> Bool {
@@ -92,7 +92,6 @@ test "the search's rows are only ever given up for sound ones, and never if they
   expect rows == found.rows or (Layout.new(wall, rows).is_sound() and not found.is_sound())
 }
 
-type Piece = Int where 1 <= it <= 65
 type Width = Int where 450 <= it <= 1500
 
 // Wider runs only have more of the pattern between their ends.

@@ -94,8 +94,25 @@ pub fn movable(x: Int, y: Int, width: Int, height: Int) -> Opening {
   Opening { x, y, width, height, is_fixed: false }
 }
 
+pub fn with_rules(wall: Wall, min_piece: Int, min_offset: Int) -> Wall {
+  Wall { ..wall, min_piece, min_offset }
+}
+
+pub fn with_step(wall: Wall, cut_step: Int) -> Wall { Wall { ..wall, cut_step } }
+
+pub fn house_front(length: Int, height: Int, openings: [Opening]) -> Wall {
+  with_rules(stretcher_bond(length, height, openings), 65, 56)
+}
+
 pub type Digit = Int where 0 <= it <= 9
 pub type Place = Int where 0 <= it <= 59
+
+// A minimum piece and an offset within the limits that are promised for bonds with headers.
+pub type Piece = Int where 1 <= it <= 65
+pub type Lap = Int where 0 <= it <= 46
+
+// How far under its promised limit a minimum piece or an offset is.
+pub type Easing = Int where 0 <= it <= 56
 
 pub data Hole { x: Place, y: Digit, width: Place, height: Digit, is_fixed: Bool }
 
