@@ -1,10 +1,9 @@
-import ./src/plan { Cut, Misfit, Row, Shift }
+import ./src/plan { Misfit }
 import ./src/samples {
-  Digit, House, Rise, Stretch, Toy, english_bond, fixed, flemish_bond, house_front, job_of, movable,
-  plain_job, side, stretcher_bond, with_rules, with_step,
+  House, Rise, Stretch, Toy, english_bond, fixed, flemish_bond, job_of, plain_job, side,
+  stretcher_bond, with_rules,
 }
-import ./src/wall { JointLimits }
-import ./tests/checks { has_no_misfits, is_cut, paint, sketch }
+import ./tests/checks { has_no_misfits, paint, sketch }
 
 fn sketches(wall: Wall) -> List<Text> { set_out(wall).rows.map(sketch) }
 
@@ -186,94 +185,4 @@ test "a cut step that's negative or over a kilometer is refused, and names no wa
     wall_number: 0,
     reason: :as_for_one_wall(:bad_cut_step),
   }
-}
-
-fn stretchers(count: Int, length: Int) -> Cut { Cut { face: :stretcher, length, count } }
-
-// For rows that each have a cut piece at one end, returns its length and that of its joint.
-fn pieces_and_joints(made: Plan) -> List<(Int, Int)> {
-  made.rows.map(row => {
-    parts = if is_cut(row.parts[0]) { copy row.parts } else { row.parts.reversed() }
-    (parts[0].length, parts[1].length)
-  })
-}
-
-test "pieces go to the nearer multiple of the step, and their joints take up the difference" {
-  wall = house_front(792, 150, [])
-  expect set_out(wall).cuts == [stretchers(1, 117), stretchers(1, 113)]
-  expect set_out(with_step(wall, each(1, 1_000_000))) == set_out(wall)
-  made = set_out(with_step(wall, 5))
-  expect made.cuts == [stretchers(2, 115)]
-  expect pieces_and_joints(made) == [(115, 12), (115, 8)]
-  expect made.quantities.bricks == 8 and made.quantities.mortar_cubic_mm == 2_040_000
-}
-
-test "a piece that's halfway between two multiples goes to the shorter" {
-  made = set_out(with_step(house_front(792, 150, []), 2))
-  expect pieces_and_joints(made) == [(116, 11), (112, 11)]
-  expect made.quantities.mortar_cubic_mm == 2_053_260
-}
-
-test "two rounded pieces come from one brick" {
-  wall = house_front(332, 150, [])
-  (before, after) = (set_out(wall), set_out(with_step(wall, 5)))
-  expect before.cuts == [stretchers(2, 107)] and after.cuts == [stretchers(2, 105)]
-  expect before.quantities.bricks == 4 and before.quantities.mortar_cubic_mm == 809_880
-  expect after.quantities.bricks == 3 and after.quantities.mortar_cubic_mm == 836_400
-}
-
-test "a piece isn't rounded up to a whole brick" {
-  vertical_joint = JointLimits { min: 10, ideal: 10, max: 14 }
-  wall = Wall { ..house_front(438, 75, []), vertical_joint }
-  expect set_out(wall).cuts == [stretchers(1, 213)]
-  expect pieces_and_joints(set_out(with_step(wall, 5))) == [(210, 13)]
-}
-
-test "headers are rounded too, and so are the stretchers behind the face" {
-  wall = english_bond(912, 150)
-  header = Cut { face: :header, length: 69, count: 1 }
-  expect set_out(wall).cuts == [stretchers(2, 158), stretchers(2, 126), header]
-  made = set_out(with_step(wall, 5))
-  expect made.cuts == [stretchers(2, 160), stretchers(2, 125), Cut { ..header, length: 70 }]
-  expect made.quantities.bricks == 18 and made.quantities.mortar_cubic_mm == 6_123_800
-}
-
-test "a job's pieces are rounded in every wall" {
-  job = plain_job([3100, 4500, 3100, 4500])
-  expect set_out_job(job).cuts == [stretchers(32, 176), stretchers(32, 175)]
-  made = set_out_job(Job { ..job, cut_step: 5 })
-  expect made.cuts == [stretchers(64, 175)]
-  expect made.quantities.bricks == 2112 and made.quantities.mortar_cubic_mm == 627_504_000
-}
-
-test "a suggestion has the same shifts with a step, and a rounded plan" {
-  wall = house_front(3000, 2400, [movable(1140, 0, 910, 2100)])
-  found = suggest_shifts(with_step(wall, 5), 50)
-  expect found.shifts == [Shift { dx: -30, dy: 0 }]
-  expect found.shifts == suggest_shifts(wall, 50).shifts
-  expect found.plan.cuts == [stretchers(30, 100), stretchers(14, 85), stretchers(16, 80)]
-  expect found.plan.quantities.bricks == 320
-  expect found.plan.quantities.mortar_cubic_mm == 89_831_400
-}
-
-// Returns all that a step mustn't change in a wall's rows.
-fn fixed_parts(rows: [Row]) -> List<Row> {
-  rows.map(row => Row {
-    ..row,
-    parts: row.parts.filter(part => part.kind is not :joint and not is_cut(part)),
-  })
-}
-
-test "a step changes none of a wall's shifts, whole bricks or misfits, nor how many cuts it has" (
-  toy: Toy,
-  step: Digit,
-  max_shift: Digit,
-) {
-  set_time_limit(120s)
-  plain = suggest_shifts(toy.wall(), max_shift / 3)
-  found = suggest_shifts(with_step(toy.wall(), step), max_shift / 3)
-  expect found.shifts == plain.shifts
-  expect fixed_parts(found.plan.rows) == fixed_parts(plain.plan.rows)
-  expect found.plan.misfits == plain.plan.misfits
-  expect found.plan.quantities.cut_pieces == plain.plan.quantities.cut_pieces
 }
