@@ -1,11 +1,29 @@
+// How a wall's rows follow its pattern and its openings, and what's reported as a misfit. The other
+// promises in README.md each have a file in tests/.
+
 import ./src/plan { Misfit }
 import ./src/samples {
-  House, Rise, Stretch, Toy, english_bond, fixed, flemish_bond, job_of, plain_job, side,
-  stretcher_bond, with_rules,
+  House, Rise, Stretch, Toy, english_bond, fixed, flemish_bond, stretcher_bond, with_rules,
 }
-import ./tests/checks { has_no_misfits, paint, sketch }
+import ./tests/checks { paint, sketch }
 
 fn sketches(wall: Wall) -> List<Text> { set_out(wall).rows.map(sketch) }
+
+// Divides each opening into as many as four that touch.
+fn in_panes(wall: Wall, across: Int, up: Int) -> Wall {
+  panes = wall.openings.flat_map(hole => {
+    (left, lower) = (across % hole.width, up % hole.height)
+    (right, upper) = (hole.width - left, hole.height - lower)
+    [
+      fixed(hole.x, hole.y, left, lower),
+      fixed(hole.x + left, hole.y, right, lower),
+      fixed(hole.x, hole.y + lower, left, upper),
+      fixed(hole.x + left, hole.y + lower, right, upper),
+    ].filter(pane => pane.width > 0 and pane.height > 0)
+  })
+
+  Wall { ..wall, openings: panes }
+}
 
 test "each bond repeats up a plain wall" {
   expect sketches(stretcher_bond(665, 225)) == ["215 215 215", "102 215 215 102", "215 215 215"]
@@ -83,22 +101,6 @@ test "the line between two windows that touch costs no cuts" {
   expect set_out(with_rules(pair, 100, 56)).quantities.cut_pieces <= 52
 }
 
-// Divides each opening into as many as four that touch.
-fn in_panes(wall: Wall, across: Int, up: Int) -> Wall {
-  panes = wall.openings.flat_map(hole => {
-    (left, lower) = (across % hole.width, up % hole.height)
-    (right, upper) = (hole.width - left, hole.height - lower)
-    [
-      fixed(hole.x, hole.y, left, lower),
-      fixed(hole.x + left, hole.y, right, lower),
-      fixed(hole.x, hole.y + lower, left, upper),
-      fixed(hole.x + left, hole.y + lower, right, upper),
-    ].filter(pane => pane.width > 0 and pane.height > 0)
-  })
-
-  Wall { ..wall, openings: panes }
-}
-
 test "a hole gets the same rows, whether it's drawn as one opening or as several" (
   toy: Toy,
   house: House,
@@ -115,13 +117,6 @@ test "a hole gets the same rows, whether it's drawn as one opening or as several
   for wall in walls {
     expect set_out(in_panes(wall, across, up)).rows == set_out(wall).rows
   }
-}
-
-test "a wall that makes no sense is refused, with a reason" {
-  expect set_out(stretcher_bond(900, 900, [fixed(800, 0, 200, 200)])) fails :bad_opening(0)
-  expect suggest_shifts(stretcher_bond(0, 900), 10) fails :bad_wall_size
-  expect suggest_shifts(stretcher_bond(900, 900), -1) fails :bad_max_shift
-  expect describe(:bad_opening(0)) == "opening 1 is empty, or isn't inside the wall"
 }
 
 test "every square millimeter is just one of: built, an opening or a misfit" (toy: Toy) {
@@ -141,48 +136,4 @@ test "every square millimeter is just one of: built, an opening or a misfit" (to
   }
 
   expect coats.all(line => line.all(count => count == 1))
-}
-
-test "a job that's only just large enough is set out, and one that isn't is refused" {
-  (margin, is_accepted) = each((0, true), (1, false))
-  job = each(
-    plain_job([3000, 860 - margin, 3000]),
-    plain_job([3000, 430 - margin]),
-    job_of([side(3000), side(3000, [fixed(215 - margin, 1050, 900, 1050)])]),
-  )
-
-  made = set_out_job(job) catch why {
-    expect not is_accepted and describe_job_problem(why).starts_with("wall 2: ")
-    return
-  }
-
-  expect is_accepted and has_no_misfits(made)
-}
-
-test "a job's limit for shifts can't be negative" {
-  expect suggest_job_shifts(plain_job([890, 665]), -1) fails JobProblem {
-    wall_number: 0,
-    reason: :as_for_one_wall(:bad_max_shift),
-  }
-
-  expect suggest_job_shifts(plain_job([890]), 10) fails JobProblem { reason: :bad_wall_count, .. }
-}
-
-test "a cut step that's negative or over a kilometer is refused, and names no wall" {
-  cut_step = each(Int.min_value(), -1, 1_000_001, Int.max_value())
-  wall = Wall { ..stretcher_bond(792, 150), cut_step }
-  expect set_out(wall) fails :bad_cut_step
-  expect suggest_shifts(wall, 50) fails :bad_cut_step
-  expect describe(:bad_cut_step) == "the cut step must be from 0 to 1000000 mm"
-
-  job = Job { ..plain_job([890, 665]), cut_step }
-  expect set_out_job(job) fails JobProblem {
-    wall_number: 0,
-    reason: :as_for_one_wall(:bad_cut_step),
-  }
-
-  expect suggest_job_shifts(job, 50) fails JobProblem {
-    wall_number: 0,
-    reason: :as_for_one_wall(:bad_cut_step),
-  }
 }
