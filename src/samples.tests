@@ -104,6 +104,19 @@ pub fn house_front(length: Int, height: Int, openings: [Opening]) -> Wall {
   with_rules(stretcher_bond(length, height, openings), 65, 56)
 }
 
+// Returns a wall outside README.md's limits for gaps. Its fourth row has a gap from 340 to 659 mm,
+// which pieces of 210 and 101 would fill.
+pub fn wall_with_avoidable_gap() -> Wall {
+  openings = [
+    fixed(1194, 419, 211, 132),
+    fixed(659, 231, 114, 56),
+    fixed(1046, 131, 58, 181),
+    fixed(525, 57, 69, 81),
+  ]
+
+  with_rules(stretcher_bond(1608, 554, openings), 65, 100)
+}
+
 pub type Digit = Int where 0 <= it <= 9
 pub type Place = Int where 0 <= it <= 59
 

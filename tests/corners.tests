@@ -4,6 +4,7 @@ import ../brickwall { set_out, set_out_job }
 import ../src/job { Job }
 import ../src/plan { Cut, Misfit, Part }
 import ../src/samples { ToyJob, fixed, job_of, plain_job, side }
+import ../src/wall { Brick }
 import ./checks { count_parts, has_no_misfits, is_cut, paint, sketch }
 
 test "two walls take turns to run through their corner" {
@@ -66,6 +67,43 @@ test "the rows meet the longer of two walls' sills, and the other has a misfit" 
   expect made.walls.all(own => own.rows.any(row => row.y == 1036))
   expect made.walls.map(own => own.misfits)
     == [[], [Misfit { kind: :sill, x: 1115, y: 1036, width: 685, height: 28 }]]
+}
+
+test "a strip under a job's top is a misfit in each wall" {
+  made = set_out_job(Job { ..plain_job([890, 665]), height: 180 })
+  expect made.walls.map(own => own.rows.size) == [2, 2]
+  expect made.walls.map(own => own.misfits) == [
+    [Misfit { kind: :top, x: 0, y: 150, width: 890, height: 30 }],
+    [Misfit { kind: :top, x: 0, y: 150, width: 665, height: 30 }],
+  ]
+
+  expect made.quantities.bricks == 13
+}
+
+test "a pier of about a brick and a half at a corner has slivers" {
+  (x, count, width) = each((329, 0, 0), (330, 14, 1), (351, 14, 14), (352, 0, 0))
+  made = set_out_job(job_of([side(5840), side(3590, [fixed(x, 0, 2260, 2100)])]))
+  expect made.walls[0].misfits == []
+  expect made.walls[1].misfits.map(misfit => (misfit.kind, misfit.width))
+    == List.filled(count, (:sliver, width))
+}
+
+test "a block's end isn't half its length, so there's a cut beside it" {
+  made = set_out_job(Job {
+    ..plain_job([2690, 2690]),
+    height: 450,
+    brick: Brick { length: 440, width: 100, height: 215 },
+    min_piece: 100,
+    min_offset: 100,
+  })
+
+  expect has_no_misfits(made)
+  expect made.walls.map(own => own.rows.map(sketch)) == [
+    ["440 440 440 440 440 440", "215 440 440 440 440 440 105 end"],
+    ["end 103 440 440 440 440 440 215", "440 440 440 440 440 440"],
+  ]
+
+  expect made.quantities.bricks == 24 and made.quantities.whole_bricks == 22
 }
 
 // Returns where a part of a wall lies on the ground, as x, y, width and depth. The walls go

@@ -3,7 +3,9 @@
 import ../brickwall { set_out, set_out_job, suggest_shifts }
 import ../src/job { Job }
 import ../src/plan { Cut, Plan, Row, Shift }
-import ../src/samples { Digit, Toy, english_bond, house_front, movable, plain_job, with_step }
+import ../src/samples {
+  Digit, Toy, english_bond, fixed, house_front, movable, plain_job, with_step,
+}
 import ../src/wall { JointLimits, Wall }
 import ./checks { is_cut }
 
@@ -47,6 +49,15 @@ test "two rounded pieces come from one brick" {
   expect before.cuts == [stretchers(2, 107)] and after.cuts == [stretchers(2, 105)]
   expect before.quantities.bricks == 4 and before.quantities.mortar_cubic_mm == 809_880
   expect after.quantities.bricks == 3 and after.quantities.mortar_cubic_mm == 836_400
+}
+
+test "rounding adds bricks if two rounded halves no longer come from one" {
+  wall = Wall { ..house_front(2132, 2400, [fixed(554, 0, 910, 2100)]), saw_kerf: 6 }
+  (before, after) = (set_out(wall), set_out(with_step(wall, 5)))
+  expect before.quantities.whole_bricks == 162
+  expect before.cuts == [stretchers(60, 102)] and before.quantities.bricks == 192
+  expect after.cuts == [stretchers(58, 105), stretchers(2, 100)] and after.quantities.bricks == 220
+  expect set_out(Wall { ..wall, cut_step: 5, saw_kerf: 3 }).quantities.bricks == 192
 }
 
 test "a piece isn't rounded up to a whole brick" {

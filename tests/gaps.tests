@@ -5,7 +5,7 @@ import ../src/job { Job }
 import ../src/plan { Misfit }
 import ../src/samples {
   Easing, House, fixed, flemish_bond, job_of_houses, plain_job, stretcher_bond, two_storeys,
-  with_rules,
+  wall_with_avoidable_gap, with_rules,
 }
 import ../src/wall { Opening, Wall }
 import ./checks { count_parts, expect_whole_rows }
@@ -40,6 +40,12 @@ test "there's no hole over a door, with a third of a brick's lap" {
 test "a wall that can't be bonded still has its misfits" {
   made = set_out(with_rules(stretcher_bond(250, 300), 100, 56))
   expect made.rows.size == 4 and made.misfits.size == 2
+}
+
+test "outside the promised limits, a single wall may have a gap that's avoidable" {
+  made = set_out(wall_with_avoidable_gap())
+  expect made.rows.size == 7 and made.quantities.cut_pieces == 24 and made.quantities.bricks == 46
+  expect made.misfits.has(Misfit { kind: :no_bond, x: 340, y: 231, width: 319, height: 75 })
 }
 
 test "a window that may not move gets the plan as drawn, with no hole" {

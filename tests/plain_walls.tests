@@ -6,7 +6,7 @@ import ../src/samples {
   stretcher_bond, with_rules, with_step,
 }
 import ../src/wall { Wall }
-import ./checks { expect_in_pattern }
+import ./checks { expect_in_pattern, is_cut }
 
 // What README.md promises of a wall with no openings. Its height has to suit its rows.
 fn expect_plain_promise(wall: Wall) {
@@ -84,6 +84,15 @@ test "a plain wall in raking bond isn't chopped up, however high it is" {
 test "a plain wall in raking bond takes no extra cuts at lengths that suit it" {
   wall = with_rules(raking_bond(each(3840, 3860), 2400), 65, 56)
   expect set_out(wall).misfits == [] and set_out(wall).quantities.cut_pieces <= 42
+}
+
+test "raking bond needn't repeat every three rows" {
+  wall = with_rules(raking_bond(2035, 2400), 65, 65)
+  expect_plain_promise(wall)
+  made = set_out(wall)
+  expect made.rows.all(row => row.parts.count(is_cut) <= 3)
+  expect made.quantities.cut_pieces == 73 and made.cuts.size == 14
+  expect made.quantities.bricks == 298
 }
 
 test "near a full half lap, a plain wall in stretcher bond has no string of shaved bricks" {

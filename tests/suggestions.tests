@@ -2,8 +2,10 @@
 
 import ../brickwall { set_out, set_out_job, suggest_job_shifts, suggest_shifts }
 import ../src/job { Job }
-import ../src/plan { Plan, Shift }
-import ../src/samples { Digit, ToyJob, fixed, house_front, job_of, movable, side }
+import ../src/plan { Cut, Plan, Shift }
+import ../src/samples {
+  Digit, ToyJob, fixed, header_bond, house_front, job_of, movable, side, with_rules,
+}
 import ./checks { has_no_misfits }
 
 fn unbuilt(made: Plan) -> Int { made.misfits.sum(misfit => misfit.width * misfit.height) }
@@ -54,6 +56,30 @@ test "a strip under a window isn't traded for a larger one over it" {
   wall = house_front(3080, 2400, [movable(670, 1015, 1200, 1090)])
   expect unbuilt(set_out(wall)) == 45_600
   expect unbuilt(suggest_shifts(wall, 50).plan) <= 16_800
+}
+
+test "a shift may narrow a pier to 1 mm, but never closes it" {
+  wall = house_front(4040, 2400, [fixed(665, 0, 910, 2100), movable(1595, 1050, 1135, 1050)])
+  found = suggest_shifts(wall, 30)
+  expect found.shifts == [Shift { dx: 0, dy: 0 }, Shift { dx: -19, dy: 0 }]
+  for (made, width) in [(set_out(wall), 20), (found.plan, 1)] {
+    expect made.misfits.map(misfit => (misfit.kind, misfit.width))
+      == List.filled(14, (:sliver, width))
+    expect made.quantities.cut_pieces == 67
+  }
+}
+
+test "a wall with no openings gets its own plan as its suggestion" {
+  wall = with_rules(header_bond(8980, 2400), 65, 46)
+  found = suggest_shifts(wall, 50)
+  expect found.shifts == [] and found.plan == set_out(wall)
+  expect found.plan.cuts == [
+    Cut { face: :stretcher, length: 158, count: 32 },
+    Cut { face: :stretcher, length: 132, count: 32 },
+    Cut { face: :header, length: 76, count: 16 },
+  ]
+
+  expect found.plan.quantities.bricks == 2592
 }
 
 test "a window stays level with a door in the next wall, and moves along to save cuts" {
