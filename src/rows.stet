@@ -7,11 +7,11 @@
 import ./bond { Guide }
 import ./dry_bond
 import ./elevation { Elevation }
-import ./even_bond
 import ./flaws { Layout }
 import ./interlock
 import ./job { Corners }
-import ./plain_bond
+import ./pattern_run
+import ./plain_wall
 import ./plan { Part, PartKind, Row }
 import ./racking
 import ./rod { Rod }
@@ -39,7 +39,7 @@ pub fn lay_rows(elevation: Elevation) -> List<Row> {
   wall = elevation.wall
   var best = search(elevation)
   if elevation.is_plain() and not best.is_sound() {
-    if lay_evenly(elevation) is some(rows) { best.keep_sound(wall, Layout.new(wall, rows)) }
+    if lay_plain_wall(elevation) is some(rows) { best.keep_sound(wall, Layout.new(wall, rows)) }
   }
 
   if wall.has_headers() and not best.is_sound() { restore_bond(edit best, elevation) }
@@ -68,7 +68,7 @@ fn search(elevation: Elevation) -> Layout {
   // A dry bond may also step out of order at each jamb, and a long run has all of those.
   if best.flaws.off_bond > 0 {
     for rod in [bond.tight_rod(wall), bond.ideal_rod(wall)] {
-      best.keep_better(wall, Layout.new(wall, lay_over_plain_bond(elevation, rod)))
+      best.keep_better(wall, Layout.new(wall, lay_over_pattern(elevation, rod)))
     }
   }
 
@@ -95,7 +95,7 @@ fn restore_bond(edit best: Layout, elevation: Elevation) {
   best.keep_sound(wall, Layout.new(wall, cut))
   if not best.is_sound() { return }
   for rod in [bond.tight_rod(wall), ideal] {
-    best.keep_sound(wall, Layout.new(wall, lay_over_plain_bond(elevation, rod)))
+    best.keep_sound(wall, Layout.new(wall, lay_over_pattern(elevation, rod)))
     dry = lay_over_dry_bond(elevation, rod) else continue
     best.keep_sound(wall, Layout.new(wall, dry))
   }
@@ -131,13 +131,13 @@ fn lay_over_dry_bond(elevation: Elevation, rod: Rod) -> List<Row>? {
 }
 
 // Each row leaves room for the pattern itself, so a jamb only disturbs the rows that stop at it.
-fn lay_over_plain_bond(elevation: Elevation, rod: Rod) -> List<Row> {
+fn lay_over_pattern(elevation: Elevation, rod: Rod) -> List<Row> {
   wall = elevation.wall
   whole = Span { start: 0, end: wall.length }
   lay_over(
     elevation,
     rod,
-    bond.guides_on(wall, rod).map(guide => plain_bond.lay(wall, whole, guide)),
+    bond.guides_on(wall, rod).map(guide => pattern_run.lay(wall, whole, guide)),
   )
 }
 
@@ -153,10 +153,10 @@ fn lay_racked(elevation: Elevation) -> List<Row>? {
 }
 
 // Every course is set out at once, so no row can leave the next worse off.
-fn lay_evenly(elevation: Elevation) -> List<Row>? {
+fn lay_plain_wall(elevation: Elevation) -> List<Row>? {
   require elevation.is_plain()
 
-  courses = try even_bond.lay(elevation.wall)
+  courses = try plain_wall.lay(elevation.wall)
   span = Span { start: 0, end: elevation.wall.length }
   List.filled_by(elevation.levels.size, row => {
     to_row(elevation, row, [Run { span, joints: courses[row % courses.size] }])
@@ -192,7 +192,7 @@ fn cut_on(elevation: Elevation, rod: Rod) -> List<Row>? {
   var rows = List<Row>()
   for row in 0..elevation.levels.size {
     guide = guides[row % guides.size]
-    runs = elevation.runs(row).map(span => Run { span, joints: plain_bond.lay(wall, span, guide) })
+    runs = elevation.runs(row).map(span => Run { span, joints: pattern_run.lay(wall, span, guide) })
     rows.push(to_row(elevation, row, runs))
   }
 

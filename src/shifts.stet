@@ -447,7 +447,7 @@ fn consider(
 
 // Besides the shifts that change how the wall fits its bricks, the search tries each multiple of
 // this, which can turn a sliver into a piece that may be laid.
-const plain_step = 10
+const regular_step = 10
 
 // A distance that a move could go, and the least that it would leave unbuilt.
 data Place { distance: Int, unbuilt: Int }
@@ -466,8 +466,8 @@ fn worth_trying(job: Job, now: [List<Shift>], move: Move, max_shift: Int) -> Lis
       trial.walls = shifted(job, after_move(job, now, move, distance))
       if distances.last() == distance or not can_all_stand(job, trial.walls) { continue }
       fit = fit_of(trial, move)
-      is_plain_step = move.axis is :along and (size % plain_step == 0 or size == max_shift)
-      if is_plain_step or not best_by_fit.has(fit) { distances.push(distance) }
+      is_regular_step = move.axis is :along and (size % regular_step == 0 or size == max_shift)
+      if is_regular_step or not best_by_fit.has(fit) { distances.push(distance) }
       place = Place { distance, unbuilt: least_unbuilt(trial) }
       edit best = best_by_fit.get_or_insert(fit, place)
       if place.unbuilt < best.unbuilt { best = place }

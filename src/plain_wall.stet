@@ -1,5 +1,6 @@
-// Sets out a wall that has no openings, with whole bricks between the two end pieces of each
-// course. The pattern slides along, and its joints open or tighten, until both ends work out.
+// Sets out a plain wall, which is one with no openings. Each course has whole bricks between its
+// two end pieces. The pattern slides along, and its joints open or tighten, until both ends work
+// out.
 //
 // Once it's chosen which of the pattern's joints are in the wall, every rule says that one edge is
 // at least some distance beyond another. So the edges start where the pattern has them, and are

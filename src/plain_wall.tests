@@ -16,7 +16,7 @@ test "a wall that suits its bricks starts as its indents say" {
     == [[102, 102, 102, 102, 102], [158, 102, 102, 158]]
 }
 
-test "there's no even bond where two rows can't be bonded" {
+test "a plain wall isn't set out if two rows can't be bonded" {
   expect lay(Wall { ..header_bond(250, 150), min_piece: 102, min_offset: 46 }) is none
 }
 
