@@ -1,8 +1,8 @@
 // Finds joints for two rows of a tight pier at once, where laying one row and then the other fails.
 //
 // The two rows' joints take turns along the pier. Once their number is chosen, every rule says that
-// one edge is at least some distance from another. So the edges can start at the left and be pushed
-// right until no rule is broken, or until one has gone too far.
+// one side of a joint is at least some distance from another. So the joints can start at the left
+// and be pushed right until no rule is broken, or until one has gone too far.
 
 import ./run { Span }
 import ./wall { Wall }

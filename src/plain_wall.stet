@@ -2,9 +2,10 @@
 // two end pieces. The pattern slides along, and its joints open or tighten, until both ends work
 // out.
 //
-// Once it's chosen which of the pattern's joints are in the wall, every rule says that one edge is
-// at least some distance beyond another. So the edges start where the pattern has them, and are
-// pushed right until no rule is broken. The wall itself is pushed too, which slides the pattern.
+// Once it's chosen which of the pattern's joints are in the wall, every rule says that one boundary
+// is at least some distance beyond another. So the boundaries start where the pattern has them, and
+// are pushed right until no rule is broken. The wall itself is pushed too, which slides the
+// pattern.
 
 import ./run { Span }
 import ./wall { Wall, twelfths_per_brick }
@@ -85,23 +86,23 @@ fn pitch(wall: Wall) -> Int {
 fn millimeters(wall: Wall, steps: Int) -> Int { steps * pitch(wall) / twelfths_per_brick }
 
 // One side of a joint, or an end of the wall. It pushes others to at least some distance beyond it.
-data Edge { at: Int, pushes: List<Push> = [] }
+data Boundary { at: Int, pushes: List<Push> = [] }
 
-data Push { edge: Int, distance: Int }
+data Push { boundary: Int, distance: Int }
 
-// A joint's step in the pattern, and the index of each of its edges.
+// A joint's step in the pattern, and the index of each of its boundaries.
 data Joint { step: Int, start: Int, end: Int }
 
-// These are the first two edges.
+// These are the first two boundaries.
 const left_end = 0
 const right_end = 1
 
-type Frame { wall: read Wall, edges: List<Edge>, courses: List<List<Joint>> }
+type Frame { wall: read Wall, boundaries: List<Boundary>, courses: List<List<Joint>> }
 
 fn Frame.new(wall: Wall, pattern: [Endless], extent: Extent) -> Frame {
   var frame = Frame {
     wall,
-    edges: [Edge { at: 0 }, Edge { at: wall.length }],
+    boundaries: [Boundary { at: 0 }, Boundary { at: wall.length }],
     courses: List.filled(pattern.size, List<Joint>()),
   }
 
@@ -130,8 +131,8 @@ fn Frame.new(wall: Wall, pattern: [Endless], extent: Extent) -> Frame {
 // the course's first brick starts, if that has to be whole.
 fn Frame.add_joint(edit self, course: Int, step: Int, end: Int, first_step: Int?) {
   (wall, limits) = (@wall, @wall.vertical_joint)
-  joint = Joint { step, start: @edges.size, end: @edges.size + 1 }
-  @edges.extend([Edge { at: end - limits.ideal }, Edge { at: end }])
+  joint = Joint { step, start: @boundaries.size, end: @boundaries.size + 1 }
+  @boundaries.extend([Boundary { at: end - limits.ideal }, Boundary { at: end }])
   @link(joint.start, joint.end, limits.min, limits.max)
 
   before = copy @courses[course].last()
@@ -153,33 +154,34 @@ fn Frame.add_joint(edit self, course: Int, step: Int, end: Int, first_step: Int?
 
     // However small the offset is, no lap is more than a step short of the pattern's.
     lap = max(wall.min_offset, millimeters(wall, step - lapped.step - 1) - limits.ideal)
-    @edges[lapped.end].pushes.push(Push { edge: joint.start, distance: lap })
+    @boundaries[lapped.end].pushes.push(Push { boundary: joint.start, distance: lap })
   }
 
   @courses[course].push(joint)
 }
 
-// Keeps one edge within a range of distances beyond another.
+// Keeps one boundary within a range of distances beyond another.
 fn Frame.link(edit self, from: Int, to: Int, least: Int, most: Int) {
-  @edges[from].pushes.push(Push { edge: to, distance: least })
-  @edges[to].pushes.push(Push { edge: from, distance: -most })
+  @boundaries[from].pushes.push(Push { boundary: to, distance: least })
+  @boundaries[to].pushes.push(Push { boundary: from, distance: -most })
 }
 
-// Returns each course's joints once no rule is broken. If the rules can't all be kept, the edges
-// would push each other along for ever, so this gives up when one has gone a brick's length.
+// Returns each course's joints once no rule is broken. If the rules can't all be kept, the
+// boundaries would push each other along for ever, so this gives up when one has gone a brick's
+// length.
 fn Frame.settle(self) -> List<List<Span>>? {
-  var places = @edges.map(edge => edge.at)
-  var waiting = Deque<Int>(), is_waiting = List.filled(@edges.size, true)
-  for index in 0..@edges.size { waiting.push_back(index) }
+  var places = @boundaries.map(boundary => boundary.at)
+  var waiting = Deque<Int>(), is_waiting = List.filled(@boundaries.size, true)
+  for index in 0..@boundaries.size { waiting.push_back(index) }
   while waiting.pop_front() is some(from) {
     is_waiting[from] = false
-    for push in @edges[from].pushes {
+    for push in @boundaries[from].pushes {
       place = places[from] + push.distance
-      if place <= places[push.edge] { continue }
-      if place > @edges[push.edge].at + @wall.brick.length { return none }
-      places[push.edge] = place
-      if not is_waiting[push.edge] { waiting.push_back(push.edge) }
-      is_waiting[push.edge] = true
+      if place <= places[push.boundary] { continue }
+      if place > @boundaries[push.boundary].at + @wall.brick.length { return none }
+      places[push.boundary] = place
+      if not is_waiting[push.boundary] { waiting.push_back(push.boundary) }
+      is_waiting[push.boundary] = true
     }
   }
 

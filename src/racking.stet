@@ -2,10 +2,10 @@
 // from one storey's jambs to the next's.
 //
 // The joints of two neighboring rows take turns along the wall, so they stand in columns, each of
-// which has a joint in every other row. Every rule then says that an edge can be no further right
-// than some place. So the joints start where the pattern has them, and are pulled left until no
-// rule is broken. None is pulled further than it has to be, so if the rules can be met that way,
-// they are.
+// which has a joint in every other row. Every rule then says that one side of a joint can be no
+// further right than some place. So the joints start where the pattern has them, and are pulled
+// left until no rule is broken. None is pulled further than it has to be, so if the rules can be
+// met that way, they are.
 
 import ./run { Span }
 import ./wall { Wall, twelfths_per_brick }
