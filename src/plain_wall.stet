@@ -70,10 +70,9 @@ fn fewest_cuts(wall: Wall, pattern: [Endless]) -> List<List<Span>>? {
 
 // In a wall one brick thick, a cut stretcher has another behind it.
 fn count_cuts(wall: Wall, joints: [Span]) -> Int {
-  starts = [0] + joints.map(joint => joint.end)
-  ends = joints.map(joint => joint.start) + [wall.length]
+  pieces = run.lengths_between(Span { start: 0, end: wall.length }, joints)
   faces = wall.whole_faces()
-  cuts = List.filled_by(starts.size, i => ends[i] - starts[i]).filter(piece => not faces.has(piece))
+  cuts = pieces.filter(piece => not faces.has(piece))
   cuts.size + cuts.count(piece => wall.has_headers() and piece > wall.brick.width)
 }
 

@@ -1,14 +1,9 @@
+import ./measure { pieces }
 import ./samples { Lap, Piece, garden_wall_bond, header_bond, raking_bond, stretcher_bond }
-
-fn pieces(wall: Wall, joints: [Span]) -> List<Int> {
-  starts = [0] + joints.map(joint => joint.end)
-  ends = joints.map(joint => joint.start) + [wall.length]
-  List.filled_by(starts.size, index => ends[index] - starts[index])
-}
 
 fn all_pieces(wall: Wall) -> List<List<Int>> {
   courses = lay(wall) else panic("no bond")
-  courses.map(joints => pieces(wall, joints))
+  courses.map(joints => pieces(Span { start: 0, end: wall.length }, joints))
 }
 
 test "a wall that suits its bricks starts as its indents say" {
@@ -84,7 +79,7 @@ test "a line of cut pieces rakes through raking bond if whole bricks can't reach
 fn expect_raking(wall: Wall, distance: Int) {
   courses = lay(wall) else panic("no bond")
   for row, joints in courses {
-    expect pieces(wall, joints).count(piece => piece != 215) <= 4
+    expect pieces(Span { start: 0, end: wall.length }, joints).count(piece => piece != 215) <= 4
     above = courses[(row + 1) % courses.size]
     if distance > 0 {
       expect_lap(joints, above, distance)

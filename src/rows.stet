@@ -351,12 +351,8 @@ fn Layer.lay_again(edit self, runs: [Run], row: Int, span: Span, neighbors: [Spa
 
 // Measures the run's gaps as `run.lay` does, with a sliver counting for a whole brick.
 fn Run.missing(self, wall: Wall) -> Int {
-  starts = [@span.start] + @joints.map(joint => joint.end)
-  ends = @joints.map(joint => joint.start) + [@span.end]
-  lengths = List.filled_by(starts.size, index => ends[index] - starts[index])
-
-  // There's nothing between a corner brick and its joint.
-  gaps = lengths.filter(length => length > 0 and run.is_gap(wall, length))
+  gaps =
+    run.lengths_between(@span, @joints).filter(length => length > 0 and run.is_gap(wall, length))
   gaps.sum(length => max(length, wall.brick.length))
 }
 

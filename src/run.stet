@@ -12,6 +12,14 @@ pub data Span { start: Int, end: Int }
 // than a brick, there's a gap.
 pub fn is_gap(wall: Wall, length: Int) -> Bool { not wall.min_piece <= length <= wall.brick.length }
 
+// Returns the lengths between a run's joints, from left to right. Each is a piece or a gap, except
+// that there's a 0 between a corner brick and its joint.
+pub fn lengths_between(run: Span, joints: [Span]) -> List<Int> {
+  starts = [run.start] + joints.map(joint => joint.end)
+  ends = joints.map(joint => joint.start) + [run.end]
+  List.filled_by(starts.size, index => ends[index] - starts[index])
+}
+
 // Returns a tight joint beside each of the run's corner bricks, unless the run is too short to have
 // anything after it.
 pub fn corner_joints(wall: Wall, run: Span, corners: Corners) -> List<Span> {

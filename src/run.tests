@@ -1,13 +1,7 @@
 import ./bond
+import ./measure { pieces }
 import ./samples { english_bond, stretcher_bond }
 import ./wall { Brick, JointLimits }
-
-// Returns the lengths of the pieces between the joints.
-fn pieces(run: Span, joints: [Span]) -> List<Int> {
-  starts = [run.start] + joints.map(joint => joint.end)
-  ends = joints.map(joint => joint.start) + [run.end]
-  List.filled_by(starts.size, index => ends[index] - starts[index])
-}
 
 fn lay_course(wall: Wall, course: Int, neighbors: [Span] = []) -> List<Int> {
   run = Span { start: 0, end: wall.length }
