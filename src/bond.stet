@@ -8,9 +8,21 @@ import ./wall { Course, JointLimits, Wall, twelfths_per_brick }
 // Where the pattern would have bricks start in one course, in order. It runs past the wall's end.
 pub type Guide = List<Int>
 
+// A course of an endless wall. Its joints and its repeat are in steps of a twelfth of a brick.
+pub data EndlessCourse { joints: List<Int>, repeat: Int }
+
+pub fn EndlessCourse.has_joint_at(self, step: Int) -> Bool {
+  @joints.any(joint => (step - joint).floor_mod(@repeat) == 0)
+}
+
+pub fn endless_pattern(wall: Wall) -> List<EndlessCourse> {
+  wall.pattern.map(course => EndlessCourse { joints: course.joints(), repeat: course.repeat() })
+}
+
 // Returns a rod in twelfths of a brick.
 pub fn bond_rod(wall: Wall) -> Rod {
-  Rod.new(scale(wall), marks(wall), step => wall.pattern.any(course => has_joint_at(course, step)))
+  pattern = endless_pattern(wall)
+  Rod.new(scale(wall), marks(wall), step => pattern.any(course => course.has_joint_at(step)))
 }
 
 // The rod marks where bricks start, so one that has to end at an edge is marked a joint later. A
@@ -49,11 +61,6 @@ fn scale(wall: Wall) -> Scale {
     steps_per_brick: twelfths_per_brick,
     rigid_steps: twelfths_per_brick,
   }
-}
-
-fn has_joint_at(course: Course, step: Int) -> Bool {
-  repeat = course.repeat()
-  course.joints().any(joint => (step - joint).floor_mod(repeat) == 0)
 }
 
 // Returns a guide for each course of the pattern.

@@ -7,21 +7,14 @@
 // are pushed right until no rule is broken. The wall itself is pushed too, which slides the
 // pattern.
 
+import ./bond { EndlessCourse }
 import ./run { Span }
 import ./wall { Wall, twelfths_per_brick }
 
 // Returns the joints of some courses that repeat up the wall, or none if it finds no way.
 pub fn lay(wall: Wall) -> List<List<Span>>? {
-  pattern = wall.pattern.map(course => Endless { joints: course.joints(), repeat: course.repeat() })
-  if fewest_cuts(wall, pattern) is some(courses) { return courses }
+  if fewest_cuts(wall, bond.endless_pattern(wall)) is some(courses) { return courses }
   fewest_cuts(wall, try raking_with_cuts(wall))
-}
-
-// A course of an endless wall. Its joints and its repeat are in steps of a twelfth of a brick.
-data Endless { joints: List<Int>, repeat: Int }
-
-fn Endless.has_joint_at(self, step: Int) -> Bool {
-  @joints.any(joint => (step - joint).floor_mod(@repeat) == 0)
 }
 
 // A wall of more bricks than this has enough joints to take up any length.
@@ -30,14 +23,14 @@ const short_wall = 40
 // Near its full lap, raking bond has so little play that three repeating rows can't reach both ends
 // of some short walls. So this has a piece of about two thirds in each row, in a line that rakes
 // with the bond. A new line starts at about the row where the last one leaves the wall.
-fn raking_with_cuts(wall: Wall) -> List<Endless>? {
+fn raking_with_cuts(wall: Wall) -> List<EndlessCourse>? {
   rake = try wall.rake()
   bricks = wall.length / wall.pitch() - 1
   if not 1 <= bricks <= short_wall { return none }
   repeat = (bricks + 1) * twelfths_per_brick - rake.abs()
   List.filled_by(repeat / rake.abs(), row => {
     first = wall.pattern[0].indent + row * rake
-    Endless {
+    EndlessCourse {
       joints: List.filled_by(bricks + 1, brick => first + brick * twelfths_per_brick),
       repeat,
     }
@@ -49,7 +42,7 @@ fn raking_with_cuts(wall: Wall) -> List<Endless>? {
 data Extent { origin: Int, last: Int, starts_whole: Bool }
 
 // Of two that take as many cuts, this prefers the one that starts nearer to the pattern's indents.
-fn fewest_cuts(wall: Wall, pattern: [Endless]) -> List<List<Span>>? {
+fn fewest_cuts(wall: Wall, pattern: [EndlessCourse]) -> List<List<Span>>? {
   steps = wall.length * twelfths_per_brick / pitch(wall)
   var found = List<List<List<Span>>>()
   for origin in 0..twelfths_per_brick {
@@ -98,7 +91,7 @@ const right_end = 1
 
 type Frame { wall: read Wall, boundaries: List<Boundary>, courses: List<List<Joint>> }
 
-fn Frame.new(wall: Wall, pattern: [Endless], extent: Extent) -> Frame {
+fn Frame.new(wall: Wall, pattern: [EndlessCourse], extent: Extent) -> Frame {
   var frame = Frame {
     wall,
     boundaries: [Boundary { at: 0 }, Boundary { at: wall.length }],
