@@ -9,17 +9,15 @@ import ./dry_bond
 import ./elevation { Elevation }
 import ./flaws { Layout }
 import ./interlock
-import ./job { Corners }
 import ./pattern_run
 import ./plain_wall
-import ./plan { Part, PartKind, Row }
+import ./plan { Row }
 import ./racking
 import ./rod { Rod }
+import ./row_parts { to_row }
 import ./rules
-import ./run { Span }
+import ./run { Run, Span }
 import ./wall { Wall }
-
-data Run { span: Span, joints: List<Span> }
 
 // All that decides how a run is laid.
 data Task { span: Span, course: Int, neighbors: List<Span> }
@@ -199,18 +197,6 @@ fn cut_on(elevation: Elevation, rod: Rod) -> List<Row>? {
   if rules.check(wall, rows) { rows } else { none }
 }
 
-// Returns the rows with no vertical joints but those at corners, so that each run is a single piece
-// or a gap.
-pub fn outline(elevation: Elevation) -> List<Row> {
-  List.filled_by(elevation.levels.size, row => {
-    runs = elevation.runs(row).map(span => {
-      Run { span, joints: run.corner_joints(elevation.wall, span, elevation.corners_of(span)) }
-    })
-
-    to_row(elevation, row, runs)
-  })
-}
-
 // A pier up to this wide may only bond to the millimeter, which is finer than a dry bond goes.
 fn tight_pier(wall: Wall) -> Int { 3 * wall.pitch() }
 
@@ -349,13 +335,6 @@ fn Layer.lay_again(edit self, runs: [Run], row: Int, span: Span, neighbors: [Spa
   again
 }
 
-// Measures the run's gaps as `run.lay` does, with a sliver counting for a whole brick.
-fn Run.missing(self, wall: Wall) -> Int {
-  gaps =
-    run.lengths_between(@span, @joints).filter(length => length > 0 and run.is_gap(wall, length))
-  gaps.sum(length => max(length, wall.brick.length))
-}
-
 fn are_near(a: Span, b: Span, offset: Int) -> Bool {
   a.start < b.end + offset and b.start < a.end + offset
 }
@@ -367,51 +346,3 @@ fn joints_in(laid: [List<Run>], row: Int) -> List<Span> {
 }
 
 fn joints_of(runs: [Run]) -> List<Span> { runs.flat_map(each_run => each_run.joints) }
-
-fn to_row(elevation: Elevation, index: Int, runs: [Run]) -> Row {
-  wall = elevation.wall
-  level = elevation.levels[index]
-  has_headers = wall.has_headers()
-  var row = Row {
-    y: level.bottom,
-    bed_joint: level.top - level.bottom - wall.brick.height,
-    parts: [],
-  }
-
-  if elevation.left_brick(index) is some(brick) { row.parts.push(brick) }
-  for each_run in runs {
-    extend(edit row, each_run.span.start, _ => :opening)
-
-    // No piece can stand against a corner brick with no joint.
-    if each_run.joints.is_empty() and elevation.corners_of(each_run.span) != Corners {} {
-      extend(edit row, each_run.span.end, _ => :gap)
-    }
-
-    for joint in each_run.joints {
-      extend(edit row, joint.start, length => piece_kind(wall, has_headers, length))
-      extend(edit row, joint.end, _ => :joint)
-    }
-
-    extend(edit row, each_run.span.end, length => piece_kind(wall, has_headers, length))
-  }
-
-  last = elevation.right_brick(index)
-  extend(edit row, last?.x else wall.length, _ => :opening)
-  if last is some(brick) { row.parts.push(brick) }
-  row
-}
-
-// Adds a part that reaches `end`, unless the row already does. Its kind may depend on its length.
-fn extend(edit row: Row, end: Int, kind: fn(Int) -> PartKind) {
-  x = row.parts.last()?.end() else 0
-  if x < end {
-    row.parts.push(Part { kind: kind(end - x), x, length: end - x })
-  }
-}
-
-fn piece_kind(wall: Wall, has_headers: Bool, length: Int) -> PartKind {
-  if run.is_gap(wall, length) { return :gap }
-  if length == wall.brick.length { return :stretcher }
-  if not has_headers or length > wall.brick.width { return :cut_stretcher }
-  if length == wall.brick.width { :header } else { :cut_header }
-}

@@ -1,6 +1,8 @@
 import ./elevation { Showing }
 import ./flaws { Flaws }
+import ./job { Corners }
 import ./materials
+import ./plan { PartKind }
 import ./samples { House, Piece, Toy, english_bond, fixed, flemish_bond, stretcher_bond }
 import ./wall { Brick, Course, JointLimits }
 

@@ -8,6 +8,9 @@ import ./wall { Wall, twelfths_per_brick }
 
 pub data Span { start: Int, end: Int }
 
+// A run once it's laid, with its joints in order.
+pub data Run { span: Span, joints: List<Span> }
+
 // Where no brick fits between two joints, because it would be a sliver or would have to be longer
 // than a brick, there's a gap.
 pub fn is_gap(wall: Wall, length: Int) -> Bool { not wall.min_piece <= length <= wall.brick.length }
@@ -18,6 +21,12 @@ pub fn lengths_between(run: Span, joints: [Span]) -> List<Int> {
   starts = [run.start] + joints.map(joint => joint.end)
   ends = joints.map(joint => joint.start) + [run.end]
   List.filled_by(starts.size, index => ends[index] - starts[index])
+}
+
+// Measures the run's gaps as `lay` does, with a sliver counting for a whole brick.
+pub fn Run.missing(self, wall: Wall) -> Int {
+  gaps = lengths_between(@span, @joints).filter(length => length > 0 and is_gap(wall, length))
+  gaps.sum(length => max(length, wall.brick.length))
 }
 
 // Returns a tight joint beside each of the run's corner bricks, unless the run is too short to have

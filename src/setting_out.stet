@@ -10,6 +10,7 @@ import ./misfits
 import ./plan { JobPlan, Plan, Row, WallPlan, area_of }
 import ./problem
 import ./rounding
+import ./row_parts
 import ./rows
 import ./rules
 import ./turns { Score }
@@ -46,7 +47,7 @@ pub fn least_unbuilt(job: Job) -> Int {
   for index in 0..job.walls.size {
     areas = turns.ways(job, index, levels).map(way => {
       area_of(
-        misfits.find(way.wall, rows.outline(way)).filter(misfit => misfit.kind is not :no_bond)
+        misfits.find(way.wall, row_parts.outline(way)).filter(misfit => misfit.kind is not :no_bond)
       )
     })
 
