@@ -45,10 +45,10 @@ pub fn pattern_from(first: Showing) -> List<Course> {
   })
 }
 
+pub fn Elevation.has_corner(self) -> Bool { @left is not none or @right is not none }
+
 // Returns whether every row is one run, from one free end of the wall to the other.
-pub fn Elevation.is_plain(self) -> Bool {
-  @wall.openings.is_empty() and @left is none and @right is none
-}
+pub fn Elevation.is_plain(self) -> Bool { @wall.openings.is_empty() and not @has_corner() }
 
 // Returns the same rows from the top down.
 pub fn Elevation.upside_down(self) -> Elevation {

@@ -1,5 +1,6 @@
 // Walls for the tests to start from, in British bricks with 10 mm joints.
 
+import ./elevation { Elevation, Showing }
 import ./job { Job, JobWall }
 import ./wall { Brick, Course, Face, JointLimits, Opening, Wall }
 
@@ -211,6 +212,11 @@ pub fn two_storeys(lower: House, upper: House) -> Wall {
 }
 
 pub fn side(length: Int, openings: [Opening] = []) -> JobWall { JobWall { length, openings } }
+
+// Returns the wall by itself, but with a corner at each end that shows something.
+pub fn cornered(wall: Wall, left: Showing?, right: Showing?) -> Elevation {
+  Elevation.new(wall, Elevation.alone(wall).levels, left, right)
+}
 
 // Returns a job in stretcher bond, 2400 mm high, with an offset of 56 mm.
 pub fn job_of(walls: [JobWall]) -> Job {
