@@ -1,5 +1,17 @@
-// Judges rows that keep the rules, to say whether another way of laying them is worth a try, and
-// which of two is better.
+// Judges rows that keep the rules. It answers two separate questions: whether a layout keeps
+// README.md's promises, and which of two layouts ranks better. Not every flaw counts in both.
+//
+//   Flaw                          Breaks a promise   In the rank
+//   gaps                          yes                first
+//   surplus.strays                yes                before the number of cuts
+//   surplus.cuts_between_jambs    yes                before the number of cuts
+//   surplus.cuts_side_by_side     no                 before the number of cuts
+//   surplus.cuts_and_strays       no                 after the number of cuts
+//   surplus.cuts_in_plain_row     yes                not at all
+//   untied                        yes                not at all
+//
+// The last two take many cuts to be rid of, which is only worth it if the whole wall then keeps its
+// promises. If they were ranked, a wall would pay those cuts even while it still had other flaws.
 
 import ./edges
 import ./materials
@@ -7,34 +19,36 @@ import ./plan { Part, Row }
 import ./run { Span }
 import ./wall { Course, Face, Wall }
 
-// How many cut pieces, or whole ones out of the pattern's order, are too few to be a flaw.
+// How many cut pieces or strays are too few to be a flaw. A stray is a whole brick that's out of
+// the pattern's order.
 pub const few_pieces = 4
 
 pub data Flaws {
   // The gaps that some other layout might close, and their length. A sliver counts for a brick's.
   gaps: Int = 0,
   missing: Int = 0,
-  // In a pattern with headers, the stray bricks beyond a few to each run, and the cut pieces beyond
-  // a few between one jamb and the next. Any opening's jambs will do, since their cuts are carried
-  // through other rows.
-  off_bond: Int = 0,
-  // In such a pattern, the cut pieces beyond a few that are side by side, even across a jamb.
-  chopped: Int = 0,
-  // The cut pieces and stray bricks beyond a few to each run. There may be a good reason for these.
-  irregular: Int = 0,
+  surplus: Surplus = Surplus {},
   // The pairs of runs, one on the other, that have no header where the pattern does. Nothing ties
   // the wall's two skins together there.
   untied: Int = 0,
-  // In a wall with no openings, the cut pieces beyond a few to each row.
-  overcut: Int = 0,
 }
 
-// Returns whether there's a flaw that's worth more cuts to be rid of.
-pub fn Flaws.are_serious(self) -> Bool { @gaps > 0 or @off_bond > 0 or @chopped > 0 }
+// Each of these counts pieces beyond a few in one place, over all such places in the wall.
+pub data Surplus {
+  // In a run of a pattern with headers.
+  strays: Int = 0,
+  // In a row of such a pattern, between one jamb and the next. Any opening's jambs will do, since
+  // their cuts are carried through other rows.
+  cuts_between_jambs: Int = 0,
+  // In a row of such a pattern, with no whole brick between them, even across a jamb.
+  cuts_side_by_side: Int = 0,
+  // In a run of any pattern. A long run may have a good reason for these.
+  cuts_and_strays: Int = 0,
+  // In a row of a wall with no openings.
+  cuts_in_plain_row: Int = 0,
+}
 
-pub data Layout { rows: List<Row>, flaws: Flaws }
-
-pub fn Layout.new(wall: Wall, take rows: List<Row>) -> Layout {
+pub fn Flaws.of(wall: Wall, rows: [Row]) -> Flaws {
   jambs = edges.jambs(wall)
   var flaws = Flaws {}
   for index, row in rows {
@@ -49,27 +63,51 @@ pub fn Layout.new(wall: Wall, take rows: List<Row>) -> Layout {
     }
   }
 
-  Layout { rows, flaws }
+  flaws
+}
+
+// Counts the pieces that take a pattern with headers out of its bond.
+pub fn Flaws.off_bond(self) -> Int { @surplus.strays + @surplus.cuts_between_jambs }
+
+// The start of a layout's rank, which comes before its number of cuts.
+fn Flaws.weight(self) -> (Int, Int, Int) {
+  (@gaps, @missing, @off_bond() + @surplus.cuts_side_by_side)
+}
+
+// Returns whether a layout without these flaws would rank better, however many more cuts it took.
+pub fn Flaws.outweigh_cuts(self) -> Bool { @weight() != (0, 0, 0) }
+
+pub data Layout { rows: List<Row>, flaws: Flaws }
+
+pub fn Layout.new(wall: Wall, take rows: List<Row>) -> Layout {
+  Layout { flaws: Flaws.of(wall, rows), rows }
 }
 
 // Returns whether the rows have no gap and keep the bond, as README.md promises within its limits.
-pub fn Layout.is_sound(self) -> Bool {
-  @flaws.gaps == 0 and @flaws.off_bond == 0 and @flaws.untied == 0 and @flaws.overcut == 0
+pub fn Layout.keeps_promises(self) -> Bool {
+  @flaws.gaps == 0
+    and @flaws.off_bond() == 0
+    and @flaws.surplus.cuts_in_plain_row == 0
+    and @flaws.untied == 0
 }
 
-// Takes the other layout only if it's sound, so this never leaves more unbuilt.
-pub fn Layout.keep_sound(edit self, wall: Wall, take other: Layout) {
-  if not other.is_sound() { return }
-  if @is_sound() { @keep_better(wall, other) } else { self = other }
+// The lower is the better.
+fn Layout.rank(self, wall: Wall) -> ((Int, Int, Int), Int, Int) {
+  (@flaws.weight(), materials.quantities(wall, @rows).cut_pieces, @flaws.surplus.cuts_and_strays)
 }
 
-pub fn Layout.keep_better(edit self, wall: Wall, take other: Layout) {
+// Takes the other rows, if there are any and they rank better.
+pub fn Layout.take_if_better(edit self, wall: Wall, take rows: List<Row>?) {
+  other = Layout.new(wall, rows else return)
   if other.rank(wall) < @rank(wall) { self = other }
 }
 
-fn Layout.rank(self, wall: Wall) -> List<Int> {
-  cut_pieces = materials.quantities(wall, @rows).cut_pieces
-  [@flaws.gaps, @flaws.missing, @flaws.off_bond + @flaws.chopped, cut_pieces, @flaws.irregular]
+// Takes the other rows only if they keep the promises, so this never leaves more unbuilt. If these
+// keep them too, the better rank wins.
+pub fn Layout.take_if_promises_kept(edit self, wall: Wall, take rows: List<Row>?) {
+  other = Layout.new(wall, rows else return)
+  if not other.keeps_promises() { return }
+  if not @keeps_promises() or other.rank(wall) < @rank(wall) { self = other }
 }
 
 // Adds the flaws of one run, given as its pieces and gaps.
@@ -81,13 +119,18 @@ fn Flaws.add_run(edit self, wall: Wall, course: Course, run: [Part], jambs: [Int
     @missing += max(gap.length, wall.brick.length)
   }
 
-  strays = count_strays(course, run)
-  @irregular += excess(run.count(Part.is_cut) + strays)
-  if wall.openings.is_empty() { @overcut += excess(run.count(Part.is_cut)) }
+  (cuts, strays) = (run.count(Part.is_cut), count_strays(course, run))
+  @surplus.cuts_and_strays += surplus_of(cuts + strays)
+  if wall.openings.is_empty() { @surplus.cuts_in_plain_row += surplus_of(cuts) }
   if not wall.has_headers() { return }
-  between_jambs = run.chunks_by(part => jambs.partition_point(x => x <= part.middle()))
-  @off_bond += excess(strays) + between_jambs.sum(stretch => excess(stretch.count(Part.is_cut)))
-  @chopped += run.split_where(part => not part.is_cut()).sum(cuts => excess(cuts.size))
+  @surplus.strays += surplus_of(strays)
+  for stretch in run.chunks_by(part => jambs.partition_point(x => x <= part.middle())) {
+    @surplus.cuts_between_jambs += surplus_of(stretch.count(Part.is_cut))
+  }
+
+  for side_by_side in run.split_where(part => not part.is_cut()) {
+    @surplus.cuts_side_by_side += surplus_of(side_by_side.size)
+  }
 }
 
 fn count_untied(wall: Wall, lower: Row, upper: Row) -> Int {
@@ -119,7 +162,7 @@ fn count_strays(course: Course, run: [Part]) -> Int {
   strays
 }
 
-fn excess(pieces: Int) -> Int { max(0, pieces - few_pieces) }
+fn surplus_of(pieces: Int) -> Int { max(0, pieces - few_pieces) }
 
 fn whole_face(piece: Part) -> Face? {
   match piece.kind {

@@ -1,8 +1,8 @@
 // Lays the rows from the bottom up, each one bonded to the one below.
 //
 // That gives few cuts, but a row can leave the next with no good way to be laid. So a wall that
-// comes out with a flaw is laid again in other ways, and the best is kept. If even that isn't
-// sound, it's laid straight from the pattern.
+// comes out with a flaw is laid again in other ways, and the best is kept. If even that breaks a
+// promise, it's laid straight from the pattern.
 
 import ./bond
 import ./dry_bond
@@ -22,15 +22,15 @@ import ./wall { Wall }
 pub fn lay_rows(elevation: Elevation) -> List<Row> {
   wall = elevation.wall
   var best = search(elevation)
-  if elevation.is_plain() and not best.is_sound() {
-    if lay_plain_wall(elevation) is some(rows) { best.keep_sound(wall, Layout.new(wall, rows)) }
+  if elevation.is_plain() and not best.keeps_promises() {
+    best.take_if_promises_kept(wall, lay_plain_wall(elevation))
   }
 
-  if wall.has_headers() and not best.is_sound() { restore_bond(edit best, elevation) }
+  if wall.has_headers() and not best.keeps_promises() { restore_bond(edit best, elevation) }
   take best.rows
 }
 
-// Returns the rows that `lay_rows` does, unless they aren't sound.
+// Returns the rows that `lay_rows` does, unless they break a promise.
 pub fn lay_by_search(elevation: Elevation) -> List<Row> { take search(elevation).rows }
 
 fn search(elevation: Elevation) -> Layout {
@@ -40,55 +40,48 @@ fn search(elevation: Elevation) -> Layout {
 
   // The tight rod meets more jambs, and so takes fewer cuts. But only the ideal one is sure to keep
   // the lap that the wall was accepted for.
-  if best.flaws.irregular > 0 { try_dry_bond(edit best, elevation, bond.tight_rod(wall)) }
-  if best.flaws.are_serious() { try_dry_bond(edit best, elevation, bond.ideal_rod(wall)) }
+  if best.flaws.surplus.cuts_and_strays > 0 {
+    best.take_if_better(wall, lay_over_dry_bond(elevation, bond.tight_rod(wall)))
+  }
+
+  if best.flaws.outweigh_cuts() {
+    best.take_if_better(wall, lay_over_dry_bond(elevation, bond.ideal_rod(wall)))
+  }
 
   // A dry bond carries each jamb's cuts through every row. Now that it has shown that gaps can be
   // closed, it's worth trying a slower way that often closes them with fewer cuts.
-  if best.flaws.gaps < first_gaps {
-    best.keep_better(wall, Layout.new(wall, lay_from_top(elevation)))
-  }
+  if best.flaws.gaps < first_gaps { best.take_if_better(wall, lay_from_top(elevation)) }
 
   // A dry bond may also step out of order at each jamb, and a long run has all of those.
-  if best.flaws.off_bond > 0 {
+  if best.flaws.off_bond() > 0 {
     for rod in [bond.tight_rod(wall), bond.ideal_rod(wall)] {
-      best.keep_better(wall, Layout.new(wall, lay_over_pattern(elevation, rod)))
+      best.take_if_better(wall, lay_over_pattern(elevation, rod))
     }
   }
 
   // Every search is free to leave the pattern, and this isn't.
-  if wall.has_headers() and (best.flaws.gaps > 0 or best.flaws.off_bond > 0) {
-    if cut_on(elevation, bond.ideal_rod(wall)) is some(rows) {
-      best.keep_better(wall, Layout.new(wall, rows))
-    }
+  if wall.has_headers() and (best.flaws.gaps > 0 or best.flaws.off_bond() > 0) {
+    best.take_if_better(wall, cut_on(elevation, bond.ideal_rod(wall)))
   }
 
   // No one dry bond may suit the jambs of two storeys. Racking takes more cuts, so it comes last.
   if wall.is_stretcher_bond() and best.flaws.gaps > 0 {
-    if lay_racked(elevation) is some(rows) { best.keep_better(wall, Layout.new(wall, rows)) }
+    best.take_if_better(wall, lay_racked(elevation))
   }
 
   best
 }
 
-// Rows that are cut from the pattern are sound wherever the bond is promised. Once they've shown
-// that this wall can be, it's worth looking for a sound way that takes fewer cuts.
+// Rows that are cut from the pattern keep the bond wherever it's promised. Once they've shown
+// that this wall can keep it, it's worth looking for a way that does so with fewer cuts.
 fn restore_bond(edit best: Layout, elevation: Elevation) {
   wall = elevation.wall
   (ideal, cut) = cut_from_pattern(elevation) else return
-  best.keep_sound(wall, Layout.new(wall, cut))
-  if not best.is_sound() { return }
+  best.take_if_promises_kept(wall, cut)
+  if not best.keeps_promises() { return }
   for rod in [bond.tight_rod(wall), ideal] {
-    best.keep_sound(wall, Layout.new(wall, lay_over_pattern(elevation, rod)))
-    dry = lay_over_dry_bond(elevation, rod) else continue
-    best.keep_sound(wall, Layout.new(wall, dry))
-  }
-}
-
-fn try_dry_bond(edit best: Layout, elevation: Elevation, rod: Rod) {
-  wall = elevation.wall
-  if lay_over_dry_bond(elevation, rod) is some(rows) {
-    best.keep_better(wall, Layout.new(wall, rows))
+    best.take_if_promises_kept(wall, lay_over_pattern(elevation, rod))
+    best.take_if_promises_kept(wall, lay_over_dry_bond(elevation, rod))
   }
 }
 

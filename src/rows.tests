@@ -12,7 +12,7 @@ fn has_gap(wall: Wall) -> Bool {
 test "a hole is closed from the top down, where that takes fewer cuts than a dry bond" {
   window = fixed(500, 1050, 630, 1050)
   wall = Wall { ..stretcher_bond(1800, each(2325, 2400), [window]), min_piece: 100, min_offset: 56 }
-  expect Layout.new(wall, lay_from_base(Elevation.alone(wall))).flaws.gaps > 0 and not has_gap(wall)
+  expect Flaws.of(wall, lay_from_base(Elevation.alone(wall))).gaps > 0 and not has_gap(wall)
   rows = lay_rows(Elevation.alone(wall))
   dry = lay_over_dry_bond(Elevation.alone(wall), bond.ideal_rod(wall)) else panic("no bond")
   expect materials.quantities(wall, rows).cut_pieces < materials.quantities(wall, dry).cut_pieces
@@ -29,7 +29,9 @@ test "laying a wall again never adds a gap" (toy: Toy) {
     <= count_gaps(lay_from_base(Elevation.alone(wall)))
 }
 
-test "laying a sound wall again never adds a cut" (house: House) {
+test "a wall is never laid again with more cuts, unless it has a flaw that's worth them" (
+  house: House,
+) {
   set_time_limit(120s)
   walls = [
     Wall { ..house.wall(stretcher_bond), min_offset: 75 },
@@ -39,7 +41,7 @@ test "laying a sound wall again never adds a cut" (house: House) {
 
   for wall in walls {
     first = Layout.new(wall, lay_from_base(Elevation.alone(wall)))
-    if first.flaws.are_serious() or not first.is_sound() { continue }
+    if first.flaws.outweigh_cuts() or not first.keeps_promises() { continue }
     expect materials.quantities(wall, lay_rows(Elevation.alone(wall))).cut_pieces
       <= materials.quantities(wall, first.rows).cut_pieces
   }
@@ -52,10 +54,10 @@ test "a bond that's lost is kept with fewer cuts than cutting it from the patter
     min_offset: 46,
   }
 
-  expect Layout.new(wall, lay_from_base(Elevation.alone(wall))).flaws.off_bond > 0
+  expect Flaws.of(wall, lay_from_base(Elevation.alone(wall))).off_bond() > 0
   laid = Layout.new(wall, lay_rows(Elevation.alone(wall)))
   (_, cut) = cut_from_pattern(Elevation.alone(wall)) else panic("a rule was broken")
-  expect not laid.flaws.are_serious()
+  expect not laid.flaws.outweigh_cuts()
   expect materials.quantities(wall, laid.rows).cut_pieces
     < materials.quantities(wall, cut).cut_pieces
 }
@@ -65,17 +67,18 @@ test "a pier is tied with fewer cuts than cutting the wall from the pattern take
   expect search(Elevation.alone(wall)).flaws.untied == 27
   laid = Layout.new(wall, lay_rows(Elevation.alone(wall)))
   (_, cut) = cut_from_pattern(Elevation.alone(wall)) else panic("a rule was broken")
-  expect laid.is_sound()
+  expect laid.keeps_promises()
   expect materials.quantities(wall, laid.rows).cut_pieces
     < materials.quantities(wall, cut).cut_pieces
 }
 
-test "the search's rows are only ever given up for sound ones, and never if they're sound" (
+test "the search's rows are only given up if they break a promise, and for rows that keep all" (
   toy: Toy,
 ) {
   wall = toy.wall()
   (found, rows) = (search(Elevation.alone(wall)), lay_rows(Elevation.alone(wall)))
-  expect rows == found.rows or (Layout.new(wall, rows).is_sound() and not found.is_sound())
+  expect rows == found.rows
+    or (Layout.new(wall, rows).keeps_promises() and not found.keeps_promises())
 }
 
 type Width = Int where 450 <= it <= 1500
@@ -88,7 +91,7 @@ fn expect_cut_in_bond(pattern: [Course], x: Int, width: Int, last_pier: Int, min
   (_, rows) = cut_from_pattern(Elevation.alone(wall)) else panic("a rule was broken")
 
   // No run has more than four pieces that are cut or out of order, and every pier is tied.
-  expect Layout.new(wall, rows).flaws == Flaws {}
+  expect Flaws.of(wall, rows) == Flaws {}
 }
 
 test "rows that are cut from the pattern have no flaw, wherever a jamb or the wall's end falls" {
@@ -138,8 +141,8 @@ test "a pattern that rows can't be cut from is still kept around a window" {
     min_offset: 46,
   }
 
-  expect Layout.new(wall, lay_from_base(Elevation.alone(wall))).flaws.off_bond > 0
-  expect not Layout.new(wall, lay_rows(Elevation.alone(wall))).flaws.are_serious()
+  expect Flaws.of(wall, lay_from_base(Elevation.alone(wall))).off_bond() > 0
+  expect not Flaws.of(wall, lay_rows(Elevation.alone(wall))).outweigh_cuts()
 }
 
 fn lengths(rows: [Row]) -> List<List<Int>> {

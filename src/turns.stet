@@ -4,7 +4,7 @@
 // the job gets the best of those that agree at every corner.
 
 import ./elevation { Elevation, Showing }
-import ./flaws { Flaws, Layout }
+import ./flaws { Flaws }
 import ./gauge { Level }
 import ./job { Job }
 import ./materials
@@ -19,7 +19,7 @@ pub data Score {
   built: List<Int>,
 }
 
-pub fn Score.of(wall: Wall, take rows: List<Row>) -> Score {
+pub fn Score.of(wall: Wall, rows: [Row]) -> Score {
   Score {
     cut_pieces: materials.quantities(wall, rows).cut_pieces,
     built: rows.map(row => row.parts.sum(part => if part.kind is :opening | :gap {
@@ -27,7 +27,7 @@ pub fn Score.of(wall: Wall, take rows: List<Row>) -> Score {
     } else {
       part.length
     })),
-    flaws: Layout.new(wall, rows).flaws,
+    flaws: Flaws.of(wall, rows),
   }
 }
 
