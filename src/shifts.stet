@@ -11,6 +11,7 @@ import ./gauge
 import ./job { Job, JobWall }
 import ./job_problem
 import ./judge { Judge, Trouble }
+import ./methods
 import ./plan { JobPlan, JobSuggestion, Plan, Shift, Suggestion, area_of }
 import ./problem
 import ./rows
@@ -248,7 +249,7 @@ fn find_shifts(job: Job, max_shift: Int) -> Trial? {
   if moves.is_empty() or max_shift == 0 { return none }
 
   // Drafts are a first try at laying each wall. They're quick, and mostly the same as the plans.
-  var drafts = Judge.new(rows.lay_from_base)
+  var drafts = Judge.new(methods.lay_from_base)
   unmoved = job.walls.map(own => no_shifts(own.openings))
   var best = Trial { shifts: unmoved, walls: job.walls, trouble: drafts.trouble(job) }
   search(edit best, job, moves, max_shift, edit drafts)
