@@ -7,14 +7,15 @@ import ./edges { Edge }
 import ./elevation { Elevation, Showing }
 import ./gauge
 import ./job { Job }
-import ./plan { Row }
+import ./rows { Stage }
 import ./run { Span }
 import ./turns { Score }
 
 // The area that's left unbuilt, and then the number of cut pieces.
 pub type Trouble = (Int, Int)
 
-pub type Judge { lay: fn(Elevation) -> List<Row>, scores: Map<Shape, Score> = Map() }
+// It judges each wall by its rows at one stage.
+pub type Judge { stage: Stage, scores: Map<Shape, Score> = Map() }
 
 // An elevation, without the heights of its rows.
 data Shape {
@@ -28,7 +29,7 @@ data Shape {
   run_ends: List<Edge>,
 }
 
-pub fn Judge.new(take lay: fn(Elevation) -> List<Row>) -> Judge { Judge { lay } }
+pub fn Judge.new(stage: Stage) -> Judge { Judge { stage } }
 
 pub fn Judge.trouble(edit self, job: Job) -> Trouble {
   var unbuilt = 0, cut_pieces = 0
@@ -53,7 +54,7 @@ fn Judge.choose(edit self, job: Job) -> List<Elevation> {
 fn Judge.score(edit self, way: Elevation) -> Score {
   shape = shape_of(way)
   if @scores.get(shape) is some(known) { return known }
-  score = Score.of(way.wall, @lay(way))
+  score = Score.of(way.wall, rows.lay_rows(way, @stage))
   @scores[shape] = score
   score
 }

@@ -1,5 +1,4 @@
 import ./plan { area_of }
-import ./rows
 import ./samples { Digit, Toy, ToyJob }
 import ./setting_out { least_unbuilt, make_job_plan }
 
@@ -27,7 +26,7 @@ test "a job's trouble is that of its plan, whatever was judged before it" (
 ) {
   set_time_limit(120s)
   for job in [toy.job(), Job.of(alone.wall())] {
-    var judge = Judge.new(rows.lay_rows)
+    var judge = Judge.new(:finished)
     expect_true_trouble(edit judge, job)
     expect_true_trouble(edit judge, lifted(job, distance))
   }

@@ -66,7 +66,7 @@ test "a bond that's lost is kept with fewer cuts than cutting it from the patter
 
 test "a pier is tied with fewer cuts than cutting the wall from the pattern takes" {
   wall = flemish_bond(2380, 2400, [fixed(687, 0, 1135, 2100)])
-  expect search(Elevation.alone(wall)).flaws.untied == 27
+  expect Flaws.of(wall, lay_rows(Elevation.alone(wall), :mended)).untied == 27
   laid = Layout.new(wall, lay_rows(Elevation.alone(wall)))
   (_, cut) = cut_from_pattern(Elevation.alone(wall)) else panic("a rule was broken")
   expect laid.keeps_promises()
@@ -74,13 +74,13 @@ test "a pier is tied with fewer cuts than cutting the wall from the pattern take
     < materials.quantities(wall, cut).cut_pieces
 }
 
-test "the search's rows are only given up if they break a promise, and for rows that keep all" (
+test "mended rows are only given up if they break a promise, and for rows that keep all" (
   toy: Toy,
 ) {
   wall = toy.wall()
-  (found, rows) = (search(Elevation.alone(wall)), lay_rows(Elevation.alone(wall)))
-  expect rows == found.rows
-    or (Layout.new(wall, rows).keeps_promises() and not found.keeps_promises())
+  mended = Layout.new(wall, lay_rows(Elevation.alone(wall), :mended))
+  finished = Layout.new(wall, lay_rows(Elevation.alone(wall)))
+  expect finished.rows == mended.rows or (finished.keeps_promises() and not mended.keeps_promises())
 }
 
 const headers_under_three_stretcher_courses: List<Course> = [

@@ -11,10 +11,8 @@ import ./gauge
 import ./job { Job, JobWall }
 import ./job_problem
 import ./judge { Judge, Trouble }
-import ./methods
 import ./plan { JobPlan, JobSuggestion, Plan, Shift, Suggestion, area_of }
 import ./problem
-import ./rows
 import ./setting_out { is_true_once_checked, least_unbuilt, make_job_plan, make_plan }
 import ./wall { Opening, Wall }
 
@@ -249,13 +247,13 @@ fn find_shifts(job: Job, max_shift: Int) -> Trial? {
   if moves.is_empty() or max_shift == 0 { return none }
 
   // Drafts are a first try at laying each wall. They're quick, and mostly the same as the plans.
-  var drafts = Judge.new(methods.lay_from_base)
+  var drafts = Judge.new(:draft)
   unmoved = job.walls.map(own => no_shifts(own.openings))
   var best = Trial { shifts: unmoved, walls: job.walls, trouble: drafts.trouble(job) }
   search(edit best, job, moves, max_shift, edit drafts)
 
   // The cuts that restore a bond are counted last, or they could bar the way to a good sound wall.
-  var searched = Judge.new(rows.lay_by_search), plans = Judge.new(rows.lay_rows)
+  var searched = Judge.new(:mended), plans = Judge.new(:finished)
   carry_on(edit best, job, moves, max_shift, edit drafts, edit searched)
   carry_on(edit best, job, moves, max_shift, edit searched, edit plans)
   if best.shifts == unmoved { none } else { best }

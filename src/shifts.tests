@@ -1,3 +1,4 @@
+import ./rows
 import ./samples { Digit, Toy, english_bond, fixed, flemish_bond, movable, stretcher_bond }
 
 fn moves(wall: Wall, max_shift: Int) -> List<(Int, Int)> {
@@ -123,7 +124,7 @@ test "a wall whose draft is flawed gets a suggestion with its real plan" {
     Wall { ..english_bond(4400, 2400, [movable(3100, 0, 900, 2100)]), min_offset: 46 },
   )
 
-  expect methods.lay_from_base(elevation.Elevation.alone(wall)) != make_plan(wall).rows
+  expect rows.lay_rows(elevation.Elevation.alone(wall), :draft) != make_plan(wall).rows
   suggestion = suggest(wall, 10)
   expect suggestion.plan == make_plan(Wall { ..wall, openings: suggestion.openings })
   expect suggestion.plan.misfits == []
