@@ -9,7 +9,7 @@
 //   English and Flemish bond, with their ties     cut_from_pattern
 //
 // Those are the fallbacks, and tend to take many cuts. The rest are tried because they often do as
-// well with fewer.
+// well with fewer. A job also relies on turns.stet, to choose corners that suit its walls.
 
 import ./bond
 import ./elevation { Elevation }
