@@ -8,7 +8,8 @@ import ./src/plan { JobPlan, JobSuggestion, Plan, Suggestion }
 import ./src/problem { Problem }
 import ./src/rules
 import ./src/setting_out
-import ./src/shifts { job_with_moves, with_moves }
+import ./src/shift_promises { job_with_moves, with_moves }
+import ./src/shifts
 import ./src/wall { Wall }
 
 // Sets out every row, with each opening just where it's drawn.
@@ -29,11 +30,11 @@ export fn set_out(wall: Wall) -> Plan fails Problem {
 export fn suggest_shifts(wall: Wall, max_shift: Int) -> Suggestion fails Problem {
   claim succeeds == (problem.makes_sense(wall) and max_shift >= 0)
   claim if succeeds {
-    shifts.moves_are_allowed(wall.openings, result.shifts, result.openings, max_shift)
+    shift_promises.moves_are_allowed(wall.openings, result.shifts, result.openings, max_shift)
   }
 
-  claim if succeeds { shifts.keeps_the_design(wall, result.openings) }
-  claim if succeeds { shifts.stay_in_line(wall.openings, result.openings) }
+  claim if succeeds { shift_promises.keeps_the_design(wall, result.openings) }
+  claim if succeeds { shift_promises.stay_in_line(wall.openings, result.openings) }
   claim if succeeds { problem.makes_sense(with_moves(wall, result)) }
   claim if succeeds {
     rules.keeps_rules(with_moves(wall, result), result.plan.rows, Corners {})
@@ -48,7 +49,7 @@ export fn suggest_shifts(wall: Wall, max_shift: Int) -> Suggestion fails Problem
   }
 
   claim if set_out(wall) returns as_drawn {
-    if succeeds { shifts.is_worthwhile(result, as_drawn) }
+    if succeeds { shift_promises.is_worthwhile(result, as_drawn) }
   }
 
   problem.check(wall)
@@ -76,10 +77,10 @@ export fn set_out_job(job: Job) -> JobPlan fails JobProblem {
 export fn suggest_job_shifts(job: Job, max_shift: Int) -> JobSuggestion fails JobProblem {
   claim succeeds == (job_problem.makes_sense(job) and max_shift >= 0)
   claim if succeeds {
-    shifts.all_moves_are_allowed(job, result.shifts, result.walls, max_shift)
+    shift_promises.all_moves_are_allowed(job, result.shifts, result.walls, max_shift)
   }
 
-  claim if succeeds { shifts.keeps_the_job(job, result.walls) }
+  claim if succeeds { shift_promises.keeps_the_job(job, result.walls) }
   claim if succeeds { job_problem.makes_sense(job_with_moves(job, result)) }
   claim if succeeds {
     job_rules.keeps_rules(job_with_moves(job, result), result.plan.walls)
@@ -94,7 +95,7 @@ export fn suggest_job_shifts(job: Job, max_shift: Int) -> JobSuggestion fails Jo
   }
 
   claim if set_out_job(job) returns as_drawn {
-    if succeeds { shifts.is_worthwhile_for_job(result, as_drawn) }
+    if succeeds { shift_promises.is_worthwhile_for_job(result, as_drawn) }
   }
 
   job_problem.check(job)
