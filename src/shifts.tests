@@ -1,3 +1,4 @@
+import ./design { can_stand }
 import ./rows
 import ./samples { Digit, Toy, english_bond, fixed, flemish_bond, movable, stretcher_bond }
 
