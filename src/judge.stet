@@ -44,8 +44,12 @@ pub fn Judge.trouble(edit self, job: Job) -> Trouble {
   (unbuilt, cut_pieces)
 }
 
-// Returns each wall's score, in the way that it would be laid.
-pub fn Judge.scores_of(edit self, job: Job) -> List<Score> { @choose(job).map(way => @score(way)) }
+// Returns whether two judges give each wall the same score, in the way that each would lay it.
+pub fn Judge.agrees_with(edit self, edit other: Judge, job: Job) -> Bool {
+  @scores_of(job) == other.scores_of(job)
+}
+
+fn Judge.scores_of(edit self, job: Job) -> List<Score> { @choose(job).map(way => @score(way)) }
 
 fn Judge.choose(edit self, job: Job) -> List<Elevation> {
   turns.choose(job, gauge.levels(job), way => @score(way))

@@ -14,6 +14,7 @@ import ./job_problem
 import ./judge { Judge, Trouble }
 import ./plan { JobPlan, JobSuggestion, Plan, Shift, Suggestion, area_of }
 import ./problem
+import ./rows { Stage }
 import ./setting_out { is_true_once_checked, least_unbuilt, make_job_plan, make_plan }
 import ./shift_promises {
   all_moves_are_allowed, is_allowed_shift, is_worthwhile, is_worthwhile_for_job, job_with_moves,
@@ -24,6 +25,12 @@ import ./wall { Opening, Wall }
 
 // Some shifts for each wall, the walls once they're made, and how the job would then come out.
 data Trial { shifts: List<List<Shift>>, walls: List<JobWall>, trouble: Trouble }
+
+fn Trial.as_drawn(job: Job, edit judge: Judge) -> Trial {
+  claim identical(result.shifts, unmoved(job)) and identical(result.walls, job.walls)
+
+  Trial { shifts: unmoved(job), walls: job.walls, trouble: judge.trouble(job) }
+}
 
 // What holds at every stage of the search.
 spec fn may_suggest(job: Job, trial: Trial, max_shift: Int) -> Bool {
@@ -80,8 +87,7 @@ pub fn suggest_for_job(job: Job, max_shift: Int) -> JobSuggestion {
   claim is_worthwhile_for_job(result, make_job_plan(job))
   claim result.plan == make_job_plan(job_with_moves(job, result))
 
-  unmoved = job.walls.map(own => no_shifts(own.openings))
-  as_drawn = JobSuggestion { shifts: unmoved, walls: job.walls, plan: make_job_plan(job) }
+  as_drawn = JobSuggestion { shifts: unmoved(job), walls: job.walls, plan: make_job_plan(job) }
   best = find_shifts(job, max_shift) else return as_drawn
   plan = make_job_plan(Job { ..job, walls: best.walls })
   if job_trouble(plan) >= job_trouble(as_drawn.plan) { return as_drawn }
@@ -92,7 +98,13 @@ fn no_shifts(openings: [Opening]) -> List<Shift> {
   List.filled(openings.size, Shift { dx: 0, dy: 0 })
 }
 
+fn unmoved(job: Job) -> List<List<Shift>> { job.walls.map(own => no_shifts(own.openings)) }
+
 // Returns none if every opening is best left where it is.
+//
+// It judges each stage of the rows in turn. Drafts are quick, so most of the search is on those.
+// Finished rows come last, since the cuts that restore a bond could bar the way to a place where
+// the wall keeps it without them.
 fn find_shifts(job: Job, max_shift: Int) -> Trial? {
   proved require max_shift >= 0 and keeps_the_job(job, job.walls)
   claim if result is some(best) { may_suggest(job, best, max_shift) }
@@ -100,43 +112,26 @@ fn find_shifts(job: Job, max_shift: Int) -> Trial? {
   moves = possible_moves(job)
   if moves.is_empty() or max_shift == 0 { return none }
 
-  // Drafts are a first try at laying each wall. They're quick, and mostly the same as the plans.
-  var drafts = Judge.new(:draft)
-  unmoved = job.walls.map(own => no_shifts(own.openings))
-  var best = Trial { shifts: unmoved, walls: job.walls, trouble: drafts.trouble(job) }
-  search(edit best, job, moves, max_shift, edit drafts)
+  var judge = Judge.new(:draft)
+  var best = Trial.as_drawn(job, edit judge)
+  search(edit best, job, moves, max_shift, edit judge)
+  for stage in [Stage.mended, Stage.finished] {
+    invariant may_suggest(job, best, max_shift)
 
-  // The cuts that restore a bond are counted last, or they could bar the way to a good sound wall.
-  var searched = Judge.new(:mended), plans = Judge.new(:finished)
-  carry_on(edit best, job, moves, max_shift, edit drafts, edit searched)
-  carry_on(edit best, job, moves, max_shift, edit searched, edit plans)
-  if best.shifts == unmoved { none } else { best }
-}
+    var earlier = replace(edit judge, Judge.new(stage))
+    redrawn = Job { ..copy job, walls: copy best.walls }
+    if judge.agrees_with(edit earlier, job) and judge.agrees_with(edit earlier, redrawn) {
+      continue
+    }
 
-// If two judges disagree, the earlier may have misled the search, so it carries on with the later.
-fn carry_on(
-  edit best: Trial,
-  job: Job,
-  moves: [Move],
-  max_shift: Int,
-  edit earlier: Judge,
-  edit later: Judge,
-) {
-  proved require max_shift >= 0 and keeps_the_job(job, job.walls)
-  proved require may_suggest(job, best, max_shift)
-  claim may_suggest(job, best, max_shift)
-
-  redrawn = Job { ..job, walls: best.walls }
-  if earlier.scores_of(job) == later.scores_of(job)
-      and earlier.scores_of(redrawn) == later.scores_of(redrawn) {
-    return
+    // The earlier judge may have misled the search, so it carries on with this one.
+    best.trouble = judge.trouble(redrawn)
+    as_drawn = Trial.as_drawn(job, edit judge)
+    if rank(as_drawn) < rank(best) { best = as_drawn }
+    search(edit best, job, moves, max_shift, edit judge)
   }
 
-  best.trouble = later.trouble(redrawn)
-  unmoved = job.walls.map(own => no_shifts(own.openings))
-  as_drawn = Trial { shifts: unmoved, walls: job.walls, trouble: later.trouble(job) }
-  if rank(as_drawn) < rank(best) { best = as_drawn }
-  search(edit best, job, moves, max_shift, edit later)
+  if best.shifts == unmoved(job) { none } else { best }
 }
 
 fn search(edit best: Trial, job: Job, moves: [Move], max_shift: Int, edit judge: Judge) {
@@ -219,10 +214,7 @@ fn trouble(plan: Plan) -> Trouble {
 fn job_trouble(plan: JobPlan) -> Trouble {
   claim result.0 == unbuilt_in_job(plan) and result.1 == plan.quantities.cut_pieces
 
-  (
-    plan.walls.sum(own => own.misfits.sum(misfit => misfit.width * misfit.height)),
-    plan.quantities.cut_pieces,
-  )
+  (plan.walls.sum(own => area_of(own.misfits)), plan.quantities.cut_pieces)
 }
 
 // Of two that are as good, the one that moves less wins.
