@@ -32,7 +32,7 @@ fn Trial.as_drawn(job: Job, edit judge: Judge) -> Trial {
   Trial { shifts: unmoved(job), walls: job.walls, trouble: judge.trouble(job) }
 }
 
-// What holds at every stage of the search.
+// What holds all through the search.
 spec fn may_suggest(job: Job, trial: Trial, max_shift: Int) -> Bool {
   all_moves_are_allowed(job, trial.shifts, trial.walls, max_shift)
     and keeps_the_job(job, trial.walls)
@@ -116,6 +116,7 @@ fn find_shifts(job: Job, max_shift: Int) -> Trial? {
   var best = Trial.as_drawn(job, edit judge)
   search(edit best, job, moves, max_shift, edit judge)
   for stage in [Stage.mended, Stage.finished] {
+    // Whichever judge is asked, the search only ever holds shifts that it may suggest.
     invariant may_suggest(job, best, max_shift)
 
     var earlier = replace(edit judge, Judge.new(stage))
