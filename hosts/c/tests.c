@@ -39,11 +39,24 @@ static brickwall_Wall make_wall(int bond, int64_t length, int64_t height, brickw
   };
 }
 
+// Returns 400 windows, which take up the longest wall that's allowed.
+static brickwall_OpeningList kilometer_of_windows(void) {
+  static brickwall_Opening windows[400];
+  for (int i = 0; i < 400; i++) {
+    windows[i] = (brickwall_Opening){.x = 700 + 2497 * i, .y = 900, .width = 1200, .height = 1200, .is_fixed = true};
+  }
+  return (brickwall_OpeningList){windows, 400, 0};
+}
+
 // The same numbers on every machine, unlike rand().
 static int64_t between(int64_t low, int64_t high) {
   static uint64_t state = 1;
   state = state * 6364136223846793005u + 1442695040888963407u;
   return low + (int64_t)(state >> 33) % (high - low + 1);
+}
+
+static bool is_gap(brickwall_Misfit misfit) {
+  return misfit.kind == brickwall_MisfitKind_sliver || misfit.kind == brickwall_MisfitKind_no_bond;
 }
 
 static void expect_rules(const brickwall_Wall *wall, const brickwall_Plan *plan) {
@@ -78,22 +91,45 @@ static void expect_rules(const brickwall_Wall *wall, const brickwall_Plan *plan)
     }
   }
 
-  for (size_t i = 0; i < plan->misfits.size; i++) {
-    brickwall_MisfitKind kind = plan->misfits.data[i].kind;
-    if (kind == brickwall_MisfitKind_sliver || kind == brickwall_MisfitKind_no_bond) gaps--;
-  }
+  for (size_t i = 0; i < plan->misfits.size; i++) gaps -= is_gap(plan->misfits.data[i]);
   EXPECT(gaps == 0);
   free(joint_rows);
 }
 
-// Returns how many misfits the wall has.
-static size_t set_out_and_check(const brickwall_Wall *wall) {
+// Sets out a wall that has to be accepted, and checks that it keeps the rules. Drop the plan after.
+static brickwall_Plan set_out(const brickwall_Wall *wall) {
   brickwall_PlanOrProblem made = brickwall_set_out(wall);
   EXPECT(made.kind == brickwall_PlanOrProblem_ok);
   expect_rules(wall, &made.ok);
-  size_t misfits = made.ok.misfits.size;
-  brickwall_drop_Plan(&made.ok);
+  return made.ok;
+}
+
+// Does the same for a suggestion.
+static brickwall_Suggestion suggest(const brickwall_Wall *wall, int64_t max_shift) {
+  brickwall_SuggestionOrProblem found = brickwall_suggest_shifts(wall, max_shift);
+  EXPECT(found.kind == brickwall_SuggestionOrProblem_ok);
+  expect_rules(wall, &found.ok.plan);
+  return found.ok;
+}
+
+// Sets out the wall, and expects something more of its plan than the rules.
+static void check_wall(const brickwall_Wall *wall, void expect(const brickwall_Wall *, const brickwall_Plan *)) {
+  brickwall_Plan plan = set_out(wall);
+  expect(wall, &plan);
+  brickwall_drop_Plan(&plan);
+}
+
+// Sets out the wall, and returns how many misfits it has.
+static size_t count_misfits(const brickwall_Wall *wall) {
+  brickwall_Plan plan = set_out(wall);
+  size_t misfits = plan.misfits.size;
+  brickwall_drop_Plan(&plan);
   return misfits;
+}
+
+static void expect_no_gaps(const brickwall_Wall *wall, const brickwall_Plan *plan) {
+  (void)wall;
+  for (size_t i = 0; i < plan->misfits.size; i++) EXPECT(!is_gap(plan->misfits.data[i]));
 }
 
 static void test_random_walls_keep_the_rules(void) {
@@ -112,7 +148,8 @@ static void test_random_walls_keep_the_rules(void) {
     brickwall_Wall wall = make_wall(i % BOND_COUNT, x + between(0, 1200), 2400, openings, 3);
     wall.min_piece = between(30, 102);
     wall.min_offset = between(1, i % BOND_COUNT == STRETCHER_BOND ? 102 : 46);
-    set_out_and_check(&wall);
+    brickwall_Plan plan = set_out(&wall);
+    brickwall_drop_Plan(&plan);
   }
 }
 
@@ -137,7 +174,7 @@ static void test_house_walls_in_stretcher_bond_have_no_misfits(void) {
     brickwall_Wall wall = random_house(STRETCHER_BOND, openings);
     wall.min_piece = i % 2 ? 102 : 65;
     wall.min_offset = i % 2 ? 56 : 75;
-    EXPECT(set_out_and_check(&wall) == 0);
+    EXPECT(count_misfits(&wall) == 0);
   }
 }
 
@@ -163,42 +200,7 @@ static void test_two_storeys_in_stretcher_bond_have_no_gaps(void) {
     add_storey(&wall, band + 1200, wall.height - (between(0, 1) ? 0 : between(0, 299)));
     wall.min_piece = i % 2 ? 102 : 65;
     wall.min_offset = i % 2 ? 56 : 75;
-
-    brickwall_PlanOrProblem made = brickwall_set_out(&wall);
-    EXPECT(made.kind == brickwall_PlanOrProblem_ok);
-    expect_rules(&wall, &made.ok);
-    for (size_t k = 0; k < made.ok.misfits.size; k++) {
-      brickwall_MisfitKind kind = made.ok.misfits.data[k].kind;
-      EXPECT(kind != brickwall_MisfitKind_sliver && kind != brickwall_MisfitKind_no_bond);
-    }
-    brickwall_drop_Plan(&made.ok);
-  }
-}
-
-static void expect_few_cuts(const brickwall_Wall *wall) {
-  brickwall_PlanOrProblem made = brickwall_set_out(wall);
-  EXPECT(made.kind == brickwall_PlanOrProblem_ok && made.ok.misfits.size == 0);
-  expect_rules(wall, &made.ok);
-  for (size_t r = 0; r < made.ok.rows.size; r++) {
-    int cuts = 0;
-    for (size_t i = 0; i < made.ok.rows.data[r].parts.size; i++) {
-      brickwall_PartKind kind = made.ok.rows.data[r].parts.data[i].kind;
-      cuts += kind == brickwall_PartKind_cut_stretcher || kind == brickwall_PartKind_cut_header;
-    }
-    EXPECT(cuts <= 4);
-  }
-  brickwall_drop_Plan(&made.ok);
-}
-
-static void test_plain_walls_have_few_cuts_at_the_bonds_own_lap(void) {
-  for (int bond = ENGLISH_BOND; bond <= FLEMISH_BOND; bond++) {
-    brickwall_Wall wall = make_wall(bond, 0, 2400, NULL, 0);
-    wall.min_offset = 46;
-
-    // Both patterns repeat to the millimeter every 675 mm, so this ends them in every way, twice.
-    for (wall.length = 1000; wall.length < 1000 + 2 * 675; wall.length++) expect_few_cuts(&wall);
-    wall.length = brickwall_max_length;
-    expect_few_cuts(&wall);
+    check_wall(&wall, expect_no_gaps);
   }
 }
 
@@ -208,21 +210,18 @@ static void test_a_fixed_opening_stays_and_its_misfit_is_reported(void) {
     {.x = 2000, .y = 0, .width = 910, .height = 2100, .is_fixed = false},
   };
   brickwall_Wall wall = make_wall(STRETCHER_BOND, 2950, 2400, doors, 2);
-  EXPECT(set_out_and_check(&wall) == 2 * 28);
+  EXPECT(count_misfits(&wall) == 2 * 28);
 
-  brickwall_SuggestionOrProblem found = brickwall_suggest_shifts(&wall, 30);
-  EXPECT(found.kind == brickwall_SuggestionOrProblem_ok);
-  EXPECT(found.ok.shifts.data[0].dx == 0 && found.ok.openings.data[0].x == 40);
-  EXPECT(found.ok.shifts.data[1].dx >= -30 && found.ok.shifts.data[1].dx <= -25);
+  brickwall_Suggestion found = suggest(&wall, 30);
+  EXPECT(found.shifts.data[0].dx == 0 && found.openings.data[0].x == 40);
+  EXPECT(found.shifts.data[1].dx >= -30 && found.shifts.data[1].dx <= -25);
   EXPECT(doors[1].x == 2000);
-  EXPECT(found.ok.plan.misfits.size == 28);
+  EXPECT(found.plan.misfits.size == 28);
   for (size_t i = 0; i < 28; i++) {
-    brickwall_Misfit misfit = found.ok.plan.misfits.data[i];
+    brickwall_Misfit misfit = found.plan.misfits.data[i];
     EXPECT(misfit.kind == brickwall_MisfitKind_sliver && misfit.x == 0 && misfit.width == 40);
   }
-
-  expect_rules(&wall, &found.ok.plan);
-  brickwall_drop_Suggestion(&found.ok);
+  brickwall_drop_Suggestion(&found);
 }
 
 static void test_a_bad_wall_is_refused_with_a_reason(void) {
@@ -243,26 +242,21 @@ static void test_a_bad_wall_is_refused_with_a_reason(void) {
 
 static void test_extreme_sizes(void) {
   const int64_t most = brickwall_max_length;
-  static brickwall_Opening windows[400];
-  for (int i = 0; i < 400; i++) {
-    windows[i] = (brickwall_Opening){.x = 700 + 2497 * i, .y = 900, .width = 1200, .height = 1200, .is_fixed = true};
-  }
-
-  brickwall_Wall longest = make_wall(FLEMISH_BOND, most, 3000, windows, 400);
-  EXPECT(set_out_and_check(&longest) == 0);
+  brickwall_Wall longest = make_wall(FLEMISH_BOND, most, 3000, NULL, 0);
+  longest.openings = kilometer_of_windows();
+  EXPECT(count_misfits(&longest) == 0);
   brickwall_Wall tallest = make_wall(ENGLISH_BOND, 3000, most, NULL, 0);
-  EXPECT(set_out_and_check(&tallest) == 0);
+  EXPECT(count_misfits(&tallest) == 0);
   brickwall_Wall smallest = make_wall(STRETCHER_BOND, 1, 1, NULL, 0);
-  EXPECT(set_out_and_check(&smallest) == 1);
+  EXPECT(count_misfits(&smallest) == 1);
 
   // A mortar joint that's nearly as large as the limits allow still has a volume.
   brickwall_Wall giant = make_wall(STRETCHER_BOND, most, most, NULL, 0);
   giant.brick = (brickwall_Brick){.length = most, .width = most, .height = 1};
   giant.bed_joint = (brickwall_JointLimits){.min = 1, .ideal = most - 1, .max = most};
-  brickwall_PlanOrProblem made = brickwall_set_out(&giant);
-  EXPECT(made.kind == brickwall_PlanOrProblem_ok);
-  EXPECT(made.ok.quantities.bricks == 1 && made.ok.quantities.mortar_cubic_mm == most * most * (most - 1));
-  brickwall_drop_Plan(&made.ok);
+  brickwall_Plan plan = set_out(&giant);
+  EXPECT(plan.quantities.bricks == 1 && plan.quantities.mortar_cubic_mm == most * most * (most - 1));
+  brickwall_drop_Plan(&plan);
 }
 
 // Whether `right` ever follows `left` in this row's course of the pattern. Both are whole bricks.
@@ -310,7 +304,6 @@ static void expect_tied(const brickwall_Wall *wall, const brickwall_Plan *plan) 
 
 // No gap, and only a few cuts and bricks out of order, for up to four openings.
 static void expect_in_pattern(const brickwall_Wall *wall, const brickwall_Plan *plan) {
-  expect_rules(wall, plan);
   for (size_t r = 0; r < plan->rows.size; r++) {
     int out_of_order = 0, cuts[9] = {0};
     const brickwall_Part *last_whole = NULL;
@@ -338,6 +331,23 @@ static void expect_in_bond(const brickwall_Wall *wall, const brickwall_Plan *pla
   expect_tied(wall, plan);
 }
 
+static void expect_whole_and_in_bond(const brickwall_Wall *wall, const brickwall_Plan *plan) {
+  EXPECT(plan->misfits.size == 0);
+  expect_in_bond(wall, plan);
+}
+
+static void test_plain_walls_have_few_cuts_at_the_bonds_own_lap(void) {
+  for (int bond = ENGLISH_BOND; bond <= FLEMISH_BOND; bond++) {
+    brickwall_Wall wall = make_wall(bond, 0, 2400, NULL, 0);
+    wall.min_offset = 46;
+
+    // Both patterns repeat to the millimeter every 675 mm, so this ends them in every way, twice.
+    for (wall.length = 1000; wall.length < 1000 + 2 * 675; wall.length++) check_wall(&wall, expect_whole_and_in_bond);
+    wall.length = brickwall_max_length;
+    check_wall(&wall, expect_whole_and_in_bond);
+  }
+}
+
 static void test_house_walls_keep_english_and_flemish_bond(void) {
   for (int i = 0; i < 600; i++) {
     int bond = i % 2 ? ENGLISH_BOND : FLEMISH_BOND;
@@ -345,10 +355,7 @@ static void test_house_walls_keep_english_and_flemish_bond(void) {
     brickwall_Wall wall = random_house(bond, openings);
     wall.min_piece = i % 3 ? 65 : between(1, 65);
     wall.min_offset = i % 5 ? between(45, 46) : between(0, 44);
-    brickwall_PlanOrProblem made = brickwall_set_out(&wall);
-    EXPECT(made.kind == brickwall_PlanOrProblem_ok);
-    expect_in_bond(&wall, &made.ok);
-    brickwall_drop_Plan(&made.ok);
+    check_wall(&wall, expect_in_bond);
   }
 }
 
@@ -358,12 +365,7 @@ static void test_a_pier_of_any_width_is_tied(void) {
     for (int64_t pier = 450; pier < 1125; pier++) {
       brickwall_Opening door = {.x = pier, .width = between(450, 1800), .height = 450, .is_fixed = true};
       brickwall_Wall wall = make_wall(bond, pier + door.width + between(450, 700), 750, &door, 1);
-      for (wall.min_offset = 40; wall.min_offset <= 46; wall.min_offset += 3) {
-        brickwall_PlanOrProblem made = brickwall_set_out(&wall);
-        EXPECT(made.kind == brickwall_PlanOrProblem_ok);
-        expect_in_bond(&wall, &made.ok);
-        brickwall_drop_Plan(&made.ok);
-      }
+      for (wall.min_offset = 40; wall.min_offset <= 46; wall.min_offset += 3) check_wall(&wall, expect_in_bond);
     }
   }
 }
@@ -401,18 +403,8 @@ static void test_english_and_flemish_bond_are_kept_however_they_are_written(void
     wall.min_piece = i % 4 ? 65 : between(1, 65);
     wall.min_offset = i % 5 ? 46 : between(0, 45);
     wall.cut_step = i % 2 ? 0 : 5;
-    brickwall_PlanOrProblem made = brickwall_set_out(&wall);
-    EXPECT(made.kind == brickwall_PlanOrProblem_ok);
-    expect_in_bond(&wall, &made.ok);
-    brickwall_drop_Plan(&made.ok);
+    check_wall(&wall, expect_in_bond);
   }
-}
-
-static void expect_plain_promise(const brickwall_Wall *wall) {
-  brickwall_PlanOrProblem made = brickwall_set_out(wall);
-  EXPECT(made.kind == brickwall_PlanOrProblem_ok);
-  expect_in_pattern(wall, &made.ok);
-  brickwall_drop_Plan(&made.ok);
 }
 
 // The shortest walls have the fewest joints to adjust, so this tries each of those lengths with the
@@ -421,12 +413,12 @@ static void expect_plain_walls_in_pattern(brickwall_CourseList pattern, int64_t 
   brickwall_Wall wall = make_wall(STRETCHER_BOND, 0, 2400, NULL, 0);
   wall.pattern = pattern;
   wall.min_offset = offset;
-  for (wall.length = shortest; wall.length < shortest + 675; wall.length++) expect_plain_promise(&wall);
+  for (wall.length = shortest; wall.length < shortest + 675; wall.length++) check_wall(&wall, expect_in_pattern);
   wall.length = brickwall_max_length;
-  expect_plain_promise(&wall);
+  check_wall(&wall, expect_in_pattern);
   wall.length = shortest + 50;
   wall.height = brickwall_max_length;
-  expect_plain_promise(&wall);
+  check_wall(&wall, expect_in_pattern);
 
   for (int i = 0; i < 300; i++) {
     wall.length = between(shortest, i % 10 ? 9000 : 30000);
@@ -434,7 +426,7 @@ static void expect_plain_walls_in_pattern(brickwall_CourseList pattern, int64_t 
     wall.min_piece = i % 2 ? 65 : between(1, 65);
     wall.min_offset = offset - (i % 3 ? between(0, 1) : between(0, offset));
     wall.cut_step = i % 5 ? 0 : between(2, 10);
-    expect_plain_promise(&wall);
+    check_wall(&wall, expect_in_pattern);
   }
 }
 
@@ -463,11 +455,10 @@ static void test_suggestions_keep_english_and_flemish_bond(void) {
     brickwall_Opening window = {.x = between(500, 1500), .y = 1050, .width = between(450, 1800), .height = 1050};
     brickwall_Wall wall = make_wall(bond, window.x + window.width + between(500, 2500), 2400, &window, 1);
     wall.min_offset = between(45, 46);
-    brickwall_SuggestionOrProblem found = brickwall_suggest_shifts(&wall, 50);
-    EXPECT(found.kind == brickwall_SuggestionOrProblem_ok);
-    wall.openings = found.ok.openings;
-    expect_in_bond(&wall, &found.ok.plan);
-    brickwall_drop_Suggestion(&found.ok);
+    brickwall_Suggestion found = suggest(&wall, 50);
+    wall.openings = found.openings;
+    expect_in_bond(&wall, &found.plan);
+    brickwall_drop_Suggestion(&found);
   }
 }
 
@@ -557,15 +548,16 @@ static bool can_close(const brickwall_Wall *wall, const brickwall_Plan *plan, si
   return can_end;
 }
 
-// Lowers the wall's offset until it's accepted.
-static brickwall_PlanOrProblem set_out_odd_wall(brickwall_Wall *wall) {
+// Lowers the wall's offset until it's accepted, and then does as `set_out` does.
+static brickwall_Plan set_out_odd_wall(brickwall_Wall *wall) {
   brickwall_PlanOrProblem made = brickwall_set_out(wall);
   while (made.kind == brickwall_PlanOrProblem_failed) {
     EXPECT(made.failed.kind == brickwall_Problem_pattern_breaks_offset && wall->min_offset > 0);
     wall->min_offset--;
     made = brickwall_set_out(wall);
   }
-  return made;
+  expect_rules(wall, &made.ok);
+  return made.ok;
 }
 
 // The library aborts rather than break a rule, so it matters that each of these calls returns.
@@ -575,21 +567,18 @@ static void test_odd_walls_get_a_plan_with_no_needless_gap(void) {
     brickwall_Course courses[5];
     brickwall_Opening openings[8];
     brickwall_Wall wall = odd_wall(faces, courses, openings);
-    brickwall_PlanOrProblem made = set_out_odd_wall(&wall);
-    expect_rules(&wall, &made.ok);
-    for (size_t r = 0; r < made.ok.rows.size; r++) {
-      for (size_t k = 0; k < made.ok.rows.data[r].parts.size; k++) {
-        brickwall_Part part = made.ok.rows.data[r].parts.data[k];
-        EXPECT(part.kind != brickwall_PartKind_gap || !can_close(&wall, &made.ok, r, part));
+    brickwall_Plan plan = set_out_odd_wall(&wall);
+    for (size_t r = 0; r < plan.rows.size; r++) {
+      for (size_t k = 0; k < plan.rows.data[r].parts.size; k++) {
+        brickwall_Part part = plan.rows.data[r].parts.data[k];
+        EXPECT(part.kind != brickwall_PartKind_gap || !can_close(&wall, &plan, r, part));
       }
     }
-    brickwall_drop_Plan(&made.ok);
+    brickwall_drop_Plan(&plan);
 
     if (i % 50 != 0) continue;
-    brickwall_SuggestionOrProblem found = brickwall_suggest_shifts(&wall, between(0, 12));
-    EXPECT(found.kind == brickwall_SuggestionOrProblem_ok);
-    expect_rules(&wall, &found.ok.plan);
-    brickwall_drop_Suggestion(&found.ok);
+    brickwall_Suggestion found = suggest(&wall, between(0, 12));
+    brickwall_drop_Suggestion(&found);
   }
 }
 
@@ -650,6 +639,14 @@ static size_t set_out_job_and_check(const brickwall_Wall *shared, brickwall_JobW
   return gaps;
 }
 
+// Suggests shifts for a job that has to be accepted. Drop the suggestion after.
+static brickwall_JobSuggestion suggest_for_job(const brickwall_Wall *shared, brickwall_JobWall *walls, size_t count, int64_t max_shift) {
+  brickwall_Job job = make_job(shared, walls, count);
+  brickwall_JobSuggestionOrJobProblem found = brickwall_suggest_job_shifts(&job, max_shift);
+  EXPECT(found.kind == brickwall_JobSuggestionOrJobProblem_ok);
+  return found.ok;
+}
+
 static void test_jobs_of_one_storey_have_no_gaps(void) {
   for (int i = 0; i < 600; i++) {
     brickwall_Opening openings[4][5];
@@ -708,23 +705,16 @@ static void test_odd_jobs_get_a_plan_with_no_needless_gap(void) {
     set_out_job_and_check(&shared, walls, count);
 
     if (i % 15 != 0) continue;
-    brickwall_Job job = make_job(&shared, walls, count);
-    brickwall_JobSuggestionOrJobProblem found = brickwall_suggest_job_shifts(&job, between(0, 12));
-    EXPECT(found.kind == brickwall_JobSuggestionOrJobProblem_ok);
-    expect_job_rules(shared, &found.ok.walls, &found.ok.plan);
-    brickwall_drop_JobSuggestion(&found.ok);
+    brickwall_JobSuggestion found = suggest_for_job(&shared, walls, count, between(0, 12));
+    expect_job_rules(shared, &found.walls, &found.plan);
+    brickwall_drop_JobSuggestion(&found);
   }
 }
 
 static void test_extreme_jobs(void) {
   const int64_t most = brickwall_max_length;
-  static brickwall_Opening windows[400];
-  for (int i = 0; i < 400; i++) {
-    windows[i] = (brickwall_Opening){.x = 700 + 2497 * i, .y = 900, .width = 1200, .height = 1200, .is_fixed = true};
-  }
-
   brickwall_Wall shared = make_wall(STRETCHER_BOND, 0, 3000, NULL, 0);
-  brickwall_JobWall longest[] = {{most, {windows, 400, 0}}, {.length = 860}, {.length = most}, {.length = 860}};
+  brickwall_JobWall longest[] = {{most, kilometer_of_windows()}, {.length = 860}, {.length = most}, {.length = 860}};
   EXPECT(set_out_job_and_check(&shared, longest, 4) == 0);
   brickwall_JobWall narrowest[] = {{.length = 860}, {.length = 860}, {.length = 860}, {.length = 860}};
   shared.height = most;
@@ -768,10 +758,10 @@ static bool is_cut(brickwall_Part part) {
 }
 
 // Checks that a step has changed only joints, and cut pieces to the multiple just under or over.
-static void expect_rounded_from(int64_t step, brickwall_WallPlan plain, brickwall_WallPlan rounded) {
-  EXPECT(rounded.rows.size == plain.rows.size && rounded.misfits.size == plain.misfits.size);
-  for (size_t r = 0; r < plain.rows.size; r++) {
-    brickwall_Row old_row = plain.rows.data[r], row = rounded.rows.data[r];
+static void expect_rounded_from(int64_t step, brickwall_WallPlan unrounded, brickwall_WallPlan rounded) {
+  EXPECT(rounded.rows.size == unrounded.rows.size && rounded.misfits.size == unrounded.misfits.size);
+  for (size_t r = 0; r < unrounded.rows.size; r++) {
+    brickwall_Row old_row = unrounded.rows.data[r], row = rounded.rows.data[r];
     EXPECT(row.y == old_row.y && row.bed_joint == old_row.bed_joint && row.parts.size == old_row.parts.size);
     for (size_t i = 0; i < row.parts.size; i++) {
       brickwall_Part before = old_row.parts.data[i], after = row.parts.data[i];
@@ -782,8 +772,8 @@ static void expect_rounded_from(int64_t step, brickwall_WallPlan plain, brickwal
     }
   }
 
-  for (size_t i = 0; i < plain.misfits.size; i++) {
-    brickwall_Misfit a = plain.misfits.data[i], b = rounded.misfits.data[i];
+  for (size_t i = 0; i < unrounded.misfits.size; i++) {
+    brickwall_Misfit a = unrounded.misfits.data[i], b = rounded.misfits.data[i];
     EXPECT(a.kind == b.kind && a.x == b.x && a.y == b.y && a.width == b.width && a.height == b.height);
   }
 }
@@ -798,14 +788,12 @@ static void test_odd_walls_are_rounded_within_the_rules(void) {
     brickwall_Course courses[5];
     brickwall_Opening openings[8];
     brickwall_Wall wall = odd_wall(faces, courses, openings);
-    brickwall_PlanOrProblem plain = set_out_odd_wall(&wall);
+    brickwall_Plan unrounded = set_out_odd_wall(&wall);
     wall.cut_step = odd_step();
-    brickwall_PlanOrProblem made = brickwall_set_out(&wall);
-    EXPECT(made.kind == brickwall_PlanOrProblem_ok);
-    expect_rules(&wall, &made.ok);
-    expect_rounded_from(wall.cut_step, face_of(&plain.ok), face_of(&made.ok));
-    brickwall_drop_Plan(&plain.ok);
-    brickwall_drop_Plan(&made.ok);
+    brickwall_Plan rounded = set_out(&wall);
+    expect_rounded_from(wall.cut_step, face_of(&unrounded), face_of(&rounded));
+    brickwall_drop_Plan(&unrounded);
+    brickwall_drop_Plan(&rounded);
   }
 }
 
@@ -815,21 +803,19 @@ static void test_odd_jobs_are_rounded_and_get_the_same_shifts(void) {
     brickwall_JobWall walls[4];
     size_t count = (size_t)between(2, 4);
     brickwall_Wall shared = odd_job(walls, count, openings);
-    brickwall_Job job = make_job(&shared, walls, count);
     int64_t max_shift = i % 10 ? 0 : between(1, 6);
-    brickwall_JobSuggestionOrJobProblem plain = brickwall_suggest_job_shifts(&job, max_shift);
-    job.cut_step = odd_step();
-    brickwall_JobSuggestionOrJobProblem found = brickwall_suggest_job_shifts(&job, max_shift);
-    EXPECT(plain.kind == brickwall_JobSuggestionOrJobProblem_ok && found.kind == plain.kind);
+    brickwall_JobSuggestion unrounded = suggest_for_job(&shared, walls, count, max_shift);
+    shared.cut_step = odd_step();
+    brickwall_JobSuggestion found = suggest_for_job(&shared, walls, count, max_shift);
     for (size_t k = 0; k < count; k++) {
-      expect_rounded_from(job.cut_step, plain.ok.plan.walls.data[k], found.ok.plan.walls.data[k]);
+      expect_rounded_from(shared.cut_step, unrounded.plan.walls.data[k], found.plan.walls.data[k]);
       for (size_t n = 0; n < walls[k].openings.size; n++) {
-        brickwall_Shift a = plain.ok.shifts.data[k].data[n], b = found.ok.shifts.data[k].data[n];
+        brickwall_Shift a = unrounded.shifts.data[k].data[n], b = found.shifts.data[k].data[n];
         EXPECT(a.dx == b.dx && a.dy == b.dy);
       }
     }
-    brickwall_drop_JobSuggestion(&plain.ok);
-    brickwall_drop_JobSuggestion(&found.ok);
+    brickwall_drop_JobSuggestion(&unrounded);
+    brickwall_drop_JobSuggestion(&found);
   }
 }
 
@@ -840,10 +826,7 @@ static void test_rounded_house_walls_keep_english_and_flemish_bond(void) {
     brickwall_Wall wall = random_house(bond, openings);
     wall.min_offset = between(42, 46);
     wall.cut_step = i % 3 ? 5 : between(2, 10);
-    brickwall_PlanOrProblem made = brickwall_set_out(&wall);
-    EXPECT(made.kind == brickwall_PlanOrProblem_ok);
-    expect_in_bond(&wall, &made.ok);
-    brickwall_drop_Plan(&made.ok);
+    check_wall(&wall, expect_in_bond);
   }
 }
 
@@ -854,13 +837,12 @@ static void test_nearly_every_piece_of_a_house_wall_goes_to_a_five(void) {
     brickwall_Wall wall = random_house(STRETCHER_BOND, openings);
     wall.min_offset = 56;
     wall.cut_step = 5;
-    brickwall_PlanOrProblem made = brickwall_set_out(&wall);
-    EXPECT(made.kind == brickwall_PlanOrProblem_ok);
-    pieces += made.ok.quantities.cut_pieces;
-    for (size_t k = 0; k < made.ok.cuts.size; k++) {
-      if (made.ok.cuts.data[k].length % 5 != 0) off_step += made.ok.cuts.data[k].count;
+    brickwall_Plan plan = set_out(&wall);
+    pieces += plan.quantities.cut_pieces;
+    for (size_t k = 0; k < plan.cuts.size; k++) {
+      if (plan.cuts.data[k].length % 5 != 0) off_step += plan.cuts.data[k].count;
     }
-    brickwall_drop_Plan(&made.ok);
+    brickwall_drop_Plan(&plan);
   }
   EXPECT(100 * off_step < pieces);
 }
