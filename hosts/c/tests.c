@@ -336,18 +336,6 @@ static void expect_whole_and_in_bond(const brickwall_Wall *wall, const brickwall
   expect_in_bond(wall, plan);
 }
 
-static void test_plain_walls_have_few_cuts_at_the_bonds_own_lap(void) {
-  for (int bond = ENGLISH_BOND; bond <= FLEMISH_BOND; bond++) {
-    brickwall_Wall wall = make_wall(bond, 0, 2400, NULL, 0);
-    wall.min_offset = 46;
-
-    // Both patterns repeat to the millimeter every 675 mm, so this ends them in every way, twice.
-    for (wall.length = 1000; wall.length < 1000 + 2 * 675; wall.length++) check_wall(&wall, expect_whole_and_in_bond);
-    wall.length = brickwall_max_length;
-    check_wall(&wall, expect_whole_and_in_bond);
-  }
-}
-
 static void test_house_walls_keep_english_and_flemish_bond(void) {
   for (int i = 0; i < 600; i++) {
     int bond = i % 2 ? ENGLISH_BOND : FLEMISH_BOND;
@@ -407,6 +395,44 @@ static void test_english_and_flemish_bond_are_kept_however_they_are_written(void
   }
 }
 
+static void test_rounded_house_walls_keep_english_and_flemish_bond(void) {
+  for (int i = 0; i < 300; i++) {
+    int bond = i % 2 ? ENGLISH_BOND : FLEMISH_BOND;
+    brickwall_Opening openings[4];
+    brickwall_Wall wall = random_house(bond, openings);
+    wall.min_offset = between(42, 46);
+    wall.cut_step = i % 3 ? 5 : between(2, 10);
+    check_wall(&wall, expect_in_bond);
+  }
+}
+
+static void test_suggestions_keep_english_and_flemish_bond(void) {
+  for (int i = 0; i < 20; i++) {
+    int bond = i % 2 ? ENGLISH_BOND : FLEMISH_BOND;
+
+    // No shift takes a pier under 450 mm.
+    brickwall_Opening window = {.x = between(500, 1500), .y = 1050, .width = between(450, 1800), .height = 1050};
+    brickwall_Wall wall = make_wall(bond, window.x + window.width + between(500, 2500), 2400, &window, 1);
+    wall.min_offset = between(45, 46);
+    brickwall_Suggestion found = suggest(&wall, 50);
+    wall.openings = found.openings;
+    expect_in_bond(&wall, &found.plan);
+    brickwall_drop_Suggestion(&found);
+  }
+}
+
+static void test_plain_walls_have_few_cuts_at_the_bonds_own_lap(void) {
+  for (int bond = ENGLISH_BOND; bond <= FLEMISH_BOND; bond++) {
+    brickwall_Wall wall = make_wall(bond, 0, 2400, NULL, 0);
+    wall.min_offset = 46;
+
+    // Both patterns repeat to the millimeter every 675 mm, so this ends them in every way, twice.
+    for (wall.length = 1000; wall.length < 1000 + 2 * 675; wall.length++) check_wall(&wall, expect_whole_and_in_bond);
+    wall.length = brickwall_max_length;
+    check_wall(&wall, expect_whole_and_in_bond);
+  }
+}
+
 // The shortest walls have the fewest joints to adjust, so this tries each of those lengths with the
 // tightest rules. Then it tries other sizes and rules, and the longest wall and the tallest.
 static void expect_plain_walls_in_pattern(brickwall_CourseList pattern, int64_t shortest, int64_t offset) {
@@ -445,21 +471,6 @@ static void test_plain_walls_are_not_chopped_up(void) {
   expect_plain_walls_in_pattern((brickwall_CourseList){bonds[STRETCHER_BOND], 2, 0}, 3000, 102);
   expect_plain_walls_in_pattern((brickwall_CourseList){raking, 3, 0}, 2000, 56);
   expect_plain_walls_in_pattern((brickwall_CourseList){raking, 3, 0}, 2000, 65);
-}
-
-static void test_suggestions_keep_english_and_flemish_bond(void) {
-  for (int i = 0; i < 20; i++) {
-    int bond = i % 2 ? ENGLISH_BOND : FLEMISH_BOND;
-
-    // No shift takes a pier under 450 mm.
-    brickwall_Opening window = {.x = between(500, 1500), .y = 1050, .width = between(450, 1800), .height = 1050};
-    brickwall_Wall wall = make_wall(bond, window.x + window.width + between(500, 2500), 2400, &window, 1);
-    wall.min_offset = between(45, 46);
-    brickwall_Suggestion found = suggest(&wall, 50);
-    wall.openings = found.openings;
-    expect_in_bond(&wall, &found.plan);
-    brickwall_drop_Suggestion(&found);
-  }
 }
 
 static brickwall_JointLimits odd_joint(void) {
@@ -819,17 +830,6 @@ static void test_odd_jobs_are_rounded_and_get_the_same_shifts(void) {
   }
 }
 
-static void test_rounded_house_walls_keep_english_and_flemish_bond(void) {
-  for (int i = 0; i < 300; i++) {
-    int bond = i % 2 ? ENGLISH_BOND : FLEMISH_BOND;
-    brickwall_Opening openings[4];
-    brickwall_Wall wall = random_house(bond, openings);
-    wall.min_offset = between(42, 46);
-    wall.cut_step = i % 3 ? 5 : between(2, 10);
-    check_wall(&wall, expect_in_bond);
-  }
-}
-
 static void test_nearly_every_piece_of_a_house_wall_goes_to_a_five(void) {
   int64_t pieces = 0, off_step = 0;
   for (int i = 0; i < 300; i++) {
@@ -850,7 +850,6 @@ static void test_nearly_every_piece_of_a_house_wall_goes_to_a_five(void) {
 static void test_steps(void) {
   test_odd_walls_are_rounded_within_the_rules();
   test_odd_jobs_are_rounded_and_get_the_same_shifts();
-  test_rounded_house_walls_keep_english_and_flemish_bond();
   test_nearly_every_piece_of_a_house_wall_goes_to_a_five();
 }
 
@@ -861,22 +860,25 @@ static void test_jobs(void) {
   test_extreme_jobs();
 }
 
+// Both promises about the bond: English and Flemish around openings, and every bond in a plain wall.
 static void test_bonds(void) {
   test_plain_walls_are_not_chopped_up();
   test_plain_walls_keep_their_headers();
   test_a_pier_of_any_width_is_tied();
   test_english_and_flemish_bond_are_kept_however_they_are_written();
+  test_plain_walls_have_few_cuts_at_the_bonds_own_lap();
+  test_house_walls_keep_english_and_flemish_bond();
+  test_suggestions_keep_english_and_flemish_bond();
+  test_rounded_house_walls_keep_english_and_flemish_bond();
 }
 
+// The rules, the refusals and the promise about gaps, for single walls.
 static void test_walls(void) {
   test_random_walls_keep_the_rules();
   test_house_walls_in_stretcher_bond_have_no_misfits();
-  test_plain_walls_have_few_cuts_at_the_bonds_own_lap();
   test_a_fixed_opening_stays_and_its_misfit_is_reported();
   test_a_bad_wall_is_refused_with_a_reason();
   test_extreme_sizes();
-  test_house_walls_keep_english_and_flemish_bond();
-  test_suggestions_keep_english_and_flemish_bond();
   test_odd_walls_get_a_plan_with_no_needless_gap();
   test_two_storeys_in_stretcher_bond_have_no_gaps();
 }
