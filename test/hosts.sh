@@ -4,15 +4,22 @@ set -eu
 
 stet build --lib c brickwall.stet -o dist/c
 compile() {
-  cc -O2 -Wall -Wextra -Werror -iquote dist/c "hosts/c/$1.c" dist/c/libbrickwall.a -pthread -o "dist/$1"
+  cc -O2 -Wall -Wextra -Werror -iquote dist/c "$1" dist/c/libbrickwall.a -pthread -o "dist/$(basename "$1" .c)"
 }
 
-compile estimate
+# README.md's example prints what it's shown to print.
+readme_block() { sed -n "/^\`\`\`$1\$/,/^\`\`\`\$/p" README.md | sed '1d;$d'; }
+readme_block c > dist/wall.c
+compile dist/wall.c
+dist/wall > dist/wall.txt
+readme_block text | diff - dist/wall.txt
+
+compile hosts/c/estimate.c
 dist/estimate dist/garage.svg > dist/estimate.txt
 diff hosts/c/estimate.expected dist/estimate.txt
 grep -q '</svg>' dist/garage.svg
 
-compile tests
+compile hosts/c/tests.c
 dist/tests jobs &
 jobs=$!
 dist/tests steps &
